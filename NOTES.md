@@ -1,0 +1,20 @@
+# Notes
+
+## Open questions
+SPEC.md leaves these open. Each has the answer that the package gives today.
+- **Which way does a tie round?** To the even digit, as laboratory standards do, so 0.125 to two
+  digits is 0.12. Many school books round it up.
+- **How many digits has `1200`?** Two. `1200.` has four, and `1.20e3` has three.
+- **What is the plain form of 1200 to three digits?** None would read back with three, so it prints
+  as `1.20e3`.
+- **How precise is a power?** It keeps the significant digits of its base. The exponent is exact.
+
+## Rules that always hold
+1. If I print a value and read it back, it has as many significant digits as before.
+2. My sum is known to the coarsest decimal place of its measured terms.
+3. My product has as few significant digits as its least precise measured factor, and my power has
+   as many as its base.
+4. An exact number never limits my result's precision.
+5. My result is rounded once, for display. No step works from what an earlier step would print.
+6. If a subtraction cancels every digit, my result says so and keeps its last known decimal place.
+7. The input that my result names is one that really limited it.
