@@ -1,0 +1,56 @@
+// A decimal number as it's written, and the conventions that say which of its zeros count.
+
+import decimal
+import ./problem { Problem, max_place }
+
+// A decimal place, as a power of ten: -2 is the hundredths, and 3 is the thousands.
+pub type Place = Int where -max_place <= it <= max_place
+
+pub type Numeral {
+  pub readonly is_negative: Bool,
+  pub readonly digits: Text,  // Only the significant ones, so a zero has none.
+  pub readonly place: Place,  // The place of the last digit that's known.
+}
+
+// The digits mustn't begin with a zero.
+pub fn Numeral.new(is_negative: Bool, digits: Str, place: Int) -> Numeral fails Problem {
+  claim succeeds == (-max_place <= place <= max_place and place + digits.size - 1 <= max_place)
+  claim if succeeds { result.digits == digits and result.place == place }
+
+  last_place = Place.of(place) else fail :out_of_range
+  if last_place + digits.size - 1 > max_place { fail :out_of_range }
+  Numeral { is_negative: is_negative and not digits.is_empty(), digits, place: last_place }
+}
+
+// Leading zeros never count, and trailing zeros count only if there's a decimal point.
+pub fn Numeral.parse(text: Str) -> Numeral fails Problem {
+  written = decimal.split(text.trim()) else fail :not_a_number(text)
+  all_digits = written.digits()
+  digits = all_digits[all_digits.skip(0, "0")..]
+  significant = if text.has('.') { digits } else { digits.trim_chars("0") }
+  Numeral(written.is_negative, significant, written.scale() + digits.size - significant.size)
+}
+
+// Falls back on scientific form where zeros that count would run into zeros that only fill places,
+// as in 1200 to three digits, since a reader couldn't tell them apart.
+pub fn Numeral.plain(self) -> Text {
+  ends_in_zero = @digits.ends_with("0")
+  if @place > 0 and (ends_in_zero or @digits.is_empty()) { return @scientific() }
+  if @place == 0 and ends_in_zero { return "{@sign()}{@digits}." }
+  if @place >= 0 {
+    return "{@sign()}{@digits.pad_start(1, '0')}{"0".repeat(@place)}"
+  }
+
+  padded = @digits.pad_start(1 - @place, '0')
+  point = padded.size + @place
+  "{@sign()}{padded[..point]}.{padded[point..]}"
+}
+
+pub fn Numeral.scientific(self) -> Text {
+  if @digits.size <= 1 { return "{@sign()}{@digits.pad_start(1, '0')}e{@place}" }
+  "{@sign()}{@digits[..1]}.{@digits[1..]}e{@place + @digits.size - 1}"
+}
+
+fn Numeral.sign(self) -> Str {
+  if @is_negative { "-" } else { "" }
+}
