@@ -1,0 +1,97 @@
+// Exact fractions, which hold a figure's value before it's rounded for display. In a fraction, a
+// third times three is exactly one, so a result that should land on a tie does.
+
+import big { Integer, Nat }
+import ./numeral { Numeral }
+
+// It's kept in lowest terms, so `==` compares values.
+pub type Ratio { pub readonly numerator: Integer, pub readonly denominator: Integer }
+  claim @denominator.value() > 0
+
+pub fn Ratio.from_int(number: Int) -> Ratio {
+  Ratio { numerator: Integer.from_int(number), denominator: Integer.from_int(1) }
+}
+
+pub fn Ratio.from_numeral(numeral: Numeral) -> Ratio {
+  if numeral.digits.is_empty() { return Ratio.from_int(0) }
+  units =
+    Nat.parse_decimal(numeral.digits, numeral.digits.size) else panic("a numeral has only digits")
+  Ratio.from_units(Integer.from_sign_and_magnitude(numeral.is_negative, units), numeral.place)
+}
+
+// Returns units × 10^place.
+pub fn Ratio.from_units(units: Integer, place: Int) -> Ratio {
+  reduced(units.mul(power_of_ten(max(place, 0))), power_of_ten(max(-place, 0)))
+}
+
+pub fn Ratio.sign(self) -> Int { @numerator.sign() }
+
+pub fn Ratio.neg(self) -> Ratio { Ratio { ..self, numerator: @numerator.neg() } }
+
+pub fn Ratio.abs(self) -> Ratio { Ratio { ..self, numerator: @numerator.abs() } }
+
+pub fn Ratio.add(self, other: Ratio) -> Ratio {
+  numerator = @numerator.mul(other.denominator).add(other.numerator.mul(@denominator))
+  reduced(numerator, @denominator.mul(other.denominator))
+}
+
+pub fn Ratio.mul(self, other: Ratio) -> Ratio {
+  reduced(@numerator.mul(other.numerator), @denominator.mul(other.denominator))
+}
+
+// Returns none for zero.
+pub fn Ratio.reciprocal(self) -> Ratio? {
+  if @sign() == 0 { return none }
+  Ratio { numerator: @denominator.mul_int(@sign()), denominator: @numerator.abs() }
+}
+
+// Returns how many times 10^place goes into the number.
+pub fn Ratio.units(self, place: Int, rounding: Round) -> Integer {
+  dividend = @numerator.mul(power_of_ten(max(-place, 0)))
+  divisor = @denominator.mul(power_of_ten(max(place, 0)))
+  dividend.div_rounded(divisor, rounding) else panic("a denominator is never zero")
+}
+
+// Returns the place of the first digit that isn't zero.
+pub fn Ratio.leading_place(self) -> Int {
+  require @sign() != 0
+
+  highest = digit_count(@numerator) - digit_count(@denominator)
+  if @units(highest, :down).is_zero() { highest - 1 } else { highest }
+}
+
+// Rounds to the nearest multiple of 10^place. A tie goes to the even one.
+pub fn Ratio.round_to_place(self, place: Int) -> Numeral {
+  units = @units(place, :half_even)
+  Numeral(units.negative, if units.is_zero() { "" } else { units.magnitude.decimal() }, place)
+}
+
+// Rounds to a count of significant digits. A tie goes to the even one.
+pub fn Ratio.round_to_digits(self, count: Int) -> Numeral {
+  require @sign() != 0, count > 0
+  claim if succeeds { result.digits.size == count }
+
+  place = @leading_place() - count + 1
+  units = @units(place, :half_even)
+  digits = units.magnitude.decimal()
+
+  // A carry, as from 9.96 to 10.0, leaves one zero too many.
+  Numeral(units.negative, digits[..count], place + digits.size - count)
+}
+
+fn reduced(numerator: Integer, denominator: Integer) -> Ratio {
+  require denominator.sign() > 0
+
+  common = numerator.magnitude.gcd(denominator.magnitude).to_integer()
+  Ratio { numerator: quotient(numerator, common), denominator: quotient(denominator, common) }
+}
+
+fn quotient(multiple: Integer, factor: Integer) -> Integer {
+  division = multiple.div_rem_truncated(factor) else panic("a factor is never zero")
+  if not division.remainder.is_zero() { panic("a factor leaves no remainder") }
+  division.quotient
+}
+
+fn power_of_ten(exponent: Size) -> Integer { Integer.from_int(10).pow(exponent) }
+
+fn digit_count(number: Integer) -> Int { number.magnitude.decimal().size }

@@ -1,0 +1,38 @@
+fn ratio(text: Str) -> Ratio { Ratio.from_numeral(Numeral.parse(text)) }
+
+fn fraction(numerator: Int, denominator: Int) -> Ratio {
+  reduced(Integer.from_int(numerator), Integer.from_int(denominator))
+}
+
+test "arithmetic is exact" {
+  expect ratio("0.1").add(ratio("0.20")) == ratio("3e-1")
+  expect fraction(1, 3).mul(ratio("3")) == ratio("1")
+  expect fraction(1, 6).add(fraction(1, 2).neg()) == fraction(-1, 3)
+  expect ratio("-1200").abs() == Ratio.from_int(1200)
+  expect ratio("-0.4").reciprocal() == ratio("-2.5")
+  expect ratio("0.0").reciprocal() is none
+}
+
+test "the leading place is right on both sides of a power of ten" {
+  (text, place) = each(("1", 0), ("9.99", 0), ("-10", 1), ("0.1", -1), ("0.0999", -2))
+  expect ratio(text).leading_place() == place
+}
+
+test "rounding to a place sends a tie to the even digit" {
+  (text, rounded) = each(
+    ("0.25", "0.2"),
+    ("0.35", "0.4"),
+    ("-0.25", "-0.2"),
+    ("0.2501", "0.3"),
+    ("9.96", "10.0"),
+    ("-0.05", "0.0"),
+    ("3", "3.0"),
+  )
+
+  expect ratio(text).round_to_place(-1).plain() == rounded
+}
+
+test "rounding to a count of digits keeps that count through a carry" {
+  (text, rounded) = each(("9.94", "9.9"), ("9.96", "10."), ("-0.0995", "-0.10"), ("996", "1.0e3"))
+  expect ratio(text).round_to_digits(2).plain() == rounded
+}
