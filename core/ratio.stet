@@ -60,6 +60,22 @@ pub fn Ratio.leading_place(self) -> Int {
   if @units(highest, :down).is_zero() { highest - 1 } else { highest }
 }
 
+// Returns the place of the last digit that isn't zero, or none if the digits never end. For zero,
+// it returns the ones place.
+pub fn Ratio.final_place(self) -> Int? {
+  if @sign() == 0 { return 0 }
+
+  // Digits that end need a place for each 2 or 5 in the denominator, which has more bits than that.
+  furthest = -@denominator.magnitude.bit_length()
+  units = @units(furthest, :down)
+  if units != @units(furthest, :up) { return none }
+  digits = units.magnitude.decimal()
+  furthest + digits.size - digits.trim_chars("0").size
+}
+
+// Returns the count of digits in the numerator or the denominator, whichever has more.
+pub fn Ratio.longest_half(self) -> Int { max(digit_count(@numerator), digit_count(@denominator)) }
+
 // Rounds to the nearest multiple of 10^place. A tie goes to the even one.
 pub fn Ratio.round_to_place(self, place: Int) -> Numeral {
   units = @units(place, :half_even)
