@@ -18,3 +18,7 @@ SPEC.md leaves these open. Each has the answer that the package gives today.
 5. My result is rounded once, for display. No step works from what an earlier step would print.
 6. If a subtraction cancels every digit, my result says so and keeps its last known decimal place.
 7. The input that my result names is one that really limited it.
+
+## Other rules
+- If two inputs limit a result equally, it names the one on the left.
+- A measured zero, such as `0.00`, has a last place and no significant digits. It isn't cancelled.

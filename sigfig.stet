@@ -6,6 +6,7 @@ pub module
 import ./core/exact as exact_numbers { ExactNumber }
 import ./core/measurement { Measurement }
 import ./core/problem
+import ./core/ratio { Ratio }
 
 // Why a number couldn't be read, or a calculation has no answer.
 pub type Problem = problem.Problem
@@ -56,6 +57,35 @@ pub fn Figure.limited_by(self) -> Text? {
   if @kind is :measured(measurement) { measurement.source } else { none }
 }
 
+// Returns true if the figure has no significant digits because a subtraction cancelled them all.
+pub fn Figure.is_cancelled(self) -> Bool {
+  @kind is :measured(measurement) and measurement.is_cancelled
+}
+
+// Changes the sign, and nothing else.
+pub fn Figure.neg(self) -> Figure {
+  match @kind {
+    :exact(number) => Figure { kind: :exact(number.neg()) }
+    :measured(measurement) => Figure { kind: :measured(measurement.neg()) }
+  }
+}
+
+// A sum keeps the coarsest decimal place of its measured terms.
+pub fn Figure.add(self, other: Figure) -> Figure fails Problem {
+  limit = match (@kind, other.kind) {
+    (:exact(a), :exact(b)) => return Figure { kind: :exact(a.add(b)) }
+    (:measured(only), :exact(_)) | (:exact(_), :measured(only)) => only
+    (:measured(a), :measured(b)) => if b.place() > a.place() { b } else { a }
+  }
+
+  sum = @value().add(other.value())
+  is_subtraction = @sign() * other.sign() < 0 or @is_cancelled() or other.is_cancelled()
+  Figure { kind: :measured(Measurement.to_place(sum, limit.place(), limit.source, is_subtraction)) }
+}
+
+// A difference keeps the coarsest decimal place too, even if no significant digit is left.
+pub fn Figure.sub(self, other: Figure) -> Figure fails Problem { @add(other.neg()) }
+
 // Prints as "0.0250", "1200" or "1200.". Where that would change the count of significant digits,
 // as for 1200 to three, it prints in scientific form.
 pub fn Figure.plain(self) -> Text {
@@ -73,6 +103,27 @@ pub fn Figure.scientific(self) -> Text {
   }
 }
 
+// Prints as "2.70 (3 significant digits, limited by volume)". This is for people, and not for
+// `parse`.
+pub fn Figure.explain(self) -> Text {
+  :measured(measurement) = @kind else return @plain()
+  "{@plain()} ({measurement.precision()}, limited by {measurement.source})"
+}
+
 pub Figure is Shown {
   fn text(self) -> Text { @plain() }
+}
+
+fn Figure.sign(self) -> Int {
+  match @kind {
+    :exact(number) => number.sign()
+    :measured(measurement) => measurement.value.sign()
+  }
+}
+
+fn Figure.value(self) -> Ratio {
+  match @kind {
+    :exact(number) => number.to_ratio()
+    :measured(measurement) => measurement.value
+  }
 }

@@ -28,6 +28,16 @@ fn parse_fraction(text: Str) -> Ratio {
   numerator.mul(denominator.reciprocal() else fail Problem.division_by_zero)
 }
 
+pub fn ExactNumber.sign(self) -> Int { @value.sign() }
+
+pub fn ExactNumber.to_ratio(self) -> Ratio { @value }
+
+pub fn ExactNumber.neg(self) -> ExactNumber { ExactNumber { value: @value.neg() } }
+
+pub fn ExactNumber.add(self, other: ExactNumber) -> ExactNumber {
+  ExactNumber(@value.add(other.value))
+}
+
 pub fn ExactNumber.plain(self) -> Text {
   if @numeral() is some(numeral) { numeral.plain() } else { @formula() }
 }

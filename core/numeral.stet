@@ -31,6 +31,13 @@ pub fn Numeral.parse(text: Str) -> Numeral fails Problem {
   Numeral(written.is_negative, significant, written.scale() + digits.size - significant.size)
 }
 
+pub fn Numeral.neg(self) -> Numeral {
+  Numeral { ..self, is_negative: not @is_negative and not @digits.is_empty() }
+}
+
+// Returns a 1 in the last known place, such as 0.01 for 2.50.
+pub fn Numeral.unit(self) -> Numeral { Numeral { is_negative: false, digits: "1", place: @place } }
+
 // Falls back on scientific form where zeros that count would run into zeros that only fill places,
 // as in 1200 to three digits, since a reader couldn't tell them apart.
 pub fn Numeral.plain(self) -> Text {
