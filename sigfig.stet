@@ -57,6 +57,9 @@ pub fn Figure.limited_by(self) -> Text? {
   if @kind is :measured(measurement) { measurement.source } else { none }
 }
 
+// Returns true if the figure is exactly zero, or has no significant digits to tell it from zero.
+pub fn Figure.is_zero(self) -> Bool { @is_exact_zero() or @significant_digits() == 0 }
+
 // Returns true if the figure has no significant digits because a subtraction cancelled them all.
 pub fn Figure.is_cancelled(self) -> Bool {
   @kind is :measured(measurement) and measurement.is_cancelled
@@ -86,6 +89,16 @@ pub fn Figure.add(self, other: Figure) -> Figure fails Problem {
 // A difference keeps the coarsest decimal place too, even if no significant digit is left.
 pub fn Figure.sub(self, other: Figure) -> Figure fails Problem { @add(other.neg()) }
 
+// A product keeps the fewest significant digits of its measured factors. An exact zero times
+// anything is an exact zero.
+pub fn Figure.mul(self, other: Figure) -> Figure fails Problem { @scale(:times, other) }
+
+// A quotient keeps digits as a product does. It fails if the divisor has no significant digits.
+pub fn Figure.div(self, other: Figure) -> Figure fails Problem {
+  if other.is_zero() { fail :division_by_zero }
+  @scale(:over, other)
+}
+
 // Prints as "0.0250", "1200" or "1200.". Where that would change the count of significant digits,
 // as for 1200 to three, it prints in scientific form.
 pub fn Figure.plain(self) -> Text {
@@ -114,6 +127,38 @@ pub Figure is Shown {
   fn text(self) -> Text { @plain() }
 }
 
+type Scaling = times | over
+
+fn Scaling.apply(self, a: Ratio, b: Ratio) -> Ratio {
+  match self {
+    :times => a.mul(b)
+    :over => a.mul(b.reciprocal())
+  }
+}
+
+fn Figure.scale(self, scaling: Scaling, other: Figure) -> Figure {
+  if @is_exact_zero() or other.is_exact_zero() { return count(0) }
+
+  limit = match (@kind, other.kind) {
+    (:exact(a), :exact(b)) => {
+      return Figure { kind: :exact(a.mul(if scaling is :over { b.reciprocal() } else { b })) }
+    }
+    (:measured(only), :exact(_)) | (:exact(_), :measured(only)) => only
+    (:measured(a), :measured(b)) => if b.digits() < a.digits() { b } else { a }
+  }
+
+  value = scaling.apply(@value(), other.value())
+  if limit.digits() > 0 {
+    return Figure { kind: :measured(Measurement.to_digits(value, limit.digits(), limit.source)) }
+  }
+
+  bound = scaling.apply(@magnitude(), other.magnitude())
+  is_cancelled = @is_cancelled() or other.is_cancelled()
+  Figure { kind: :measured(Measurement.near_zero(value, bound, limit.source, is_cancelled)) }
+}
+
+fn Figure.is_exact_zero(self) -> Bool { @is_exact() and @sign() == 0 }
+
 fn Figure.sign(self) -> Int {
   match @kind {
     :exact(number) => number.sign()
@@ -125,5 +170,12 @@ fn Figure.value(self) -> Ratio {
   match @kind {
     :exact(number) => number.to_ratio()
     :measured(measurement) => measurement.value
+  }
+}
+
+fn Figure.magnitude(self) -> Ratio {
+  match @kind {
+    :exact(number) => number.to_ratio().abs()
+    :measured(measurement) => measurement.magnitude()
   }
 }

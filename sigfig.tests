@@ -93,3 +93,61 @@ test "a reading of zero hasn't been cancelled" {
   expect zero.explain()
     == "0.00 (no significant digits, known to the nearest 0.01, limited by start)"
 }
+
+test "a product keeps the fewest digits, and names the factor that has them" {
+  (long, short, product) = each(
+    ("4.56", "1.4", "6.4"),
+    ("2.000", "-2.50", "-5.00"),
+    ("4.98", "2.0", "10."),
+    ("40.00", "30.0", "1.20e3"),
+    ("1234", "0.002", "2"),
+  )
+
+  (a, b) = (measured(long, "long"), measured(short, "short"))
+  expect a.mul(b).plain() == product and a.mul(b).limited_by() == "short"
+  expect b.mul(a) == a.mul(b)
+  expect a.div(b).limited_by() == "short" and b.div(a).limited_by() == "short"
+}
+
+test "an input can limit a quotient by way of a difference" {
+  mass = measured("25.631", "gross").sub(measured("25.12", "tare"))
+  expect mass.div(measured("0.189", "volume")).explain()
+    == "2.7 (2 significant digits, limited by tare)"
+}
+
+test "an exact factor doesn't limit a product" {
+  expect measured("12.0000").mul(exact("2.54")).plain() == "30.4800"
+  expect count(1).div(measured("3.000")).plain() == "0.3333"
+  expect count(5).div(count(9)) == exact("5/9")
+  expect count(0).mul(measured("2.5")) == count(0) and count(0).div(measured("2.5")) == count(0)
+}
+
+test "a quotient whose digits never end still comes back to an exact tie" {
+  (text, rounded) = each(("2.5", "1.2"), ("2.7", "1.4"))
+  divisor = count(each(3, 7, 11))
+  expect measured(text).div(divisor).div(count(2)).mul(divisor).plain() == rounded
+}
+
+test "a product of a cancelled difference is cancelled, at a place that scales with it" {
+  difference = measured("5.434").sub(measured("5.43", "tare"))
+  (factor, product) =
+    each(("1", "0.00"), ("2", "0.0"), ("10", "0.0"), ("-250", "0e1"), ("0.001", "0.00000"))
+  scaled = difference.mul(each(exact(factor), measured(factor)))
+  expect scaled.plain() == product and scaled.is_cancelled() and scaled.limited_by() == "tare"
+}
+
+test "a zero's place is rounded once too" {
+  expect measured("0.00").mul(count(3)).mul(count(2)).div(count(6)).plain() == "0.00"
+}
+
+test "nothing can be divided by a number that may be zero" {
+  divisor = each(count(0), measured("0.0"), measured("1.04").sub(measured("1.0")))
+  expect each(count(0), count(1), measured("2.5")).div(divisor) fails :division_by_zero
+}
+
+test "a result beyond the furthest places is refused" {
+  expect measured("1e9000").mul(measured("1e9000")) fails :out_of_range
+  expect measured("9e10000").add(measured("9e10000")) fails :out_of_range
+  expect measured("0e-9000").div(exact("1e9000")) fails :out_of_range
+  expect exact("1e-9000").div(exact("1e9000")) fails :out_of_range
+}

@@ -25,7 +25,7 @@ fn parse_fraction(text: Str) -> Ratio {
   (above, below) = text.cut('/')
   numerator = Ratio.from_numeral(Numeral.parse(above))
   denominator = Ratio.from_numeral(Numeral.parse(below else "1"))
-  numerator.mul(denominator.reciprocal() else fail Problem.division_by_zero)
+  numerator.mul(denominator.reciprocal())
 }
 
 pub fn ExactNumber.sign(self) -> Int { @value.sign() }
@@ -37,6 +37,12 @@ pub fn ExactNumber.neg(self) -> ExactNumber { ExactNumber { value: @value.neg() 
 pub fn ExactNumber.add(self, other: ExactNumber) -> ExactNumber {
   ExactNumber(@value.add(other.value))
 }
+
+pub fn ExactNumber.mul(self, other: ExactNumber) -> ExactNumber {
+  ExactNumber(@value.mul(other.value))
+}
+
+pub fn ExactNumber.reciprocal(self) -> ExactNumber { ExactNumber { value: @value.reciprocal() } }
 
 pub fn ExactNumber.plain(self) -> Text {
   if @numeral() is some(numeral) { numeral.plain() } else { @formula() }

@@ -1,5 +1,6 @@
 // A value that's known only to some decimal place.
 
+import big { Integer }
 import ./numeral { Numeral }
 import ./ratio { Ratio }
 
@@ -8,6 +9,9 @@ pub type Measurement {
   pub readonly shown: Numeral,  // The value, rounded for display.
   pub readonly source: Text,    // The name of the input that limited its precision.
   pub readonly is_cancelled: Bool = false,
+  // How large a product with no significant digits could be. Its place is this, rounded up, so
+  // working from the place instead would lose up to a place with each factor.
+  bound: Ratio? = none,
 }
 
 pub fn Measurement.parse(text: Str, source: Str) -> Measurement {
@@ -26,9 +30,32 @@ pub fn Measurement.to_place(
   Measurement { value, shown, source, is_cancelled: is_subtraction and shown.digits.is_empty() }
 }
 
+pub fn Measurement.to_digits(value: Ratio, digits: Int, source: Str) -> Measurement {
+  Measurement { value, shown: value.round_to_digits(digits), source }
+}
+
+// Returns a value that can't be told from zero, and is no further from it than `bound`. It's known
+// to the finest place at which all such values round to zero.
+pub fn Measurement.near_zero(
+  value: Ratio,
+  bound: Ratio,
+  source: Str,
+  is_cancelled: Bool,
+) -> Measurement {
+  leading = bound.leading_place()
+  place = if bound.units(leading, :up).sub_int(5).sign() <= 0 { leading + 1 } else { leading + 2 }
+  Measurement { value, shown: Numeral(false, "", place), source, is_cancelled, bound }
+}
+
 pub fn Measurement.digits(self) -> Size { @shown.digits.size }
 
 pub fn Measurement.place(self) -> Int { @shown.place }
+
+// Returns how large the value is or, if it has no significant digits, how large it could be.
+pub fn Measurement.magnitude(self) -> Ratio {
+  if @digits() > 0 { return @value.abs() }
+  @bound else Ratio.from_units(Integer.from_int(5), @place() - 1)
+}
 
 pub fn Measurement.neg(self) -> Measurement {
   Measurement { ..self, value: @value.neg(), shown: @shown.neg() }

@@ -3,6 +3,7 @@
 
 import big { Integer, Nat }
 import ./numeral { Numeral }
+import ./problem { Problem }
 
 // It's kept in lowest terms, so `==` compares values.
 pub type Ratio { pub readonly numerator: Integer, pub readonly denominator: Integer }
@@ -39,9 +40,8 @@ pub fn Ratio.mul(self, other: Ratio) -> Ratio {
   reduced(@numerator.mul(other.numerator), @denominator.mul(other.denominator))
 }
 
-// Returns none for zero.
-pub fn Ratio.reciprocal(self) -> Ratio? {
-  if @sign() == 0 { return none }
+pub fn Ratio.reciprocal(self) -> Ratio {
+  if @sign() == 0 { fail Problem.division_by_zero }
   Ratio { numerator: @denominator.mul_int(@sign()), denominator: @numerator.abs() }
 }
 

@@ -10,7 +10,7 @@ test "arithmetic is exact" {
   expect fraction(1, 6).add(fraction(1, 2).neg()) == fraction(-1, 3)
   expect ratio("-1200").abs() == Ratio.from_int(1200)
   expect ratio("-0.4").reciprocal() == ratio("-2.5")
-  expect ratio("0.0").reciprocal() is none
+  expect ratio("0.0").reciprocal() fails :division_by_zero
 }
 
 test "the leading place is right on both sides of a power of ten" {
