@@ -99,6 +99,21 @@ pub fn Figure.div(self, other: Figure) -> Figure fails Problem {
   @scale(:over, other)
 }
 
+// A power keeps the significant digits of its base. Anything to the power 0 is exactly 1.
+pub fn Figure.pow(self, exponent: Int) -> Figure fails Problem {
+  var square = if exponent < 0 { count(1).div(self) } else { self }
+  var power = count(1), remaining = exponent
+  while remaining != 0 {
+    decreases max(remaining, -remaining)
+
+    if remaining % 2 != 0 { power = power.mul(square) }
+    remaining /= 2
+    if remaining != 0 { square = square.mul(square) }
+  }
+
+  power
+}
+
 // Prints as "0.0250", "1200" or "1200.". Where that would change the count of significant digits,
 // as for 1200 to three, it prints in scientific form.
 pub fn Figure.plain(self) -> Text {

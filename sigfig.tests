@@ -151,3 +151,41 @@ test "a result beyond the furthest places is refused" {
   expect measured("0e-9000").div(exact("1e9000")) fails :out_of_range
   expect exact("1e-9000").div(exact("1e9000")) fails :out_of_range
 }
+
+test "a power keeps the digits of its base" {
+  (base, exponent, power) = each(
+    ("2.50", 2, "6.25"),
+    ("2.5", 2, "6.2"),
+    ("-1.20", 3, "-1.73"),
+    ("2.0", -3, "0.12"),
+    ("2.00", 10, "1020"),
+    ("0.0", 2, "0.00"),
+    ("1.000000001", 1_000_000_000, "2.718281827"),
+    ("-1.0", Int.min_value(), "1.0"),
+  )
+
+  expect measured(base, "base").pow(exponent).plain() == power
+  expect measured(base, "base").pow(exponent).limited_by() == "base"
+}
+
+test "powers of exact numbers, and the power 0, are exact" {
+  expect exact("-2/3").pow(-3) == exact("-27/8")
+  expect each(measured("2.5"), measured("0.0"), count(0)).pow(0) == count(1)
+}
+
+test "a power with no answer in range is refused" {
+  expect each(count(0), measured("0.0")).pow(-1) fails :division_by_zero
+  expect each(count(2), measured("0.5"), measured("0.0")).pow(Int.max_value()) fails :out_of_range
+}
+
+test "a term beyond the guard digits still breaks a tie" {
+  tie = measured("1.0").add(exact("0.05"))
+  expect tie.plain() == "1.0" and tie.add(measured("1e-200")).plain() == "1.1"
+}
+
+test "a long calculation doesn't grow" {
+  var x = measured("0.20000")
+  for _ in 0..500 { x = x.mul(count(1).sub(x)).mul(exact("2.9")) }
+  expect x.plain() == "0.65517"
+  expect x.value().longest_half() <= 60
+}

@@ -4,6 +4,9 @@ import big { Integer }
 import ./numeral { Numeral }
 import ./ratio { Ratio }
 
+// How many digits are kept beyond the last known place.
+pub const guard_digits = 50
+
 pub type Measurement {
   pub readonly value: Ratio,    // What arithmetic works from. It includes the guard digits.
   pub readonly shown: Numeral,  // The value, rounded for display.
@@ -27,11 +30,13 @@ pub fn Measurement.to_place(
   is_subtraction: Bool,
 ) -> Measurement {
   shown = value.round_to_place(place)
-  Measurement { value, shown, source, is_cancelled: is_subtraction and shown.digits.is_empty() }
+  is_cancelled = is_subtraction and shown.digits.is_empty()
+  Measurement { value: trimmed(value, place), shown, source, is_cancelled }
 }
 
 pub fn Measurement.to_digits(value: Ratio, digits: Int, source: Str) -> Measurement {
-  Measurement { value, shown: value.round_to_digits(digits), source }
+  shown = value.round_to_digits(digits)
+  Measurement { value: trimmed(value, shown.place), shown, source }
 }
 
 // Returns a value that can't be told from zero, and is no further from it than `bound`. It's known
@@ -44,7 +49,21 @@ pub fn Measurement.near_zero(
 ) -> Measurement {
   leading = bound.leading_place()
   place = if bound.units(leading, :up).sub_int(5).sign() <= 0 { leading + 1 } else { leading + 2 }
-  Measurement { value, shown: Numeral(false, "", place), source, is_cancelled, bound }
+  shown = Numeral(false, "", place)
+  Measurement {
+    value: trimmed(value, place),
+    shown,
+    source,
+    is_cancelled,
+    bound: trimmed(bound, place),
+  }
+}
+
+// A value stays exact until its denominator is longer than its guard digits would be. Left alone,
+// it could double in length with each product.
+fn trimmed(value: Ratio, place: Int) -> Ratio {
+  is_short = value.denominator_is_within(guard_digits + max(-place, 0))
+  if is_short { value } else { value.cut_at(place - guard_digits) }
 }
 
 pub fn Measurement.digits(self) -> Size { @shown.digits.size }

@@ -76,6 +76,17 @@ pub fn Ratio.final_place(self) -> Int? {
 // Returns the count of digits in the numerator or the denominator, whichever has more.
 pub fn Ratio.longest_half(self) -> Int { max(digit_count(@numerator), digit_count(@denominator)) }
 
+// Returns true if the denominator is at most 10^places.
+pub fn Ratio.denominator_is_within(self, places: Size) -> Bool {
+  @denominator.compare(power_of_ten(places)) <= 0
+}
+
+// Replaces the digits beyond a place, which mustn't all be zeros, with a single 5. Dropping them or
+// rounding them could put the number on a tie, and so change how it's rounded later.
+pub fn Ratio.cut_at(self, place: Int) -> Ratio {
+  Ratio.from_units(@units(place, :floor).mul_int(10).add_int(5), place - 1)
+}
+
 // Rounds to the nearest multiple of 10^place. A tie goes to the even one.
 pub fn Ratio.round_to_place(self, place: Int) -> Numeral {
   units = @units(place, :half_even)

@@ -36,3 +36,9 @@ test "rounding to a count of digits keeps that count through a carry" {
   (text, rounded) = each(("9.94", "9.9"), ("9.96", "10."), ("-0.0995", "-0.10"), ("996", "1.0e3"))
   expect ratio(text).round_to_digits(2).plain() == rounded
 }
+
+test "cutting a number doesn't change how it rounds" (numerator: i32, denominator: u16) {
+  number = fraction(numerator, Int(denominator) + 1)
+  if number.units(-2, :floor) == number.units(-2, :ceiling) { return }
+  expect number.cut_at(-2).round_to_place(-1) == number.round_to_place(-1)
+}
