@@ -2,7 +2,9 @@
 
 import big { Integer }
 import ./numeral { Numeral }
+import ./problem { Problem }
 import ./ratio { Ratio }
+import ./whole_root { Degree }
 
 // How many digits are kept beyond the last known place.
 pub const guard_digits = 50
@@ -78,6 +80,19 @@ pub fn Measurement.magnitude(self) -> Ratio {
 
 pub fn Measurement.neg(self) -> Measurement {
   Measurement { ..self, value: @value.neg(), shown: @shown.neg() }
+}
+
+pub fn Measurement.root(self, degree: Degree) -> Measurement {
+  has_root = @value.sign() >= 0 or degree % 2 == 1
+  if @digits() > 0 {
+    if not has_root { fail Problem.negative_root }
+    return Measurement.to_digits(@value.root(degree, @digits() + guard_digits), @digits(), @source)
+  }
+
+  // This prints as zero, and may really be zero, so the sign of its guard digits is no reason to
+  // fail.
+  value = if has_root { @value.root(degree, guard_digits) } else { Ratio.from_int(0) }
+  Measurement.near_zero(value, @magnitude().root(degree, guard_digits), @source, @is_cancelled)
 }
 
 // Says in words how much is known.

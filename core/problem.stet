@@ -4,7 +4,16 @@
 // so without a limit, text as short as 1e9999999999 would fill the memory.
 pub const max_place = 10_000
 
-pub type Problem = not_a_number(Text) | out_of_range | division_by_zero
+// The most that a root's degree times its count of digits can be. Finding a root means working with
+// a number of that many digits, which takes seconds at this size.
+pub const max_root_size = 1_000_000
+
+pub type Problem =
+  | not_a_number(Text)
+  | out_of_range
+  | division_by_zero
+  | negative_root
+  | root_too_large
 
 pub Problem is Shown {
   fn text(self) -> Text {
@@ -12,6 +21,8 @@ pub Problem is Shown {
       :not_a_number(text) => "\"{text}\" isn't a number such as 2.50 or 1.2e-3"
       :out_of_range => "the number needs digits more than {max_place} places from the ones place"
       :division_by_zero => "the divisor is zero, or can't be told from zero"
+      :negative_root => "a negative number has no root of even degree"
+      :root_too_large => "the root's degree times its count of digits is over {max_root_size}"
     }
   }
 }

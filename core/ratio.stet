@@ -3,7 +3,8 @@
 
 import big { Integer, Nat }
 import ./numeral { Numeral }
-import ./problem { Problem }
+import ./problem { Problem, max_root_size }
+import ./whole_root { Degree, whole_root }
 
 // It's kept in lowest terms, so `==` compares values.
 pub type Ratio { pub readonly numerator: Integer, pub readonly denominator: Integer }
@@ -43,6 +44,28 @@ pub fn Ratio.mul(self, other: Ratio) -> Ratio {
 pub fn Ratio.reciprocal(self) -> Ratio {
   if @sign() == 0 { fail Problem.division_by_zero }
   Ratio { numerator: @denominator.mul_int(@sign()), denominator: @numerator.abs() }
+}
+
+// Returns the root of the number's magnitude, with the number's sign, or none if it's irrational.
+pub fn Ratio.exact_root(self, degree: Degree) -> Ratio? {
+  above = whole_root(@numerator.magnitude, degree)
+  if above.pow(degree) != @numerator.magnitude { return none }
+  below = whole_root(@denominator.magnitude, degree)
+  if below.pow(degree) != @denominator.magnitude { return none }
+  reduced(above.to_integer().mul_int(@sign()), below.to_integer())
+}
+
+// Does what `exact_root` does, but cuts an irrational root after `digits` digits, as `cut_at`
+// would.
+pub fn Ratio.root(self, degree: Degree, digits: Int) -> Ratio {
+  require digits > 0
+
+  if digits > max_root_size / degree { fail Problem.root_too_large }
+  if @exact_root(degree) is some(root) { return root }
+
+  place = @leading_place().floor_div(degree) - digits + 1
+  units = whole_root(@units(place * degree, :down).magnitude, degree).to_integer()
+  Ratio.from_units(units.mul_int(10).add_int(5).mul_int(@sign()), place - 1)
 }
 
 // Returns how many times 10^place goes into the number.

@@ -1,0 +1,28 @@
+test "a root keeps the digits of its base" {
+  (base, degree, root) = each(
+    ("2.000", 2, "1.414"),
+    ("16.0", 2, "4.00"),
+    ("-27.", 3, "-3.0"),
+    ("1.8e-5", 2, "0.0042"),
+    ("999", 3, "10.0"),
+    ("2.50", 1, "2.50"),
+    ("2.00000", 1000, "1.00069"),
+    ("2.00000000000000000000000000000", 2, "1.41421356237309504880168872421"),
+  )
+
+  expect Measurement.parse(base, "base").root(degree).shown.plain() == root
+}
+
+test "a root that's a fraction isn't cut, so it can land on a tie" {
+  expect Measurement.parse("6.25", "x").root(2).value == Measurement.parse("2.5", "x").value
+}
+
+test "the root of a zero is as coarse as the root of the most that it could be" {
+  (zero, root) = each(("0.00", "0"), ("0.000", "0.0"), ("0e4", "0e3"))
+  expect Measurement.parse(zero, "zero").root(2).shown.plain() == root
+}
+
+test "a root with no answer, or too costly an answer, is refused" {
+  expect Measurement.parse("-4.0", "x").root(2) fails :negative_root
+  expect Measurement.parse("4.0", "x").root(each(20_000, Int.max_value())) fails :root_too_large
+}

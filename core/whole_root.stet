@@ -1,0 +1,42 @@
+import big { Nat }
+
+// Which root to take: 2 is the square root, and 3 is the cube root.
+pub type Degree = Int where it >= 1
+
+// Returns the root, rounded down.
+pub fn whole_root(number: Nat, degree: Degree) -> Nat {
+  root_bits = number.bit_length().ceil_div(degree)
+  if root_bits == 0 { return Nat.zero() }
+
+  // Newton's method is slow until it's close, so each pass starts from the root of the number's
+  // leading bits, and doubles how many bits of the root are known.
+  var root = Nat.from_u64(1), known_bits = 1
+  while known_bits < root_bits {
+    decreases root_bits - known_bits
+
+    new_bits = min(known_bits, root_bits - known_bits)
+    known_bits += new_bits
+    leading = number.shr((root_bits - known_bits) * degree)
+    root = descend(leading, degree, root.add(Nat.from_u64(1)).shl(new_bits))
+  }
+
+  root
+}
+
+// Runs Newton's method from a guess that isn't below the root.
+fn descend(number: Nat, degree: Degree, take start: Nat) -> Nat {
+  var guess = start
+  loop {
+    decreases guess.value()
+
+    total = guess.mul(Nat.from_u64(u64(degree - 1))).add(divide(number, guess.pow(degree - 1)))
+    next = divide(total, Nat.from_u64(u64(degree)))
+    if next.compare(guess) >= 0 { return guess }
+    guess = next
+  }
+}
+
+fn divide(number: Nat, divisor: Nat) -> Nat {
+  division = number.div_rem(divisor) else panic("neither a guess nor a degree is ever zero")
+  division.quotient
+}
