@@ -26,3 +26,4 @@ SPEC.md leaves these open. Each has the answer that the package gives today.
   finest at which it must still round to zero, so `0.00` times 2 is `0.0`.
 - An exact zero times a measurement is an exact zero. That's an exception to rule 3.
 - Anything to the power 0 is exactly 1, even a zero. That's the other exception.
+- An even root of a value with no significant digits is a zero, even if its guard digits are negative.

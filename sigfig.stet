@@ -4,12 +4,16 @@
 pub module
 
 import ./core/exact as exact_numbers { ExactNumber }
-import ./core/measurement { Measurement }
+import ./core/measurement { Measurement, guard_digits }
 import ./core/problem
 import ./core/ratio { Ratio }
+import ./core/whole_root
 
 // Why a number couldn't be read, or a calculation has no answer.
 pub type Problem = problem.Problem
+
+// Which root to take. It's at least 1, and `Degree.of(n)` tests a number that comes from outside.
+pub type Degree = whole_root.Degree
 
 // A number that's either measured, and so has a precision, or exact.
 pub type Figure { kind: Kind }
@@ -81,7 +85,7 @@ pub fn Figure.add(self, other: Figure) -> Figure fails Problem {
     (:measured(a), :measured(b)) => if b.place() > a.place() { b } else { a }
   }
 
-  sum = @value().add(other.value())
+  sum = @as_term(limit.place()).add(other.as_term(limit.place()))
   is_subtraction = @sign() * other.sign() < 0 or @is_cancelled() or other.is_cancelled()
   Figure { kind: :measured(Measurement.to_place(sum, limit.place(), limit.source, is_subtraction)) }
 }
@@ -113,6 +117,18 @@ pub fn Figure.pow(self, exponent: Int) -> Figure fails Problem {
 
   power
 }
+
+// A root keeps the significant digits of its base. For x to the power 1.4, write
+// `x.root(5).pow(7)`.
+pub fn Figure.root(self, degree: Degree) -> Figure fails Problem {
+  match @kind {
+    :exact(number) => Figure { kind: :exact(number.root(degree)) }
+    :measured(measurement) => Figure { kind: :measured(measurement.root(degree)) }
+  }
+}
+
+// Returns the square root.
+pub fn Figure.sqrt(self) -> Figure fails Problem { @root(2) }
 
 // Prints as "0.0250", "1200" or "1200.". Where that would change the count of significant digits,
 // as for 1200 to three, it prints in scientific form.
@@ -162,7 +178,7 @@ fn Figure.scale(self, scaling: Scaling, other: Figure) -> Figure {
     (:measured(a), :measured(b)) => if b.digits() < a.digits() { b } else { a }
   }
 
-  value = scaling.apply(@value(), other.value())
+  value = scaling.apply(@as_factor(limit.digits()), other.as_factor(limit.digits()))
   if limit.digits() > 0 {
     return Figure { kind: :measured(Measurement.to_digits(value, limit.digits(), limit.source)) }
   }
@@ -181,16 +197,25 @@ fn Figure.sign(self) -> Int {
   }
 }
 
-fn Figure.value(self) -> Ratio {
+// Returns the unrounded value, for use in a sum that's known to this place.
+fn Figure.as_term(self, place: Int) -> Ratio {
   match @kind {
-    :exact(number) => number.to_ratio()
+    :exact(number) => number.to_place(place - guard_digits)
+    :measured(measurement) => measurement.value
+  }
+}
+
+// Returns the unrounded value, for use in a product that has this many digits.
+fn Figure.as_factor(self, digits: Size) -> Ratio {
+  match @kind {
+    :exact(number) => number.to_digits(digits + guard_digits)
     :measured(measurement) => measurement.value
   }
 }
 
 fn Figure.magnitude(self) -> Ratio {
   match @kind {
-    :exact(number) => number.to_ratio().abs()
+    :exact(number) => number.to_digits(guard_digits).abs()
     :measured(measurement) => measurement.magnitude()
   }
 }

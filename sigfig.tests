@@ -187,5 +187,46 @@ test "a long calculation doesn't grow" {
   var x = measured("0.20000")
   for _ in 0..500 { x = x.mul(count(1).sub(x)).mul(exact("2.9")) }
   expect x.plain() == "0.65517"
-  expect x.value().longest_half() <= 60
+  expect x.as_factor(5).longest_half() <= 60
+}
+
+test "the root of a count doesn't limit a result" {
+  expect measured("0.250", "spread").div(count(5).sqrt()).explain()
+    == "0.112 (3 significant digits, limited by spread)"
+
+  one = measured("1.{"0".repeat(300)}")
+  root_two = one.mul(count(2)).sqrt().plain()
+  expect one.mul(count(2).sqrt()).plain() == root_two
+  expect one.add(count(2).sqrt()).sub(count(1)).plain() == root_two
+}
+
+test "exact roots stay exact" {
+  root_two = count(2).sqrt()
+  expect exact("4/9").sqrt() == exact("2/3") and count(-8).root(3) == count(-2)
+  expect count(0).sqrt() == count(0) and count(8).root(6) == root_two
+  expect root_two.pow(2) == count(2) and root_two.sub(root_two) == count(0)
+  expect root_two.add(count(0)) == root_two and count(0).add(root_two) == root_two
+  expect root_two.add(count(8).sqrt()) == count(18).sqrt()
+  expect root_two.mul(count(-3)) == count(18).sqrt().neg()
+  expect root_two.mul(count(-2).root(3)) == count(32).root(6).neg()
+}
+
+test "an exact root prints as a formula, and reads back as itself" {
+  (figure, text) =
+    each((count(2).sqrt(), "(2)^(1/2) (exact)"), (exact("-5/9").root(3), "-(5/9)^(1/3) (exact)"))
+
+  expect figure.plain() == text and figure.scientific() == text and parse(text) == figure
+}
+
+test "what can't be kept exact is refused" {
+  expect count(2).sqrt().add(each(count(1), count(3).sqrt())) fails :irrational_sum
+  expect count(-4).sqrt() fails :negative_root
+  expect count(2).sqrt().root(each(1_000_000, Int.max_value())) fails :root_too_large
+  expect count(2).root(500_000).mul(exact("1e9000")) fails :out_of_range
+}
+
+test "a malformed root is refused" {
+  expect exact(
+    each("(2)^(1/0)", "(2)^(1/2", "2)^(1/2)", "()^(1/2)", "--(2)^(1/2)")
+  ) fails :not_a_number(_)
 }

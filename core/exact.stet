@@ -1,24 +1,53 @@
 // Counts and defined constants, and the results that come from those alone. None is ever rounded.
 
 import ./numeral { Numeral }
-import ./problem { Problem, max_place }
+import ./problem { Problem, max_place, max_root_size }
 import ./ratio { Ratio }
+import ./whole_root { Degree }
 
-pub type ExactNumber { value: Ratio }
+// A root of a fraction's magnitude, with the fraction's sign. Any fixed count of digits for √2
+// would limit some measurement, so a root isn't worked out until one says how many digits it needs.
+// The degree is the lowest possible, so it's 1 for a rational number, and `==` compares values.
+pub type ExactNumber { radicand: Ratio, degree: Degree = 1 }
 
 pub fn ExactNumber.from_int(number: Int) -> ExactNumber {
-  ExactNumber { value: Ratio.from_int(number) }
+  ExactNumber { radicand: Ratio.from_int(number) }
 }
 
-// Both halves of the fraction have to be in range, so that it can be read back.
-fn ExactNumber.new(value: Ratio) -> ExactNumber {
-  if value.longest_half() - 1 > max_place { fail Problem.out_of_range }
-  ExactNumber { value }
+fn ExactNumber.new(take radicand: Ratio, degree: Degree = 1) -> ExactNumber {
+  if degree > max_root_size { fail Problem.root_too_large }
+
+  var number = ExactNumber { radicand, degree }
+  for factor in 2..=degree {
+    while number.degree % factor == 0 and number.radicand.exact_root(factor) is some(root) {
+      decreases number.degree
+
+      number = ExactNumber { radicand: root, degree: number.degree / factor }
+    }
+  }
+
+  // Both halves of the fraction have to be in range, so that it can be read back.
+  if number.radicand.longest_half() - 1 > max_place { fail Problem.out_of_range }
+  number
 }
 
-// Reads a numeral such as 2.54, or a fraction such as 5/9.
+// Reads a numeral such as 2.54, a fraction such as 5/9, or a root such as -(5/9)^(1/2).
 pub fn ExactNumber.parse(text: Str) -> ExactNumber {
-  ExactNumber(parse_fraction(text)) catch :not_a_number(_) { fail Problem.not_a_number(text) }
+  parse_root(text.trim()) catch :not_a_number(_) { fail Problem.not_a_number(text) }
+}
+
+fn parse_root(text: Str) -> ExactNumber fails Problem {
+  (opening, rest) = text.cut_text(")^(1/")
+  closing = rest else return ExactNumber(parse_fraction(text))
+  fraction = opening.trim_prefix("-").strip_prefix("(") else fail :not_a_number(text)
+  degree = parse_degree(closing) else fail :not_a_number(text)
+  root = ExactNumber(parse_fraction(fraction)).root(degree)
+  if opening.starts_with("-") { root.neg() } else { root }
+}
+
+fn parse_degree(closing: Str) -> Degree? {
+  digits = try closing.strip_suffix(")")
+  Degree.of(try digits.to_int())
 }
 
 fn parse_fraction(text: Str) -> Ratio {
@@ -28,21 +57,51 @@ fn parse_fraction(text: Str) -> Ratio {
   numerator.mul(denominator.reciprocal())
 }
 
-pub fn ExactNumber.sign(self) -> Int { @value.sign() }
+pub fn ExactNumber.sign(self) -> Int { @radicand.sign() }
 
-pub fn ExactNumber.to_ratio(self) -> Ratio { @value }
+// Returns the number itself if it's rational, and otherwise that many of its digits.
+pub fn ExactNumber.to_digits(self, digits: Int) -> Ratio {
+  if @degree == 1 { @radicand } else { @radicand.root(@degree, digits) }
+}
 
-pub fn ExactNumber.neg(self) -> ExactNumber { ExactNumber { value: @value.neg() } }
+// Returns the number itself if it's rational, and otherwise its digits at least as far as that
+// place.
+pub fn ExactNumber.to_place(self, place: Int) -> Ratio {
+  if @degree == 1 { return @radicand }
+  leading = @radicand.leading_place().floor_div(@degree)
+  @to_digits(max(leading - place, 0) + 1)
+}
+
+pub fn ExactNumber.neg(self) -> ExactNumber { ExactNumber { ..self, radicand: @radicand.neg() } }
 
 pub fn ExactNumber.add(self, other: ExactNumber) -> ExactNumber {
-  ExactNumber(@value.add(other.value))
+  if @degree == 1 and other.degree == 1 { return ExactNumber(@radicand.add(other.radicand)) }
+  if @sign() == 0 { return other }
+  if other.sign() == 0 { return self }
+
+  // Two roots add up to a third only if one is a rational multiple of the other, as in √8 + √2.
+  if @degree != other.degree { fail Problem.irrational_sum }
+  multiple =
+    @radicand.mul(other.radicand.reciprocal()).exact_root(@degree) else fail Problem.irrational_sum
+  ExactNumber(multiple.add(Ratio.from_int(1))).mul(other)
 }
 
 pub fn ExactNumber.mul(self, other: ExactNumber) -> ExactNumber {
-  ExactNumber(@value.mul(other.value))
+  degree = @degree / @degree.gcd(other.degree) * other.degree
+  ExactNumber(
+    @radicand.signed_pow(degree / @degree).mul(other.radicand.signed_pow(degree / other.degree)),
+    degree,
+  )
 }
 
-pub fn ExactNumber.reciprocal(self) -> ExactNumber { ExactNumber { value: @value.reciprocal() } }
+pub fn ExactNumber.reciprocal(self) -> ExactNumber {
+  ExactNumber { ..self, radicand: @radicand.reciprocal() }
+}
+
+pub fn ExactNumber.root(self, degree: Degree) -> ExactNumber {
+  if @sign() < 0 and degree % 2 == 0 { fail Problem.negative_root }
+  ExactNumber(@radicand, @degree.checked_mul(degree) else fail Problem.root_too_large)
+}
 
 pub fn ExactNumber.plain(self) -> Text {
   if @numeral() is some(numeral) { numeral.plain() } else { @formula() }
@@ -54,7 +113,11 @@ pub fn ExactNumber.scientific(self) -> Text {
 
 // Returns all of the number's decimal digits, or none if they don't end within the range of places.
 fn ExactNumber.numeral(self) -> Numeral? {
-  @value.round_to_place(try @value.final_place()) catch _ { return none }
+  if @degree > 1 { return none }
+  @radicand.round_to_place(try @radicand.final_place()) catch _ { return none }
 }
 
-fn ExactNumber.formula(self) -> Text { "{@value.numerator}/{@value.denominator}" }
+fn ExactNumber.formula(self) -> Text {
+  if @degree == 1 { return @radicand.text() }
+  "{if @sign() < 0 { "-" } else { "" }}({@radicand.abs().text()})^(1/{@degree})"
+}

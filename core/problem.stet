@@ -14,6 +14,7 @@ pub type Problem =
   | division_by_zero
   | negative_root
   | root_too_large
+  | irrational_sum
 
 pub Problem is Shown {
   fn text(self) -> Text {
@@ -23,6 +24,7 @@ pub Problem is Shown {
       :division_by_zero => "the divisor is zero, or can't be told from zero"
       :negative_root => "a negative number has no root of even degree"
       :root_too_large => "the root's degree times its count of digits is over {max_root_size}"
+      :irrational_sum => "a sum of unlike exact roots, such as 1 + √2, can't be kept exact"
     }
   }
 }

@@ -3,7 +3,7 @@
 
 import big { Integer, Nat }
 import ./numeral { Numeral }
-import ./problem { Problem, max_root_size }
+import ./problem { Problem, max_place, max_root_size }
 import ./whole_root { Degree, whole_root }
 
 // It's kept in lowest terms, so `==` compares values.
@@ -44,6 +44,18 @@ pub fn Ratio.mul(self, other: Ratio) -> Ratio {
 pub fn Ratio.reciprocal(self) -> Ratio {
   if @sign() == 0 { fail Problem.division_by_zero }
   Ratio { numerator: @denominator.mul_int(@sign()), denominator: @numerator.abs() }
+}
+
+// Returns a power of the number's magnitude, with the number's sign. It refuses one that's plainly
+// out of range, before it takes the time and memory to work it out.
+pub fn Ratio.signed_pow(self, exponent: Size) -> Ratio {
+  if exponent == 1 { return self }
+
+  // A digit takes less than four bits.
+  bits = max(@numerator.magnitude.bit_length(), @denominator.magnitude.bit_length())
+  if i128(bits - 1) * exponent > 4 * max_place { fail Problem.out_of_range }
+  numerator = @numerator.abs().pow(exponent).mul_int(@sign())
+  Ratio { numerator, denominator: @denominator.pow(exponent) }
 }
 
 // Returns the root of the number's magnitude, with the number's sign, or none if it's irrational.
@@ -127,6 +139,11 @@ pub fn Ratio.round_to_digits(self, count: Int) -> Numeral {
 
   // A carry, as from 9.96 to 10.0, leaves one zero too many.
   Numeral(units.negative, digits[..count], place + digits.size - count)
+}
+
+// Prints as "5/9", or as "5" if the number is whole.
+pub fn Ratio.text(self) -> Text {
+  if @denominator.to_int() == 1 { "{@numerator}" } else { "{@numerator}/{@denominator}" }
 }
 
 fn reduced(numerator: Integer, denominator: Integer) -> Ratio {
