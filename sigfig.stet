@@ -154,6 +154,14 @@ pub fn Figure.explain(self) -> Text {
   "{@plain()} ({measurement.precision()}, limited by {measurement.source})"
 }
 
+// Returns the value with its guard digits as the nearest float, for a plot or to show the working.
+// Returns none if it's too large for a float, or too small to be told from zero in one.
+pub fn Figure.unrounded(self) -> F64? fails Problem {
+  value = @as_factor(0)
+  float = try value.numerator.divide_to_float(value.denominator)
+  if float == 0.0 and value.sign() != 0 { none } else { float }
+}
+
 pub Figure is Shown {
   fn text(self) -> Text { @plain() }
 }

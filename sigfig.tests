@@ -230,3 +230,9 @@ test "a malformed root is refused" {
     each("(2)^(1/0)", "(2)^(1/2", "2)^(1/2)", "()^(1/2)", "--(2)^(1/2)")
   ) fails :not_a_number(_)
 }
+
+test "the unrounded value shows the guard digits" {
+  expect measured("4.56").mul(measured("1.4")).unrounded() == 6.384
+  expect count(2).sqrt().unrounded() == F64(2).sqrt() and count(0).unrounded() == 0.0
+  expect measured(each("1e400", "1e-400")).unrounded() is none
+}
