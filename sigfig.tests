@@ -236,3 +236,18 @@ test "the unrounded value shows the guard digits" {
   expect count(2).sqrt().unrounded() == F64(2).sqrt() and count(0).unrounded() == 0.0
   expect measured(each("1e400", "1e-400")).unrounded() is none
 }
+
+test "the longest numbers can be used, printed and read back" {
+  set_time_limit(120s)
+  longest = measured("{"7".repeat(10_001)}.{"7".repeat(10_000)}")
+  expect longest.significant_digits() == 20_001
+  expect parse(longest.plain()).scientific() == longest.scientific()
+  expect longest.div(count(3)).mul(count(3)) == longest
+
+  long = measured("1.{"3".repeat(10_000)}")
+  expect long.sqrt().pow(2).plain() == long.plain()
+
+  // This one's digits end, but beyond the furthest place, so it has to print as a fraction.
+  tiny = count(2).pow(-30_000)
+  expect parse(tiny.plain()) == tiny
+}

@@ -5,7 +5,7 @@
 pub const max_place = 10_000
 
 // The most that a root's degree times its count of digits can be. Finding a root means working with
-// a number of that many digits, which takes seconds at this size.
+// a number of that many digits, so without a limit, a large degree would fill the memory too.
 pub const max_root_size = 1_000_000
 
 pub type Problem =
