@@ -71,6 +71,8 @@ pub fn Figure.is_cancelled(self) -> Bool {
 
 // Changes the sign, and nothing else.
 pub fn Figure.neg(self) -> Figure {
+  claim result.has_place_of(self) and result.has_digits_of(self)
+
   match @kind {
     :exact(number) => Figure { kind: :exact(number.neg()) }
     :measured(measurement) => Figure { kind: :measured(measurement.neg()) }
@@ -79,6 +81,8 @@ pub fn Figure.neg(self) -> Figure {
 
 // A sum keeps the coarsest decimal place of its measured terms.
 pub fn Figure.add(self, other: Figure) -> Figure fails Problem {
+  claim if succeeds { result.has_coarsest_place_of(self, other) }
+
   limit = match (@kind, other.kind) {
     (:exact(a), :exact(b)) => return Figure { kind: :exact(a.add(b)) }
     (:measured(only), :exact(_)) | (:exact(_), :measured(only)) => only
@@ -91,23 +95,53 @@ pub fn Figure.add(self, other: Figure) -> Figure fails Problem {
 }
 
 // A difference keeps the coarsest decimal place too, even if no significant digit is left.
-pub fn Figure.sub(self, other: Figure) -> Figure fails Problem { @add(other.neg()) }
+pub fn Figure.sub(self, other: Figure) -> Figure fails Problem {
+  claim if succeeds { result.has_coarsest_place_of(self, other) }
+  claim if succeeds and @sign() * other.sign() > 0 {
+    result.is_cancelled() == (result.significant_digits() == 0)
+  }
+
+  @add(other.neg())
+}
 
 // A product keeps the fewest significant digits of its measured factors. An exact zero times
 // anything is an exact zero.
-pub fn Figure.mul(self, other: Figure) -> Figure fails Problem { @scale(:times, other) }
+pub fn Figure.mul(self, other: Figure) -> Figure fails Problem {
+  claim if succeeds {
+    if @is_exact_zero() or other.is_exact_zero() {
+      result.is_exact_zero()
+    } else {
+      result.has_fewest_digits_of(self, other)
+    }
+  }
+
+  @scale(:times, other)
+}
 
 // A quotient keeps digits as a product does. It fails if the divisor has no significant digits.
 pub fn Figure.div(self, other: Figure) -> Figure fails Problem {
+  claim if other.is_zero() { fails }
+  claim if succeeds {
+    if @is_exact_zero() { result.is_exact_zero() } else { result.has_fewest_digits_of(self, other) }
+  }
+
   if other.is_zero() { fail :division_by_zero }
   @scale(:over, other)
 }
 
 // A power keeps the significant digits of its base. Anything to the power 0 is exactly 1.
 pub fn Figure.pow(self, exponent: Int) -> Figure fails Problem {
+  claim if succeeds {
+    if exponent == 0 { result.is_exact() } else { result.has_digits_of(self) }
+  }
+
   var square = if exponent < 0 { count(1).div(self) } else { self }
   var power = count(1), remaining = exponent
   while remaining != 0 {
+    invariant square.has_digits_of(self)
+    invariant power.has_digits_of(self) or (power.is_exact() and not power.is_exact_zero())
+    invariant power.has_digits_of(self) or remaining != 0 or exponent == 0
+    invariant if exponent == 0 { remaining == 0 and power.is_exact() }
     decreases max(remaining, -remaining)
 
     if remaining % 2 != 0 { power = power.mul(square) }
@@ -121,6 +155,8 @@ pub fn Figure.pow(self, exponent: Int) -> Figure fails Problem {
 // A root keeps the significant digits of its base. For x to the power 1.4, write
 // `x.root(5).pow(7)`.
 pub fn Figure.root(self, degree: Degree) -> Figure fails Problem {
+  claim if succeeds { result.has_digits_of(self) }
+
   match @kind {
     :exact(number) => Figure { kind: :exact(number.root(degree)) }
     :measured(measurement) => Figure { kind: :measured(measurement.root(degree)) }
@@ -226,4 +262,33 @@ fn Figure.magnitude(self) -> Ratio {
     :exact(number) => number.to_digits(guard_digits).abs()
     :measured(measurement) => measurement.magnitude()
   }
+}
+
+// The claims above are written in these terms. Each says both how precise a result is, and which
+// input it names.
+
+spec fn Figure.has_place_of(self, term: Figure) -> Bool {
+  @last_place() == term.last_place() and @limited_by() == term.limited_by()
+}
+
+spec fn Figure.has_digits_of(self, factor: Figure) -> Bool {
+  @significant_digits() == factor.significant_digits() and @limited_by() == factor.limited_by()
+}
+
+spec fn Figure.has_coarsest_place_of(self, a: Figure, b: Figure) -> Bool {
+  (@has_place_of(a) or @has_place_of(b)) and @is_no_finer_than(a) and @is_no_finer_than(b)
+}
+
+spec fn Figure.has_fewest_digits_of(self, a: Figure, b: Figure) -> Bool {
+  (@has_digits_of(a) or @has_digits_of(b)) and @is_no_longer_than(a) and @is_no_longer_than(b)
+}
+
+spec fn Figure.is_no_finer_than(self, term: Figure) -> Bool {
+  limit = term.last_place() else return true
+  @last_place() is some(place) and place >= limit
+}
+
+spec fn Figure.is_no_longer_than(self, factor: Figure) -> Bool {
+  limit = factor.significant_digits() else return true
+  @significant_digits() is some(digits) and digits <= limit
 }

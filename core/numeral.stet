@@ -61,3 +61,8 @@ pub fn Numeral.scientific(self) -> Text {
 fn Numeral.sign(self) -> Str {
   if @is_negative { "-" } else { "" }
 }
+
+// The numeral's value, as a count of 10^place.
+pub spec fn Numeral.units(self) -> Int {
+  if @is_negative { -value_of_digits(@digits, 10) } else { value_of_digits(@digits, 10) }
+}

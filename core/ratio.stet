@@ -1,7 +1,7 @@
 // Exact fractions, which hold a figure's value before it's rounded for display. In a fraction, a
 // third times three is exactly one, so a result that should land on a tie does.
 
-import big { Integer, Nat }
+import big { Integer, Nat, is_rounded_quotient, power }
 import ./numeral { Numeral }
 import ./problem { Problem, max_place, max_root_size }
 import ./whole_root { Degree, whole_root }
@@ -30,14 +30,18 @@ pub fn Ratio.sign(self) -> Int { @numerator.sign() }
 
 pub fn Ratio.neg(self) -> Ratio { Ratio { ..self, numerator: @numerator.neg() } }
 
-pub fn Ratio.abs(self) -> Ratio { Ratio { ..self, numerator: @numerator.abs() } }
+pub fn Ratio.abs(self) -> Ratio { Ratio { ..copy self, numerator: @numerator.abs() } }
 
 pub fn Ratio.add(self, other: Ratio) -> Ratio {
+  claim result.equals(@above() * other.below() + other.above() * @below(), @below() * other.below())
+
   numerator = @numerator.mul(other.denominator).add(other.numerator.mul(@denominator))
   reduced(numerator, @denominator.mul(other.denominator))
 }
 
 pub fn Ratio.mul(self, other: Ratio) -> Ratio {
+  claim result.equals(@above() * other.above(), @below() * other.below())
+
   reduced(@numerator.mul(other.numerator), @denominator.mul(other.denominator))
 }
 
@@ -124,6 +128,8 @@ pub fn Ratio.cut_at(self, place: Int) -> Ratio {
 
 // Rounds to the nearest multiple of 10^place. A tie goes to the even one.
 pub fn Ratio.round_to_place(self, place: Int) -> Numeral {
+  claim if succeeds { result.place == place and @rounds_to(result.units(), place) }
+
   units = @units(place, :half_even)
   Numeral(units.negative, if units.is_zero() { "" } else { units.magnitude.decimal() }, place)
 }
@@ -148,6 +154,7 @@ pub fn Ratio.text(self) -> Text {
 
 fn reduced(numerator: Integer, denominator: Integer) -> Ratio {
   require denominator.sign() > 0
+  claim result.equals(numerator.value(), denominator.value())
 
   common = numerator.magnitude.gcd(denominator.magnitude).to_integer()
   Ratio { numerator: quotient(numerator, common), denominator: quotient(denominator, common) }
@@ -162,3 +169,13 @@ fn quotient(multiple: Integer, factor: Integer) -> Integer {
 fn power_of_ten(exponent: Size) -> Integer { Integer.from_int(10).pow(exponent) }
 
 fn digit_count(number: Integer) -> Int { number.magnitude.decimal().size }
+
+spec fn Ratio.above(self) -> Int { @numerator.value() }
+
+spec fn Ratio.below(self) -> Int { @denominator.value() }
+
+spec fn Ratio.equals(self, above: Int, below: Int) -> Bool { @above() * below == above * @below() }
+
+spec fn Ratio.rounds_to(self, units: Int, place: Int) -> Bool {
+  is_rounded_quotient(units, @above() * power(10, -place), @below() * power(10, place), :half_even)
+}
