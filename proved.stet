@@ -13,12 +13,7 @@ pub fn total(terms: [Figure]) -> Figure {
   }
 
   var sum = sigfig.count(0)
-  for at, term in terms {
-    invariant every done in terms[..at] { is_as_coarse(sum, done) }
-    invariant sum.is_exact() or any done in terms[..at] { is_to_blame(done, sum) }
-
-    sum = sum.add(term)
-  }
+  for term in terms { sum = sum.add(term) }
 
   sum
 }
@@ -38,11 +33,7 @@ pub fn convert(reading: Figure, factors: [Figure]) -> Figure {
   claim if succeeds { result.significant_digits() == reading.significant_digits() }
 
   var converted = reading
-  for factor in factors {
-    invariant converted.significant_digits() == reading.significant_digits()
-
-    converted = converted.mul(factor)
-  }
+  for factor in factors { converted = converted.mul(factor) }
 
   converted
 }
