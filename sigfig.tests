@@ -87,6 +87,34 @@ test "a cancelled difference keeps its guard digits" {
   expect not difference.add(difference).is_cancelled()
 }
 
+test "a product or a root of a cancelled difference keeps its guard digits" {
+  difference = measured("1.04").sub(measured("1.0"))
+  expect difference.mul(count(1)).add(measured("0.03")).plain() == "0.1"
+  expect difference.sqrt().add(measured("0.4")).plain() == "1"
+  expect difference.sqrt().unrounded() == 0.2 and difference.pow(2).unrounded() == 0.0016
+}
+
+test "a root of a cancelled difference keeps its sign, or is zero if it has no root" {
+  difference = measured("0.992").sub(measured("1.0"))
+  expect difference.root(3).unrounded() == -0.2
+  expect difference.sqrt().unrounded() == 0.0 and difference.sqrt().is_cancelled()
+}
+
+test "a result that comes from a cancelled difference, and has no digits, is cancelled too" {
+  difference = measured("5.43").sub(measured("5.43"))
+  (zero, two) = (measured("0.00"), measured("2.0"))
+  expect zero.add(difference).is_cancelled() and difference.add(zero).is_cancelled()
+  expect two.mul(difference).is_cancelled() and difference.mul(two).is_cancelled()
+  expect difference.div(two).is_cancelled() and difference.pow(3).is_cancelled()
+  expect difference.sqrt().is_cancelled()
+  expect not zero.sqrt().is_cancelled() and not zero.pow(3).is_cancelled()
+}
+
+test "adding a negative number cancels as subtracting does" {
+  expect measured("5.43").add(each(measured("-5.432"), exact("-5.43"))).is_cancelled()
+  expect not measured("0e2").add(measured("5.43")).is_cancelled()
+}
+
 test "a reading of zero hasn't been cancelled" {
   zero = measured("0.00", "start")
   expect not zero.is_cancelled() and not zero.sub(zero).is_cancelled()

@@ -5,7 +5,14 @@ import big { Integer }
 import sigfig { Figure }
 
 // A fraction, which is exact if it has no place.
-type Model { above: Integer, below: Integer, place: Int? = none, source: Text? = none }
+type Model {
+  above: Integer,
+  below: Integer,
+  place: Int? = none,
+  source: Text? = none,
+  is_cancelled: Bool = false,
+  most: (Integer, Integer)? = none,  // How large a product with no significant digits could be.
+}
 
 fn ten_to(exponent: Int) -> Model {
   ten = Integer.from_int(10)
@@ -33,29 +40,65 @@ fn Model.digits(self) -> Int? { @digits_at(try @place) }
 
 fn Model.is_zero(self) -> Bool { @above.is_zero() or @digits() == 0 }
 
+fn Model.is_exact_zero(self) -> Bool { @place is none and @above.is_zero() }
+
+fn Model.sign(self) -> Int { @above.sign() * @below.sign() }
+
+// Returns the value or, if it has no significant digits, the furthest from zero that it could be.
+fn Model.furthest(self) -> Model {
+  if @most is some((above, below)) { return Model { above, below } }
+  if @digits() == 0 and @place is some(place) {
+    return decimal_value(Integer.from_int(5), place - 1)
+  }
+
+  self
+}
+
 fn Model.plus(self, other: Model) -> Model {
   coarsest =
     [self, other].filter(term => term.place is not none).sorted_by(term => -(term.place else 0))
-  Model {
+  sum = Model {
     above: @above.mul(other.below).add(other.above.mul(@below)),
     below: @below.mul(other.below),
     place: coarsest.first()?.place,
     source: coarsest.first()?.source,
   }
+
+  is_to_blame = @sign() * other.sign() < 0 or @is_cancelled or other.is_cancelled
+  Model { ..sum, is_cancelled: sum.digits() == 0 and is_to_blame }
 }
 
 fn Model.inverse(self) -> Model { Model { above: @below, below: @above } }
 
-// Gives a product its precision. The spec gives no place for a product with a zero, so that has a
-// test of its own.
+fn Model.times(self, other: Model, is_inverted: Bool) -> Model {
+  value = product(self, if is_inverted { other.inverse() } else { other })
+  if @is_exact_zero() or other.is_exact_zero() { return value }
+  if not @is_zero() and not other.is_zero() { return value.limited_by(self, other) }
+
+  // It's the finest place at which the most that it could be shows no digit.
+  most = product(@furthest(), if is_inverted { other.inverse() } else { other.furthest() })
+  Model {
+    ..value,
+    place: most.finest_place(0),
+    source: if @is_zero() { @source } else { other.source },
+    is_cancelled: @is_cancelled or other.is_cancelled,
+    most: (most.above, most.below),
+  }
+}
+
+// Gives a product of two numbers that aren't zeros its precision.
 fn Model.limited_by(self, a: Model, b: Model) -> Model {
   digits = [a, b].filter_map(factor => factor.digits()).min() else return self
+  source = if a.digits() == digits { a.source } else { b.source }
+  Model { ..self, place: @finest_place(digits), source }
+}
 
-  // It's the finest place that shows no more digits than that.
+// Returns the finest place that shows no more digits than that.
+fn Model.finest_place(self, digits: Int) -> Int {
   var place = 0
   while @digits_at(place) <= digits { place -= 1 }
   while @digits_at(place) > digits { place += 1 }
-  Model { ..self, place, source: if a.digits() == digits { a.source } else { b.source } }
+  place
 }
 
 type Units = Int where -1200 <= it <= 1200
@@ -83,13 +126,13 @@ fn Operation.on_models(self, a: Model, b: Model) -> Model {
   match self {
     :add => a.plus(b)
     :sub => a.plus(Model { ..b, above: b.above.neg() })
-    :mul => product(a, b).limited_by(a, b)
-    :div => product(a, b.inverse()).limited_by(a, b)
+    :mul => a.times(b, is_inverted: false)
+    :div => a.times(b, is_inverted: true)
   }
 }
 
 fn expect_agreement(figure: Figure, model: Model) {
-  expect figure.limited_by() == model.source
+  expect figure.limited_by() == model.source and figure.is_cancelled() == model.is_cancelled
   for shown in [figure, sigfig.parse(figure.plain()), sigfig.parse(figure.scientific())] {
     expect shown.significant_digits() == model.digits() and shown.last_place() == model.place
     if model.place is some(place) {
@@ -105,10 +148,44 @@ test "a calculation agrees with the model at every step" (first: Input, steps: L
   for index, step in steps {
     next = step.input.enter("input {index}")
     (left, right) = if step.is_on_left { (next, total) } else { (total, next) }
-    if step.operation is :mul | :div and (left.1.is_zero() or right.1.is_zero()) { continue }
+    if step.operation is :div and right.1.is_zero() {
+      expect left.0.div(right.0) fails :division_by_zero
+      continue
+    }
 
     total = (step.operation.on_figures(left.0, right.0), step.operation.on_models(left.1, right.1))
     expect_agreement(total.0, total.1)
+  }
+}
+
+// Generated calculations seldom meet a zero, so this tries every kind of zero on either side.
+fn operands() -> List<(Figure, Model)> {
+  var all = List<(Figure, Model)>()
+  for units in [0, 4, -25] {
+    for is_exact in [false, true] {
+      all.push(Input { units, place: -2, is_exact }.enter("{units}"))
+    }
+  }
+
+  for units in [100, 104, 105, 97] {
+    a = Input { units, place: -2, is_exact: false }.enter("gross")
+    b = Input { units: 10, place: -1, is_exact: false }.enter("tare {units}")
+    all.push((a.0.sub(b.0), Operation.sub.on_models(a.1, b.1)))
+  }
+
+  all
+}
+
+test "zeros of every kind agree with the model, guard digits included" {
+  (first, second) = (each(Operation.all), each(Operation.all))
+  last = Input { units: 3, place: -2, is_exact: false }.enter("last")
+  for a in operands() {
+    for b in operands().filter(b => first is not :div or not b.1.is_zero()) {
+      (figure, model) = (first.on_figures(a.0, b.0), first.on_models(a.1, b.1))
+      expect_agreement(figure, model)
+      expect figure.unrounded() == model.above.divide_to_float(model.below)
+      expect_agreement(second.on_figures(figure, last.0), second.on_models(model, last.1))
+    }
   }
 }
 
