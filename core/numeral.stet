@@ -11,9 +11,11 @@ pub type Numeral {
   pub readonly digits: Text,  // Only the significant ones, so a zero has none.
   pub readonly place: Place,  // The place of the last digit that's known.
 }
+  claim are_significant(@digits), @place + @digits.size - 1 <= max_place
+  claim not (@is_negative and @digits.is_empty())
 
-// The digits mustn't begin with a zero.
 pub fn Numeral.new(is_negative: Bool, digits: Str, place: Int) -> Numeral fails Problem {
+  proved require are_significant(digits)
   claim succeeds == (-max_place <= place <= max_place and place + digits.size - 1 <= max_place)
   claim if succeeds { result.digits == digits and result.place == place }
 
@@ -65,4 +67,8 @@ fn Numeral.sign(self) -> Str {
 // The numeral's value, as a count of 10^place.
 pub spec fn Numeral.units(self) -> Int {
   if @is_negative { -value_of_digits(@digits, 10) } else { value_of_digits(@digits, 10) }
+}
+
+pub spec fn are_significant(digits: [u8]) -> Bool {
+  (every c in digits { '0' <= c <= '9' }) and (digits.size == 0 or digits[0] != '0')
 }

@@ -2,6 +2,7 @@
 // third times three is exactly one, so a result that should land on a tie does.
 
 import big { Integer, Nat, is_rounded_quotient, power }
+import ./fraction { Fraction, leading_digits }
 import ./numeral { Numeral }
 import ./problem { Problem, max_place, max_root_size }
 import ./whole_root { Degree, whole_root }
@@ -86,6 +87,9 @@ pub fn Ratio.root(self, degree: Degree, digits: Int) -> Ratio {
 
 // Returns how many times 10^place goes into the number.
 pub fn Ratio.units(self, place: Int, rounding: Round) -> Integer {
+  spec scaled = @fraction().in_units(place)
+  claim is_rounded_quotient(result.value(), scaled.above, scaled.below, rounding)
+
   dividend = @numerator.mul(power_of_ten(max(-place, 0)))
   divisor = @denominator.mul(power_of_ten(max(place, 0)))
   dividend.div_rounded(divisor, rounding) else panic("a denominator is never zero")
@@ -94,9 +98,13 @@ pub fn Ratio.units(self, place: Int, rounding: Round) -> Integer {
 // Returns the place of the first digit that isn't zero.
 pub fn Ratio.leading_place(self) -> Int {
   require @sign() != 0
+  claim @fraction().leads_at(result)
 
   highest = digit_count(@numerator) - digit_count(@denominator)
-  if @units(highest, :down).is_zero() { highest - 1 } else { highest }
+  units = @units(highest, :down)
+  proof @fraction().lead_from_lengths(highest)
+  proof @fraction().truncating_to_zero(units.value(), highest)
+  if units.is_zero() { highest - 1 } else { highest }
 }
 
 // Returns the place of the last digit that isn't zero, or none if the digits never end. For zero,
@@ -128,7 +136,9 @@ pub fn Ratio.cut_at(self, place: Int) -> Ratio {
 
 // Rounds to the nearest multiple of 10^place. A tie goes to the even one.
 pub fn Ratio.round_to_place(self, place: Int) -> Numeral {
-  claim if succeeds { result.place == place and @rounds_to(result.units(), place) }
+  claim if succeeds {
+    result.place == place and @fraction().rounds_to(result.units(), place)
+  }
 
   units = @units(place, :half_even)
   Numeral(units.negative, if units.is_zero() { "" } else { units.magnitude.decimal() }, place)
@@ -138,10 +148,14 @@ pub fn Ratio.round_to_place(self, place: Int) -> Numeral {
 pub fn Ratio.round_to_digits(self, count: Int) -> Numeral {
   require @sign() != 0, count > 0
   claim if succeeds { result.digits.size == count }
+  claim if succeeds { @fraction().is_last_place(count, result.place) }
+  claim if succeeds { @fraction().rounds_to(result.units(), result.place) }
 
   place = @leading_place() - count + 1
   units = @units(place, :half_even)
   digits = units.magnitude.decimal()
+  proof @fraction().rounding_from_lead(units.value(), count, place)
+  proof leading_digits(units.magnitude.value(), count)
 
   // A carry, as from 9.96 to 10.0, leaves one zero too many.
   Numeral(units.negative, digits[..count], place + digits.size - count)
@@ -176,6 +190,4 @@ spec fn Ratio.below(self) -> Int { @denominator.value() }
 
 spec fn Ratio.equals(self, above: Int, below: Int) -> Bool { @above() * below == above * @below() }
 
-spec fn Ratio.rounds_to(self, units: Int, place: Int) -> Bool {
-  is_rounded_quotient(units, @above() * power(10, -place), @below() * power(10, place), :half_even)
-}
+pub spec fn Ratio.fraction(self) -> Fraction { Fraction { above: @above(), below: @below() } }

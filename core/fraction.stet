@@ -1,0 +1,53 @@
+// The arithmetic that the claims are written in: what it means to round a fraction, and how many
+// digits that leaves. None of it runs, and it shares no code with what it judges.
+
+part proofs/fraction
+
+import big { is_rounded_quotient, power }
+
+// It needn't be in lowest terms. Everything here is for a `below` that's more than zero.
+pub spec data Fraction { above: Int, below: Int }
+
+pub spec fn Fraction.equals(self, other: Fraction) -> Bool {
+  @above * other.below == other.above * @below
+}
+
+pub spec fn Fraction.abs(self) -> Fraction {
+  Fraction { above: max(@above, -@above), below: @below }
+}
+
+// Returns the fraction divided by 10^place. `power` is 1 for a negative exponent.
+pub spec fn Fraction.in_units(self, place: Int) -> Fraction {
+  Fraction { above: @above * power(10, -place), below: @below * power(10, place) }
+}
+
+// Returns -1, 0 or 1 as the fraction is less than, equal to or more than units × 10^place.
+pub spec fn Fraction.versus(self, units: Int, place: Int) -> Int {
+  opaque
+
+  claim -1 <= result <= 1
+
+  excess = @in_units(place).above - units * @in_units(place).below
+  if excess < 0 { -1 } else if excess > 0 { 1 } else { 0 }
+}
+
+// Returns true if the first digit that isn't zero is in that place.
+pub spec fn Fraction.leads_at(self, place: Int) -> Bool {
+  @abs().versus(1, place) >= 0 and @abs().versus(1, place + 1) < 0
+}
+
+// Returns true if units × 10^place is the nearest such number, or the even one of two.
+pub spec fn Fraction.rounds_to(self, units: Int, place: Int) -> Bool {
+  is_rounded_quotient(units, @in_units(place).above, @in_units(place).below, :half_even)
+}
+
+// Returns true if rounding to that place leaves more than `count` digits. For a count of 2 in the
+// ones place that starts at 99.5, and for a count of 0, just past 0.5.
+pub spec fn Fraction.overflows(self, count: Int, place: Int) -> Bool {
+  @abs().versus(10 * power(10, count) - 5, place - 1) >= if count > 0 { 0 } else { 1 }
+}
+
+// Returns true if that's the finest place at which the fraction shows no more than `count` digits.
+pub spec fn Fraction.is_last_place(self, count: Int, place: Int) -> Bool {
+  not @overflows(count, place) and @overflows(count, place - 1)
+}

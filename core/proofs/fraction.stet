@@ -1,0 +1,195 @@
+// Lemmas about fractions. Most turn a fact into comparisons by `versus`, which can then be moved
+// to a common place, so that little is left to multiply.
+
+part of fraction
+
+pub proof fn Fraction.one_place_finer(self, units: Int, place: Int) {
+  claim @versus(10 * units, place - 1) == @versus(units, place)
+
+  (fine, coarse) = (@in_units(place - 1), @in_units(place))
+  if place > 0 {
+    prove power(10, place) == 10 * power(10, place - 1)
+    prove fine.above == coarse.above and 10 * fine.below == coarse.below
+    prove units * coarse.below == 10 * units * fine.below
+  } else {
+    prove power(10, 1 - place) == 10 * power(10, -place)
+    prove fine.above == 10 * coarse.above and fine.below == coarse.below
+  }
+}
+
+pub proof fn Fraction.finer_by(self, steps: Int, units: Int, place: Int) {
+  require steps >= 0
+  decreases steps
+  claim @versus(units * power(10, steps), place - steps) == @versus(units, place)
+
+  if steps > 0 {
+    @finer_by(steps - 1, units, place)
+    @one_place_finer(units * power(10, steps - 1), place - steps + 1)
+    prove units * power(10, steps) == 10 * (units * power(10, steps - 1))
+  }
+}
+
+pub proof fn Fraction.is_ordered(self, low: Int, high: Int, place: Int) {
+  require @below > 0
+  claim if low <= high { @versus(low, place) >= @versus(high, place) }
+  claim if low < high { @versus(low, place) > 0 or @versus(high, place) < 0 }
+
+  prove @in_units(place).below > 0
+}
+
+// Rounding goes by the two halfway points on either side.
+pub proof fn Fraction.rounding_by_halves(self, units: Int, place: Int) {
+  require @below > 0
+  claim @rounds_to(units, place)
+    == (@versus(10 * units - 5, place - 1) >= (if units % 2 == 0 { 0 } else { 1 })
+      and @versus(10 * units + 5, place - 1) <= if units % 2 == 0 { 0 } else { -1 })
+
+  (fine, coarse) = (@in_units(place - 1), @in_units(place))
+  prove coarse.below > 0
+  if place > 0 {
+    prove power(10, place) == 10 * power(10, place - 1)
+    prove fine.above == coarse.above and 10 * fine.below == coarse.below
+    prove units * coarse.below == 10 * units * fine.below
+  } else {
+    prove power(10, 1 - place) == 10 * power(10, -place)
+    prove fine.above == 10 * coarse.above and fine.below == coarse.below
+  }
+}
+
+pub proof fn Fraction.rounding_ignores_sign(self, units: Int, place: Int) {
+  require @below > 0
+  claim @rounds_to(units, place) == @abs().rounds_to(if @above < 0 { -units } else { units }, place)
+  claim if @rounds_to(units, place) { (units <= 0 or @above > 0) and (units >= 0 or @above < 0) }
+
+  scaled = @in_units(place)
+  prove scaled.below > 0
+  prove (scaled.above < 0) == (@above < 0) and (scaled.above > 0) == (@above > 0)
+  prove @abs().in_units(place).above == max(scaled.above, -scaled.above)
+}
+
+// `overflows` says what it's meant to, of the number that rounding gives.
+pub proof fn Fraction.overflow_by_rounding(self, units: Int, count: Int, place: Int) {
+  require @below > 0, @rounds_to(units, place)
+  claim @overflows(count, place) == (max(units, -units) >= power(10, count))
+
+  (size, limit) = (max(units, -units), power(10, count))
+  prove if count > 0 { limit == 10 * power(10, count - 1) } else { limit == 1 }
+  @rounding_ignores_sign(units, place)
+  @abs().rounding_by_halves(size, place)
+  @abs().is_ordered(10 * limit - 5, 10 * size - 5, place - 1)
+  @abs().is_ordered(10 * size + 5, 10 * limit - 5, place - 1)
+}
+
+// A number that's rounded `count` digits from its start has that many, unless it carries.
+pub proof fn Fraction.rounding_from_lead(self, units: Int, count: Int, place: Int) {
+  require @below > 0, count > 0, @leads_at(place + count - 1), @rounds_to(units, place)
+  claim power(10, count - 1) <= max(units, -units) <= power(10, count)
+  claim if max(units, -units) < power(10, count) {
+    @is_last_place(count, place)
+  } else {
+    @is_last_place(count, place + 1)
+      and @rounds_to(
+        if units < 0 { -power(10, count - 1) } else { power(10, count - 1) },
+        place + 1,
+      )
+  }
+
+  (x, size, least) = (@abs(), max(units, -units), power(10, count - 1))
+  prove power(10, count) == 10 * least and power(10, count + 1) == 100 * least
+  @rounding_ignores_sign(units, place)
+  @overflow_by_rounding(units, count, place)
+  x.rounding_by_halves(size, place)
+  x.finer_by(count, 1, place + count - 1)
+  x.finer_by(count + 1, 1, place + count)
+  x.is_ordered(10 * size + 5, 10 * least, place - 1)
+  x.is_ordered(100 * least, 10 * size - 5, place - 1)
+  prove least <= size <= 10 * least
+  if size < 10 * least {
+    x.one_place_finer(10 * least, place - 1)
+    x.is_ordered(100 * least - 5, 100 * least, place - 2)
+  } else {
+    x.one_place_finer(10 * least - 5, place)
+    x.one_place_finer(10 * least + 5, place)
+    x.is_ordered(100 * least - 50, 100 * least - 5, place - 1)
+    x.is_ordered(100 * least, 100 * least + 50, place - 1)
+    x.rounding_by_halves(least, place + 1)
+    rounded = if units < 0 { -least } else { least }
+    @rounding_ignores_sign(rounded, place + 1)
+    @overflow_by_rounding(rounded, count, place + 1)
+  }
+}
+
+pub proof fn powers_grow(low: Int, high: Int) {
+  require low <= high
+  decreases high - low
+  claim power(10, low) <= power(10, high)
+
+  if low < high { powers_grow(low, high - 1) }
+}
+
+pub proof fn size_of_decimal(number: Int) {
+  require number > 0
+  decreases number
+  claim power(10, decimal(number).size - 1) <= number < power(10, decimal(number).size)
+
+  if number >= 10 { size_of_decimal(number / 10) }
+}
+
+// The lengths of a fraction's halves leave two places where it could begin.
+pub proof fn Fraction.lead_from_lengths(self, highest: Int) {
+  require @below > 0, @above != 0
+  require highest == decimal(@abs().above).size - decimal(@below).size
+  claim @abs().versus(1, highest - 1) >= 0 and @abs().versus(1, highest + 1) < 0
+
+  (a, b) = (decimal(@abs().above).size, decimal(@below).size)
+  size_of_decimal(@abs().above)
+  size_of_decimal(@below)
+  @abs().against_powers(a, b - 1)
+  @abs().against_powers(a - 1, b)
+}
+
+proof fn Fraction.against_powers(self, a: Int, b: Int) {
+  require a >= 0, b >= 0
+  claim if @above < power(10, a) and @below >= power(10, b) { @versus(1, a - b) < 0 }
+  claim if @above >= power(10, a) and @below <= power(10, b) { @versus(1, a - b) >= 0 }
+
+  if a >= b { big.exponents_add(10, b, a - b) } else { big.exponents_add(10, a, b - a) }
+}
+
+pub proof fn Fraction.truncating_to_zero(self, units: Int, place: Int) {
+  require @below > 0
+  require is_rounded_quotient(units, @in_units(place).above, @in_units(place).below, :down)
+  claim (units == 0) == (@abs().versus(1, place) < 0)
+
+  scaled = @in_units(place)
+  prove scaled.below > 0
+  prove @abs().in_units(place).above == max(scaled.above, -scaled.above)
+}
+
+// A number has more than `count` digits just when it reaches 10^count.
+pub proof fn length_against_power(number: Int, count: Int) {
+  require number > 0, count >= 0
+  claim (decimal(number).size > count) == (number >= power(10, count))
+
+  size = decimal(number).size
+  size_of_decimal(number)
+  if size > count { powers_grow(count, size - 1) } else { powers_grow(size, count) }
+}
+
+pub proof fn leading_digits(number: Int, count: Int) {
+  require count > 0, power(10, count - 1) <= number <= power(10, count)
+  claim decimal(number).size == if number < power(10, count) { count } else { count + 1 }
+  claim value_of_digits(decimal(number)[..count], 10)
+    == if number < power(10, count) { number } else { power(10, count - 1) }
+
+  prove power(10, count) == 10 * power(10, count - 1)
+    and power(10, count + 1) == 10 * power(10, count)
+
+  length_against_power(number, count - 1)
+  length_against_power(number, count)
+  length_against_power(number, count + 1)
+  decimal_back(number)
+  decimal_back(number / 10)
+  prove decimal(number)[..count]
+    == decimal(if number < power(10, count) { number } else { number / 10 })
+}
