@@ -1,5 +1,7 @@
 // A decimal number as it's written, and the conventions that say which of its zeros count.
 
+part proofs/numeral
+
 import decimal
 import ./problem { Problem, max_place }
 
@@ -26,6 +28,8 @@ pub fn Numeral.new(is_negative: Bool, digits: Str, place: Int) -> Numeral fails 
 
 // Leading zeros never count, and trailing zeros count only if there's a decimal point.
 pub fn Numeral.parse(text: Str) -> Numeral fails Problem {
+  claim never panics
+
   written = decimal.split(text.trim()) else fail :not_a_number(text)
   all_digits = written.digits()
   digits = all_digits[all_digits.skip(0, "0")..]
@@ -43,6 +47,13 @@ pub fn Numeral.unit(self) -> Numeral { Numeral { is_negative: false, digits: "1"
 // Falls back on scientific form where zeros that count would run into zeros that only fill places,
 // as in 1200 to three digits, since a reader couldn't tell them apart.
 pub fn Numeral.plain(self) -> Text {
+  claim Numeral.parse(result) == self by {
+    digits_are_characters(@digits.bytes)
+    @plain_reads_back(result)
+  }
+
+  claim not result.has(')')  // So it's never taken for an exact number.
+
   ends_in_zero = @digits.ends_with("0")
   if @place > 0 and (ends_in_zero or @digits.is_empty()) { return @scientific() }
   if @place == 0 and ends_in_zero { return "{@sign()}{@digits}." }
@@ -56,6 +67,9 @@ pub fn Numeral.plain(self) -> Text {
 }
 
 pub fn Numeral.scientific(self) -> Text {
+  claim Numeral.parse(result) == self by { @scientific_reads_back(result) }
+  claim not result.has(')')
+
   if @digits.size <= 1 { return "{@sign()}{@digits.pad_start(1, '0')}e{@place}" }
   "{@sign()}{@digits[..1]}.{@digits[1..]}e{@place + @digits.size - 1}"
 }
