@@ -40,10 +40,12 @@ spec fn is_to_blame(term: Figure, sum: Figure) -> Bool {
   sum.limited_by() == term.limited_by() and sum.last_place() == term.last_place()
 }
 
-// However many times a reading's units are converted, it loses no digit, and gains none.
+// However many times a reading's units are converted, it loses no digit, and gains none. Nor does
+// a cancelled difference come to look like a reading of zero.
 pub fn convert(reading: Figure, factors: [Figure]) -> Figure {
   require factors.all(factor => factor.is_exact() and not factor.is_zero())
   claim if succeeds { result.significant_digits() == reading.significant_digits() }
+  claim if succeeds { result.is_cancelled() == reading.is_cancelled() }
 
   var converted = reading
   for factor in factors { converted = converted.mul(factor) }

@@ -72,6 +72,7 @@ pub fn Figure.is_cancelled(self) -> Bool {
 // Changes the sign, and nothing else.
 pub fn Figure.neg(self) -> Figure {
   claim result.has_place_of(self) and result.has_digits_of(self)
+  claim result.is_cancelled() == @is_cancelled()
 
   match @kind {
     :exact(number) => Figure { kind: :exact(number.neg()) }
@@ -82,6 +83,9 @@ pub fn Figure.neg(self) -> Figure {
 // A sum keeps the coarsest decimal place of its measured terms.
 pub fn Figure.add(self, other: Figure) -> Figure fails Problem {
   claim if succeeds { result.has_coarsest_place_of(self, other) }
+  claim if succeeds {
+    result.is_cancelled_by(self, other, @sign() * other.sign() < 0)
+  }
 
   limit = match (@kind, other.kind) {
     (:exact(a), :exact(b)) => return Figure { kind: :exact(a.add(b)) }
@@ -97,6 +101,10 @@ pub fn Figure.add(self, other: Figure) -> Figure fails Problem {
 // A difference keeps the coarsest decimal place too, even if no significant digit is left.
 pub fn Figure.sub(self, other: Figure) -> Figure fails Problem {
   claim if succeeds { result.has_coarsest_place_of(self, other) }
+  claim if succeeds {
+    result.is_cancelled_by(self, other, @sign() * other.sign() > 0)
+  }
+
   claim if succeeds and @sign() * other.sign() > 0 {
     result.is_cancelled() == (result.significant_digits() == 0)
   }
@@ -115,6 +123,8 @@ pub fn Figure.mul(self, other: Figure) -> Figure fails Problem {
     }
   }
 
+  claim if succeeds { result.is_cancelled_by(self, other, false) }
+
   @scale(:times, other)
 }
 
@@ -124,6 +134,8 @@ pub fn Figure.div(self, other: Figure) -> Figure fails Problem {
   claim if succeeds {
     if @is_exact_zero() { result.is_exact_zero() } else { result.has_fewest_digits_of(self, other) }
   }
+
+  claim if succeeds { result.is_cancelled_by(self, other, false) }
 
   if other.is_zero() { fail :division_by_zero }
   @scale(:over, other)
@@ -135,6 +147,8 @@ pub fn Figure.pow(self, exponent: Int) -> Figure fails Problem {
     if exponent == 0 { result.is_exact() } else { result.has_digits_of(self) }
   }
 
+  claim if succeeds and exponent != 0 { result.is_cancelled() == @is_cancelled() }
+
   var square = if exponent < 0 { count(1).div(self) } else { self }
   var power = count(1), remaining = exponent
   while remaining != 0 {
@@ -142,6 +156,8 @@ pub fn Figure.pow(self, exponent: Int) -> Figure fails Problem {
     invariant power.has_digits_of(self) or (power.is_exact() and not power.is_exact_zero())
     invariant power.has_digits_of(self) or remaining != 0 or exponent == 0
     invariant if exponent == 0 { remaining == 0 and power.is_exact() }
+    invariant square.is_cancelled() == @is_cancelled()
+    invariant power.is_exact() or power.is_cancelled() == @is_cancelled()
     decreases max(remaining, -remaining)
 
     if remaining % 2 != 0 { power = power.mul(square) }
@@ -155,7 +171,9 @@ pub fn Figure.pow(self, exponent: Int) -> Figure fails Problem {
 // A root keeps the significant digits of its base. For x to the power 1.4, write
 // `x.root(5).pow(7)`.
 pub fn Figure.root(self, degree: Degree) -> Figure fails Problem {
-  claim if succeeds { result.has_digits_of(self) }
+  claim if succeeds {
+    result.has_digits_of(self) and result.is_cancelled() == @is_cancelled()
+  }
 
   match @kind {
     :exact(number) => Figure { kind: :exact(number.root(degree)) }
@@ -291,4 +309,11 @@ spec fn Figure.is_no_finer_than(self, term: Figure) -> Bool {
 spec fn Figure.is_no_longer_than(self, factor: Figure) -> Bool {
   limit = factor.significant_digits() else return true
   @significant_digits() is some(digits) and digits <= limit
+}
+
+// A result is cancelled just when it has no significant digits, and either this step subtracted or
+// an operand was cancelled already.
+spec fn Figure.is_cancelled_by(self, a: Figure, b: Figure, subtracts: Bool) -> Bool {
+  @is_cancelled()
+    == (@significant_digits() == 0 and (subtracts or a.is_cancelled() or b.is_cancelled()))
 }

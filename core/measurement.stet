@@ -18,6 +18,7 @@ pub type Measurement {
   // working from the place instead would lose up to a place with each factor.
   bound: Ratio? = none,
 }
+  claim not @is_cancelled or @shown.digits.is_empty()
 
 pub fn Measurement.parse(text: Str, source: Str) -> Measurement {
   shown = Numeral.parse(text)
