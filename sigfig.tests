@@ -168,6 +168,15 @@ test "a zero's place is rounded once too" {
   expect measured("0.00").mul(count(3)).mul(count(2)).div(count(6)).plain() == "0.00"
 }
 
+test "a cut doesn't leave a zero with guard digits that would print as something else" {
+  // This is a hair under 0.05, which is the most that 0.0 can be.
+  difference = measured("1.0").add(exact("0.05")).sub(exact("1e-60")).sub(count(1))
+  factor = count(each(3..30))
+  product = difference.div(factor).mul(factor)
+  expect product.is_zero() and product.add(count(0)).plain() == product.plain()
+  expect difference.div(count(-6)).mul(count(6)).add(count(0)).plain() == "0.0"
+}
+
 test "nothing can be divided by a number that may be zero" {
   divisor = each(count(0), measured("0.0"), measured("1.04").sub(measured("1.0")))
   expect each(count(0), count(1), measured("2.5")).div(divisor) fails :division_by_zero

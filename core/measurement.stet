@@ -54,7 +54,8 @@ pub fn Measurement.near_zero(
   place = if bound.units(leading, :up).sub_int(5).sign() <= 0 { leading + 1 } else { leading + 2 }
   shown = Numeral(false, "", place)
   Measurement {
-    value: trimmed(value, place),
+    // An earlier cut can leave the value just past its bound, where it might not round to zero.
+    value: trimmed(value.within(bound), place),
     shown,
     source,
     is_cancelled,

@@ -33,6 +33,13 @@ pub fn Ratio.neg(self) -> Ratio { Ratio { ..self, numerator: @numerator.neg() } 
 
 pub fn Ratio.abs(self) -> Ratio { Ratio { ..copy self, numerator: @numerator.abs() } }
 
+// Returns the number, or if it's further from zero than `limit` is, the nearest one that isn't.
+pub fn Ratio.within(self, limit: Ratio) -> Ratio {
+  size = @numerator.abs().mul(limit.denominator)
+  if size.compare(limit.numerator.abs().mul(@denominator)) <= 0 { return self }
+  if @sign() < 0 { limit.abs().neg() } else { limit.abs() }
+}
+
 pub fn Ratio.add(self, other: Ratio) -> Ratio {
   claim result.equals(@above() * other.below() + other.above() * @below(), @below() * other.below())
 
