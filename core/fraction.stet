@@ -12,8 +12,14 @@ pub spec fn Fraction.equals(self, other: Fraction) -> Bool {
   @above * other.below == other.above * @below
 }
 
+pub spec fn Fraction.neg(self) -> Fraction { Fraction { above: -@above, below: @below } }
+
 pub spec fn Fraction.abs(self) -> Fraction {
   Fraction { above: max(@above, -@above), below: @below }
+}
+
+pub spec fn Fraction.is_within(self, limit: Fraction) -> Bool {
+  @abs().above * limit.below <= limit.abs().above * @below
 }
 
 // Returns the fraction divided by 10^place. `power` is 1 for a negative exponent.
@@ -34,6 +40,17 @@ pub spec fn Fraction.versus(self, units: Int, place: Int) -> Int {
 // Returns true if the first digit that isn't zero is in that place.
 pub spec fn Fraction.leads_at(self, place: Int) -> Bool {
   @abs().versus(1, place) >= 0 and @abs().versus(1, place + 1) < 0
+}
+
+// Returns true if the two are equal, or have the same digits down to that place and both have more.
+pub spec fn Fraction.agrees_with(self, other: Fraction, place: Int) -> Bool {
+  scaled = other.in_units(place)
+  units = scaled.above.floor_div(max(scaled.below, 1))
+  @equals(other) or (@is_just_past(units, place) and other.is_just_past(units, place))
+}
+
+pub spec fn Fraction.is_just_past(self, units: Int, place: Int) -> Bool {
+  @versus(units, place) > 0 and @versus(units + 1, place) < 0
 }
 
 // Returns true if units × 10^place is the nearest such number, or the even one of two.

@@ -1,6 +1,7 @@
 // A value that's known only to some decimal place.
 
 import big { Integer }
+import ./fraction { powers_grow }
 import ./numeral { Numeral }
 import ./problem { Problem }
 import ./ratio { Ratio }
@@ -18,11 +19,14 @@ pub type Measurement {
   // working from the place instead would lose up to a place with each factor.
   bound: Ratio? = none,
 }
+  claim @value.fraction().rounds_to(@shown.units(), @shown.place)
   claim not @is_cancelled or @shown.digits.is_empty()
 
 pub fn Measurement.parse(text: Str, source: Str) -> Measurement {
   shown = Numeral.parse(text)
-  Measurement { value: Ratio.from_numeral(shown), shown, source }
+  value = Ratio.from_numeral(shown)
+  proof value.fraction().rounds_to_itself(shown.units(), shown.place)
+  Measurement { value, shown, source }
 }
 
 // `is_subtraction` says whether cancellation is to blame if the value has no digits at that place.
@@ -34,12 +38,12 @@ pub fn Measurement.to_place(
 ) -> Measurement {
   shown = value.round_to_place(place)
   is_cancelled = is_subtraction and shown.digits.is_empty()
-  Measurement { value: trimmed(value, place), shown, source, is_cancelled }
+  Measurement { value: trimmed(value, shown), shown, source, is_cancelled }
 }
 
 pub fn Measurement.to_digits(value: Ratio, digits: Int, source: Str) -> Measurement {
   shown = value.round_to_digits(digits)
-  Measurement { value: trimmed(value, shown.place), shown, source }
+  Measurement { value: trimmed(value, shown), shown, source }
 }
 
 // Returns a value that can't be told from zero, and is no further from it than `bound`. It's known
@@ -50,24 +54,38 @@ pub fn Measurement.near_zero(
   source: Str,
   is_cancelled: Bool,
 ) -> Measurement {
+  require bound.sign() > 0
+
   leading = bound.leading_place()
-  place = if bound.units(leading, :up).sub_int(5).sign() <= 0 { leading + 1 } else { leading + 2 }
+  first_digit = bound.units(leading, :up)
+  place = if first_digit.sub_int(5).sign() <= 0 { leading + 1 } else { leading + 2 }
+  proof bound.fraction().vanishing_place(first_digit.value(), leading)
   shown = Numeral(false, "", place)
+
+  // An earlier cut can leave the value just past its bound, where it might not round to zero.
+  held = value.within(bound)
+  proof held.fraction().smaller_rounds_to_zero(bound.fraction(), place)
   Measurement {
-    // An earlier cut can leave the value just past its bound, where it might not round to zero.
-    value: trimmed(value.within(bound), place),
+    value: trimmed(held, shown),
     shown,
     source,
     is_cancelled,
-    bound: trimmed(bound, place),
+    bound: trimmed(bound, shown),
   }
 }
 
 // A value stays exact until its denominator is longer than its guard digits would be. Left alone,
 // it could double in length with each product.
-fn trimmed(value: Ratio, place: Int) -> Ratio {
-  is_short = value.denominator_is_within(guard_digits + max(-place, 0))
-  if is_short { value } else { value.cut_at(place - guard_digits) }
+fn trimmed(value: Ratio, shown: Numeral) -> Ratio {
+  claim result.stands_for(value, shown.place) by { powers_grow(50, 50 + max(-shown.place, 0)) }
+  claim result.fraction().rounds_to(shown.units(), shown.place)
+      == value.fraction().rounds_to(shown.units(), shown.place) by {
+    result.fraction()
+      .rounds_like(value.fraction(), shown.place - guard_digits, shown.units(), shown.place)
+  }
+
+  is_short = value.denominator_is_within(guard_digits + max(-shown.place, 0))
+  if is_short { value } else { value.cut_at(shown.place - guard_digits) }
 }
 
 pub fn Measurement.digits(self) -> Size { @shown.digits.size }
@@ -81,6 +99,7 @@ pub fn Measurement.magnitude(self) -> Ratio {
 }
 
 pub fn Measurement.neg(self) -> Measurement {
+  proof @value.fraction().negative_rounds_alike(@shown.units(), @shown.place)
   Measurement { ..self, value: @value.neg(), shown: @shown.neg() }
 }
 

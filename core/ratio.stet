@@ -16,6 +16,8 @@ pub fn Ratio.from_int(number: Int) -> Ratio {
 }
 
 pub fn Ratio.from_numeral(numeral: Numeral) -> Ratio {
+  claim result.fraction().versus(numeral.units(), numeral.place) == 0
+
   if numeral.digits.is_empty() { return Ratio.from_int(0) }
   units =
     Nat.parse_decimal(numeral.digits, numeral.digits.size) else panic("a numeral has only digits")
@@ -24,6 +26,8 @@ pub fn Ratio.from_numeral(numeral: Numeral) -> Ratio {
 
 // Returns units × 10^place.
 pub fn Ratio.from_units(units: Integer, place: Int) -> Ratio {
+  claim result.fraction().versus(units.value(), place) == 0
+
   reduced(units.mul(power_of_ten(max(place, 0))), power_of_ten(max(-place, 0)))
 }
 
@@ -35,6 +39,9 @@ pub fn Ratio.abs(self) -> Ratio { Ratio { ..copy self, numerator: @numerator.abs
 
 // Returns the number, or if it's further from zero than `limit` is, the nearest one that isn't.
 pub fn Ratio.within(self, limit: Ratio) -> Ratio {
+  claim result.fraction().is_within(limit.fraction())
+  claim if @fraction().is_within(limit.fraction()) { result == self }
+
   size = @numerator.abs().mul(limit.denominator)
   if size.compare(limit.numerator.abs().mul(@denominator)) <= 0 { return self }
   if @sign() < 0 { limit.abs().neg() } else { limit.abs() }
@@ -97,9 +104,13 @@ pub fn Ratio.units(self, place: Int, rounding: Round) -> Integer {
   spec scaled = @fraction().in_units(place)
   claim is_rounded_quotient(result.value(), scaled.above, scaled.below, rounding)
 
-  dividend = @numerator.mul(power_of_ten(max(-place, 0)))
-  divisor = @denominator.mul(power_of_ten(max(place, 0)))
+  (dividend, divisor) = @in_units(place)
   dividend.div_rounded(divisor, rounding) else panic("a denominator is never zero")
+}
+
+// Returns both halves of the number divided by 10^place.
+fn Ratio.in_units(self, place: Int) -> (Integer, Integer) {
+  (@numerator.mul(power_of_ten(max(-place, 0))), @denominator.mul(power_of_ten(max(place, 0))))
 }
 
 // Returns the place of the first digit that isn't zero.
@@ -135,10 +146,19 @@ pub fn Ratio.denominator_is_within(self, places: Size) -> Bool {
   @denominator.compare(power_of_ten(places)) <= 0
 }
 
-// Replaces the digits beyond a place, which mustn't all be zeros, with a single 5. Dropping them or
+// Replaces the digits beyond a place, unless they're all zeros, with a single 5. Dropping them or
 // rounding them could put the number on a tie, and so change how it's rounded later.
 pub fn Ratio.cut_at(self, place: Int) -> Ratio {
-  Ratio.from_units(@units(place, :floor).mul_int(10).add_int(5), place - 1)
+  claim result.fraction().agrees_with(@fraction(), place)
+
+  (dividend, divisor) = @in_units(place)
+  kept = dividend.div_rem_floor(divisor) else panic("a denominator is never zero")
+  if kept.remainder.is_zero() { return self }
+
+  cut = Ratio.from_units(kept.quotient.mul_int(10).add_int(5), place - 1)
+  proof cut.fraction()
+    .agrees_when_cut(@fraction(), kept.quotient.value(), kept.remainder.value(), place)
+  cut
 }
 
 // Rounds to the nearest multiple of 10^place. A tie goes to the even one.
@@ -198,3 +218,11 @@ spec fn Ratio.below(self) -> Int { @denominator.value() }
 spec fn Ratio.equals(self, above: Int, below: Int) -> Bool { @above() * below == above * @below() }
 
 pub spec fn Ratio.fraction(self) -> Fraction { Fraction { above: @above(), below: @below() } }
+
+// Returns true if this is the original number, or else that one's denominator has over 50 digits,
+// and the two agree for 50 digits beyond the place. README.md gives that count.
+pub spec fn Ratio.stands_for(self, original: Ratio, place: Int) -> Bool {
+  self == original
+    or (original.below() > power(10, 50)
+      and @fraction().agrees_with(original.fraction(), place - 50))
+}

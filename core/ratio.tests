@@ -42,8 +42,12 @@ test "rounding to a count of digits keeps that count through a carry" {
   expect ratio(text).round_to_digits(2).plain() == rounded
 }
 
+test "cutting a number that ends in time leaves it alone" {
+  expect ratio("0.25").cut_at(-2) == ratio("0.25") and ratio("0.25").cut_at(-1) == ratio("0.25")
+  expect ratio("-0.201").cut_at(-1) == ratio("-0.25")
+}
+
 test "cutting a number doesn't change how it rounds" (numerator: i32, denominator: u16) {
   number = fraction(numerator, Int(denominator) + 1)
-  if number.units(-2, :floor) == number.units(-2, :ceiling) { return }
   expect number.cut_at(-2).round_to_place(-1) == number.round_to_place(-1)
 }

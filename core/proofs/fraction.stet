@@ -193,3 +193,110 @@ pub proof fn leading_digits(number: Int, count: Int) {
   prove decimal(number)[..count]
     == decimal(if number < power(10, count) { number } else { number / 10 })
 }
+
+pub proof fn Fraction.equals_compare_alike(self, other: Fraction, units: Int, place: Int) {
+  require @below > 0, other.below > 0, @equals(other)
+  claim @versus(units, place) == other.versus(units, place)
+
+  (up, down) = (power(10, -place), power(10, place))
+  (mine, theirs) =
+    (@above * up - units * (@below * down), other.above * up - units * (other.below * down))
+  big.multiply_both_sides(up, @above * other.below, other.above * @below)
+  prove mine * other.below == theirs * @below
+  prove (mine < 0) == (theirs < 0) and (mine > 0) == (theirs > 0)
+}
+
+// Numbers that agree beyond a place round alike at that place, even next to a tie.
+pub proof fn Fraction.rounds_like(self, other: Fraction, cut: Int, units: Int, place: Int) {
+  require @below > 0, other.below > 0, cut < place, @agrees_with(other, cut)
+  claim @rounds_to(units, place) == other.rounds_to(units, place)
+
+  @rounding_by_halves(units, place)
+  other.rounding_by_halves(units, place)
+  @compares_like(other, cut, 10 * units - 5, place - 1)
+  @compares_like(other, cut, 10 * units + 5, place - 1)
+}
+
+proof fn Fraction.compares_like(self, other: Fraction, cut: Int, units: Int, place: Int) {
+  require @below > 0, other.below > 0, cut <= place, @agrees_with(other, cut)
+  claim @versus(units, place) == other.versus(units, place)
+
+  if @equals(other) {
+    @equals_compare_alike(other, units, place)
+  } else {
+    floor = other.in_units(cut).above.floor_div(max(other.in_units(cut).below, 1))
+    mark = units * power(10, place - cut)
+    @finer_by(place - cut, units, place)
+    other.finer_by(place - cut, units, place)
+    @is_ordered(mark, floor, cut)
+    @is_ordered(floor + 1, mark, cut)
+    other.is_ordered(mark, floor, cut)
+    other.is_ordered(floor + 1, mark, cut)
+  }
+}
+
+// A 5 after the digits that are kept stands for any digits that aren't all zeros.
+pub proof fn Fraction.agrees_when_cut(self, other: Fraction, units: Int, rest: Int, place: Int) {
+  require @below > 0, other.below > 0, @versus(10 * units + 5, place - 1) == 0
+  require 0 < rest < other.in_units(place).below
+  require other.in_units(place).above == units * other.in_units(place).below + rest
+  claim @agrees_with(other, place)
+
+  prove other.in_units(place).above.floor_div(other.in_units(place).below) == units
+  prove other.is_just_past(units, place)
+
+  @one_place_finer(units, place)
+  @one_place_finer(units + 1, place)
+  @is_ordered(10 * units, 10 * units + 5, place - 1)
+  @is_ordered(10 * units + 5, 10 * units + 10, place - 1)
+}
+
+pub proof fn Fraction.rounds_to_itself(self, units: Int, place: Int) {
+  require @below > 0, @versus(units, place) == 0
+  claim @rounds_to(units, place)
+
+  prove @in_units(place).below > 0
+}
+
+pub proof fn Fraction.negative_rounds_alike(self, units: Int, place: Int) {
+  require @below > 0, @rounds_to(units, place)
+  claim @neg().rounds_to(-units, place)
+
+  prove @neg().in_units(place).above == -@in_units(place).above
+}
+
+pub proof fn Fraction.smaller_compares_lower(self, limit: Fraction, units: Int, place: Int) {
+  require @below > 0, limit.below > 0, @is_within(limit)
+  claim @abs().versus(units, place) <= limit.abs().versus(units, place)
+
+  (up, down) = (power(10, -place), power(10, place))
+  (a, b) = (@abs().above, limit.abs().above)
+  (mine, theirs) = (a * up - units * (@below * down), b * up - units * (limit.below * down))
+  prove up * (a * limit.below) <= up * (b * @below)
+  prove mine * limit.below <= theirs * @below
+  prove (theirs >= 0 or mine < 0) and (theirs > 0 or mine <= 0)
+}
+
+pub proof fn Fraction.smaller_rounds_to_zero(self, limit: Fraction, place: Int) {
+  require @below > 0, limit.below > 0, @is_within(limit), not limit.overflows(0, place)
+  claim @rounds_to(0, place)
+
+  @smaller_compares_lower(limit, 5, place - 1)
+  @rounding_ignores_sign(0, place)
+  @abs().rounding_by_halves(0, place)
+  prove @abs().in_units(place - 1).above >= 0 and @abs().in_units(place - 1).below > 0
+}
+
+// A number first rounds to zero one place above its start, or two if it's more than 5 there.
+pub proof fn Fraction.vanishing_place(self, units: Int, leading: Int) {
+  require @below > 0, @above > 0, @leads_at(leading)
+  require is_rounded_quotient(units, @in_units(leading).above, @in_units(leading).below, :up)
+  claim @is_last_place(0, if units <= 5 { leading + 1 } else { leading + 2 })
+
+  prove @in_units(leading).above > 0 and @in_units(leading).below > 0
+  prove (units <= 5) == (@versus(5, leading) <= 0)
+
+  @one_place_finer(1, leading)
+  @is_ordered(5, 10, leading - 1)
+  @is_ordered(1, 5, leading + 1)
+}
