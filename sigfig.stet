@@ -5,6 +5,7 @@ pub module
 
 import ./core/exact as exact_numbers { ExactNumber }
 import ./core/measurement { Measurement, guard_digits }
+import ./core/numeral { Numeral }
 import ./core/problem
 import ./core/ratio { Ratio }
 import ./core/whole_root
@@ -26,6 +27,11 @@ const exact_mark = "(exact)"
 // Reads a measurement, such as "2.50", "1200." or "6.02e23". The results that it limits will give
 // its name, or its text if it has none.
 pub fn measured(text: Str, name: Str? = none) -> Figure fails Problem {
+  claim succeeds == (Numeral.parse(text) succeeds)
+  claim if succeeds {
+    result.is_just(Numeral.parse(text)) and result.limited_by() == (name else text.trim())
+  }
+
   Figure { kind: :measured(Measurement.parse(text, name else text.trim())) }
 }
 
@@ -35,7 +41,11 @@ pub fn exact(text: Str) -> Figure fails Problem {
 }
 
 // Returns a count of things, which is exact.
-pub fn count(number: Int) -> Figure { Figure { kind: :exact(ExactNumber.from_int(number)) } }
+pub fn count(number: Int) -> Figure {
+  claim result.is_exact() and result.ratio() == Ratio.from_int(number)
+
+  Figure { kind: :exact(ExactNumber.from_int(number)) }
+}
 
 // Reads what `plain` or `scientific` printed. It's a measurement unless it ends in "(exact)".
 pub fn parse(text: Str, name: Str? = none) -> Figure fails Problem {
@@ -73,6 +83,7 @@ pub fn Figure.is_cancelled(self) -> Bool {
 pub fn Figure.neg(self) -> Figure {
   claim result.has_place_of(self) and result.has_digits_of(self)
   claim result.is_cancelled() == @is_cancelled()
+  claim if @ratio() is some(a) { result.ratio() == a.neg() }
 
   match @kind {
     :exact(number) => Figure { kind: :exact(number.neg()) }
@@ -85,6 +96,10 @@ pub fn Figure.add(self, other: Figure) -> Figure fails Problem {
   claim if succeeds { result.has_coarsest_place_of(self, other) }
   claim if succeeds {
     result.is_cancelled_by(self, other, @sign() * other.sign() < 0)
+  }
+
+  claim if succeeds and @ratio() is some(a) and other.ratio() is some(b) {
+    result.is_rounding_of(a.add(b))
   }
 
   limit = match (@kind, other.kind) {
@@ -109,6 +124,10 @@ pub fn Figure.sub(self, other: Figure) -> Figure fails Problem {
     result.is_cancelled() == (result.significant_digits() == 0)
   }
 
+  claim if succeeds and @ratio() is some(a) and other.ratio() is some(b) {
+    result.is_rounding_of(a.add(b.neg()))
+  }
+
   @add(other.neg())
 }
 
@@ -124,6 +143,9 @@ pub fn Figure.mul(self, other: Figure) -> Figure fails Problem {
   }
 
   claim if succeeds { result.is_cancelled_by(self, other, false) }
+  claim if succeeds and @ratio() is some(a) and other.ratio() is some(b) {
+    if not (@is_zero() or other.is_zero()) { result.is_product(a.mul(b)) }
+  }
 
   @scale(:times, other)
 }
@@ -136,6 +158,9 @@ pub fn Figure.div(self, other: Figure) -> Figure fails Problem {
   }
 
   claim if succeeds { result.is_cancelled_by(self, other, false) }
+  claim if succeeds and @ratio() is some(a) and other.ratio() is some(b) {
+    if not (@is_zero() or other.is_zero()) { result.is_product(a.mul(b.reciprocal())) }
+  }
 
   if other.is_zero() { fail :division_by_zero }
   @scale(:over, other)
@@ -187,6 +212,8 @@ pub fn Figure.sqrt(self) -> Figure fails Problem { @root(2) }
 // Prints as "0.0250", "1200" or "1200.". Where that would change the count of significant digits,
 // as for 1200 to three, it prints in scientific form.
 pub fn Figure.plain(self) -> Text {
+  claim if @kind is :measured(measurement) { Numeral.parse(result) == measurement.shown }
+
   match @kind {
     :exact(number) => "{number.plain()} {exact_mark}"
     :measured(measurement) => measurement.shown.plain()
@@ -195,6 +222,8 @@ pub fn Figure.plain(self) -> Text {
 
 // Prints as "2.50e-2".
 pub fn Figure.scientific(self) -> Text {
+  claim if @kind is :measured(measurement) { Numeral.parse(result) == measurement.shown }
+
   match @kind {
     :exact(number) => "{number.scientific()} {exact_mark}"
     :measured(measurement) => measurement.shown.scientific()
@@ -230,6 +259,20 @@ fn Scaling.apply(self, a: Ratio, b: Ratio) -> Ratio {
 }
 
 fn Figure.scale(self, scaling: Scaling, other: Figure) -> Figure {
+  proved require scaling is :times or not other.is_zero()
+
+  spec has_exact_zero = @is_exact_zero() or other.is_exact_zero()
+  claim if has_exact_zero { succeeds and result.is_exact_zero() }
+  claim if succeeds and not has_exact_zero { result.has_fewest_digits_of(self, other) }
+  claim if succeeds { result.is_cancelled_by(self, other, false) }
+  claim if succeeds and not has_exact_zero and @ratio() is some(a) and other.ratio() is some(b) {
+    if result.kind is :measured(zero) and zero.digits() == 0 {
+      zero.is_zero_for(scaling.apply(a, b), scaling.apply(@magnitude(), other.magnitude()))
+    } else {
+      result.is_product(scaling.apply(a, b))
+    }
+  }
+
   if @is_exact_zero() or other.is_exact_zero() { return count(0) }
 
   limit = match (@kind, other.kind) {
@@ -261,6 +304,8 @@ fn Figure.sign(self) -> Int {
 
 // Returns the unrounded value, for use in a sum that's known to this place.
 fn Figure.as_term(self, place: Int) -> Ratio {
+  claim if @ratio() is some(ratio) { succeeds and result == ratio }
+
   match @kind {
     :exact(number) => number.to_place(place - guard_digits)
     :measured(measurement) => measurement.value
@@ -269,6 +314,8 @@ fn Figure.as_term(self, place: Int) -> Ratio {
 
 // Returns the unrounded value, for use in a product that has this many digits.
 fn Figure.as_factor(self, digits: Size) -> Ratio {
+  claim if @ratio() is some(ratio) { succeeds and result == ratio }
+
   match @kind {
     :exact(number) => number.to_digits(digits + guard_digits)
     :measured(measurement) => measurement.value
@@ -276,6 +323,12 @@ fn Figure.as_factor(self, digits: Size) -> Ratio {
 }
 
 fn Figure.magnitude(self) -> Ratio {
+  claim if @significant_digits() != 0 and @ratio() is some(ratio) {
+    succeeds and result.fraction() == ratio.fraction().abs()
+  }
+
+  claim if @kind is :measured(measurement) { succeeds and result == measurement.magnitude() }
+
   match @kind {
     :exact(number) => number.to_digits(guard_digits).abs()
     :measured(measurement) => measurement.magnitude()
@@ -316,4 +369,35 @@ spec fn Figure.is_no_longer_than(self, factor: Figure) -> Bool {
 spec fn Figure.is_cancelled_by(self, a: Figure, b: Figure, subtracts: Bool) -> Bool {
   @is_cancelled()
     == (@significant_digits() == 0 and (subtracts or a.is_cancelled() or b.is_cancelled()))
+}
+
+// Returns the unrounded value, or none for an exact root, whose value is only tested.
+spec fn Figure.ratio(self) -> Ratio? {
+  match @kind {
+    :exact(number) => number.ratio()
+    :measured(measurement) => measurement.value
+  }
+}
+
+// A reading has no hidden digits, and hasn't been cancelled.
+spec fn Figure.is_just(self, numeral: Numeral) -> Bool {
+  :measured(reading) = @kind else return false
+  reading.shown == numeral
+    and reading.value.fraction().versus(numeral.units(), numeral.place) == 0
+    and not reading.is_cancelled
+}
+
+// A measured result shows the value rounded once, and an exact one is the value.
+spec fn Figure.is_rounding_of(self, value: Ratio) -> Bool {
+  if @kind is :measured(measurement) {
+    measurement.is_rounding_of(value)
+  } else {
+    @ratio() == value
+  }
+}
+
+// A product's last place follows from its value and its count of digits.
+spec fn Figure.is_product(self, value: Ratio) -> Bool {
+  @is_rounding_of(value)
+    and (@kind is not :measured(_) or (@kind is :measured(product) and product.ends_as(value)))
 }

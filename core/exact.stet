@@ -87,6 +87,10 @@ pub fn ExactNumber.add(self, other: ExactNumber) -> ExactNumber {
 }
 
 pub fn ExactNumber.mul(self, other: ExactNumber) -> ExactNumber {
+  claim if succeeds and @ratio() is some(a) and other.ratio() is some(b) {
+    result.ratio() == a.mul(b)
+  }
+
   degree = @degree / @degree.gcd(other.degree) * other.degree
   ExactNumber(
     @radicand.signed_pow(degree / @degree).mul(other.radicand.signed_pow(degree / other.degree)),
@@ -120,4 +124,9 @@ fn ExactNumber.numeral(self) -> Numeral? {
 fn ExactNumber.formula(self) -> Text {
   if @degree == 1 { return @radicand.text() }
   "{if @sign() < 0 { "-" } else { "" }}({@radicand.abs().text()})^(1/{@degree})"
+}
+
+// Returns the number as a fraction, or none if it's held as a root.
+pub spec fn ExactNumber.ratio(self) -> Ratio? {
+  if @degree == 1 { @radicand } else { none }
 }

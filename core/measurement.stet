@@ -23,6 +23,10 @@ pub type Measurement {
   claim not @is_cancelled or @shown.digits.is_empty()
 
 pub fn Measurement.parse(text: Str, source: Str) -> Measurement {
+  claim if succeeds {
+    result.value.fraction().versus(result.shown.units(), result.place()) == 0
+  }
+
   shown = Numeral.parse(text)
   value = Ratio.from_numeral(shown)
   proof value.fraction().rounds_to_itself(shown.units(), shown.place)
@@ -36,12 +40,23 @@ pub fn Measurement.to_place(
   source: Str,
   is_subtraction: Bool,
 ) -> Measurement {
+  claim if succeeds { result.is_rounding_of(value) }
+  claim if succeeds { result.place() == place and result.source == source }
+  claim if succeeds {
+    result.is_cancelled == (is_subtraction and result.digits() == 0)
+  }
+
   shown = value.round_to_place(place)
   is_cancelled = is_subtraction and shown.digits.is_empty()
   Measurement { value: trimmed(value, shown), shown, source, is_cancelled }
 }
 
 pub fn Measurement.to_digits(value: Ratio, digits: Int, source: Str) -> Measurement {
+  claim if succeeds { result.is_rounding_of(value) and result.ends_as(value) }
+  claim if succeeds {
+    result.digits() == digits and result.source == source and not result.is_cancelled
+  }
+
   shown = value.round_to_digits(digits)
   Measurement { value: trimmed(value, shown), shown, source }
 }
@@ -55,6 +70,10 @@ pub fn Measurement.near_zero(
   is_cancelled: Bool,
 ) -> Measurement {
   require bound.sign() > 0
+  claim if succeeds { result.is_zero_for(value, bound) }
+  claim if succeeds {
+    result.source == source and result.is_cancelled == is_cancelled
+  }
 
   leading = bound.leading_place()
   first_digit = bound.units(leading, :up)
@@ -94,6 +113,14 @@ pub fn Measurement.place(self) -> Int { @shown.place }
 
 // Returns how large the value is or, if it has no significant digits, how large it could be.
 pub fn Measurement.magnitude(self) -> Ratio {
+  claim if @digits() > 0 {
+    result.fraction() == @value.fraction().abs()
+  } else if @bound is some(bound) {
+    result == bound
+  } else {
+    result.fraction().versus(5, @place() - 1) == 0
+  }
+
   if @digits() > 0 { return @value.abs() }
   @bound else Ratio.from_units(Integer.from_int(5), @place() - 1)
 }
@@ -124,4 +151,23 @@ pub fn Measurement.precision(self) -> Text {
 
   reason = if @is_cancelled { "every significant digit cancelled" } else { "no significant digits" }
   "{reason}, known to the nearest {@shown.unit().plain()}"
+}
+
+// Returns true if it shows that value, rounded once, and keeps the value's guard digits.
+pub spec fn Measurement.is_rounding_of(self, value: Ratio) -> Bool {
+  value.fraction().rounds_to(@shown.units(), @place()) and @value.stands_for(value, @place())
+}
+
+// Returns true if its last place is the finest at which that value has no more digits than it has.
+pub spec fn Measurement.ends_as(self, value: Ratio) -> Bool {
+  value.fraction().is_last_place(@digits(), @place())
+}
+
+// Returns true if it's a zero that takes its place from the bound, and keeps that for the next
+// step.
+pub spec fn Measurement.is_zero_for(self, value: Ratio, bound: Ratio) -> Bool {
+  @digits() == 0
+    and @ends_as(bound)
+    and (@bound is some(kept) and kept.stands_for(bound, @place()))
+    and (not value.fraction().is_within(bound.fraction()) or @is_rounding_of(value))
 }

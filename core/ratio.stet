@@ -12,6 +12,8 @@ pub type Ratio { pub readonly numerator: Integer, pub readonly denominator: Inte
   claim @denominator.value() > 0
 
 pub fn Ratio.from_int(number: Int) -> Ratio {
+  claim result.equals(number, 1)
+
   Ratio { numerator: Integer.from_int(number), denominator: Integer.from_int(1) }
 }
 
@@ -31,11 +33,23 @@ pub fn Ratio.from_units(units: Integer, place: Int) -> Ratio {
   reduced(units.mul(power_of_ten(max(place, 0))), power_of_ten(max(-place, 0)))
 }
 
-pub fn Ratio.sign(self) -> Int { @numerator.sign() }
+pub fn Ratio.sign(self) -> Int {
+  claim result == if @above() < 0 { -1 } else if @above() > 0 { 1 } else { 0 }
 
-pub fn Ratio.neg(self) -> Ratio { Ratio { ..self, numerator: @numerator.neg() } }
+  @numerator.sign()
+}
 
-pub fn Ratio.abs(self) -> Ratio { Ratio { ..copy self, numerator: @numerator.abs() } }
+pub fn Ratio.neg(self) -> Ratio {
+  claim result.fraction() == @fraction().neg()
+
+  Ratio { ..self, numerator: @numerator.neg() }
+}
+
+pub fn Ratio.abs(self) -> Ratio {
+  claim result.fraction() == @fraction().abs()
+
+  Ratio { ..copy self, numerator: @numerator.abs() }
+}
 
 // Returns the number, or if it's further from zero than `limit` is, the nearest one that isn't.
 pub fn Ratio.within(self, limit: Ratio) -> Ratio {
@@ -61,6 +75,8 @@ pub fn Ratio.mul(self, other: Ratio) -> Ratio {
 }
 
 pub fn Ratio.reciprocal(self) -> Ratio {
+  claim if @above() == 0 { fails } else { succeeds and result.equals(@below(), @above()) }
+
   if @sign() == 0 { fail Problem.division_by_zero }
   Ratio { numerator: @denominator.mul_int(@sign()), denominator: @numerator.abs() }
 }
