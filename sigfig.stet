@@ -102,6 +102,10 @@ pub fn Figure.add(self, other: Figure) -> Figure fails Problem {
     result.is_rounding_of(a.add(b))
   }
 
+  claim if @ratio() is some(a) and other.ratio() is some(b) {
+    if is_sum_in_range(a.add(b), self, other) { succeeds } else { fails :out_of_range }
+  }
+
   limit = match (@kind, other.kind) {
     (:exact(a), :exact(b)) => return Figure { kind: :exact(a.add(b)) }
     (:measured(only), :exact(_)) | (:exact(_), :measured(only)) => only
@@ -128,6 +132,10 @@ pub fn Figure.sub(self, other: Figure) -> Figure fails Problem {
     result.is_rounding_of(a.add(b.neg()))
   }
 
+  claim if @ratio() is some(a) and other.ratio() is some(b) {
+    if is_sum_in_range(a.add(b.neg()), self, other) { succeeds } else { fails :out_of_range }
+  }
+
   @add(other.neg())
 }
 
@@ -147,12 +155,18 @@ pub fn Figure.mul(self, other: Figure) -> Figure fails Problem {
     if not (@is_zero() or other.is_zero()) { result.is_product(a.mul(b)) }
   }
 
+  claim if not (@is_zero() or other.is_zero())
+      and @ratio() is some(a)
+      and other.ratio() is some(b) {
+    if is_product_in_range(a.mul(b), self, other) { succeeds } else { fails :out_of_range }
+  }
+
   @scale(:times, other)
 }
 
 // A quotient keeps digits as a product does. It fails if the divisor has no significant digits.
 pub fn Figure.div(self, other: Figure) -> Figure fails Problem {
-  claim if other.is_zero() { fails }
+  claim if other.is_zero() { fails :division_by_zero }
   claim if succeeds {
     if @is_exact_zero() { result.is_exact_zero() } else { result.has_fewest_digits_of(self, other) }
   }
@@ -160,6 +174,16 @@ pub fn Figure.div(self, other: Figure) -> Figure fails Problem {
   claim if succeeds { result.is_cancelled_by(self, other, false) }
   claim if succeeds and @ratio() is some(a) and other.ratio() is some(b) {
     if not (@is_zero() or other.is_zero()) { result.is_product(a.mul(b.reciprocal())) }
+  }
+
+  claim if not (@is_zero() or other.is_zero())
+      and @ratio() is some(a)
+      and other.ratio() is some(b) {
+    if is_product_in_range(a.mul(b.reciprocal()), self, other) {
+      succeeds
+    } else {
+      fails :out_of_range
+    }
   }
 
   if other.is_zero() { fail :division_by_zero }
@@ -273,6 +297,22 @@ fn Figure.scale(self, scaling: Scaling, other: Figure) -> Figure {
     }
   }
 
+  claim if not has_exact_zero and @ratio() is some(a) and other.ratio() is some(b) {
+    if @is_zero() or other.is_zero() {
+      if scaling.apply(@magnitude(), other.magnitude()).fraction().fits_with(0) {
+        succeeds
+      } else {
+        fails :out_of_range
+      }
+    } else {
+      if is_product_in_range(scaling.apply(a, b), self, other) {
+        succeeds
+      } else {
+        fails :out_of_range
+      }
+    }
+  }
+
   if @is_exact_zero() or other.is_exact_zero() { return count(0) }
 
   limit = match (@kind, other.kind) {
@@ -283,6 +323,7 @@ fn Figure.scale(self, scaling: Scaling, other: Figure) -> Figure {
     (:measured(a), :measured(b)) => if b.digits() < a.digits() { b } else { a }
   }
 
+  proof if other.kind is :measured(factor) { factor.has_shown_sign() }
   value = scaling.apply(@as_factor(limit.digits()), other.as_factor(limit.digits()))
   if limit.digits() > 0 {
     return Figure { kind: :measured(Measurement.to_digits(value, limit.digits(), limit.source)) }
@@ -400,4 +441,20 @@ spec fn Figure.is_rounding_of(self, value: Ratio) -> Bool {
 spec fn Figure.is_product(self, value: Ratio) -> Bool {
   @is_rounding_of(value)
     and (@kind is not :measured(_) or (@kind is :measured(product) and product.ends_as(value)))
+}
+
+spec fn is_sum_in_range(sum: Ratio, a: Figure, b: Figure) -> Bool {
+  match (a.last_place(), b.last_place()) {
+    (none, none) => sum.fraction().fits_exactly()
+    (some(only), none) | (none, some(only)) => sum.fraction().fits_at(only)
+    (some(left), some(right)) => sum.fraction().fits_at(max(left, right))
+  }
+}
+
+spec fn is_product_in_range(product: Ratio, a: Figure, b: Figure) -> Bool {
+  match (a.significant_digits(), b.significant_digits()) {
+    (none, none) => product.fraction().fits_exactly()
+    (some(only), none) | (none, some(only)) => product.fraction().fits_with(only)
+    (some(left), some(right)) => product.fraction().fits_with(min(left, right))
+  }
 }

@@ -189,6 +189,16 @@ test "a result beyond the furthest places is refused" {
   expect exact("1e-9000").div(exact("1e9000")) fails :out_of_range
 }
 
+test "a result is accepted right up to the furthest places" {
+  (largest, smallest) = (measured("9e10000"), measured("1e-10000"))
+  expect largest.add(exact("4.9e9999")).scientific() == "9e10000"
+  expect largest.add(exact("5e9999")) fails :out_of_range
+  expect smallest.mul(exact("0.95")).scientific() == "1e-10000"
+  expect smallest.mul(exact("0.949")) fails :out_of_range
+  expect exact("1e-5000").mul(exact("1e-5000")) == exact("1e-10000")
+  expect exact("1e-5000").mul(exact("1e-5001")) fails :out_of_range
+}
+
 test "a power keeps the digits of its base" {
   (base, exponent, power) = each(
     ("2.50", 2, "6.25"),

@@ -15,6 +15,11 @@ pub fn ExactNumber.from_int(number: Int) -> ExactNumber {
 }
 
 fn ExactNumber.new(take radicand: Ratio, degree: Degree = 1) -> ExactNumber {
+  claim if degree == 1 and succeeds { result.ratio() == old radicand }
+  claim if degree == 1 {
+    if (old radicand).fraction().fits_exactly() { succeeds } else { fails :out_of_range }
+  }
+
   if degree > max_root_size { fail Problem.root_too_large }
 
   var number = ExactNumber { radicand, degree }
@@ -89,6 +94,10 @@ pub fn ExactNumber.add(self, other: ExactNumber) -> ExactNumber {
 pub fn ExactNumber.mul(self, other: ExactNumber) -> ExactNumber {
   claim if succeeds and @ratio() is some(a) and other.ratio() is some(b) {
     result.ratio() == a.mul(b)
+  }
+
+  claim if @ratio() is some(a) and other.ratio() is some(b) {
+    if a.mul(b).fraction().fits_exactly() { succeeds } else { fails :out_of_range }
   }
 
   degree = @degree / @degree.gcd(other.degree) * other.degree

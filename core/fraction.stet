@@ -68,3 +68,23 @@ pub spec fn Fraction.overflows(self, count: Int, place: Int) -> Bool {
 pub spec fn Fraction.is_last_place(self, count: Int, place: Int) -> Bool {
   not @overflows(count, place) and @overflows(count, place - 1)
 }
+
+// The furthest that README.md lets a digit be from the ones place. It's apart from the code's own
+// limit, so that the claims would notice if that one shrank.
+const furthest = 10_000
+
+// Returns true if every digit is in range, once it's rounded to that place.
+pub spec fn Fraction.fits_at(self, place: Int) -> Bool {
+  -furthest <= place <= furthest and not @overflows(furthest + 1 - place, place)
+}
+
+// Returns true if every digit is in range, once it's rounded to that many. A zero has to have its
+// last place in range.
+pub spec fn Fraction.fits_with(self, count: Int) -> Bool {
+  @overflows(count, -furthest - 1) and not @overflows(count, furthest + 1 - max(count, 1))
+}
+
+// Returns true if every digit of both halves is in range.
+pub spec fn Fraction.fits_exactly(self) -> Bool {
+  max(decimal(@abs().above).size, decimal(max(@below, 0)).size) <= furthest + 1
+}

@@ -40,6 +40,7 @@ pub fn Measurement.to_place(
   source: Str,
   is_subtraction: Bool,
 ) -> Measurement {
+  claim if value.fraction().fits_at(place) { succeeds } else { fails :out_of_range }
   claim if succeeds { result.is_rounding_of(value) }
   claim if succeeds { result.place() == place and result.source == source }
   claim if succeeds {
@@ -52,6 +53,7 @@ pub fn Measurement.to_place(
 }
 
 pub fn Measurement.to_digits(value: Ratio, digits: Int, source: Str) -> Measurement {
+  claim if value.fraction().fits_with(digits) { succeeds } else { fails :out_of_range }
   claim if succeeds { result.is_rounding_of(value) and result.ends_as(value) }
   claim if succeeds {
     result.digits() == digits and result.source == source and not result.is_cancelled
@@ -70,6 +72,7 @@ pub fn Measurement.near_zero(
   is_cancelled: Bool,
 ) -> Measurement {
   require bound.sign() > 0
+  claim if bound.fraction().fits_with(0) { succeeds } else { fails :out_of_range }
   claim if succeeds { result.is_zero_for(value, bound) }
   claim if succeeds {
     result.source == source and result.is_cancelled == is_cancelled
@@ -79,6 +82,7 @@ pub fn Measurement.near_zero(
   first_digit = bound.units(leading, :up)
   place = if first_digit.sub_int(5).sign() <= 0 { leading + 1 } else { leading + 2 }
   proof bound.fraction().vanishing_place(first_digit.value(), leading)
+  proof bound.fraction().fits_by_last_place(0, place)
   shown = Numeral(false, "", place)
 
   // An earlier cut can leave the value just past its bound, where it might not round to zero.
@@ -170,4 +174,14 @@ pub spec fn Measurement.is_zero_for(self, value: Ratio, bound: Ratio) -> Bool {
     and @ends_as(bound)
     and (@bound is some(kept) and kept.stands_for(bound, @place()))
     and (not value.fraction().is_within(bound.fraction()) or @is_rounding_of(value))
+}
+
+// A value that shows a digit isn't zero underneath, so it's safe to divide by.
+pub proof fn Measurement.has_shown_sign(self) {
+  claim if @digits() > 0 {
+    @value.sign() == if @shown.is_negative { -1 } else { 1 }
+  }
+
+  one_decimal(@shown.digits)
+  @value.fraction().rounding_ignores_sign(@shown.units(), @place())
 }

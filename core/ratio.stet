@@ -75,7 +75,11 @@ pub fn Ratio.mul(self, other: Ratio) -> Ratio {
 }
 
 pub fn Ratio.reciprocal(self) -> Ratio {
-  claim if @above() == 0 { fails } else { succeeds and result.equals(@below(), @above()) }
+  claim if @above() == 0 {
+    fails :division_by_zero
+  } else {
+    succeeds and result.equals(@below(), @above())
+  }
 
   if @sign() == 0 { fail Problem.division_by_zero }
   Ratio { numerator: @denominator.mul_int(@sign()), denominator: @numerator.abs() }
@@ -183,7 +187,10 @@ pub fn Ratio.round_to_place(self, place: Int) -> Numeral {
     result.place == place and @fraction().rounds_to(result.units(), place)
   }
 
+  claim if @fraction().fits_at(place) { succeeds } else { fails :out_of_range }
+
   units = @units(place, :half_even)
+  proof @fraction().fits_by_length(units.value(), place)
   Numeral(units.negative, if units.is_zero() { "" } else { units.magnitude.decimal() }, place)
 }
 
@@ -193,12 +200,14 @@ pub fn Ratio.round_to_digits(self, count: Int) -> Numeral {
   claim if succeeds { result.digits.size == count }
   claim if succeeds { @fraction().is_last_place(count, result.place) }
   claim if succeeds { @fraction().rounds_to(result.units(), result.place) }
+  claim if @fraction().fits_with(count) { succeeds } else { fails :out_of_range }
 
   place = @leading_place() - count + 1
   units = @units(place, :half_even)
   digits = units.magnitude.decimal()
   proof @fraction().rounding_from_lead(units.value(), count, place)
   proof leading_digits(units.magnitude.value(), count)
+  proof @fraction().fits_by_last_place(count, place + digits.size - count)
 
   // A carry, as from 9.96 to 10.0, leaves one zero too many.
   Numeral(units.negative, digits[..count], place + digits.size - count)

@@ -300,3 +300,48 @@ pub proof fn Fraction.vanishing_place(self, units: Int, leading: Int) {
   @is_ordered(5, 10, leading - 1)
   @is_ordered(1, 5, leading + 1)
 }
+
+proof fn Fraction.overflows_when_finer(self, count: Int, fine: Int, coarse: Int) {
+  require @below > 0, fine <= coarse
+  decreases coarse - fine
+  claim if @overflows(count, coarse) { @overflows(count, fine) }
+
+  if fine < coarse {
+    mark = 10 * power(10, count) - 5
+    @overflows_when_finer(count, fine + 1, coarse)
+    @abs().one_place_finer(mark, fine)
+    @abs().is_ordered(mark, 10 * mark, fine - 1)
+  }
+}
+
+// There's only one last place for each count of digits, so it settles whether they're in range.
+pub proof fn Fraction.fits_by_last_place(self, count: Int, place: Int) {
+  require @below > 0, @is_last_place(count, place)
+  claim @fits_with(count) == (-furthest <= place <= furthest + 1 - max(count, 1))
+
+  @only_last_place(count, place, -furthest - 1)
+  @only_last_place(count, place, furthest + 1 - max(count, 1))
+}
+
+proof fn Fraction.only_last_place(self, count: Int, place: Int, other: Int) {
+  require @below > 0, @is_last_place(count, place)
+  claim @overflows(count, other) == (other < place)
+
+  if other < place {
+    @overflows_when_finer(count, other, place - 1)
+  } else {
+    @overflows_when_finer(count, place, other)
+  }
+}
+
+pub proof fn Fraction.fits_by_length(self, units: Int, place: Int) {
+  require @below > 0, @rounds_to(units, place)
+  claim @fits_at(place)
+    == (-furthest <= place <= furthest
+      and (units == 0 or place + decimal(max(units, -units)).size - 1 <= furthest))
+
+  @overflow_by_rounding(units, furthest + 1 - place, place)
+  if units != 0 and place <= furthest {
+    length_against_power(max(units, -units), furthest + 1 - place)
+  }
+}
