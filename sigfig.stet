@@ -197,14 +197,18 @@ pub fn Figure.pow(self, exponent: Int) -> Figure fails Problem {
   }
 
   claim if succeeds and exponent != 0 { result.is_cancelled() == @is_cancelled() }
+  claim if exponent == 0 { succeeds and result == count(1) }
+  claim if exponent < 0 and @is_zero() { fails :division_by_zero }
+
+  if exponent == 0 { return count(1) }
+  if @kind is :exact(number) { return Figure { kind: :exact(number.pow(exponent)) } }
 
   var square = if exponent < 0 { count(1).div(self) } else { self }
   var power = count(1), remaining = exponent
   while remaining != 0 {
     invariant square.has_digits_of(self)
     invariant power.has_digits_of(self) or (power.is_exact() and not power.is_exact_zero())
-    invariant power.has_digits_of(self) or remaining != 0 or exponent == 0
-    invariant if exponent == 0 { remaining == 0 and power.is_exact() }
+    invariant power.has_digits_of(self) or remaining != 0
     invariant square.is_cancelled() == @is_cancelled()
     invariant power.is_exact() or power.is_cancelled() == @is_cancelled()
     decreases max(remaining, -remaining)

@@ -265,6 +265,19 @@ test "an exact root prints as a formula, and reads back as itself" {
   expect figure.plain() == text and figure.scientific() == text and parse(text) == figure
 }
 
+test "a power or a multiple of an exact root is refused only if the answer is out of range" {
+  expect exact("3e6000").root(3).pow(3) == exact("3e6000")
+  expect count(2).root(99_999).pow(99_999) == count(2)
+  expect exact("-3e6000").root(3).pow(-3) == exact("-1/3e6000")
+  expect exact("2e-9000").sqrt().mul(exact("1e9000")) == exact("2e9000").sqrt()
+  expect exact("3e6000").root(3).pow(2) fails :out_of_range
+}
+
+test "an exact 0, 1 or -1 has every power" {
+  expect count(each(1, -1)).pow(Int.min_value()) == count(1)
+  expect count(-1).pow(Int.max_value()) == count(-1) and count(0).pow(Int.max_value()) == count(0)
+}
+
 test "what can't be kept exact is refused" {
   expect count(2).sqrt().add(each(count(1), count(3).sqrt())) fails :irrational_sum
   expect count(-4).sqrt() fails :negative_root

@@ -107,6 +107,18 @@ pub fn ExactNumber.mul(self, other: ExactNumber) -> ExactNumber {
   )
 }
 
+// What the exponent shares with the degree is cancelled first. Otherwise a cube root's cube would
+// go by way of its square, which can be out of range when the answer isn't.
+pub fn ExactNumber.pow(self, exponent: Int) -> ExactNumber {
+  require exponent != 0
+
+  base = if exponent < 0 { @radicand.reciprocal() } else { @radicand }
+  common = @degree.gcd(exponent % @degree)
+  times = i128(exponent / common)
+  power = base.signed_pow(max(times, -times))
+  ExactNumber(if exponent % 2 == 0 { power.abs() } else { power }, @degree / common)
+}
+
 pub fn ExactNumber.reciprocal(self) -> ExactNumber {
   ExactNumber { ..self, radicand: @radicand.reciprocal() }
 }

@@ -85,16 +85,18 @@ pub fn Ratio.reciprocal(self) -> Ratio {
   Ratio { numerator: @denominator.mul_int(@sign()), denominator: @numerator.abs() }
 }
 
-// Returns a power of the number's magnitude, with the number's sign. It refuses one that's plainly
-// out of range, before it takes the time and memory to work it out.
-pub fn Ratio.signed_pow(self, exponent: Size) -> Ratio {
-  if exponent == 1 { return self }
+// Returns a power of the number's magnitude, with the number's sign. It refuses one that no factor
+// in range could bring back into range, before it takes the time and memory to work it out.
+pub fn Ratio.signed_pow(self, exponent: i128) -> Ratio {
+  require exponent > 0
 
-  // A digit takes less than four bits.
   bits = max(@numerator.magnitude.bit_length(), @denominator.magnitude.bit_length())
-  if i128(bits - 1) * exponent > 4 * max_place { fail Problem.out_of_range }
-  numerator = @numerator.abs().pow(exponent).mul_int(@sign())
-  Ratio { numerator, denominator: @denominator.pow(exponent) }
+  if exponent == 1 or bits <= 1 { return self }
+
+  // A digit takes less than four bits, and a factor can cancel as many digits as are left.
+  if i128(bits - 1) * exponent > 2 * 4 * max_place { fail Problem.out_of_range }
+  numerator = @numerator.abs().pow(Int(exponent)).mul_int(@sign())
+  Ratio { numerator, denominator: @denominator.pow(Int(exponent)) }
 }
 
 // Returns the root of the number's magnitude, with the number's sign, or none if it's irrational.

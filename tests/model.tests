@@ -221,6 +221,18 @@ test "a power is the exact power, rounded once" (input: Input, exponent: Power) 
   expect_agreement(figure.pow(-exponent), power.inverse().limited_by(base, base))
 }
 
+test "a power of an exact root is its repeated product" (
+  input: Input,
+  degree: Power,
+  exponent: Power,
+) {
+  if input.units == 0 or (input.units < 0 and degree % 2 == 0) { return }
+  root = Input { ..input, is_exact: true }.enter("base").0.root(degree)
+  var power = sigfig.count(1)
+  for _ in 0..exponent { power = power.mul(root) }
+  expect root.pow(exponent) == power and root.pow(-exponent) == sigfig.count(1).div(power)
+}
+
 test "a root and its power undo each other, in either order" (input: Input, degree: Power) {
   if input.units == 0 or (input.units < 0 and degree % 2 == 0) { return }
   (figure, model) = input.enter("base")
