@@ -228,6 +228,16 @@ pub fn Figure.root(self, degree: Degree) -> Figure fails Problem {
     result.has_digits_of(self) and result.is_cancelled() == @is_cancelled()
   }
 
+  claim if succeeds and @kind is :measured(base) and base.digits() > 0 {
+    result.kind is :measured(root) and root.shows_root_of(base.value, degree)
+  }
+
+  claim (fails :negative_root) == (degree % 2 == 0 and @sign() < 0 and not @is_zero())
+  claim if @significant_digits() is some(digits) and fails :root_too_large {
+    (digits + 50) * degree > 1_000_000
+  }
+
+  proof if @kind is :measured(base) { base.has_shown_sign() }
   match @kind {
     :exact(number) => Figure { kind: :exact(number.root(degree)) }
     :measured(measurement) => Figure { kind: :measured(measurement.root(degree)) }

@@ -1,9 +1,10 @@
 // The arithmetic that the claims are written in: what it means to round a fraction, and how many
 // digits that leaves. None of it runs, and it shares no code with what it judges.
 
-part proofs/fraction
+part proofs/fraction, proofs/roots
 
 import big { is_rounded_quotient, power }
+import ./whole_root { is_whole_root, power_of_power, power_of_product, powers_keep_order }
 
 // It needn't be in lowest terms. Everything here is for a `below` that's more than zero.
 pub spec data Fraction { above: Int, below: Int }
@@ -44,9 +45,12 @@ pub spec fn Fraction.leads_at(self, place: Int) -> Bool {
 
 // Returns true if the two are equal, or have the same digits down to that place and both have more.
 pub spec fn Fraction.agrees_with(self, other: Fraction, place: Int) -> Bool {
-  scaled = other.in_units(place)
-  units = scaled.above.floor_div(max(scaled.below, 1))
+  units = other.floor_at(place)
   @equals(other) or (@is_just_past(units, place) and other.is_just_past(units, place))
+}
+
+pub spec fn Fraction.floor_at(self, place: Int) -> Int {
+  @in_units(place).above.floor_div(max(@in_units(place).below, 1))
 }
 
 pub spec fn Fraction.is_just_past(self, units: Int, place: Int) -> Bool {
@@ -67,6 +71,41 @@ pub spec fn Fraction.overflows(self, count: Int, place: Int) -> Bool {
 // Returns true if that's the finest place at which the fraction shows no more than `count` digits.
 pub spec fn Fraction.is_last_place(self, count: Int, place: Int) -> Bool {
   not @overflows(count, place) and @overflows(count, place - 1)
+}
+
+// Does what `versus` does for the root of the fraction's magnitude, by raising the other side to
+// that power. `units` mustn't be negative.
+pub spec fn Fraction.root_versus(self, degree: Int, units: Int, place: Int) -> Int {
+  @abs().versus(power(units, degree), place * degree)
+}
+
+// Returns true if the magnitudes are a root and its power.
+pub spec fn Fraction.is_root_of(self, base: Fraction, degree: Int) -> Bool {
+  base.abs().equals(Fraction { above: power(@abs().above, degree), below: power(@below, degree) })
+}
+
+// Returns true if the magnitude has the true root's digits down to that place, and that's at least
+// `count` digits.
+pub spec fn Fraction.is_cut_root_of(
+  self,
+  base: Fraction,
+  degree: Int,
+  count: Int,
+  place: Int,
+) -> Bool {
+  units = @abs().floor_at(place)
+  units >= power(10, count - 1)
+    and @abs().is_just_past(units, place)
+    and base.root_versus(degree, units, place) >= 0
+    and base.root_versus(degree, units + 1, place) < 0
+}
+
+// Returns true if no number of `count` digits is nearer to the true root than size × 10^place. The
+// last part rules out 10. for a root of 9.6, which is the nearest in its own place.
+pub spec fn Fraction.root_rounds_to(self, degree: Int, size: Int, count: Int, place: Int) -> Bool {
+  @root_versus(degree, 10 * size - 5, place - 1) >= 0
+    and @root_versus(degree, 10 * size + 5, place - 1) <= 0
+    and @root_versus(degree, 10 * power(10, count) - 5, place - 2) >= 0
 }
 
 // The furthest that README.md lets a digit be from the ones place. It's apart from the code's own

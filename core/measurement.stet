@@ -135,10 +135,28 @@ pub fn Measurement.neg(self) -> Measurement {
 }
 
 pub fn Measurement.root(self, degree: Degree) -> Measurement {
+  claim if succeeds {
+    result.digits() == @digits()
+      and result.source == @source
+      and result.is_cancelled == @is_cancelled
+  }
+
+  claim if succeeds and @digits() > 0 { result.shows_root_of(@value, degree) }
+  claim (fails :negative_root) == (@shown.is_negative and degree % 2 == 0)
+  claim if fails :root_too_large { (@digits() + 50) * degree > 1_000_000 }
+  claim succeeds or fails :negative_root | :root_too_large | :out_of_range
+
+  proof @has_shown_sign()
   has_root = @value.sign() >= 0 or degree % 2 == 1
   if @digits() > 0 {
     if not has_root { fail Problem.negative_root }
-    return Measurement.to_digits(@value.root(degree, @digits() + guard_digits), @digits(), @source)
+    unrounded = @value.root(degree, @digits() + guard_digits)
+    root = Measurement.to_digits(unrounded, @digits(), @source)
+    proof one_decimal(root.shown.digits)
+    proof unrounded.fraction().rounding_ignores_sign(root.shown.units(), root.place())
+    proof unrounded.fraction()
+      .rounds_as_root(@value.fraction(), degree, @digits(), root.shown.units(), root.place())
+    return root
   }
 
   // This prints as zero, and may really be zero, so the sign of its guard digits is no reason to
@@ -174,6 +192,13 @@ pub spec fn Measurement.is_zero_for(self, value: Ratio, bound: Ratio) -> Bool {
     and @ends_as(bound)
     and (@bound is some(kept) and kept.stands_for(bound, @place()))
     and (not value.fraction().is_within(bound.fraction()) or @is_rounding_of(value))
+}
+
+// Returns true if it shows the true root of that value, to the nearest number with as many digits.
+pub spec fn Measurement.shows_root_of(self, value: Ratio, degree: Int) -> Bool {
+  @shown.is_negative == (value.sign() < 0)
+    and value.fraction()
+      .root_rounds_to(degree, value_of_digits(@shown.digits, 10), @digits(), @place())
 }
 
 // A value that shows a digit isn't zero underneath, so it's safe to divide by.

@@ -22,6 +22,15 @@ test "the root of a zero is as coarse as the root of the most that it could be" 
   expect Measurement.parse(zero, "zero").root(2).shown.plain() == root
 }
 
+test "a root is out of range only if its last digit is" {
+  set_time_limit(120s)
+  zeros = "0".repeat(10_000)
+  expect Measurement.parse("4.{zeros}", "x").root(2).shown.plain() == "2.{zeros}"
+  expect Measurement.parse("16.{zeros}", "x").root(2) fails :out_of_range
+  expect Measurement.parse(each("9e10000", "1e-10000", "0e10000", "0e-10000"), "x")
+    .root(each(1, 2, 3)) succeeds
+}
+
 test "a root with no answer, or too costly an answer, is refused" {
   expect Measurement.parse("-4.0", "x").root(2) fails :negative_root
   expect Measurement.parse("4.0", "x").root(each(20_000, Int.max_value())) fails :root_too_large

@@ -101,24 +101,45 @@ pub fn Ratio.signed_pow(self, exponent: i128) -> Ratio {
 
 // Returns the root of the number's magnitude, with the number's sign, or none if it's irrational.
 pub fn Ratio.exact_root(self, degree: Degree) -> Ratio? {
+  claim if result is some(root) {
+    root.fraction().is_root_of(@fraction(), degree) and root.sign() == @sign()
+  }
+
   above = whole_root(@numerator.magnitude, degree)
   if above.pow(degree) != @numerator.magnitude { return none }
   below = whole_root(@denominator.magnitude, degree)
   if below.pow(degree) != @denominator.magnitude { return none }
-  reduced(above.to_integer().mul_int(@sign()), below.to_integer())
+
+  spec halves = Fraction { above: above.value(), below: below.value() }
+  root = reduced(above.to_integer().mul_int(@sign()), below.to_integer())
+  proof root.fraction().root_from_halves(@fraction(), degree, halves)
+  root
 }
 
 // Does what `exact_root` does, but cuts an irrational root after `digits` digits, as `cut_at`
 // would.
 pub fn Ratio.root(self, degree: Degree, digits: Int) -> Ratio {
   require digits > 0
+  claim if digits * degree <= 1_000_000 { succeeds } else { fails :root_too_large }
+  claim if succeeds { result.sign() == @sign() }
+  claim if succeeds and not result.fraction().is_root_of(@fraction(), degree) {
+    any place: Int {
+      result.fraction().is_cut_root_of(@fraction(), degree, digits, place)
+    }
+  }
 
   if digits > max_root_size / degree { fail Problem.root_too_large }
   if @exact_root(degree) is some(root) { return root }
 
-  place = @leading_place().floor_div(degree) - digits + 1
-  units = whole_root(@units(place * degree, :down).magnitude, degree).to_integer()
-  Ratio.from_units(units.mul_int(10).add_int(5).mul_int(@sign()), place - 1)
+  leading = @leading_place()
+  place = leading.floor_div(degree) - digits + 1
+  scaled = @units(place * degree, :down)
+  units = whole_root(scaled.magnitude, degree).to_integer()
+  cut = Ratio.from_units(units.mul_int(10).add_int(5).mul_int(@sign()), place - 1)
+  proof @fraction().root_from_digits(degree, digits, leading, place, scaled.value(), units.value())
+  proof cut.fraction().is_past_its_digits(@sign(), units.value(), place)
+  prove cut.fraction().is_cut_root_of(@fraction(), degree, digits, place)
+  cut
 }
 
 // Returns how many times 10^place goes into the number.
@@ -143,7 +164,7 @@ pub fn Ratio.leading_place(self) -> Int {
   highest = digit_count(@numerator) - digit_count(@denominator)
   units = @units(highest, :down)
   proof @fraction().lead_from_lengths(highest)
-  proof @fraction().truncating_to_zero(units.value(), highest)
+  proof @fraction().truncating(units.value(), highest)
   if units.is_zero() { highest - 1 } else { highest }
 }
 

@@ -156,10 +156,12 @@ proof fn Fraction.against_powers(self, a: Int, b: Int) {
   if a >= b { big.exponents_add(10, b, a - b) } else { big.exponents_add(10, a, b - a) }
 }
 
-pub proof fn Fraction.truncating_to_zero(self, units: Int, place: Int) {
+pub proof fn Fraction.truncating(self, units: Int, place: Int) {
   require @below > 0
   require is_rounded_quotient(units, @in_units(place).above, @in_units(place).below, :down)
   claim (units == 0) == (@abs().versus(1, place) < 0)
+  claim @abs().versus(max(units, -units), place) >= 0
+  claim @abs().versus(max(units, -units) + 1, place) < 0
 
   scaled = @in_units(place)
   prove scaled.below > 0
@@ -224,7 +226,7 @@ proof fn Fraction.compares_like(self, other: Fraction, cut: Int, units: Int, pla
   if @equals(other) {
     @equals_compare_alike(other, units, place)
   } else {
-    floor = other.in_units(cut).above.floor_div(max(other.in_units(cut).below, 1))
+    floor = other.floor_at(cut)
     mark = units * power(10, place - cut)
     @finer_by(place - cut, units, place)
     other.finer_by(place - cut, units, place)

@@ -1,0 +1,186 @@
+// Why a root that's cut after its guard digits rounds as the true root does.
+
+part of fraction
+
+proof fn Fraction.root_finer_by(self, degree: Int, steps: Int, units: Int, place: Int) {
+  require steps >= 0, degree >= 1
+  claim @root_versus(degree, units * power(10, steps), place - steps)
+    == @root_versus(degree, units, place)
+
+  power_of_product(units, power(10, steps), degree)
+  power_of_power(10, steps, degree)
+  @abs().finer_by(steps * degree, power(units, degree), place * degree)
+  prove (place - steps) * degree == place * degree - steps * degree
+}
+
+proof fn Fraction.root_is_ordered(self, degree: Int, low: Int, high: Int, place: Int) {
+  require @below > 0, degree >= 1, low >= 0, high >= 0
+  claim if low <= high {
+    @root_versus(degree, low, place) >= @root_versus(degree, high, place)
+  }
+
+  powers_keep_order(low, high, degree)
+  @abs().is_ordered(power(low, degree), power(high, degree), place * degree)
+}
+
+proof fn Fraction.compares_as_root(self, base: Fraction, degree: Int, units: Int, place: Int) {
+  require @below > 0, base.below > 0, degree >= 1, units >= 0, @is_root_of(base, degree)
+  claim @abs().versus(units, place) == base.root_versus(degree, units, place)
+
+  (up, down) = (power(10, -place), power(10, place))
+  raised = Fraction { above: power(@abs().above, degree), below: power(@below, degree) }
+  base.abs().equals_compare_alike(raised, power(units, degree), place * degree)
+  power_of_power(10, max(-place, 0), degree)
+  power_of_power(10, max(place, 0), degree)
+  prove power(up, degree) == power(10, -(place * degree))
+    and power(down, degree) == power(10, place * degree)
+  power_of_product(@abs().above, up, degree)
+  power_of_product(@below, down, degree)
+  power_of_product(units, @below * down, degree)
+  powers_keep_order(@abs().above * up, units * (@below * down), degree)
+}
+
+proof fn Fraction.compares_as_cut_root(
+  self,
+  base: Fraction,
+  degree: Int,
+  digits: Int,
+  cut: Int,
+  units: Int,
+  place: Int,
+) {
+  require @below > 0, base.below > 0, degree >= 1, units >= 0, cut <= place
+  require @is_cut_root_of(base, degree, digits, cut)
+  claim if @abs().versus(units, place) >= 0 { base.root_versus(degree, units, place) >= 0 }
+  claim if @abs().versus(units, place) <= 0 { base.root_versus(degree, units, place) <= 0 }
+
+  (floor, mark) = (@abs().floor_at(cut), units * power(10, place - cut))
+  @abs().finer_by(place - cut, units, place)
+  base.root_finer_by(degree, place - cut, units, place)
+  @abs().is_ordered(mark, floor, cut)
+  @abs().is_ordered(floor + 1, mark, cut)
+  base.root_is_ordered(degree, mark, floor, cut)
+  base.root_is_ordered(degree, floor + 1, mark, cut)
+}
+
+pub proof fn Fraction.rounds_as_root(
+  self,
+  base: Fraction,
+  degree: Int,
+  count: Int,
+  units: Int,
+  place: Int,
+) {
+  require @below > 0, base.below > 0, degree >= 1, count > 0, units != 0
+  require @rounds_to(units, place), @is_last_place(count, place)
+
+  spec size = max(units, -units)
+  claim if @is_root_of(base, degree) { base.root_rounds_to(degree, size, count, place) }
+  claim every cut: Int {
+    if @is_cut_root_of(base, degree, count + 50, cut) {
+      base.root_rounds_to(degree, size, count, place)
+    }
+  } by {
+    @rounds_as_cut_root(base, degree, count, size, place, cut)
+  }
+
+  @rounding_ignores_sign(units, place)
+  @abs().rounding_by_halves(size, place)
+  if @is_root_of(base, degree) {
+    @compares_as_root(base, degree, 10 * size - 5, place - 1)
+    @compares_as_root(base, degree, 10 * size + 5, place - 1)
+    @compares_as_root(base, degree, 10 * power(10, count) - 5, place - 2)
+  }
+}
+
+proof fn Fraction.rounds_as_cut_root(
+  self,
+  base: Fraction,
+  degree: Int,
+  count: Int,
+  size: Int,
+  place: Int,
+  cut: Int,
+) {
+  require @below > 0, base.below > 0, degree >= 1, count > 0, size > 0
+  require @abs().rounds_to(size, place), @is_last_place(count, place)
+  require @is_cut_root_of(base, degree, count + 50, cut)
+  claim base.root_rounds_to(degree, size, count, place)
+
+  // The cut is finer than the halfway points, or the number would have too many digits.
+  (floor, largest) = (@abs().floor_at(cut), 10 * power(10, count) - 5)
+  if place - 1 <= cut {
+    powers_grow(count + 1, count + 49)
+    @abs().finer_by(cut - place + 1, floor, cut)
+    prove floor * power(10, cut - place + 1) >= floor
+    @abs().is_ordered(largest, floor * power(10, cut - place + 1), place - 1)
+  }
+
+  @abs().rounding_by_halves(size, place)
+  @compares_as_cut_root(base, degree, count + 50, cut, 10 * size - 5, place - 1)
+  @compares_as_cut_root(base, degree, count + 50, cut, 10 * size + 5, place - 1)
+  @compares_as_cut_root(base, degree, count + 50, cut, largest, place - 2)
+}
+
+// The whole root of the base's leading digits gives the root's leading digits.
+pub proof fn Fraction.root_from_digits(
+  self,
+  degree: Int,
+  count: Int,
+  leading: Int,
+  place: Int,
+  scaled: Int,
+  units: Int,
+) {
+  require @below > 0, degree >= 1, count > 0, units >= 0, @leads_at(leading)
+  require place == leading.floor_div(degree) - count + 1
+  require is_rounded_quotient(
+    scaled,
+    @in_units(place * degree).above,
+    @in_units(place * degree).below,
+    :down,
+  )
+  require is_whole_root(units, max(scaled, -scaled), degree)
+  claim units >= power(10, count - 1)
+  claim @root_versus(degree, units, place) >= 0 and @root_versus(degree, units + 1, place) < 0
+
+  (at, size) = (place * degree, max(scaled, -scaled))
+  @truncating(scaled, at)
+  @abs().is_ordered(power(units, degree), size, at)
+  @abs().is_ordered(size + 1, power(units + 1, degree), at)
+
+  prove leading - at >= (count - 1) * degree
+  @abs().finer_by(leading - at, 1, leading)
+  @abs().is_ordered(size + 1, power(10, leading - at), at)
+  powers_grow((count - 1) * degree, leading - at)
+  power_of_power(10, count - 1, degree)
+  powers_keep_order(power(10, count - 1), units + 1, degree)
+}
+
+// A number that ends in an added 5 is just past the digits before it.
+pub proof fn Fraction.is_past_its_digits(self, sign: Int, units: Int, place: Int) {
+  require @below > 0, units >= 0, sign == 1 or sign == -1
+  require @versus((10 * units + 5) * sign, place - 1) == 0
+  claim @abs().is_just_past(units, place) and @abs().floor_at(place) == units
+  claim if sign > 0 { @above > 0 } else { @above < 0 }
+
+  prove @in_units(place - 1).below > 0
+  prove if sign > 0 { @above > 0 } else { @above < 0 }
+  prove @abs().versus(10 * units + 5, place - 1) == 0
+
+  @abs().one_place_finer(units, place)
+  @abs().one_place_finer(units + 1, place)
+  @abs().is_ordered(10 * units, 10 * units + 5, place - 1)
+  @abs().is_ordered(10 * units + 5, 10 * units + 10, place - 1)
+  prove @abs().in_units(place).below > 0
+}
+
+pub proof fn Fraction.root_from_halves(self, base: Fraction, degree: Int, halves: Fraction) {
+  require @below > 0, halves.below > 0, halves.above >= 0, degree >= 1, @abs().equals(halves)
+  require base.abs().above == power(halves.above, degree), base.below == power(halves.below, degree)
+  claim @is_root_of(base, degree)
+  claim (@above == 0) == (base.above == 0)
+
+  power_of_product(@abs().above, halves.below, degree)
+  power_of_product(halves.above, @below, degree)
+}
