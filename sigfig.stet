@@ -102,6 +102,11 @@ pub fn Figure.add(self, other: Figure) -> Figure fails Problem {
     result.is_rounding_of(a.add(b))
   }
 
+  // Whatever the signs, two numbers that had digits never lose them all without saying so.
+  claim if succeeds and @ratio() is not none and other.ratio() is not none {
+    @is_zero() or other.is_zero() or result.significant_digits() != 0 or result.is_cancelled()
+  }
+
   claim if @ratio() is some(a) and other.ratio() is some(b) {
     if is_sum_in_range(a.add(b), self, other) { succeeds } else { fails :out_of_range }
   }
@@ -113,6 +118,7 @@ pub fn Figure.add(self, other: Figure) -> Figure fails Problem {
   }
 
   sum = @as_term(limit.place()).add(other.as_term(limit.place()))
+  proof limit.keeps_digits_in(sum)
   is_subtraction = @sign() * other.sign() < 0 or @is_cancelled() or other.is_cancelled()
   Figure { kind: :measured(Measurement.to_place(sum, limit.place(), limit.source, is_subtraction)) }
 }

@@ -210,3 +210,17 @@ pub proof fn Measurement.has_shown_sign(self) {
   one_decimal(@shown.digits)
   @value.fraction().rounding_ignores_sign(@shown.units(), @place())
 }
+
+// A sum that's no smaller than a term with digits has a digit at that term's place.
+pub proof fn Measurement.keeps_digits_in(self, sum: Ratio) {
+  claim if @digits() > 0 and @value.fraction().is_within(sum.fraction()) {
+    not sum.fraction().rounds_to(0, @place())
+  }
+
+  one_decimal(@shown.digits)
+  if @value.fraction().is_within(sum.fraction()) and sum.fraction().rounds_to(0, @place()) {
+    sum.fraction().overflow_by_rounding(0, 0, @place())
+    @value.fraction().overflow_by_rounding(@shown.units(), 0, @place())
+    @value.fraction().smaller_compares_lower(sum.fraction(), 5, @place() - 1)
+  }
+}

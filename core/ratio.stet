@@ -63,6 +63,12 @@ pub fn Ratio.within(self, limit: Ratio) -> Ratio {
 
 pub fn Ratio.add(self, other: Ratio) -> Ratio {
   claim result.equals(@above() * other.below() + other.above() * @below(), @below() * other.below())
+  claim if @sign() * other.sign() >= 0 {
+    @fraction().is_within(result.fraction()) and other.fraction().is_within(result.fraction())
+  } by {
+    result.fraction().outgrows_its_term(@fraction(), other.fraction())
+    result.fraction().outgrows_its_term(other.fraction(), @fraction())
+  }
 
   numerator = @numerator.mul(other.denominator).add(other.numerator.mul(@denominator))
   reduced(numerator, @denominator.mul(other.denominator))

@@ -347,3 +347,18 @@ pub proof fn Fraction.fits_by_length(self, units: Int, place: Int) {
     length_against_power(max(units, -units), furthest + 1 - place)
   }
 }
+
+pub proof fn Fraction.outgrows_its_term(self, a: Fraction, b: Fraction) {
+  require @below > 0, a.below > 0, b.below > 0
+  require (a.above >= 0 and b.above >= 0) or (a.above <= 0 and b.above <= 0)
+  require @equals(Fraction {
+    above: a.above * b.below + b.above * a.below,
+    below: a.below * b.below,
+  })
+
+  claim a.is_within(self)
+
+  excess = @above * a.below - a.above * @below
+  prove excess * b.below == b.above * (a.below * @below)
+  prove (b.above < 0 or excess >= 0) and (b.above > 0 or excess <= 0)
+}
