@@ -28,9 +28,7 @@ pub fn Measurement.parse(text: Str, source: Str) -> Measurement {
   }
 
   shown = Numeral.parse(text)
-  value = Ratio.from_numeral(shown)
-  proof value.fraction().rounds_to_itself(shown.units(), shown.place)
-  Measurement { value, shown, source }
+  Measurement { value: Ratio.from_numeral(shown), shown, source }
 }
 
 // `is_subtraction` says whether cancellation is to blame if the value has no digits at that place.
@@ -130,7 +128,6 @@ pub fn Measurement.magnitude(self) -> Ratio {
 }
 
 pub fn Measurement.neg(self) -> Measurement {
-  proof @value.fraction().negative_rounds_alike(@shown.units(), @shown.place)
   Measurement { ..self, value: @value.neg(), shown: @shown.neg() }
 }
 
@@ -208,7 +205,6 @@ pub proof fn Measurement.has_shown_sign(self) {
   }
 
   one_decimal(@shown.digits)
-  @value.fraction().rounding_ignores_sign(@shown.units(), @place())
 }
 
 // A sum that's no smaller than a term with digits has a digit at that term's place.

@@ -144,7 +144,6 @@ pub fn Ratio.root(self, degree: Degree, digits: Int) -> Ratio {
   cut = Ratio.from_units(units.mul_int(10).add_int(5).mul_int(@sign()), place - 1)
   proof @fraction().root_from_digits(degree, digits, leading, place, scaled.value(), units.value())
   proof cut.fraction().is_past_its_digits(@sign(), units.value(), place)
-  prove cut.fraction().is_cut_root_of(@fraction(), degree, digits, place)
   cut
 }
 

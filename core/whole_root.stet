@@ -18,6 +18,8 @@ pub fn whole_root(number: Nat, degree: Degree) -> Nat {
   var root = Nat.from_u64(1), known_bits = 1
   while known_bits < root_bits {
     invariant known_bits <= root_bits
+
+    // What's known so far is the root of the number's leading bits.
     invariant is_whole_root(
       root.value(),
       number.value() / power(2, (root_bits - known_bits) * degree),
@@ -42,6 +44,7 @@ fn descend(number: Nat, degree: Degree, take start: Nat) -> Nat {
 
   var guess = start
   loop {
+    // No step goes below the root.
     invariant number.value() < power(guess.value() + 1, degree)
     decreases guess.value()
 

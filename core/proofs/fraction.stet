@@ -5,16 +5,6 @@ part of fraction
 
 pub proof fn Fraction.one_place_finer(self, units: Int, place: Int) {
   claim @versus(10 * units, place - 1) == @versus(units, place)
-
-  (fine, coarse) = (@in_units(place - 1), @in_units(place))
-  if place > 0 {
-    prove power(10, place) == 10 * power(10, place - 1)
-    prove fine.above == coarse.above and 10 * fine.below == coarse.below
-    prove units * coarse.below == 10 * units * fine.below
-  } else {
-    prove power(10, 1 - place) == 10 * power(10, -place)
-    prove fine.above == 10 * coarse.above and fine.below == coarse.below
-  }
 }
 
 pub proof fn Fraction.finer_by(self, steps: Int, units: Int, place: Int) {
@@ -25,7 +15,6 @@ pub proof fn Fraction.finer_by(self, steps: Int, units: Int, place: Int) {
   if steps > 0 {
     @finer_by(steps - 1, units, place)
     @one_place_finer(units * power(10, steps - 1), place - steps + 1)
-    prove units * power(10, steps) == 10 * (units * power(10, steps - 1))
   }
 }
 
@@ -33,8 +22,6 @@ pub proof fn Fraction.is_ordered(self, low: Int, high: Int, place: Int) {
   require @below > 0
   claim if low <= high { @versus(low, place) >= @versus(high, place) }
   claim if low < high { @versus(low, place) > 0 or @versus(high, place) < 0 }
-
-  prove @in_units(place).below > 0
 }
 
 // Rounding goes by the two halfway points on either side.
@@ -43,28 +30,12 @@ pub proof fn Fraction.rounding_by_halves(self, units: Int, place: Int) {
   claim @rounds_to(units, place)
     == (@versus(10 * units - 5, place - 1) >= (if units % 2 == 0 { 0 } else { 1 })
       and @versus(10 * units + 5, place - 1) <= if units % 2 == 0 { 0 } else { -1 })
-
-  (fine, coarse) = (@in_units(place - 1), @in_units(place))
-  prove coarse.below > 0
-  if place > 0 {
-    prove power(10, place) == 10 * power(10, place - 1)
-    prove fine.above == coarse.above and 10 * fine.below == coarse.below
-    prove units * coarse.below == 10 * units * fine.below
-  } else {
-    prove power(10, 1 - place) == 10 * power(10, -place)
-    prove fine.above == 10 * coarse.above and fine.below == coarse.below
-  }
 }
 
 pub proof fn Fraction.rounding_ignores_sign(self, units: Int, place: Int) {
   require @below > 0
   claim @rounds_to(units, place) == @abs().rounds_to(if @above < 0 { -units } else { units }, place)
   claim if @rounds_to(units, place) { (units <= 0 or @above > 0) and (units >= 0 or @above < 0) }
-
-  scaled = @in_units(place)
-  prove scaled.below > 0
-  prove (scaled.above < 0) == (@above < 0) and (scaled.above > 0) == (@above > 0)
-  prove @abs().in_units(place).above == max(scaled.above, -scaled.above)
 }
 
 // `overflows` says what it's meant to, of the number that rounding gives.
@@ -72,12 +43,9 @@ pub proof fn Fraction.overflow_by_rounding(self, units: Int, count: Int, place: 
   require @below > 0, @rounds_to(units, place)
   claim @overflows(count, place) == (max(units, -units) >= power(10, count))
 
-  (size, limit) = (max(units, -units), power(10, count))
-  prove if count > 0 { limit == 10 * power(10, count - 1) } else { limit == 1 }
+  size = max(units, -units)
   @rounding_ignores_sign(units, place)
   @abs().rounding_by_halves(size, place)
-  @abs().is_ordered(10 * limit - 5, 10 * size - 5, place - 1)
-  @abs().is_ordered(10 * size + 5, 10 * limit - 5, place - 1)
 }
 
 // A number that's rounded `count` digits from its start has that many, unless it carries.
@@ -101,21 +69,13 @@ pub proof fn Fraction.rounding_from_lead(self, units: Int, count: Int, place: In
   x.rounding_by_halves(size, place)
   x.finer_by(count, 1, place + count - 1)
   x.finer_by(count + 1, 1, place + count)
-  x.is_ordered(10 * size + 5, 10 * least, place - 1)
-  x.is_ordered(100 * least, 10 * size - 5, place - 1)
   prove least <= size <= 10 * least
   if size < 10 * least {
     x.one_place_finer(10 * least, place - 1)
     x.is_ordered(100 * least - 5, 100 * least, place - 2)
   } else {
-    x.one_place_finer(10 * least - 5, place)
-    x.one_place_finer(10 * least + 5, place)
-    x.is_ordered(100 * least - 50, 100 * least - 5, place - 1)
-    x.is_ordered(100 * least, 100 * least + 50, place - 1)
-    x.rounding_by_halves(least, place + 1)
     rounded = if units < 0 { -least } else { least }
     @rounding_ignores_sign(rounded, place + 1)
-    @overflow_by_rounding(rounded, count, place + 1)
   }
 }
 
@@ -143,7 +103,6 @@ pub proof fn Fraction.lead_from_lengths(self, highest: Int) {
 
   (a, b) = (decimal(@abs().above).size, decimal(@below).size)
   size_of_decimal(@abs().above)
-  size_of_decimal(@below)
   @abs().against_powers(a, b - 1)
   @abs().against_powers(a - 1, b)
 }
@@ -162,20 +121,12 @@ pub proof fn Fraction.truncating(self, units: Int, place: Int) {
   claim (units == 0) == (@abs().versus(1, place) < 0)
   claim @abs().versus(max(units, -units), place) >= 0
   claim @abs().versus(max(units, -units) + 1, place) < 0
-
-  scaled = @in_units(place)
-  prove scaled.below > 0
-  prove @abs().in_units(place).above == max(scaled.above, -scaled.above)
 }
 
 // A number has more than `count` digits just when it reaches 10^count.
 pub proof fn length_against_power(number: Int, count: Int) {
   require number > 0, count >= 0
   claim (decimal(number).size > count) == (number >= power(10, count))
-
-  size = decimal(number).size
-  size_of_decimal(number)
-  if size > count { powers_grow(count, size - 1) } else { powers_grow(size, count) }
 }
 
 pub proof fn leading_digits(number: Int, count: Int) {
@@ -184,16 +135,8 @@ pub proof fn leading_digits(number: Int, count: Int) {
   claim value_of_digits(decimal(number)[..count], 10)
     == if number < power(10, count) { number } else { power(10, count - 1) }
 
-  prove power(10, count) == 10 * power(10, count - 1)
-    and power(10, count + 1) == 10 * power(10, count)
-
   length_against_power(number, count - 1)
-  length_against_power(number, count)
   length_against_power(number, count + 1)
-  decimal_back(number)
-  decimal_back(number / 10)
-  prove decimal(number)[..count]
-    == decimal(if number < power(10, count) { number } else { number / 10 })
 }
 
 pub proof fn Fraction.equals_compare_alike(self, other: Fraction, units: Int, place: Int) {
@@ -203,8 +146,6 @@ pub proof fn Fraction.equals_compare_alike(self, other: Fraction, units: Int, pl
   (up, down) = (power(10, -place), power(10, place))
   (mine, theirs) =
     (@above * up - units * (@below * down), other.above * up - units * (other.below * down))
-  big.multiply_both_sides(up, @above * other.below, other.above * @below)
-  prove mine * other.below == theirs * @below
   prove (mine < 0) == (theirs < 0) and (mine > 0) == (theirs > 0)
 }
 
@@ -213,8 +154,6 @@ pub proof fn Fraction.rounds_like(self, other: Fraction, cut: Int, units: Int, p
   require @below > 0, other.below > 0, cut < place, @agrees_with(other, cut)
   claim @rounds_to(units, place) == other.rounds_to(units, place)
 
-  @rounding_by_halves(units, place)
-  other.rounding_by_halves(units, place)
   @compares_like(other, cut, 10 * units - 5, place - 1)
   @compares_like(other, cut, 10 * units + 5, place - 1)
 }
@@ -232,7 +171,6 @@ proof fn Fraction.compares_like(self, other: Fraction, cut: Int, units: Int, pla
     other.finer_by(place - cut, units, place)
     @is_ordered(mark, floor, cut)
     @is_ordered(floor + 1, mark, cut)
-    other.is_ordered(mark, floor, cut)
     other.is_ordered(floor + 1, mark, cut)
   }
 }
@@ -245,26 +183,6 @@ pub proof fn Fraction.agrees_when_cut(self, other: Fraction, units: Int, rest: I
   claim @agrees_with(other, place)
 
   prove other.in_units(place).above.floor_div(other.in_units(place).below) == units
-  prove other.is_just_past(units, place)
-
-  @one_place_finer(units, place)
-  @one_place_finer(units + 1, place)
-  @is_ordered(10 * units, 10 * units + 5, place - 1)
-  @is_ordered(10 * units + 5, 10 * units + 10, place - 1)
-}
-
-pub proof fn Fraction.rounds_to_itself(self, units: Int, place: Int) {
-  require @below > 0, @versus(units, place) == 0
-  claim @rounds_to(units, place)
-
-  prove @in_units(place).below > 0
-}
-
-pub proof fn Fraction.negative_rounds_alike(self, units: Int, place: Int) {
-  require @below > 0, @rounds_to(units, place)
-  claim @neg().rounds_to(-units, place)
-
-  prove @neg().in_units(place).above == -@in_units(place).above
 }
 
 pub proof fn Fraction.smaller_compares_lower(self, limit: Fraction, units: Int, place: Int) {
@@ -274,8 +192,6 @@ pub proof fn Fraction.smaller_compares_lower(self, limit: Fraction, units: Int, 
   (up, down) = (power(10, -place), power(10, place))
   (a, b) = (@abs().above, limit.abs().above)
   (mine, theirs) = (a * up - units * (@below * down), b * up - units * (limit.below * down))
-  prove up * (a * limit.below) <= up * (b * @below)
-  prove mine * limit.below <= theirs * @below
   prove (theirs >= 0 or mine < 0) and (theirs > 0 or mine <= 0)
 }
 
@@ -284,9 +200,6 @@ pub proof fn Fraction.smaller_rounds_to_zero(self, limit: Fraction, place: Int) 
   claim @rounds_to(0, place)
 
   @smaller_compares_lower(limit, 5, place - 1)
-  @rounding_ignores_sign(0, place)
-  @abs().rounding_by_halves(0, place)
-  prove @abs().in_units(place - 1).above >= 0 and @abs().in_units(place - 1).below > 0
 }
 
 // A number first rounds to zero one place above its start, or two if it's more than 5 there.
@@ -294,13 +207,6 @@ pub proof fn Fraction.vanishing_place(self, units: Int, leading: Int) {
   require @below > 0, @above > 0, @leads_at(leading)
   require is_rounded_quotient(units, @in_units(leading).above, @in_units(leading).below, :up)
   claim @is_last_place(0, if units <= 5 { leading + 1 } else { leading + 2 })
-
-  prove @in_units(leading).above > 0 and @in_units(leading).below > 0
-  prove (units <= 5) == (@versus(5, leading) <= 0)
-
-  @one_place_finer(1, leading)
-  @is_ordered(5, 10, leading - 1)
-  @is_ordered(1, 5, leading + 1)
 }
 
 proof fn Fraction.overflows_when_finer(self, count: Int, fine: Int, coarse: Int) {
@@ -312,7 +218,6 @@ proof fn Fraction.overflows_when_finer(self, count: Int, fine: Int, coarse: Int)
     mark = 10 * power(10, count) - 5
     @overflows_when_finer(count, fine + 1, coarse)
     @abs().one_place_finer(mark, fine)
-    @abs().is_ordered(mark, 10 * mark, fine - 1)
   }
 }
 
@@ -322,18 +227,13 @@ pub proof fn Fraction.fits_by_last_place(self, count: Int, place: Int) {
   claim @fits_with(count) == (-furthest <= place <= furthest + 1 - max(count, 1))
 
   @only_last_place(count, place, -furthest - 1)
-  @only_last_place(count, place, furthest + 1 - max(count, 1))
 }
 
 proof fn Fraction.only_last_place(self, count: Int, place: Int, other: Int) {
   require @below > 0, @is_last_place(count, place)
   claim @overflows(count, other) == (other < place)
 
-  if other < place {
-    @overflows_when_finer(count, other, place - 1)
-  } else {
-    @overflows_when_finer(count, place, other)
-  }
+  if other < place { @overflows_when_finer(count, other, place - 1) }
 }
 
 pub proof fn Fraction.fits_by_length(self, units: Int, place: Int) {
@@ -357,8 +257,4 @@ pub proof fn Fraction.outgrows_its_term(self, a: Fraction, b: Fraction) {
   })
 
   claim a.is_within(self)
-
-  excess = @above * a.below - a.above * @below
-  prove excess * b.below == b.above * (a.below * @below)
-  prove (b.above < 0 or excess >= 0) and (b.above > 0 or excess <= 0)
 }

@@ -64,7 +64,6 @@ proof fn Numeral.is_read_from(
 
   all = whole + fraction
   prove are_digits(all)
-  prove whole == all[..whole.size] and fraction == all[whole.size..]
   splits_into_parts(text, @is_negative, whole, fraction, has_point, exponent)
   prove @digits.size == 0 or all[before] == @digits[0]
   prove all.skip(0, "0") == before
@@ -106,7 +105,6 @@ proof fn Numeral.plain_reads_back(self, text: Str) {
       and text.bytes == spelled(@is_negative, whole, [], false, none) {
     Numeral.parse(text) == self
   } by {
-    digits_are_characters(@digits.bytes)
     @is_read_from(text, whole, [], false, none, max(1 - @digits.size, 0), @place)
   }
 

@@ -10,7 +10,6 @@ proof fn Fraction.root_finer_by(self, degree: Int, steps: Int, units: Int, place
   power_of_product(units, power(10, steps), degree)
   power_of_power(10, steps, degree)
   @abs().finer_by(steps * degree, power(units, degree), place * degree)
-  prove (place - steps) * degree == place * degree - steps * degree
 }
 
 proof fn Fraction.root_is_ordered(self, degree: Int, low: Int, high: Int, place: Int) {
@@ -20,7 +19,6 @@ proof fn Fraction.root_is_ordered(self, degree: Int, low: Int, high: Int, place:
   }
 
   powers_keep_order(low, high, degree)
-  @abs().is_ordered(power(low, degree), power(high, degree), place * degree)
 }
 
 proof fn Fraction.compares_as_root(self, base: Fraction, degree: Int, units: Int, place: Int) {
@@ -31,12 +29,8 @@ proof fn Fraction.compares_as_root(self, base: Fraction, degree: Int, units: Int
   raised = Fraction { above: power(@abs().above, degree), below: power(@below, degree) }
   base.abs().equals_compare_alike(raised, power(units, degree), place * degree)
   power_of_power(10, max(-place, 0), degree)
-  power_of_power(10, max(place, 0), degree)
-  prove power(up, degree) == power(10, -(place * degree))
-    and power(down, degree) == power(10, place * degree)
   power_of_product(@abs().above, up, degree)
   power_of_product(@below, down, degree)
-  power_of_product(units, @below * down, degree)
   powers_keep_order(@abs().above * up, units * (@below * down), degree)
 }
 
@@ -58,7 +52,6 @@ proof fn Fraction.compares_as_cut_root(
   @abs().finer_by(place - cut, units, place)
   base.root_finer_by(degree, place - cut, units, place)
   @abs().is_ordered(mark, floor, cut)
-  @abs().is_ordered(floor + 1, mark, cut)
   base.root_is_ordered(degree, mark, floor, cut)
   base.root_is_ordered(degree, floor + 1, mark, cut)
 }
@@ -86,11 +79,7 @@ pub proof fn Fraction.rounds_as_root(
 
   @rounding_ignores_sign(units, place)
   @abs().rounding_by_halves(size, place)
-  if @is_root_of(base, degree) {
-    @compares_as_root(base, degree, 10 * size - 5, place - 1)
-    @compares_as_root(base, degree, 10 * size + 5, place - 1)
-    @compares_as_root(base, degree, 10 * power(10, count) - 5, place - 2)
-  }
+  if @is_root_of(base, degree) { @compares_as_root(base, degree, 10 * size - 5, place - 1) }
 }
 
 proof fn Fraction.rounds_as_cut_root(
@@ -112,7 +101,6 @@ proof fn Fraction.rounds_as_cut_root(
   if place - 1 <= cut {
     powers_grow(count + 1, count + 49)
     @abs().finer_by(cut - place + 1, floor, cut)
-    prove floor * power(10, cut - place + 1) >= floor
     @abs().is_ordered(largest, floor * power(10, cut - place + 1), place - 1)
   }
 
@@ -149,9 +137,7 @@ pub proof fn Fraction.root_from_digits(
   @abs().is_ordered(power(units, degree), size, at)
   @abs().is_ordered(size + 1, power(units + 1, degree), at)
 
-  prove leading - at >= (count - 1) * degree
   @abs().finer_by(leading - at, 1, leading)
-  @abs().is_ordered(size + 1, power(10, leading - at), at)
   powers_grow((count - 1) * degree, leading - at)
   power_of_power(10, count - 1, degree)
   powers_keep_order(power(10, count - 1), units + 1, degree)
@@ -164,8 +150,6 @@ pub proof fn Fraction.is_past_its_digits(self, sign: Int, units: Int, place: Int
   claim @abs().is_just_past(units, place) and @abs().floor_at(place) == units
   claim if sign > 0 { @above > 0 } else { @above < 0 }
 
-  prove @in_units(place - 1).below > 0
-  prove if sign > 0 { @above > 0 } else { @above < 0 }
   prove @abs().versus(10 * units + 5, place - 1) == 0
 
   @abs().one_place_finer(units, place)

@@ -26,8 +26,6 @@ pub proof fn powers_keep_order(a: Int, b: Int, degree: Int) {
   claim (a < b) == (power(a, degree) < power(b, degree))
   claim (a > b) == (power(a, degree) > power(b, degree))
 
-  big.power_is_nonnegative(a, degree - 1)
-  big.power_is_nonnegative(b, degree - 1)
   if degree > 1 { powers_keep_order(a, b, degree - 1) }
 }
 
@@ -40,11 +38,8 @@ proof fn above_tangent(x: Int, guess: Int, degree: Int) {
   if degree > 1 {
     lower = power(guess, degree - 2)
     above_tangent(x, guess, degree - 1)
-    big.power_is_nonnegative(guess, degree - 2)
-    prove power(guess, degree - 1) == guess * lower and power(x, degree) == x * power(x, degree - 1)
     prove x * power(x, degree - 1) >= x * (lower * ((degree - 1) * x - (degree - 2) * guess))
     prove (x - guess) * (x - guess) >= 0
-    prove (degree - 1) * lower * ((x - guess) * (x - guess)) >= 0
   }
 }
 
@@ -55,14 +50,7 @@ proof fn newton_step(number: Int, guess: Int, next: Int, degree: Int) {
   claim number < power(next + 1, degree)
   claim if next >= guess { power(guess, degree) <= number }
 
-  slope = power(guess, degree - 1)
-  quotient = number / slope
-  prove quotient >= 0 and next >= 0 and slope * quotient <= number < slope * (quotient + 1)
   above_tangent(next + 1, guess, degree)
-  prove degree * (next + 1) - (degree - 1) * guess >= quotient + 1
-  prove slope * (degree * (next + 1) - (degree - 1) * guess) >= slope * (quotient + 1)
-  prove if next >= guess { quotient >= guess }
-  prove power(guess, degree) == guess * slope
 }
 
 proof fn first_bit(number: Int, bits: Int, root_bits: Int, degree: Int) {
@@ -74,9 +62,7 @@ proof fn first_bit(number: Int, bits: Int, root_bits: Int, degree: Int) {
     is_whole_root(1, number / power(2, (root_bits - 1) * degree), degree)
   }
 
-  power_of_power(2, 0, degree)
   if root_bits != 0 {
-    prove root_bits > 0
     hidden = (root_bits - 1) * degree
     big.power_of_two_is_monotonic(hidden, bits - 1)
     big.power_of_two_is_monotonic(bits, hidden + degree)
@@ -96,6 +82,5 @@ proof fn more_bits(root: Int, number: Int, hidden: Int, new_bits: Int, degree: I
   power_of_product(root + 1, power(2, new_bits), degree)
   power_of_power(2, new_bits, degree)
   powers_keep_order(start, start + 1, degree)
-  prove number < power(root + 1, degree) * (low * step)
   prove number / low < power(root + 1, degree) * step
 }
