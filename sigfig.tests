@@ -7,6 +7,7 @@ test "2.50 is more precise than 2.5" {
 
 test "a measurement is named by its caller, or else by its text" {
   expect measured("2.50", "mass").limited_by() == "mass"
+  expect parse("2.50", "mass").limited_by() == "mass"
   expect measured(" 2.50 ").limited_by() == "2.50"
 }
 
@@ -14,6 +15,7 @@ test "an exact number has no precision" {
   figure = each(count(12), exact("2.54"), parse("12 (exact)"))
   expect figure.is_exact() and figure.limited_by() is none
   expect figure.significant_digits() is none and figure.last_place() is none
+  expect figure.explain() == figure.plain() and not figure.is_cancelled()
 }
 
 test "an exact number prints in full, and reads back as itself" {
@@ -256,6 +258,30 @@ test "exact roots stay exact" {
   expect root_two.add(count(8).sqrt()) == count(18).sqrt()
   expect root_two.mul(count(-3)) == count(18).sqrt().neg()
   expect root_two.mul(count(-2).root(3)) == count(32).root(6).neg()
+}
+
+type SmallDegree = Int where 2 <= it <= 9
+
+test "multiples of one exact root add up, whatever its degree" (
+  radicand: u16,
+  degree: SmallDegree,
+  a: i8,
+  b: i8,
+) {
+  root = count(radicand).div(count(7)).root(degree)
+  sum = root.mul(count(a)).add(root.mul(count(b)))
+  expect sum == root.mul(count(Int(a) + b))
+  expect parse(sum.plain()) == sum and parse(sum.scientific()) == sum
+}
+
+test "an exact root can have a degree of up to a million" {
+  expect count(2).root(1_000_000).plain() == "(2)^(1/1000000) (exact)"
+  expect count(2).root(1_000_001) fails :root_too_large
+}
+
+test "unlike exact roots are multiplied under one root, so each has to fit there" {
+  expect exact("2e5000").sqrt().mul(exact("2e-7500").root(3)) == count(32).root(6)
+  expect exact("2e9000").sqrt().mul(exact("2e-10000").root(3)) fails :out_of_range
 }
 
 test "an exact root prints as a formula, and reads back as itself" {

@@ -88,3 +88,11 @@ test "the 50th guard digit of an exact root can break a tie" {
   tie = measured("1.0").add(exact("0.05"))
   expect tie.add(count(2).sqrt()).sub(exact(near)).plain() == rounded
 }
+
+test "the most that a zero could be keeps its guard digits through a root" {
+  // 0.0 is at most 0.05. Each result's bound is a hair to one side of a 5, which sets its place.
+  (hair, one_place, other_place) = each(("1e-45", "0", "0e1"), ("-1e-45", "0.0", "0"))
+  (zero, nudge) = (measured("0.0"), count(1).add(exact(hair)))
+  expect zero.mul(count(2).sqrt()).mul(exact("0.5").sqrt()).mul(nudge).plain() == one_place
+  expect zero.sqrt().pow(2).mul(count(10)).mul(nudge).plain() == other_place
+}

@@ -1,6 +1,6 @@
 // Mixes everything that the model leaves out, such as roots of zeros and sums of exact roots.
 
-import sigfig { Figure, count, exact, measured, parse }
+import sigfig { Figure, Problem, count, exact, measured, parse }
 
 type Operation = add | sub | mul | div | pow | root
 type Small = Int where 1 <= it <= 7
@@ -8,9 +8,11 @@ type Small = Int where 1 <= it <= 7
 // The operands count back from the newest figure.
 type Step { operation: Operation, left: u8, right: u8, small: Small }
 
-fn Step.apply(self, figures: [Figure]) -> Figure {
-  a = figures[figures.size - 1 - Int(@left) % figures.size]
-  b = figures[figures.size - 1 - Int(@right) % figures.size]
+fn pick(figures: [Figure], back: u8) -> Figure {
+  figures[figures.size - 1 - Int(back) % figures.size]
+}
+
+fn Step.apply(self, a: Figure, b: Figure) -> Figure {
   match @operation {
     :add => a.add(b)
     :sub => a.sub(b)
@@ -18,6 +20,24 @@ fn Step.apply(self, figures: [Figure]) -> Figure {
     :div => a.div(b)
     :pow => a.pow(@small - 4)
     :root => a.root(@small)
+  }
+}
+
+fn is_exact_root(figure: Figure) -> Bool { figure.plain().has('^') }
+
+// Only a long number, or an exact root, can get out of range in one of these steps.
+fn is_large(figure: Figure) -> Bool {
+  figure.plain().size > 1000 or (figure.last_place() else 0).abs() > 1000 or is_exact_root(figure)
+}
+
+fn Step.may_refuse(self, a: Figure, b: Figure, problem: Problem) -> Bool {
+  match (@operation, problem) {
+    (:div, :division_by_zero) => b.is_zero()
+    (:pow, :division_by_zero) => a.is_zero() and @small < 4
+    (:root, :negative_root) => a.plain().starts_with("-") and @small % 2 == 0
+    (:add | :sub, :irrational_sum) => a.is_exact() and b.is_exact() and [a, b].any(is_exact_root)
+    (_, :out_of_range | :root_too_large) => is_large(a) or is_large(b)
+    else => false
   }
 }
 
@@ -31,7 +51,12 @@ test "whatever is calculated reads back with the same precision" (steps: List<St
     count(2).sqrt(),
   ]
   for step in steps {
-    figure = step.apply(figures) catch _ { continue }
+    (a, b) = (pick(figures, step.left), pick(figures, step.right))
+    figure = step.apply(a, b) catch problem {
+      expect step.may_refuse(a, b, problem)
+      continue
+    }
+
     for read_back in [parse(figure.plain()), parse(figure.scientific())] {
       expect read_back.significant_digits() == figure.significant_digits()
       expect read_back.last_place() == figure.last_place() and read_back.plain() == figure.plain()
