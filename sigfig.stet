@@ -384,6 +384,7 @@ fn Figure.as_factor(self, digits: Size) -> Ratio {
 }
 
 fn Figure.magnitude(self) -> Ratio {
+  claim if succeeds and not @is_exact_zero() { result.sign() > 0 }
   claim if @significant_digits() != 0 and @ratio() is some(ratio) {
     succeeds and result.fraction() == ratio.fraction().abs()
   }

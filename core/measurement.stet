@@ -21,6 +21,7 @@ pub type Measurement {
 }
   claim @value.fraction().rounds_to(@shown.units(), @shown.place)
   claim not @is_cancelled or @shown.digits.is_empty()
+  claim if @bound is some(bound) { bound.sign() > 0 }
 
 pub fn Measurement.parse(text: Str, source: Str) -> Measurement {
   claim if succeeds {
@@ -69,7 +70,7 @@ pub fn Measurement.near_zero(
   source: Str,
   is_cancelled: Bool,
 ) -> Measurement {
-  require bound.sign() > 0
+  proved require bound.sign() > 0
   claim if bound.fraction().fits_with(0) { succeeds } else { fails :out_of_range }
   claim if succeeds { result.is_zero_for(value, bound) }
   claim if succeeds {
@@ -105,6 +106,8 @@ fn trimmed(value: Ratio, shown: Numeral) -> Ratio {
       .rounds_like(value.fraction(), shown.place - guard_digits, shown.units(), shown.place)
   }
 
+  claim result.sign() == value.sign()
+
   is_short = value.denominator_is_within(guard_digits + max(-shown.place, 0))
   if is_short { value } else { value.cut_at(shown.place - guard_digits) }
 }
@@ -123,6 +126,9 @@ pub fn Measurement.magnitude(self) -> Ratio {
     result.fraction().versus(5, @place() - 1) == 0
   }
 
+  claim result.sign() > 0
+
+  proof @has_shown_sign()
   if @digits() > 0 { return @value.abs() }
   @bound else Ratio.from_units(Integer.from_int(5), @place() - 1)
 }

@@ -76,6 +76,7 @@ pub fn Ratio.add(self, other: Ratio) -> Ratio {
 
 pub fn Ratio.mul(self, other: Ratio) -> Ratio {
   claim result.equals(@above() * other.above(), @below() * other.below())
+  claim if @sign() > 0 and other.sign() > 0 { result.sign() > 0 }
 
   reduced(@numerator.mul(other.numerator), @denominator.mul(other.denominator))
 }
@@ -86,6 +87,8 @@ pub fn Ratio.reciprocal(self) -> Ratio {
   } else {
     succeeds and result.equals(@below(), @above())
   }
+
+  claim if succeeds { result.sign() == @sign() }
 
   if @sign() == 0 { fail Problem.division_by_zero }
   Ratio { numerator: @denominator.mul_int(@sign()), denominator: @numerator.abs() }
@@ -198,6 +201,7 @@ pub fn Ratio.denominator_is_within(self, places: Size) -> Bool {
 // rounding them could put the number on a tie, and so change how it's rounded later.
 pub fn Ratio.cut_at(self, place: Int) -> Ratio {
   claim result.fraction().agrees_with(@fraction(), place)
+  claim result.sign() == @sign()
 
   (dividend, divisor) = @in_units(place)
   kept = dividend.div_rem_floor(divisor) else panic("a denominator is never zero")
