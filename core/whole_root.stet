@@ -17,8 +17,6 @@ pub fn whole_root(number: Nat, degree: Degree) -> Nat {
   // leading bits, and doubles how many bits of the root are known.
   var root = Nat.from_u64(1), known_bits = 1
   while known_bits < root_bits {
-    invariant known_bits <= root_bits
-
     // What's known so far is the root of the number's leading bits.
     invariant is_whole_root(
       root.value(),

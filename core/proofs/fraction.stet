@@ -69,7 +69,6 @@ pub proof fn Fraction.rounding_from_lead(self, units: Int, count: Int, place: In
   x.rounding_by_halves(size, place)
   x.finer_by(count, 1, place + count - 1)
   x.finer_by(count + 1, 1, place + count)
-  prove least <= size <= 10 * least
   if size < 10 * least {
     x.one_place_finer(10 * least, place - 1)
     x.is_ordered(100 * least - 5, 100 * least, place - 2)
@@ -134,9 +133,6 @@ pub proof fn leading_digits(number: Int, count: Int) {
   claim decimal(number).size == if number < power(10, count) { count } else { count + 1 }
   claim value_of_digits(decimal(number)[..count], 10)
     == if number < power(10, count) { number } else { power(10, count - 1) }
-
-  length_against_power(number, count - 1)
-  length_against_power(number, count + 1)
 }
 
 pub proof fn Fraction.equals_compare_alike(self, other: Fraction, units: Int, place: Int) {

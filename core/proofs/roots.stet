@@ -134,7 +134,6 @@ pub proof fn Fraction.root_from_digits(
 
   (at, size) = (place * degree, max(scaled, -scaled))
   @truncating(scaled, at)
-  @abs().is_ordered(power(units, degree), size, at)
   @abs().is_ordered(size + 1, power(units + 1, degree), at)
 
   @abs().finer_by(leading - at, 1, leading)
@@ -156,7 +155,6 @@ pub proof fn Fraction.is_past_its_digits(self, sign: Int, units: Int, place: Int
   @abs().one_place_finer(units + 1, place)
   @abs().is_ordered(10 * units, 10 * units + 5, place - 1)
   @abs().is_ordered(10 * units + 5, 10 * units + 10, place - 1)
-  prove @abs().in_units(place).below > 0
 }
 
 pub proof fn Fraction.root_from_halves(self, base: Fraction, degree: Int, halves: Fraction) {
