@@ -167,6 +167,16 @@ pub fn Figure.mul(self, other: Figure) -> Figure fails Problem {
     if is_product_in_range(a.mul(b), self, other) { succeeds } else { fails :out_of_range }
   }
 
+  claim if @is_exact_zero() or other.is_exact_zero() {
+    succeeds
+  } else if (@is_zero() or other.is_zero()) and @ratio() is some(a) and other.ratio() is some(b) {
+    if @magnitude().mul(other.magnitude()).fraction().fits_with(0) {
+      succeeds and result.is_zero_for(a.mul(b), @magnitude().mul(other.magnitude()))
+    } else {
+      fails :out_of_range
+    }
+  }
+
   @scale(:times, other)
 }
 
@@ -187,6 +197,20 @@ pub fn Figure.div(self, other: Figure) -> Figure fails Problem {
       and other.ratio() is some(b) {
     if is_product_in_range(a.mul(b.reciprocal()), self, other) {
       succeeds
+    } else {
+      fails :out_of_range
+    }
+  }
+
+  claim if @is_zero() and not other.is_zero() and @ratio() is some(a) and other.ratio() is some(b) {
+    if @is_exact() {
+      succeeds
+    } else if @magnitude().mul(other.magnitude().reciprocal()).fraction().fits_with(0) {
+      succeeds
+        and result.is_zero_for(
+          a.mul(b.reciprocal()),
+          @magnitude().mul(other.magnitude().reciprocal()),
+        )
     } else {
       fails :out_of_range
     }
@@ -251,7 +275,17 @@ pub fn Figure.root(self, degree: Degree) -> Figure fails Problem {
 }
 
 // Returns the square root.
-pub fn Figure.sqrt(self) -> Figure fails Problem { @root(2) }
+pub fn Figure.sqrt(self) -> Figure fails Problem {
+  claim if succeeds {
+    result.has_digits_of(self) and result.is_cancelled() == @is_cancelled()
+  }
+
+  claim if succeeds and @kind is :measured(base) and base.digits() > 0 {
+    result.kind is :measured(root) and root.shows_root_of(base.value, 2)
+  }
+
+  @root(2)
+}
 
 // Prints as "0.0250", "1200" or "1200.". Where that would change the count of significant digits,
 // as for 1200 to three, it prints in scientific form.
@@ -462,6 +496,10 @@ spec fn Figure.is_rounding_of(self, value: Ratio) -> Bool {
 spec fn Figure.is_product(self, value: Ratio) -> Bool {
   @is_rounding_of(value)
     and (@kind is not :measured(_) or (@kind is :measured(product) and product.ends_as(value)))
+}
+
+spec fn Figure.is_zero_for(self, value: Ratio, most: Ratio) -> Bool {
+  @kind is :measured(zero) and zero.is_zero_for(value, most)
 }
 
 spec fn is_sum_in_range(sum: Ratio, a: Figure, b: Figure) -> Bool {
