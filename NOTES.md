@@ -22,6 +22,8 @@ SPEC.md leaves these open. Each has the answer that the package gives today.
 ## Other rules
 - If two inputs limit a result equally, it names the one on the left.
 - A measured zero, such as `0.00`, has a last place and no significant digits. It isn't cancelled.
+- Adding numbers of opposite signs counts as a subtraction. A result that comes from a cancelled
+  value is cancelled too, for as long as it has no significant digits.
 - A product with a factor that has no significant digits has none either. Its last place is the
   finest at which it must still round to zero, so `0.00` times 2 is `0.0`.
 - An exact zero times a measurement is an exact zero. That's an exception to rule 3.

@@ -74,25 +74,55 @@ may round either way. Exact numbers are never cut, so dividing by `count(n).sqrt
 | `division_by_zero` | The divisor is exactly zero, or has no significant digits. |
 | `negative_root` | An even root of a negative number. |
 | `irrational_sum` | A sum of unlike exact roots, such as 1 + √2. Add each to the measurement in turn. |
-| `out_of_range` | A digit would be more than 10,000 places from the ones place. For an exact number, that goes for both halves of its fraction, or of the fraction under its root. |
+| `out_of_range` | A digit would be more than 10,000 places from the ones place. For an exact number, that goes for both halves of its fraction, or of the fraction under its root. Exact roots of unlike degrees are multiplied under one root, which can also fail if either has over 20,000 digits there. |
 | `root_too_large` | A root's degree times its digits, guard digits included, is over 1,000,000. |
 
 ## What's proved
 
-These hold for every call that returns a result:
+**Printing.** A measurement that's printed by `plain` or `scientific` always reads back, with the
+same sign, significant digits and last place. An exact number never reads back as a measurement.
+
+**Precision,** for every call that returns a result:
 - A sum or a difference has the coarsest last place of its measured terms.
 - A product or a quotient has the fewest significant digits of its measured factors, unless an exact
   zero makes it exactly zero.
 - A root, or a power other than 0, has as many significant digits as its base.
 - Each takes the name that it gives from an operand with just that precision. An exact operand never
   sets the precision, and exact operands alone give a result that's marked exact.
-- The difference of two numbers of the same sign is marked as cancelled just when it has no
-  significant digits.
-- The fractions underneath add and multiply exactly, and rounding one to a place gives the nearest
-  value, with ties to even.
+- A result is marked as cancelled just when it has no significant digits, and either that step
+  subtracted or an operand was cancelled. Adding numbers of opposite signs is subtracting.
 
-The rest is only tested: reading and printing, including that a printed value reads back with the
-same count of digits; that a whole calculation prints the right value, rounded once; the values of
-roots; the place of a product with a zero; and that calls fail only for the causes above. Generated
-calculations are compared with a slow, exact model in tests/model.tests. That a fraction's common
-factor divides it evenly is checked on every call.
+**Values,** one step at a time. An operand that's an exact irrational root, such as √2, is left out.
+- A measurement always shows its hidden value, rounded to the nearest, with ties to even.
+- A sum, difference, product or quotient shows the exact result of its operands' hidden values,
+  rounded once. It keeps that result or, if its denominator is over 10^50, at least 50 guard digits
+  of it. Exact operands alone give the exact result.
+- A product or quotient with no significant digits has the finest place at which the most that it
+  could be rounds to zero. The line above holds for it unless an earlier cut has put its hidden
+  value past that most.
+- Two numbers that aren't zeros never add up to no digits without being marked as cancelled.
+- A root of a measurement that has significant digits shows the nearest number to the true root.
+
+**Refusals,** with the same operands left out:
+- A sum, difference, product or quotient fails just when its result is out of range, or its divisor
+  is a zero, and names that cause.
+- `root` fails with `negative_root` just when it's an even root of a negative number that isn't a
+  zero. A measurement's fails with `root_too_large` only beyond the limit above.
+
+These proofs rely on the claims of Stet's `big` package, and say nothing of a call that panics or
+never ends. That a fraction's common factor divides it evenly is checked on every call.
+
+## What's only tested
+
+- Which texts are numbers, and which of their zeros count. The proof only says that reading agrees
+  with printing.
+- Reading an exact number, and that a printed one reads back as itself.
+- The values that involve an exact root, their 50 guard digits, and when they're refused.
+- A root's guard digits, which way it rounds a tie, and when it's out of range. So are the value and
+  the place of a zero's root.
+- The values of powers, and when they're out of range.
+- That a whole calculation prints the right value, rounded once. Generated calculations are compared
+  with a slow, exact model in tests/model.tests.
+- That fractions are kept in lowest terms, and exact roots at their lowest degree. `==` and the limits
+  on a fraction's length rely on that.
+- That the left input is named in a tie, and what `explain` and `unrounded` return.
