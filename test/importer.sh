@@ -1,0 +1,26 @@
+#!/bin/sh
+# Uses the package from another project, as README.md says to. The other tests are inside the
+# package, where the compiler allows things that it refuses to a user.
+set -eu
+
+package=$PWD
+project=$(mktemp -d)
+trap 'rm -rf "$project"' EXIT
+cd "$project"
+stet new . tool empty
+stet add "$package" lab/sigfig
+
+mkdir -p tests
+cat > tests/equality.tests <<'END'
+import lab/sigfig { count, exact, measured }
+
+test "a user can compare figures" {
+  expect exact("24/2") == count(12) and count(0).neg() == count(0)
+  expect measured("2.50", "mass") == measured("250.e-2", "mass")
+  expect measured("2.50", "mass") != measured("2.5", "mass")
+  expect measured("2.50", "mass") != measured("2.50", "volume")
+  expect measured("2.50").add(exact("0.001")) != measured("2.50")
+}
+END
+
+stet test
