@@ -23,4 +23,18 @@ test "a user can compare figures" {
 }
 END
 
+# Whatever the tests in tests/ do with a figure, a user can do too.
+for file in "$package"/tests/*.tests; do
+  sed 's|^import sigfig|import lab/sigfig|' "$file" > "tests/$(basename "$file")"
+done
+
 stet test
+
+# README.md's first block of code is a program, and its second is what that prints.
+readme_block() {
+  awk -v wanted="$1" '/^```/ { fences += 1; next } fences == 2 * wanted - 1' "$package/README.md"
+}
+
+readme_block 1 > src/main.stet
+stet run src/main.stet > printed.txt
+readme_block 2 | diff - printed.txt
