@@ -19,6 +19,8 @@ pub type Degree = whole_root.Degree
 // A number that's either measured, and so has a precision, or exact.
 pub type Figure { kind: Kind }
 
+Figure is Equal
+
 type Kind = exact(ExactNumber) | measured(Measurement)
 
 // An exact number prints with this after it. Otherwise it would read back as a measurement.

@@ -10,6 +10,8 @@ import ./whole_root { Degree }
 // The degree is the lowest possible, so it's 1 for a rational number, and `==` compares values.
 pub type ExactNumber { radicand: Ratio, degree: Degree = 1 }
 
+ExactNumber is Equal
+
 pub fn ExactNumber.from_int(number: Int) -> ExactNumber {
   ExactNumber { radicand: Ratio.from_int(number) }
 }

@@ -23,6 +23,8 @@ pub type Measurement {
   claim not @is_cancelled or @shown.digits.is_empty()
   claim if @bound is some(bound) { bound.sign() > 0 }
 
+Measurement is Equal
+
 pub fn Measurement.parse(text: Str, source: Str) -> Measurement {
   claim if succeeds {
     result.value.fraction().versus(result.shown.units(), result.place()) == 0
