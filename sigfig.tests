@@ -170,6 +170,16 @@ test "a zero's place is rounded once too" {
   expect measured("0.00").mul(count(3)).mul(count(2)).div(count(6)).plain() == "0.00"
 }
 
+test "an exact factor that's undone doesn't cost a cancelled difference its place" {
+  difference = measured("5.432").sub(measured("5.43"))
+  factor = each(count(6).sqrt(), exact("1.05").pow(40))
+  expect difference.mul(factor).div(factor).plain() == "0.00"
+}
+
+test "the square of a zero's square root has the zero's place" {
+  expect measured("0.0").sqrt().pow(2).plain() == "0.0"
+}
+
 test "a cut doesn't leave a zero with guard digits that would print as something else" {
   // This is a hair under 0.05, which is the most that 0.0 can be.
   difference = measured("1.0").add(exact("0.05")).sub(exact("1e-60")).sub(count(1))
