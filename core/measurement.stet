@@ -195,7 +195,7 @@ pub spec fn Measurement.ends_as(self, value: Ratio) -> Bool {
 pub spec fn Measurement.is_zero_for(self, value: Ratio, bound: Ratio) -> Bool {
   @digits() == 0
     and @ends_as(bound)
-    and (@bound is some(kept) and kept.stands_for(bound, @place()))
+    and (@bound is some(kept) and kept.stands_under(bound, @place()))
     and (not value.fraction().is_within(bound.fraction()) or @is_rounding_of(value))
 }
 

@@ -283,3 +283,11 @@ pub spec fn Ratio.stands_for(self, original: Ratio, place: Int) -> Bool {
     or (original.below() > power(10, 50)
       and @fraction().agrees_with(original.fraction(), place - 50))
 }
+
+// Does what `stands_for` does for a positive number that a cut must never make larger.
+pub spec fn Ratio.stands_under(self, original: Ratio, place: Int) -> Bool {
+  self == original
+    or (original.below() > power(10, 50)
+      and @fraction().is_within(original.fraction())
+      and @fraction().versus(original.fraction().floor_at(place - 50), place - 50) >= 0)
+}

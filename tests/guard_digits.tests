@@ -96,3 +96,38 @@ test "the most that a zero could be keeps its guard digits through a root" {
   expect zero.mul(count(2).sqrt()).mul(exact("0.5").sqrt()).mul(nudge).plain() == one_place
   expect zero.sqrt().pow(2).mul(count(10)).mul(nudge).plain() == other_place
 }
+
+// A zero starts right on the edge of its place, so a cut that went the wrong way would cost it one.
+type Factor { above: Digits, below: Digits, degree: Degree, exponent: Exponent }
+
+fn Factor.figure(self) -> Figure { exact("{@above}/{@below}").root(@degree).pow(7 * @exponent) }
+
+test "a zero gets its place back when exact factors are undone" (
+  place: Exponent,
+  factors: [Factor; 3],
+) {
+  zero = measured("0e{place}")
+  var scaled = zero, divided = zero
+  for factor in factors {
+    scaled = factor.figure().mul(scaled)
+    divided = divided.div(factor.figure())
+  }
+
+  for factor in factors {
+    scaled = scaled.div(factor.figure())
+    divided = divided.mul(factor.figure())
+  }
+
+  expect scaled.plain() == zero.plain() and divided.plain() == zero.plain()
+}
+
+test "a zero gets its place back when a root or a measured factor is undone" (
+  place: Exponent,
+  digits: Digits,
+  degree: Degree,
+) {
+  (zero, factor) = (measured("0e{place}"), measured("{digits}").root(degree))
+  expect zero.root(degree).pow(degree).plain() == zero.plain()
+  expect zero.mul(factor).div(factor).plain() == zero.plain()
+  expect zero.div(factor).mul(factor).plain() == zero.plain()
+}
