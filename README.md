@@ -99,7 +99,7 @@ same sign, significant digits and last place. An exact number never reads back a
   of it. Exact operands alone give the exact result.
 - A product or quotient with no significant digits has the finest place at which the most that it
   could be rounds to zero. The line above holds for it unless an earlier cut has put its hidden
-  value past that most.
+  value past that most. A cut never makes that most larger.
 - Two numbers that aren't zeros never add up to no digits without being marked as cancelled.
 - A root of a measurement that has significant digits shows the nearest number to the true root.
 
@@ -117,7 +117,8 @@ never ends. That a fraction's common factor divides it evenly is checked on ever
 - Which texts are numbers, and which of their zeros count. The proof only says that reading agrees
   with printing.
 - Reading an exact number, and that a printed one reads back as itself.
-- The values that involve an exact root, their 50 guard digits, and when they're refused.
+- The values that involve an exact root, their 50 guard digits, and when they're refused. So is the
+  rule that an exact root never costs a zero its place.
 - A root's guard digits, which way it rounds a tie, and when it's out of range. So are the value and
   the place of a zero's root.
 - The values of powers, and when they're out of range.

@@ -385,7 +385,8 @@ fn Figure.scale(self, scaling: Scaling, other: Figure) -> Figure {
     return Figure { kind: :measured(Measurement.to_digits(value, limit.digits(), limit.source)) }
   }
 
-  bound = scaling.apply(@magnitude(), other.magnitude())
+  // An exact root is rounded whichever way makes the bound smaller, so that it never costs a place.
+  bound = scaling.apply(@magnitude(), other.magnitude(if scaling is :over { :up } else { :down }))
   is_cancelled = @is_cancelled() or other.is_cancelled()
   Figure { kind: :measured(Measurement.near_zero(value, bound, limit.source, is_cancelled)) }
 }
@@ -419,7 +420,8 @@ fn Figure.as_factor(self, digits: Size) -> Ratio {
   }
 }
 
-fn Figure.magnitude(self) -> Ratio {
+// Returns how large the figure is, or could be. `rounding` only matters for an exact root.
+fn Figure.magnitude(self, rounding: Round = :down) -> Ratio {
   claim if succeeds and not @is_exact_zero() { result.sign() > 0 }
   claim if @significant_digits() != 0 and @ratio() is some(ratio) {
     succeeds and result.fraction() == ratio.fraction().abs()
@@ -428,7 +430,7 @@ fn Figure.magnitude(self) -> Ratio {
   claim if @kind is :measured(measurement) { succeeds and result == measurement.magnitude() }
 
   match @kind {
-    :exact(number) => number.to_digits(guard_digits).abs()
+    :exact(number) => number.magnitude(guard_digits, rounding)
     :measured(measurement) => measurement.magnitude()
   }
 }

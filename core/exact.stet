@@ -79,6 +79,12 @@ pub fn ExactNumber.to_place(self, place: Int) -> Ratio {
   @to_digits(max(leading - place, 0) + 1)
 }
 
+// Returns the number's size. If that's irrational, it's rounded to that many digits.
+pub fn ExactNumber.magnitude(self, digits: Int, rounding: Round) -> Ratio {
+  size = @radicand.abs()
+  if @degree == 1 { size } else { size.rounded_root(@degree, digits, rounding) }
+}
+
 pub fn ExactNumber.neg(self) -> ExactNumber { ExactNumber { ..self, radicand: @radicand.neg() } }
 
 pub fn ExactNumber.add(self, other: ExactNumber) -> ExactNumber {

@@ -16,7 +16,8 @@ pub type Measurement {
   pub readonly source: Text,    // The name of the input that limited its precision.
   pub readonly is_cancelled: Bool = false,
   // How large a product with no significant digits could be. Its place is this, rounded up, so
-  // working from the place instead would lose up to a place with each factor.
+  // working from the place instead would lose up to a place with each factor. It's often right on
+  // the edge of its place, as 0.005 is for 0.00, so a cut may only ever make it smaller.
   bound: Ratio? = none,
 }
   claim @value.fraction().rounds_to(@shown.units(), @shown.place)
@@ -94,7 +95,7 @@ pub fn Measurement.near_zero(
     shown,
     source,
     is_cancelled,
-    bound: trimmed(bound, shown),
+    bound: trimmed_bound(bound, place),
   }
 }
 
@@ -110,8 +111,20 @@ fn trimmed(value: Ratio, shown: Numeral) -> Ratio {
 
   claim result.sign() == value.sign()
 
-  is_short = value.denominator_is_within(guard_digits + max(-shown.place, 0))
-  if is_short { value } else { value.cut_at(shown.place - guard_digits) }
+  if is_short(value, shown.place) { value } else { value.cut_at(shown.place - guard_digits) }
+}
+
+fn trimmed_bound(bound: Ratio, place: Int) -> Ratio {
+  proved require bound.sign() > 0, bound.fraction().versus(1, place - 2) >= 0
+  claim result.stands_under(bound, place) by { powers_grow(50, 50 + max(-place, 0)) }
+  claim result.sign() > 0
+
+  proof bound.fraction().reaches_finer_place(place - 2, place - guard_digits)
+  if is_short(bound, place) { bound } else { bound.rounded_at(place - guard_digits, :down) }
+}
+
+fn is_short(value: Ratio, place: Int) -> Bool {
+  value.denominator_is_within(guard_digits + max(-place, 0))
 }
 
 pub fn Measurement.digits(self) -> Size { @shown.digits.size }
@@ -167,7 +180,8 @@ pub fn Measurement.root(self, degree: Degree) -> Measurement {
   // This prints as zero, and may really be zero, so the sign of its guard digits is no reason to
   // fail.
   value = if has_root { @value.root(degree, guard_digits) } else { Ratio.from_int(0) }
-  Measurement.near_zero(value, @magnitude().root(degree, guard_digits), @source, @is_cancelled)
+  bound = @magnitude().rounded_root(degree, guard_digits, :down)
+  Measurement.near_zero(value, bound, @source, @is_cancelled)
 }
 
 // Says in words how much is known.

@@ -150,6 +150,19 @@ pub fn Ratio.root(self, degree: Degree, digits: Int) -> Ratio {
   cut
 }
 
+// Does what `root` does, but rounds an irrational root, so that it's known which side it errs on.
+pub fn Ratio.rounded_root(self, degree: Degree, digits: Int, rounding: Round) -> Ratio {
+  require digits > 0, @sign() > 0
+  claim if digits * degree <= 1_000_000 { succeeds } else { fails :root_too_large }
+  claim if succeeds { result.sign() > 0 }
+
+  root = @root(degree, digits)
+  if @exact_root(degree) is not none { return root }
+  leading = root.leading_place()
+  proof root.fraction().reaches_finer_place(leading, leading - digits + 1)
+  root.rounded_at(leading - digits + 1, rounding)
+}
+
 // Returns how many times 10^place goes into the number.
 pub fn Ratio.units(self, place: Int, rounding: Round) -> Integer {
   spec scaled = @fraction().in_units(place)
@@ -211,6 +224,23 @@ pub fn Ratio.cut_at(self, place: Int) -> Ratio {
   proof cut.fraction()
     .agrees_when_cut(@fraction(), kept.quotient.value(), kept.remainder.value(), place)
   cut
+}
+
+// Rounds to a multiple of 10^place, in the given direction.
+pub fn Ratio.rounded_at(self, place: Int, rounding: Round) -> Ratio {
+  claim if @fraction().versus(1, place) >= 0 { result.sign() > 0 }
+  claim if @sign() > 0 and rounding is :down {
+    result.fraction().is_within(@fraction())
+      and result.fraction().versus(@fraction().floor_at(place), place) == 0
+  }
+
+  units = @units(place, rounding)
+  rounded = Ratio.from_units(units, place)
+  proof if @sign() > 0 and rounding is :down {
+    rounded.fraction().is_floor_of(@fraction(), units.value(), place)
+  }
+
+  rounded
 }
 
 // Rounds to the nearest multiple of 10^place. A tie goes to the even one.

@@ -24,6 +24,14 @@ pub proof fn Fraction.is_ordered(self, low: Int, high: Int, place: Int) {
   claim if low < high { @versus(low, place) > 0 or @versus(high, place) < 0 }
 }
 
+pub proof fn Fraction.reaches_finer_place(self, place: Int, finer: Int) {
+  require @below > 0, finer <= place, @versus(1, place) >= 0
+  claim @versus(1, finer) >= 0
+
+  @finer_by(place - finer, 1, place)
+  @is_ordered(1, power(10, place - finer), finer)
+}
+
 // Rounding goes by the two halfway points on either side.
 pub proof fn Fraction.rounding_by_halves(self, units: Int, place: Int) {
   require @below > 0
@@ -120,6 +128,25 @@ pub proof fn Fraction.truncating(self, units: Int, place: Int) {
   claim (units == 0) == (@abs().versus(1, place) < 0)
   claim @abs().versus(max(units, -units), place) >= 0
   claim @abs().versus(max(units, -units) + 1, place) < 0
+}
+
+// Dropping a positive number's digits beyond a place never makes it larger.
+pub proof fn Fraction.is_floor_of(self, other: Fraction, units: Int, place: Int) {
+  require @below > 0, other.below > 0, other.above > 0, @versus(units, place) == 0
+  require is_rounded_quotient(
+    units,
+    other.in_units(place).above,
+    other.in_units(place).below,
+    :down,
+  )
+  claim other.floor_at(place) == units
+  claim @is_within(other)
+
+  (up, down) = (power(10, -place), power(10, place))
+  prove units >= 0 and @above * up == units * (@below * down)
+  prove @above >= 0
+  prove units * (other.below * down) <= other.above * up
+  prove @above * other.below * up <= other.above * @below * up
 }
 
 // A number has more than `count` digits just when it reaches 10^count.
