@@ -180,6 +180,11 @@ test "the square of a zero's square root has the zero's place" {
   expect measured("0.0").sqrt().pow(2).plain() == "0.0"
 }
 
+test "a zero's root that's a fraction isn't cut, so it can land on a tie" {
+  sixth = measured("1.05").sub(measured("1.0")).mul(exact("5/9")).sqrt()
+  expect sixth.mul(count(9)).add(exact("13.5")).plain() == "20"
+}
+
 test "a cut doesn't leave a zero with guard digits that would print as something else" {
   // This is a hair under 0.05, which is the most that 0.0 can be.
   difference = measured("1.0").add(exact("0.05")).sub(exact("1e-60")).sub(count(1))

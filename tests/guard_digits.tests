@@ -107,18 +107,16 @@ test "a zero gets its place back when exact factors are undone" (
   factors: [Factor; 3],
 ) {
   zero = measured("0e{place}")
-  var scaled = zero, divided = zero
-  for factor in factors {
-    scaled = factor.figure().mul(scaled)
-    divided = divided.div(factor.figure())
+  var multiplied = zero, divided = zero
+
+  // Each is undone by its inverse, since using it on both sides would cancel its error too.
+  forward = factors.map(factor => factor.figure())
+  for factor in forward + forward.map(factor => factor.pow(-1)) {
+    multiplied = factor.mul(multiplied).mul(factor)
+    divided = divided.div(factor)
   }
 
-  for factor in factors {
-    scaled = scaled.div(factor.figure())
-    divided = divided.mul(factor.figure())
-  }
-
-  expect scaled.plain() == zero.plain() and divided.plain() == zero.plain()
+  expect multiplied.plain() == zero.plain() and divided.plain() == zero.plain()
 }
 
 test "a zero gets its place back when a root or a measured factor is undone" (
