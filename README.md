@@ -100,6 +100,8 @@ same sign, significant digits and last place. An exact number never reads back a
 - A product or quotient with no significant digits has the finest place at which the most that it
   could be rounds to zero. The line above holds for it unless an earlier cut has put its hidden
   value past that most. A cut never makes that most larger.
+- A reading or a sum with no significant digits could be as much as half of its last place. `neg`
+  doesn't change the most that a zero could be.
 - Two numbers that aren't zeros never add up to no digits without being marked as cancelled.
 - A root of a measurement that has significant digits shows the nearest number to the true root.
 

@@ -86,6 +86,7 @@ pub fn Figure.neg(self) -> Figure {
   claim result.has_place_of(self) and result.has_digits_of(self)
   claim result.is_cancelled() == @is_cancelled()
   claim if @ratio() is some(a) { result.ratio() == a.neg() }
+  claim result.bound() == @bound()
 
   match @kind {
     :exact(number) => Figure { kind: :exact(number.neg()) }
@@ -96,6 +97,7 @@ pub fn Figure.neg(self) -> Figure {
 // A sum keeps the coarsest decimal place of its measured terms.
 pub fn Figure.add(self, other: Figure) -> Figure fails Problem {
   claim if succeeds { result.has_coarsest_place_of(self, other) }
+  claim if succeeds { result.bound() is none }
   claim if succeeds {
     result.is_cancelled_by(self, other, @sign() * other.sign() < 0)
   }
@@ -128,6 +130,7 @@ pub fn Figure.add(self, other: Figure) -> Figure fails Problem {
 // A difference keeps the coarsest decimal place too, even if no significant digit is left.
 pub fn Figure.sub(self, other: Figure) -> Figure fails Problem {
   claim if succeeds { result.has_coarsest_place_of(self, other) }
+  claim if succeeds { result.bound() is none }
   claim if succeeds {
     result.is_cancelled_by(self, other, @sign() * other.sign() > 0)
   }
@@ -479,12 +482,18 @@ spec fn Figure.ratio(self) -> Ratio? {
   }
 }
 
+// Returns the most that a zero could be, or none if that's just half of its last place.
+spec fn Figure.bound(self) -> Ratio? {
+  if @kind is :measured(measurement) { measurement.bound } else { none }
+}
+
 // A reading has no hidden digits, and hasn't been cancelled.
 spec fn Figure.is_just(self, numeral: Numeral) -> Bool {
   :measured(reading) = @kind else return false
   reading.shown == numeral
     and reading.value.fraction().versus(numeral.units(), numeral.place) == 0
     and not reading.is_cancelled
+    and reading.bound is none
 }
 
 // A measured result shows the value rounded once, and an exact one is the value.

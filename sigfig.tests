@@ -168,6 +168,7 @@ test "a product of a cancelled difference is cancelled, at a place that scales w
 
 test "a zero's place is rounded once too" {
   expect measured("0.00").mul(count(3)).mul(count(2)).div(count(6)).plain() == "0.00"
+  expect measured("0.00").mul(count(3)).neg().div(count(3)).plain() == "0.00"
 }
 
 test "an exact factor that's undone doesn't cost a cancelled difference its place" {

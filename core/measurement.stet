@@ -18,7 +18,7 @@ pub type Measurement {
   // How large a product with no significant digits could be. Its place is this, rounded up, so
   // working from the place instead would lose up to a place with each factor. It's often right on
   // the edge of its place, as 0.005 is for 0.00, so a cut may only ever make it smaller.
-  bound: Ratio? = none,
+  pub readonly bound: Ratio? = none,
 }
   claim @value.fraction().rounds_to(@shown.units(), @shown.place)
   claim not @is_cancelled or @shown.digits.is_empty()
@@ -43,7 +43,7 @@ pub fn Measurement.to_place(
   is_subtraction: Bool,
 ) -> Measurement {
   claim if value.fraction().fits_at(place) { succeeds } else { fails :out_of_range }
-  claim if succeeds { result.is_rounding_of(value) }
+  claim if succeeds { result.is_rounding_of(value) and result.bound is none }
   claim if succeeds { result.place() == place and result.source == source }
   claim if succeeds {
     result.is_cancelled == (is_subtraction and result.digits() == 0)
