@@ -327,6 +327,20 @@ test "what can't be kept exact is refused" {
   expect count(2).root(500_000).mul(exact("1e9000")) fails :out_of_range
 }
 
+test "roots of unlike degrees don't add up, even of one number" {
+  expect count(2).sqrt().add(count(2).root(each(3, 4))) fails :irrational_sum
+}
+
+test "a root that's read from text follows the rules for one that's calculated" {
+  expect exact("(-4)^(1/2)") fails :negative_root
+  expect exact("(-8)^(1/3)") == count(-2) and exact("-(8)^(1/6)") == count(2).sqrt().neg()
+}
+
+test "a line that has spaces around it reads back" {
+  figure = each(measured("2.50"), exact("5/9"), count(2).sqrt())
+  expect parse(" {figure}\r\n") == figure
+}
+
 test "a malformed root is refused" {
   expect exact(
     each("(2)^(1/0)", "(2)^(1/2", "2)^(1/2)", "()^(1/2)", "--(2)^(1/2)")
