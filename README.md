@@ -104,6 +104,7 @@ same sign, significant digits and last place. An exact number never reads back a
   doesn't change the most that a zero could be.
 - Two numbers that aren't zeros never add up to no digits without being marked as cancelled.
 - A root of a measurement that has significant digits shows the nearest number to the true root.
+  Newton's method, which finds it, always ends.
 
 **Refusals,** with the same operands left out:
 - A sum, difference, product or quotient fails just when its result is out of range, or its divisor
@@ -111,8 +112,8 @@ same sign, significant digits and last place. An exact number never reads back a
 - `root` fails with `negative_root` just when it's an even root of a negative number that isn't a
   zero. A measurement's fails with `root_too_large` only beyond the limit above.
 
-These proofs rely on the claims of Stet's `big` package, and say nothing of a call that panics or
-never ends. That a fraction's common factor divides it evenly is checked on every call.
+These proofs rely on the claims of Stet's `big` package, and otherwise say nothing of a call that
+panics or never ends. That a fraction's common factor divides it evenly is checked on every call.
 
 ## What's only tested
 

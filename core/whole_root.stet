@@ -8,6 +8,7 @@ pub type Degree = Int where it >= 1
 // Returns the root, rounded down.
 pub fn whole_root(number: Nat, degree: Degree) -> Nat {
   claim is_whole_root(result.value(), number.value(), degree)
+  claim terminates
 
   root_bits = number.bit_length().ceil_div(degree)
   proof first_bit(number.value(), number.bit_length(), root_bits, degree)
