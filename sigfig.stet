@@ -30,6 +30,7 @@ const exact_mark = "(exact)"
 // its name, or its text if it has none.
 pub fn measured(text: Str, name: Str? = none) -> Figure fails Problem {
   claim succeeds == (Numeral.parse(text) succeeds)
+  claim if fails :not_a_number(quoted) { quoted == text }
   claim if succeeds {
     result.is_just(Numeral.parse(text)) and result.limited_by() == (name else text.trim())
   }
@@ -39,6 +40,8 @@ pub fn measured(text: Str, name: Str? = none) -> Figure fails Problem {
 
 // Reads a defined constant, such as "2.54" or "5/9".
 pub fn exact(text: Str) -> Figure fails Problem {
+  claim if fails :not_a_number(quoted) { quoted == text }
+
   Figure { kind: :exact(ExactNumber.parse(text.trim().trim_suffix(exact_mark))) }
 }
 
@@ -51,6 +54,8 @@ pub fn count(number: Int) -> Figure {
 
 // Reads what `plain` or `scientific` printed. It's a measurement unless it ends in "(exact)".
 pub fn parse(text: Str, name: Str? = none) -> Figure fails Problem {
+  claim if fails :not_a_number(quoted) { quoted == text }
+
   if text.trim().ends_with(exact_mark) { exact(text) } else { measured(text, name) }
 }
 
