@@ -107,6 +107,7 @@ same sign, significant digits and last place. An exact number never reads back a
   Newton's method, which finds it, always ends.
 
 **Refusals,** with the same operands left out:
+- `not_a_number` holds the whole text, just as it was given.
 - A sum, difference, product or quotient fails just when its result is out of range, or its divisor
   is a zero, and names that cause.
 - `root` fails with `negative_root` just when it's an even root of a negative number that isn't a

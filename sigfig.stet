@@ -42,7 +42,9 @@ pub fn measured(text: Str, name: Str? = none) -> Figure fails Problem {
 pub fn exact(text: Str) -> Figure fails Problem {
   claim if fails :not_a_number(quoted) { quoted == text }
 
-  Figure { kind: :exact(ExactNumber.parse(text.trim().trim_suffix(exact_mark))) }
+  unmarked = text.trim().trim_suffix(exact_mark).trim()
+  number = ExactNumber.parse(unmarked) catch :not_a_number(_) { fail :not_a_number(text) }
+  Figure { kind: :exact(number) }
 }
 
 // Returns a count of things, which is exact.

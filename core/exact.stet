@@ -39,11 +39,7 @@ fn ExactNumber.new(take radicand: Ratio, degree: Degree = 1) -> ExactNumber {
 }
 
 // Reads a numeral such as 2.54, a fraction such as 5/9, or a root such as -(5/9)^(1/2).
-pub fn ExactNumber.parse(text: Str) -> ExactNumber {
-  parse_root(text.trim()) catch :not_a_number(_) { fail Problem.not_a_number(text) }
-}
-
-fn parse_root(text: Str) -> ExactNumber fails Problem {
+pub fn ExactNumber.parse(text: Str) -> ExactNumber fails Problem {
   (opening, rest) = text.cut_text(")^(1/")
   closing = rest else return ExactNumber(parse_fraction(text))
   fraction = opening.trim_prefix("-").strip_prefix("(") else fail :not_a_number(text)
