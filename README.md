@@ -63,8 +63,13 @@ nor names, so calculate from the `Figure` itself.
 ## Guard digits
 
 A result is held as an exact fraction. If that grows long, or is an irrational root, it's cut 50
-digits beyond its last known place. After a cut, a later result that should land exactly on a tie
-may round either way. Exact numbers are never cut, so dividing by `count(n).sqrt()` costs no digits.
+digits beyond its last known place. Exact results are never cut, and an exact root is worked out to
+as many digits as the measurement that it meets needs, so dividing by `count(n).sqrt()` costs no
+digits. That counts as a cut.
+
+After a cut, a later result that should land exactly on a tie may round either way. The cut also
+leaves an error in the last guard digit, so a calculation that magnifies errors 10^50 times can
+print wrong digits.
 
 ## When a call fails
 
@@ -75,7 +80,7 @@ may round either way. Exact numbers are never cut, so dividing by `count(n).sqrt
 | `negative_root` | An even root of a negative number. |
 | `irrational_sum` | A sum of unlike exact roots, such as 1 + √2. Add each to the measurement in turn. |
 | `out_of_range` | A digit would be more than 10,000 places from the ones place. For an exact number, that goes for both halves of its fraction, or of the fraction under its root. Exact roots of unlike degrees are multiplied under one root, which can also fail if either has over 20,000 digits there. |
-| `root_too_large` | A root's degree times its digits, guard digits included, is over 1,000,000. |
+| `root_too_large` | A root's degree times its digits, guard digits included, is over 1,000,000. An exact root has no digits until it meets a measurement or `unrounded`, so those can fail too. Until then, its degree alone has that limit. |
 
 ## What's proved
 
@@ -90,7 +95,8 @@ same sign, significant digits and last place. An exact number never reads back a
 - Each takes the name that it gives from an operand with just that precision. An exact operand never
   sets the precision, and exact operands alone give a result that's marked exact.
 - A result is marked as cancelled just when it has no significant digits, and either that step
-  subtracted or an operand was cancelled. Adding numbers of opposite signs is subtracting.
+  subtracted or an operand was cancelled. A step subtracts if it adds hidden values of opposite
+  signs, or takes one from another of the same sign. So `0.0` minus `0.04` isn't marked.
 
 **Values,** one step at a time. An operand that's an exact irrational root, such as √2, is left out.
 - A measurement always shows its hidden value, rounded to the nearest, with ties to even.
@@ -131,3 +137,5 @@ panics or never ends. That a fraction's common factor divides it evenly is check
 - That fractions are kept in lowest terms, and exact roots at their lowest degree. `==` and the limits
   on a fraction's length rely on that.
 - That the left input is named in a tie, and what `explain` and `unrounded` return.
+- That another project can use the package. test/importer.sh runs the example above, and the tests
+  in tests/, from one.
