@@ -29,7 +29,6 @@ pub proof fn Fraction.reaches_finer_place(self, place: Int, finer: Int) {
   claim @versus(1, finer) >= 0
 
   @finer_by(place - finer, 1, place)
-  @is_ordered(1, power(10, place - finer), finer)
 }
 
 // Rounding goes by the two halfway points on either side.
@@ -144,9 +143,7 @@ pub proof fn Fraction.is_floor_of(self, other: Fraction, units: Int, place: Int)
 
   (up, down) = (power(10, -place), power(10, place))
   prove units >= 0 and @above * up == units * (@below * down)
-  prove @above >= 0
   prove units * (other.below * down) <= other.above * up
-  prove @above * other.below * up <= other.above * @below * up
 }
 
 // A number has more than `count` digits just when it reaches 10^count.

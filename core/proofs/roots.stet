@@ -134,7 +134,6 @@ pub proof fn Fraction.root_from_digits(
 
   (at, size) = (place * degree, max(scaled, -scaled))
   @truncating(scaled, at)
-  @abs().is_ordered(size + 1, power(units + 1, degree), at)
 
   @abs().finer_by(leading - at, 1, leading)
   powers_grow((count - 1) * degree, leading - at)
