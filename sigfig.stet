@@ -438,6 +438,7 @@ fn Figure.magnitude(self, rounding: Round = :down) -> Ratio {
   }
 
   claim if @kind is :measured(measurement) { succeeds and result == measurement.magnitude() }
+  claim if @is_exact() and @ratio() is some(ratio) { succeeds and result == ratio.abs() }
 
   match @kind {
     :exact(number) => number.magnitude(guard_digits, rounding)

@@ -77,6 +77,8 @@ pub fn ExactNumber.to_place(self, place: Int) -> Ratio {
 
 // Returns the number's size. If that's irrational, it's rounded to that many digits.
 pub fn ExactNumber.magnitude(self, digits: Int, rounding: Round) -> Ratio {
+  claim if @ratio() is some(ratio) { succeeds and result == ratio.abs() }
+
   size = @radicand.abs()
   if @degree == 1 { size } else { size.rounded_root(@degree, digits, rounding) }
 }
