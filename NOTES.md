@@ -1,40 +1,30 @@
 # Notes
 
 ## Open questions
-SPEC.md leaves these open. Each has the answer that the package gives today.
-- **Which way does a tie round?** To the even digit, as laboratory standards do, so 0.125 to two
-  digits is 0.12. Many school books round it up.
-- **How many digits has `1200`?** Two. `1200.` has four, and `1.20e3` has three.
-- **What is the plain form of 1200 to three digits?** None would read back with three, so it prints
-  as `1.20e3`.
-- **How precise is a power?** It keeps the significant digits of its base. The exponent is exact.
-- **May multiplying by exactly 1 change what's printed?** It does if the value was rounded up to a
-  power of ten. `1.0 - 0.94` prints `0.1`, and that times 1 prints `0.06`, since a product keeps the
-  count of digits and not the place. The alternative is to keep such a product's place coarser.
-- **Must a tie still go to the even digit after an irrational root?** It may not: the cube root of
-  `1.5`, to the power 6, is 2.25 and prints `2.3`. The alternative is to take anything within the
-  last few guard digits of a tie for one, which would misround the numbers that really are there.
-- **Are 50 guard digits enough?** Three powers of 10^18 in a row use them up, and so can a 100th
-  root of a cancelled difference. The wrong digits then print with no warning. The alternative is to
-  track the error, and fail once it could show.
-- **May an exact calculation be refused because it can't be kept exact?** 1 + √5 is, and so is
-  10^1.2347, which has 12,348 digits under its root. So is 10^(199/200) ÷ 10^(198/199), whose answer
-  would fit but whose working doesn't. The alternative is to keep such a number as a formula, and
-  work it out when it meets a measurement.
-- **Should `plain` say that a result was cancelled?** Only `explain` and `is_cancelled` do, so a
-  cancelled `0.00` reads back as a measured zero. The alternative is a mark like `(exact)`.
+None.
 
 ## Rules that always hold
 1. If I print a value and read it back, it has as many significant digits as before.
 2. My sum is known to the coarsest decimal place of its measured terms.
 3. My product has as few significant digits as its least precise measured factor, and my power has
    as many as its base.
-4. An exact number never limits my result's precision.
+4. An exact number never limits my result's precision, even if it's a logarithm such as ln 2.
 5. My result is rounded once, for display. No step works from what an earlier step would print.
 6. If a subtraction cancels every digit, my result says so and keeps its last known decimal place.
 7. The input that my result names is one that really limited it.
+8. My logarithm has as many decimal places as my measurement had significant digits. My
+   antilogarithm has as many significant digits as its exponent had decimal places, or one if that
+   was known to the ones place.
+9. If I take the logarithm of a positive reading, and then the antilogarithm in the same base, it
+   prints as my reading did and names it.
 
 ## Other rules
+- A tie rounds to the even digit, so 0.125 to two digits is 0.12.
+- `1200` has two significant digits. `1200.` has four, and `1.20e3` has three.
+- 1200 to three digits has no plain form that would read back with three, so it prints as `1.20e3`.
+- The exponent of `pow` is exact, so only the base limits a power.
+- A product keeps the count of digits and not the place, so multiplying by exactly 1 can change
+  what's printed. `1.0 - 0.94` prints `0.1`, and that times 1 prints `0.06`.
 - If two inputs limit a result equally, it names the one on the left.
 - A measured zero, such as `0.00`, has a last place and no significant digits. It isn't cancelled.
 - A result that comes from a cancelled value is cancelled too, for as long as it has no significant
@@ -44,3 +34,23 @@ SPEC.md leaves these open. Each has the answer that the package gives today.
 - An exact zero times a measurement is an exact zero. That's an exception to rule 3.
 - Anything to the power 0 is exactly 1, even a zero. That's the other exception.
 - An even root of a value with no significant digits is a zero, even if its guard digits are negative.
+- A logarithm that rounds to zero is a measured zero. No logarithm or antilogarithm is cancelled.
+- A negative number, an exact zero and a value with no significant digits have no logarithm.
+- An exponent that isn't known to the ones place is refused for that reason, however large it is, and
+  even if it's a zero.
+- The logarithm or antilogarithm of an exact fraction is exact. Work on it that can't be kept exact is
+  refused, and never rounded.
+
+## Limits
+- After an irrational root, logarithm or antilogarithm, a tie may not go to the even digit. The cube
+  root of `1.5`, to the power 6, is 2.25 and prints `2.3`.
+- There are 50 guard digits. Three powers of 10^18 in a row use them up, and so can a 100th root of a
+  cancelled difference. The wrong digits then print with no warning.
+- An exact calculation may be refused because it can't be kept exact. 1 + √5 is. By way of `root` and
+  `pow`, so is 10^1.2347, which has 12,348 digits under its root, and so is
+  10^(199/200) ÷ 10^(198/199), whose answer would fit but whose working doesn't. As an antilogarithm,
+  10^1.2347 is exact.
+- The logarithm of a reading with over 10,000 significant digits is out of range, since rule 8 puts
+  its last digit past the furthest place. So rule 9 doesn't reach such a reading.
+- A logarithm or an antilogarithm that's in range answers within ten seconds, and so does a call that
+  uses an exact one. One that's out of range fails promptly, however large the exponent.
