@@ -173,7 +173,7 @@ pub fn Ratio.units(self, place: Int, rounding: Round) -> Integer {
 }
 
 // Returns both halves of the number divided by 10^place.
-fn Ratio.in_units(self, place: Int) -> (Integer, Integer) {
+pub fn Ratio.in_units(self, place: Int) -> (Integer, Integer) {
   (@numerator.mul(power_of_ten(max(-place, 0))), @denominator.mul(power_of_ten(max(place, 0))))
 }
 
@@ -200,6 +200,17 @@ pub fn Ratio.final_place(self) -> Int? {
   if units != @units(furthest, :up) { return none }
   digits = units.magnitude.decimal()
   furthest + digits.size - digits.trim_chars("0").size
+}
+
+// Returns the number as an Int, or none if it isn't whole or doesn't fit in one.
+pub fn Ratio.to_int(self) -> Int? {
+  if @denominator.to_int() == 1 { @numerator.to_int() } else { none }
+}
+
+// Returns n if the number is 10^n, and otherwise none.
+pub fn Ratio.whole_logarithm(self) -> Int? {
+  leading = @leading_place()
+  if @units(leading, :up).to_int() == 1 { leading } else { none }
 }
 
 // Returns the count of digits in the numerator or the denominator, whichever has more.
@@ -294,9 +305,9 @@ fn quotient(multiple: Integer, factor: Integer) -> Integer {
   division.quotient
 }
 
-fn power_of_ten(exponent: Size) -> Integer { Integer.from_int(10).pow(exponent) }
+pub fn power_of_ten(exponent: Size) -> Integer { Integer.from_int(10).pow(exponent) }
 
-fn digit_count(number: Integer) -> Int { number.magnitude.decimal().size }
+pub fn digit_count(number: Integer) -> Int { number.magnitude.decimal().size }
 
 spec fn Ratio.above(self) -> Int { @numerator.value() }
 
