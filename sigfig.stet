@@ -38,7 +38,7 @@ pub fn measured(text: Str, name: Str? = none) -> Figure fails Problem {
   Figure { kind: :measured(Measurement.parse(text, name else text.trim())) }
 }
 
-// Reads a defined constant, such as "2.54" or "5/9".
+// Reads a defined constant, such as "2.54", "5/9" or "ln(2)".
 pub fn exact(text: Str) -> Figure fails Problem {
   claim if fails :not_a_number(quoted) { quoted == text }
 
@@ -395,7 +395,8 @@ fn Figure.scale(self, scaling: Scaling, other: Figure) -> Figure {
     return Figure { kind: :measured(Measurement.to_digits(value, limit.digits(), limit.source)) }
   }
 
-  // An exact root is rounded whichever way makes the bound smaller, so that it never costs a place.
+  // An exact irrational number is rounded whichever way makes the bound smaller, so that it never
+  // costs a place.
   bound = scaling.apply(@magnitude(), other.magnitude(if scaling is :over { :up } else { :down }))
   is_cancelled = @is_cancelled() or other.is_cancelled()
   Figure { kind: :measured(Measurement.near_zero(value, bound, limit.source, is_cancelled)) }
@@ -430,7 +431,7 @@ fn Figure.as_factor(self, digits: Size) -> Ratio {
   }
 }
 
-// Returns how large the figure is, or could be. `rounding` only matters for an exact root.
+// Returns how large the figure is, or could be. `rounding` only matters if it's irrational.
 fn Figure.magnitude(self, rounding: Round = :down) -> Ratio {
   claim if succeeds and not @is_exact_zero() { result.sign() > 0 }
   claim if @significant_digits() != 0 and @ratio() is some(ratio) {
@@ -482,7 +483,7 @@ spec fn Figure.is_cancelled_by(self, a: Figure, b: Figure, subtracts: Bool) -> B
     == (@significant_digits() == 0 and (subtracts or a.is_cancelled() or b.is_cancelled()))
 }
 
-// Returns the unrounded value, or none for an exact root, whose value is only tested.
+// Returns the unrounded value, or none for an exact irrational number, whose value is only tested.
 spec fn Figure.ratio(self) -> Ratio? {
   match @kind {
     :exact(number) => number.ratio()

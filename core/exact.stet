@@ -1,5 +1,6 @@
 // Counts and defined constants, and the results that come from those alone. None is ever rounded.
 
+import ./formula { Base, Formula }
 import ./numeral { Numeral }
 import ./problem { Problem, max_place, max_root_size }
 import ./ratio { Ratio }
@@ -7,8 +8,16 @@ import ./whole_root { Degree }
 
 // A root of a fraction's magnitude, with the fraction's sign. Any fixed count of digits for √2
 // would limit some measurement, so a root isn't worked out until one says how many digits it needs.
-// The degree is the lowest possible, so it's 1 for a rational number, and `==` compares values.
-pub type ExactNumber { radicand: Ratio, degree: Degree = 1 }
+// The degree is the lowest possible, so it's 1 for a rational number, and `==` compares the values
+// of fractions and roots.
+pub type ExactNumber {
+  radicand: Ratio,
+  degree: Degree = 1,
+  // A positive, irrational logarithm or antilogarithm, which the fraction multiplies. It waits for
+  // a measurement as a root does.
+  factor: Formula? = none,
+}
+  claim @factor is none or (@degree == 1 and @radicand.sign() != 0)
 
 ExactNumber is Equal
 
@@ -38,14 +47,56 @@ fn ExactNumber.new(take radicand: Ratio, degree: Degree = 1) -> ExactNumber {
   number
 }
 
-// Reads a numeral such as 2.54, a fraction such as 5/9, or a root such as -(5/9)^(1/2).
+// The formula's value has to be positive, unless it's a fraction.
+fn ExactNumber.from_formula(formula: Formula) -> ExactNumber {
+  if formula.as_fraction() is some(value) { return ExactNumber(value) }
+  ExactNumber.multiple(Ratio.from_int(1), formula)
+}
+
+fn ExactNumber.multiple(multiplier: Ratio, factor: Formula) -> ExactNumber {
+  fraction = ExactNumber(multiplier)
+  if fraction.sign() == 0 { return fraction }
+
+  // Its digits never end, so it's the first that has to be in range.
+  if factor.to_digits(1, multiplier).leading_place().abs() > max_place { fail Problem.out_of_range }
+  ExactNumber { ..fraction, factor }
+}
+
+// Reads a numeral such as 2.54, a fraction such as 5/9, a root such as -(5/9)^(1/2), or a multiple
+// of a formula, such as -ln(2) or 5/9*e^(2).
 pub fn ExactNumber.parse(text: Str) -> ExactNumber fails Problem {
+  if not text.has('(') { return ExactNumber(parse_fraction(text)) }
+
   (opening, rest) = text.cut_text(")^(1/")
-  closing = rest else return ExactNumber(parse_fraction(text))
+  closing = rest else return parse_multiple(text)
   fraction = opening.trim_prefix("-").strip_prefix("(") else fail :not_a_number(text)
   degree = parse_degree(closing) else fail :not_a_number(text)
   root = ExactNumber(parse_fraction(fraction)).root(degree)
   if opening.starts_with("-") { root.neg() } else { root }
+}
+
+fn parse_multiple(text: Str) -> ExactNumber {
+  if text.cut('*') is (multiplier, some(formula)) {
+    return ExactNumber(parse_fraction(multiplier)).mul(parse_formula(formula.trim()))
+  }
+
+  if text.strip_prefix("-") is some(formula) {
+    parse_formula(formula).neg()
+  } else {
+    parse_formula(text)
+  }
+}
+
+fn parse_formula(text: Str) -> ExactNumber {
+  (symbol, closing) = text.cut('(')
+  inside = closing?.strip_suffix(")") else fail Problem.not_a_number(text)
+  match symbol {
+    "log" => ExactNumber(parse_fraction(inside)).logarithm(:ten)
+    "ln" => ExactNumber(parse_fraction(inside)).logarithm(:e)
+    "10^" => ExactNumber(parse_fraction(inside)).antilogarithm(:ten)
+    "e^" => ExactNumber(parse_fraction(inside)).antilogarithm(:e)
+    else => fail Problem.not_a_number(text)
+  }
 }
 
 fn parse_degree(closing: Str) -> Degree? {
@@ -62,14 +113,18 @@ fn parse_fraction(text: Str) -> Ratio {
 
 pub fn ExactNumber.sign(self) -> Int { @radicand.sign() }
 
+fn ExactNumber.is_rational(self) -> Bool { @degree == 1 and @factor is none }
+
 // Returns the number itself if it's rational, and otherwise that many of its digits.
 pub fn ExactNumber.to_digits(self, digits: Int) -> Ratio {
+  if @factor is some(factor) { return factor.to_digits(digits, @radicand) }
   if @degree == 1 { @radicand } else { @radicand.root(@degree, digits) }
 }
 
 // Returns the number itself if it's rational, and otherwise its digits at least as far as that
 // place.
 pub fn ExactNumber.to_place(self, place: Int) -> Ratio {
+  if @factor is some(factor) { return factor.to_place(place, @radicand) }
   if @degree == 1 { return @radicand }
   leading = @radicand.leading_place().floor_div(@degree)
   @to_digits(max(leading - place, 0) + 1)
@@ -80,15 +135,20 @@ pub fn ExactNumber.magnitude(self, digits: Int, rounding: Round) -> Ratio {
   claim if @ratio() is some(ratio) { succeeds and result == ratio.abs() }
 
   size = @radicand.abs()
+  if @factor is some(factor) {
+    return factor.to_digits(digits, size).rounded_after(digits, rounding)
+  }
+
   if @degree == 1 { size } else { size.rounded_root(@degree, digits, rounding) }
 }
 
 pub fn ExactNumber.neg(self) -> ExactNumber { ExactNumber { ..self, radicand: @radicand.neg() } }
 
 pub fn ExactNumber.add(self, other: ExactNumber) -> ExactNumber {
-  if @degree == 1 and other.degree == 1 { return ExactNumber(@radicand.add(other.radicand)) }
+  if @is_rational() and other.is_rational() { return ExactNumber(@radicand.add(other.radicand)) }
   if @sign() == 0 { return other }
   if other.sign() == 0 { return self }
+  if @factor is not none or other.factor is not none { fail Problem.cannot_stay_exact }
 
   // Two roots add up to a third only if one is a rational multiple of the other, as in √8 + √2.
   if @degree != other.degree { fail Problem.irrational_sum }
@@ -106,6 +166,11 @@ pub fn ExactNumber.mul(self, other: ExactNumber) -> ExactNumber {
     if a.mul(b).fraction().fits_exactly() { succeeds } else { fails :out_of_range }
   }
 
+  if (@factor else other.factor) is some(factor) {
+    if not (@is_rational() or other.is_rational()) { fail Problem.cannot_stay_exact }
+    return ExactNumber.multiple(@radicand.mul(other.radicand), factor)
+  }
+
   degree = @degree / @degree.gcd(other.degree) * other.degree
   ExactNumber(
     @radicand.signed_pow(degree / @degree).mul(other.radicand.signed_pow(degree / other.degree)),
@@ -118,6 +183,11 @@ pub fn ExactNumber.mul(self, other: ExactNumber) -> ExactNumber {
 pub fn ExactNumber.pow(self, exponent: Int) -> ExactNumber {
   require exponent != 0
 
+  if @factor is not none {
+    if exponent != 1 { fail Problem.cannot_stay_exact }
+    return self
+  }
+
   base = if exponent < 0 { @radicand.reciprocal() } else { @radicand }
   common = @degree.gcd(exponent % @degree)
   times = i128(exponent / common)
@@ -126,12 +196,37 @@ pub fn ExactNumber.pow(self, exponent: Int) -> ExactNumber {
 }
 
 pub fn ExactNumber.reciprocal(self) -> ExactNumber {
+  if @factor is not none { fail Problem.cannot_stay_exact }
   ExactNumber { ..self, radicand: @radicand.reciprocal() }
 }
 
 pub fn ExactNumber.root(self, degree: Degree) -> ExactNumber {
   if @sign() < 0 and degree % 2 == 0 { fail Problem.negative_root }
+  if @factor is not none {
+    if degree != 1 { fail Problem.cannot_stay_exact }
+    return self
+  }
+
   ExactNumber(@radicand, @degree.checked_mul(degree) else fail Problem.root_too_large)
+}
+
+pub fn ExactNumber.logarithm(self, base: Base) -> ExactNumber {
+  if @sign() <= 0 { fail Problem.no_logarithm }
+  if not @is_rational() { fail Problem.cannot_stay_exact }
+
+  // A factor is kept positive, so ln(1/2) is held as -ln(2).
+  if @radicand.leading_place() < 0 {
+    return ExactNumber.from_formula(Formula.logarithm(base, @radicand.reciprocal())).neg()
+  }
+
+  ExactNumber.from_formula(Formula.logarithm(base, @radicand))
+}
+
+// Even 10^(1/2) is held as a formula, since a root has limits on the measurements and fractions
+// that it can meet.
+pub fn ExactNumber.antilogarithm(self, base: Base) -> ExactNumber {
+  if not @is_rational() { fail Problem.cannot_stay_exact }
+  ExactNumber.from_formula(Formula.antilogarithm(base, @radicand))
 }
 
 pub fn ExactNumber.plain(self) -> Text {
@@ -144,16 +239,24 @@ pub fn ExactNumber.scientific(self) -> Text {
 
 // Returns all of the number's decimal digits, or none if they don't end within the range of places.
 fn ExactNumber.numeral(self) -> Numeral? {
-  if @degree > 1 { return none }
+  if not @is_rational() { return none }
   @radicand.round_to_place(try @radicand.final_place()) catch _ { return none }
 }
 
 fn ExactNumber.formula(self) -> Text {
+  if @factor is some(factor) {
+    return match @radicand.to_int() {
+      some(1) => factor.text()
+      some(-1) => "-{factor.text()}"
+      else => "{@radicand.text()}*{factor.text()}"
+    }
+  }
+
   if @degree == 1 { return @radicand.text() }
   "{if @sign() < 0 { "-" } else { "" }}({@radicand.abs().text()})^(1/{@degree})"
 }
 
-// Returns the number as a fraction, or none if it's held as a root.
+// Returns the number as a fraction, or none if it's held as a root or a formula.
 pub spec fn ExactNumber.ratio(self) -> Ratio? {
-  if @degree == 1 { @radicand } else { none }
+  if @degree == 1 and @factor is none { @radicand } else { none }
 }

@@ -30,6 +30,16 @@ pub fn Formula.antilogarithm(base: Base, take exponent: Ratio) -> Formula {
   Formula { function: :antilogarithm, base, argument: exponent }
 }
 
+// Prints as "ln(2)" or "10^(1/3)".
+pub fn Formula.text(self) -> Text { "{symbol(@function, @base)}({@argument.text()})" }
+
+table symbol(function: Function, base: Base) -> Str {
+  :logarithm     | :ten => "log"
+  :logarithm     | :e   => "ln"
+  :antilogarithm | :ten => "10^"
+  :antilogarithm | :e   => "e^"
+}
+
 // Returns the value, or none if it's irrational.
 pub fn Formula.as_fraction(self) -> Ratio? {
   whole = try if @function is :logarithm { @argument.whole_logarithm() } else { @argument.to_int() }

@@ -15,6 +15,8 @@ pub type Problem =
   | negative_root
   | root_too_large
   | irrational_sum
+  | cannot_stay_exact
+  | no_logarithm
 
 pub Problem is Shown {
   fn text(self) -> Text {
@@ -25,6 +27,8 @@ pub Problem is Shown {
       :negative_root => "a negative number has no root of even degree"
       :root_too_large => "the root's degree times its count of digits is over {max_root_size}"
       :irrational_sum => "a sum of unlike exact roots, such as 1 + √2, can't be kept exact"
+      :cannot_stay_exact => "a result such as 1 + ln 2 or log √2 can't be kept exact"
+      :no_logarithm => "a number that's negative, or can't be told from zero, has no logarithm"
     }
   }
 }

@@ -158,9 +158,17 @@ pub fn Ratio.rounded_root(self, degree: Degree, digits: Int, rounding: Round) ->
 
   root = @root(degree, digits)
   if @exact_root(degree) is not none { return root }
-  leading = root.leading_place()
-  proof root.fraction().reaches_finer_place(leading, leading - digits + 1)
-  root.rounded_at(leading - digits + 1, rounding)
+  root.rounded_after(digits, rounding)
+}
+
+// Rounds to a count of digits, in the given direction.
+pub fn Ratio.rounded_after(self, digits: Int, rounding: Round) -> Ratio {
+  require digits > 0, @sign() > 0
+  claim result.sign() > 0
+
+  leading = @leading_place()
+  proof @fraction().reaches_finer_place(leading, leading - digits + 1)
+  @rounded_at(leading - digits + 1, rounding)
 }
 
 // Returns how many times 10^place goes into the number.
