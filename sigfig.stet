@@ -1,9 +1,10 @@
 // Decimal values that remember how precisely they were written, and carry that precision through
-// sums, products and powers. They're rounded only for display.
+// sums, products, powers and logarithms. They're rounded only for display.
 
 pub module
 
 import ./core/exact as exact_numbers { ExactNumber }
+import ./core/formula { Base }
 import ./core/measurement { Measurement, guard_digits }
 import ./core/numeral { Numeral }
 import ./core/problem
@@ -299,6 +300,13 @@ pub fn Figure.sqrt(self) -> Figure fails Problem {
   @root(2)
 }
 
+// Returns the common logarithm. It's known to as many decimal places as the figure has significant
+// digits.
+pub fn Figure.log(self) -> Figure fails Problem { @logarithm(:ten) }
+
+// Returns the natural logarithm, which is as precise as `log`.
+pub fn Figure.ln(self) -> Figure fails Problem { @logarithm(:e) }
+
 // Prints as "0.0250", "1200" or "1200.". Where that would change the count of significant digits,
 // as for 1200 to three, it prints in scientific form.
 pub fn Figure.plain(self) -> Text {
@@ -400,6 +408,13 @@ fn Figure.scale(self, scaling: Scaling, other: Figure) -> Figure {
   bound = scaling.apply(@magnitude(), other.magnitude(if scaling is :over { :up } else { :down }))
   is_cancelled = @is_cancelled() or other.is_cancelled()
   Figure { kind: :measured(Measurement.near_zero(value, bound, limit.source, is_cancelled)) }
+}
+
+fn Figure.logarithm(self, base: Base) -> Figure {
+  match @kind {
+    :exact(number) => Figure { kind: :exact(number.logarithm(base)) }
+    :measured(measurement) => Figure { kind: :measured(measurement.logarithm(base)) }
+  }
 }
 
 fn Figure.is_exact_zero(self) -> Bool { @is_exact() and @sign() == 0 }

@@ -1,8 +1,9 @@
 // A value that's known only to some decimal place.
 
 import big { Integer }
+import ./formula { Base, Formula }
 import ./fraction { powers_grow }
-import ./numeral { Numeral }
+import ./numeral { Numeral, Place }
 import ./problem { Problem }
 import ./ratio { Ratio }
 import ./whole_root { Degree }
@@ -182,6 +183,14 @@ pub fn Measurement.root(self, degree: Degree) -> Measurement {
   value = if has_root { @value.root(degree, guard_digits) } else { Ratio.from_int(0) }
   bound = @magnitude().rounded_root(degree, guard_digits, :down)
   Measurement.near_zero(value, bound, @source, @is_cancelled)
+}
+
+pub fn Measurement.logarithm(self, base: Base) -> Measurement {
+  if @shown.is_negative or @digits() == 0 { fail Problem.no_logarithm }
+
+  place = Place.of(-@digits()) else fail Problem.out_of_range
+  unrounded = Formula.logarithm(base, @value).to_place(place - guard_digits)
+  Measurement.to_place(unrounded, place, @source, is_subtraction: false)
 }
 
 // Says in words how much is known.
