@@ -307,6 +307,13 @@ pub fn Figure.log(self) -> Figure fails Problem { @logarithm(:ten) }
 // Returns the natural logarithm, which is as precise as `log`.
 pub fn Figure.ln(self) -> Figure fails Problem { @logarithm(:e) }
 
+// Returns 10 to the power of the figure. It has as many significant digits as the figure has
+// decimal places, or one if the figure is known just to the ones place. A coarser one is refused.
+pub fn Figure.exp10(self) -> Figure fails Problem { @antilogarithm(:ten) }
+
+// Returns e to the power of the figure, which is as precise as `exp10`.
+pub fn Figure.exp(self) -> Figure fails Problem { @antilogarithm(:e) }
+
 // Prints as "0.0250", "1200" or "1200.". Where that would change the count of significant digits,
 // as for 1200 to three, it prints in scientific form.
 pub fn Figure.plain(self) -> Text {
@@ -414,6 +421,13 @@ fn Figure.logarithm(self, base: Base) -> Figure {
   match @kind {
     :exact(number) => Figure { kind: :exact(number.logarithm(base)) }
     :measured(measurement) => Figure { kind: :measured(measurement.logarithm(base)) }
+  }
+}
+
+fn Figure.antilogarithm(self, base: Base) -> Figure {
+  match @kind {
+    :exact(number) => Figure { kind: :exact(number.antilogarithm(base)) }
+    :measured(measurement) => Figure { kind: :measured(measurement.antilogarithm(base)) }
   }
 }
 

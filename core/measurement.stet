@@ -193,6 +193,14 @@ pub fn Measurement.logarithm(self, base: Base) -> Measurement {
   Measurement.to_place(unrounded, place, @source, is_subtraction: false)
 }
 
+pub fn Measurement.antilogarithm(self, base: Base) -> Measurement {
+  if @place() > 0 { fail Problem.coarse_exponent }
+
+  digits = max(-@place(), 1)
+  unrounded = Formula.antilogarithm(base, @value).to_digits(digits + guard_digits)
+  Measurement.to_digits(unrounded, digits, @source)
+}
+
 // Says in words how much is known.
 pub fn Measurement.precision(self) -> Text {
   if @digits() > 0 {

@@ -17,6 +17,7 @@ pub type Problem =
   | irrational_sum
   | cannot_stay_exact
   | no_logarithm
+  | coarse_exponent
 
 pub Problem is Shown {
   fn text(self) -> Text {
@@ -29,6 +30,8 @@ pub Problem is Shown {
       :irrational_sum => "a sum of unlike exact roots, such as 1 + √2, can't be kept exact"
       :cannot_stay_exact => "a result such as 1 + ln 2 or log √2 can't be kept exact"
       :no_logarithm => "a number that's negative, or can't be told from zero, has no logarithm"
+      :coarse_exponent =>
+        "the exponent isn't known to the ones place, so the answer's size is unknown"
     }
   }
 }

@@ -72,3 +72,94 @@ test "a logarithm is out of range if its last place is, or an exact one's first 
   expect count(1).add(exact("2e-10000")).ln() succeeds
   expect count(1).add(exact("2e-10000")).log() fails :out_of_range
 }
+
+test "an antilogarithm has a significant digit for each decimal place" {
+  expect measured("-4.76").exp10().scientific() == "1.7e-5"
+  expect measured("-0.0121", "kt").exp().explain() == "0.9880 (4 significant digits, limited by kt)"
+}
+
+test "an exponent that's known just to the ones place gives one digit" {
+  expect measured("-7").exp10().scientific() == "1e-7"
+  expect measured("-10.").exp10().scientific() == "1e-10"
+
+  share = measured("7.5e4", "energy").div(measured("8.314")).div(measured("298")).neg().exp()
+  expect share.scientific() == "7e-14" and share.limited_by() == "energy"
+}
+
+test "an exponent that's known more coarsely is refused" {
+  exponent = each(measured("-10"), measured("1200").sub(count(1200)), measured("1e9000"))
+  expect exponent.exp10() fails :coarse_exponent
+  expect exponent.exp() fails :coarse_exponent
+}
+
+test "an exponent can be a zero, and its hidden value counts" {
+  (zero, power) = each(
+    (measured("4.76").sub(measured("4.76")), "1.0"),
+    (measured("0.000"), "1.00"),
+    (measured("4.76").sub(measured("4.764")), "0.99"),
+    (measured("7.4").sub(measured("7")), "3"),
+  )
+
+  expect zero.is_zero() and zero.exp10().plain() == power
+  expect not zero.exp10().is_cancelled() and not zero.exp().is_cancelled()
+}
+
+test "a logarithm's guard digits bring its reading back" {
+  logarithm = measured("9.87", "x").log()
+  expect logarithm.plain() == "0.994" and measured("0.994").exp10().plain() == "9.86"
+  expect logarithm.exp10().explain() == "9.87 (3 significant digits, limited by x)"
+  expect measured("10.0").ln().exp().plain() == "10.0"
+}
+
+fn expect_round_trips(text: Text) {
+  reading = measured(text, "reading")
+  expect reading.log().exp10().explain() == reading.explain()
+  expect reading.ln().exp().explain() == reading.explain()
+}
+
+type Digits = Int where it >= 1
+type Place = Int where -10_000 <= it <= 9980
+
+test "any positive reading comes back from its logarithm" (digits: Digits, place: Place) {
+  expect_round_trips("{digits}.e{place}")
+}
+
+test "a reading at the edge of a place, or of the range, comes back from its logarithm" {
+  expect_round_trips(
+    each("1", "1.000", "0.9999", "1200", "1.20e3", "1e-10000", "1.0e-9999", "1e10000", "9.99e10000")
+  )
+}
+
+test "an answer that's a fraction has no error, so it can land on a tie" {
+  (figure, value) = each(
+    (measured("1.00e3").log(), "3"),
+    (measured("1.00e-900").log(), "-900"),
+    (measured("1.00").ln(), "0"),
+    (measured("-900.00").exp10(), "1e-900"),
+    (measured("0.00").exp(), "1"),
+  )
+
+  half = exact("5e{(figure.last_place() else panic("it's measured")) - 1}")
+  expect figure.sub(exact(value)).unrounded() == 0.0
+  expect figure.add(half).plain() == figure.plain() and figure.sub(half).plain() == figure.plain()
+}
+
+test "the antilogarithm of an exact fraction is exact" {
+  expect count(-2).exp10() == exact("0.01") and count(0).exp() == count(1)
+
+  power = exact("1.2347").exp10()
+  expect power.is_exact() and power.mul(measured("1.00000")).plain() == "17.1672"
+  expect each(count(2).sqrt(), count(2).ln()).exp() fails :cannot_stay_exact
+}
+
+test "an antilogarithm beyond the furthest places is refused, however large the exponent" {
+  expect measured("-9999.5").exp10().scientific() == "3e-10000"
+  expect measured("10000.9").exp10().scientific() == "8e10000"
+  expect measured(each("-9999.50", "10001.", "20000.0")).exp10() fails :out_of_range
+
+  huge = exact(each("1e9000", "-1e9000"))
+  for exponent in [huge, huge.add(exact("1/3")), huge.add(measured("0.0"))] {
+    expect exponent.exp() fails :out_of_range
+    expect exponent.exp10() fails :out_of_range
+  }
+}
