@@ -53,7 +53,7 @@ fn ExactNumber.from_formula(formula: Formula) -> ExactNumber {
   ExactNumber.multiple(Ratio.from_int(1), formula)
 }
 
-fn ExactNumber.multiple(multiplier: Ratio, factor: Formula) -> ExactNumber {
+fn ExactNumber.multiple(multiplier: Ratio, take factor: Formula) -> ExactNumber {
   fraction = ExactNumber(multiplier)
   if fraction.sign() == 0 { return fraction }
 
@@ -166,7 +166,7 @@ pub fn ExactNumber.mul(self, other: ExactNumber) -> ExactNumber {
     if a.mul(b).fraction().fits_exactly() { succeeds } else { fails :out_of_range }
   }
 
-  if (@factor else other.factor) is some(factor) {
+  if ((copy @factor) else copy other.factor) is some(factor) {
     if not (@is_rational() or other.is_rational()) { fail Problem.cannot_stay_exact }
     return ExactNumber.multiple(@radicand.mul(other.radicand), factor)
   }
@@ -197,7 +197,7 @@ pub fn ExactNumber.pow(self, exponent: Int) -> ExactNumber {
 
 pub fn ExactNumber.reciprocal(self) -> ExactNumber {
   if @factor is not none { fail Problem.cannot_stay_exact }
-  ExactNumber { ..self, radicand: @radicand.reciprocal() }
+  ExactNumber { radicand: @radicand.reciprocal(), degree: @degree }
 }
 
 pub fn ExactNumber.root(self, degree: Degree) -> ExactNumber {
