@@ -52,3 +52,15 @@ pub fn convert(reading: Figure, factors: [Figure]) -> Figure {
 
   converted
 }
+
+pub type Base = ten | e
+
+// A concentration that's turned into a pH and back gains no digit, loses none, and keeps its name.
+// Nor is its pH ever refused as too coarse to turn back.
+pub fn through_logarithm(reading: Figure, base: Base) -> Figure {
+  claim if succeeds { result.significant_digits() == reading.significant_digits() }
+  claim if succeeds { result.limited_by() == reading.limited_by() }
+  claim never fails :coarse_exponent
+
+  if base is :ten { reading.log().exp10() } else { reading.ln().exp() }
+}

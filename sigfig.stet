@@ -302,17 +302,41 @@ pub fn Figure.sqrt(self) -> Figure fails Problem {
 
 // Returns the common logarithm. It's known to as many decimal places as the figure has significant
 // digits.
-pub fn Figure.log(self) -> Figure fails Problem { @logarithm(:ten) }
+pub fn Figure.log(self) -> Figure fails Problem {
+  claim if succeeds { result.is_as_precise_as_logarithm_of(self) }
+  claim (fails :no_logarithm) == (@sign() < 0 or @is_zero())
+  claim @is_exact() or succeeds or fails :no_logarithm | :out_of_range
+
+  @logarithm(:ten)
+}
 
 // Returns the natural logarithm, which is as precise as `log`.
-pub fn Figure.ln(self) -> Figure fails Problem { @logarithm(:e) }
+pub fn Figure.ln(self) -> Figure fails Problem {
+  claim if succeeds { result.is_as_precise_as_logarithm_of(self) }
+  claim (fails :no_logarithm) == (@sign() < 0 or @is_zero())
+  claim @is_exact() or succeeds or fails :no_logarithm | :out_of_range
+
+  @logarithm(:e)
+}
 
 // Returns 10 to the power of the figure. It has as many significant digits as the figure has
 // decimal places, or one if the figure is known just to the ones place. A coarser one is refused.
-pub fn Figure.exp10(self) -> Figure fails Problem { @antilogarithm(:ten) }
+pub fn Figure.exp10(self) -> Figure fails Problem {
+  claim if succeeds { result.is_as_precise_as_antilogarithm_of(self) }
+  claim (fails :coarse_exponent) == (@last_place() is some(place) and place > 0)
+  claim @is_exact() or succeeds or fails :coarse_exponent | :out_of_range
+
+  @antilogarithm(:ten)
+}
 
 // Returns e to the power of the figure, which is as precise as `exp10`.
-pub fn Figure.exp(self) -> Figure fails Problem { @antilogarithm(:e) }
+pub fn Figure.exp(self) -> Figure fails Problem {
+  claim if succeeds { result.is_as_precise_as_antilogarithm_of(self) }
+  claim (fails :coarse_exponent) == (@last_place() is some(place) and place > 0)
+  claim @is_exact() or succeeds or fails :coarse_exponent | :out_of_range
+
+  @antilogarithm(:e)
+}
 
 // Prints as "0.0250", "1200" or "1200.". Where that would change the count of significant digits,
 // as for 1200 to three, it prints in scientific form.
@@ -418,6 +442,9 @@ fn Figure.scale(self, scaling: Scaling, other: Figure) -> Figure {
 }
 
 fn Figure.logarithm(self, base: Base) -> Figure {
+  claim (fails :no_logarithm) == (@sign() < 0 or @is_zero())
+
+  proof if @kind is :measured(number) { number.has_shown_sign() }
   match @kind {
     :exact(number) => Figure { kind: :exact(number.logarithm(base)) }
     :measured(measurement) => Figure { kind: :measured(measurement.logarithm(base)) }
@@ -503,6 +530,18 @@ spec fn Figure.is_no_finer_than(self, term: Figure) -> Bool {
 spec fn Figure.is_no_longer_than(self, factor: Figure) -> Bool {
   limit = factor.significant_digits() else return true
   @significant_digits() is some(digits) and digits <= limit
+}
+
+spec fn Figure.is_as_precise_as_logarithm_of(self, number: Figure) -> Bool {
+  digits = number.significant_digits() else return @is_exact()
+  @last_place() == -digits and @limited_by() == number.limited_by() and not @is_cancelled()
+}
+
+spec fn Figure.is_as_precise_as_antilogarithm_of(self, exponent: Figure) -> Bool {
+  place = exponent.last_place() else return @is_exact()
+  @significant_digits() == (if place == 0 { 1 } else { -place })
+    and @limited_by() == exponent.limited_by()
+    and not @is_cancelled()
 }
 
 // A result is cancelled just when it has no significant digits, and either this step subtracted or
