@@ -1,8 +1,8 @@
 # sigfig
 
 A Stet package for significant figures. Its numbers remember how precisely they were written, so
-2.50 isn't 2.5. They carry that precision through sums, products and powers, are rounded only for
-display, and name the input that limited them.
+2.50 isn't 2.5. They carry that precision through sums, products, powers and logarithms, are rounded
+only for display, and name the input that limited them.
 
 Add it to your project with `stet add PATH/TO/THIS/FOLDER lab/sigfig`, and then:
 
@@ -32,10 +32,12 @@ fn main() {
 | To | Call |
 |-|-|
 | Enter a measurement | `measured("2.50")`, or with a name, `measured("2.50", "mass")` |
-| Enter an exact number | `count(12)`, `exact("2.54")`, `exact("5/9")` |
+| Enter an exact number | `count(12)`, `exact("2.54")`, `exact("5/9")`, `exact("ln(2)")` |
 | Add, keeping the coarsest decimal place | `a.add(b)`, `a.sub(b)`, `a.neg()` |
 | Multiply, keeping the fewest digits | `a.mul(b)`, `a.div(b)` |
 | Take a power, keeping the base's digits | `a.pow(-2)`, `a.sqrt()`, `a.root(3)`, and for a^1.4, `a.root(5).pow(7)` |
+| Take a logarithm, with a decimal place for each digit | `a.log()` for base 10, `a.ln()` for base e |
+| Take an antilogarithm, with a digit for each decimal place | `a.exp10()` for 10^a, `a.exp()` for e^a |
 | Print | `a.plain()` or `"{a}"`, `a.scientific()`, and with its precision in words, `a.explain()` |
 | Read back what `plain` or `scientific` printed | `parse(text)` |
 | Ask how precise it is | `a.significant_digits()`, `a.last_place()`, `a.limited_by()`. Each is none if `a.is_exact()` |
@@ -60,12 +62,55 @@ count. A tie rounds to the even digit. An exact number prints in full, with a ma
 reads: `2.54 (exact)`, `5/9 (exact)` or `(2)^(1/2) (exact)`. Printed text has neither guard digits
 nor names, so calculate from the `Figure` itself.
 
+## Logarithms and antilogarithms
+
+```stet
+import lab/sigfig { count, measured }
+
+fn main() {
+  ph = measured("2.5e-4", "acid").log().neg()
+  Console.print("pH: {ph.explain()}")
+  Console.print("And back: {ph.neg().exp10().scientific()}")
+
+  ln_two = count(2).ln()
+  Console.print("{ln_two} ÷ k: {ln_two.div(measured("1.21e-4", "k")).explain()}")
+}
+```
+```
+pH: 3.60 (3 significant digits, limited by acid)
+And back: 2.5e-4
+ln(2) (exact) ÷ k: 5730 (3 significant digits, limited by k)
+```
+
+The rules are the same for both bases.
+
+- **A logarithm** has as many decimal places as the measurement has significant digits, so log 1200
+  is `3.08`. If it rounds to zero there, as log 1.00 does, it's a measured zero, and isn't cancelled.
+- **An antilogarithm** has as many significant digits as the exponent has decimal places, so 10^-4.76
+  is `1.7e-5`. An exponent that's known just to the ones place gives one digit, and a coarser one is
+  refused. So enter pH 10 as `10.`, since `10` is known only to the tens. The exponent may be a zero,
+  even a cancelled one, and the result isn't cancelled.
+- **Both** work from the hidden value, show the nearest number to the true answer, and name the input
+  that their operand named. An answer that's a fraction, such as log 1.00e3, is held with no error.
+
+The logarithm or antilogarithm of an exact fraction is exact. If it's a fraction too, such as
+log 1000, it's that fraction. Otherwise it prints as a formula that `parse` reads back:
+`ln(2) (exact)`, `-log(5/2) (exact)`, `10^(1/3) (exact)` or `3/2*e^(-1) (exact)`.
+
+Such a number can be negated, multiplied or divided by an exact fraction, and seen by `unrounded`.
+It can meet any measurement in `add`, `sub`, `mul` or `div`, on either side. Most other exact work
+on it fails with `cannot_stay_exact`, so bring in the measurement first: write
+`half_life.div(ln_two)`, and not `count(1).div(ln_two).mul(half_life)`. `==` compares these numbers
+by their formulas, so ln 4 isn't equal to 2 × ln 2, nor `exp10` of 1/2 to √10.
+
+A call that's within the range answers within ten seconds. The hardest that we know takes about two.
+
 ## Guard digits
 
-A result is held as an exact fraction. If that grows long, or is an irrational root, it's cut 50
-digits beyond its last known place. Exact results are never cut, and an exact root is worked out to
-as many digits as the measurement that it meets needs, so dividing by `count(n).sqrt()` costs no
-digits. That counts as a cut.
+A result is held as an exact fraction. If that grows long, or the result is irrational, it's cut 50
+digits beyond its last known place. Exact results are never cut. An exact root, logarithm or
+antilogarithm is worked out to as many digits as the measurement that it meets needs, so dividing by
+`count(n).sqrt()` or `count(2).ln()` costs no digits. That counts as a cut.
 
 After a cut, a later result that should land exactly on a tie may round either way. The cut also
 leaves an error in the last guard digit, so a calculation that magnifies errors 10^50 times can
@@ -79,7 +124,10 @@ print wrong digits.
 | `division_by_zero` | The divisor is exactly zero, or has no significant digits. |
 | `negative_root` | An even root of a negative number. |
 | `irrational_sum` | A sum of unlike exact roots, such as 1 + √2. Add each to the measurement in turn. |
-| `out_of_range` | A digit would be more than 10,000 places from the ones place. For an exact number, that goes for both halves of its fraction, or of the fraction under its root. Exact roots of unlike degrees are multiplied under one root, which can also fail if either has over 20,000 digits there. |
+| `no_logarithm` | A logarithm of a negative number, of an exact zero, or of a value with no significant digits. |
+| `coarse_exponent` | An antilogarithm of a measurement that isn't known to the ones place. |
+| `cannot_stay_exact` | Exact work that has no formula here, such as 1 + ln 2, 1 ÷ ln 2, (ln 2)² or log √2. |
+| `out_of_range` | A digit would be more than 10,000 places from the ones place. For an exact number, that goes for both halves of its fraction, or of the fraction under its root. For a formula such as `3/2*e^(-1)`, it goes for each fraction in it, and for the first digit of its value. Exact roots of unlike degrees are multiplied under one root, which can also fail if either has over 20,000 digits there. |
 | `root_too_large` | A root's degree times its digits, guard digits included, is over 1,000,000. An exact root has no digits until it meets a measurement or `unrounded`, so those can fail too. Until then, its degree alone has that limit. |
 
 ## What's proved
@@ -92,13 +140,19 @@ same sign, significant digits and last place. An exact number never reads back a
 - A product or a quotient has the fewest significant digits of its measured factors, unless an exact
   zero makes it exactly zero.
 - A root, or a power other than 0, has as many significant digits as its base.
-- Each takes the name that it gives from an operand with just that precision. An exact operand never
-  sets the precision, and exact operands alone give a result that's marked exact.
+- Each takes the name that it gives from an operand with just that precision. An exact operand, even
+  one such as ln 2, never sets the precision, and exact operands alone give a result that's marked
+  exact.
+- A logarithm has as many decimal places as its measurement has significant digits. An antilogarithm
+  has as many significant digits as its exponent has decimal places, or one if that's known to the
+  ones place. Both give their operand's name, aren't cancelled, and are exact just if it is.
+- A logarithm and then an antilogarithm in the same base give back a reading's count of digits and its
+  name, and never fail with `coarse_exponent`. That the digits are the same ones is only tested.
 - A result is marked as cancelled just when it has no significant digits, and either that step
   subtracted or an operand was cancelled. A step subtracts if it adds hidden values of opposite
   signs, or takes one from another of the same sign. So `0.0` minus `0.04` isn't marked.
 
-**Values,** one step at a time. An operand that's an exact irrational root, such as √2, is left out.
+**Values,** one step at a time. An exact irrational operand, such as √2 or ln 2, is left out.
 - A measurement always shows its hidden value, rounded to the nearest, with ties to even.
 - A sum, difference, product or quotient shows the exact result of its operands' hidden values,
   rounded once. It keeps that result or, if its denominator is over 10^50, at least 50 guard digits
@@ -118,6 +172,8 @@ same sign, significant digits and last place. An exact number never reads back a
   is a zero, and names that cause.
 - `root` fails with `negative_root` just when it's an even root of a negative number that isn't a
   zero. A measurement's fails with `root_too_large` only beyond the limit above.
+- `no_logarithm` and `coarse_exponent` are given just for the causes above. Otherwise a measurement's
+  logarithm or antilogarithm can only fail with `out_of_range`.
 
 These proofs rely on the claims of Stet's `big` package, and otherwise say nothing of a call that
 panics or never ends. That a fraction's common factor divides it evenly is checked on every call.
@@ -127,8 +183,11 @@ panics or never ends. That a fraction's common factor divides it evenly is check
 - Which texts are numbers, and which of their zeros count. The proof only says that reading agrees
   with printing.
 - Reading an exact number, and that a printed one reads back as itself.
-- The values that involve an exact root, their 50 guard digits, and when they're refused. So is the
-  rule that an exact root never costs a zero its place.
+- The values that involve an exact irrational number, their 50 guard digits, and when they're refused.
+  So is the rule that such a number never costs a zero its place.
+- The values of logarithms and antilogarithms, their guard digits, that a fraction is held with no
+  error, and when they're out of range. tests/logarithm_model.tests compares them with slow series,
+  and test/longest_logarithms.stet times the longest.
 - A root's guard digits, which way it rounds a tie, and when it's out of range. So are the value and
   the place of a zero's root.
 - The values of powers, and when they're out of range.
@@ -137,5 +196,5 @@ panics or never ends. That a fraction's common factor divides it evenly is check
 - That fractions are kept in lowest terms, and exact roots at their lowest degree. `==` and the limits
   on a fraction's length rely on that.
 - That the left input is named in a tie, and what `explain` and `unrounded` return.
-- That another project can use the package. test/importer.sh runs the example above, and the tests
+- That another project can use the package. test/importer.sh runs the examples above, and the tests
   in tests/, from one.

@@ -30,11 +30,13 @@ done
 
 stet test
 
-# README.md's first block of code is a program, and its second is what that prints.
+# README.md's blocks of code come in pairs: a program, and then what it prints.
 readme_block() {
   awk -v wanted="$1" '/^```/ { fences += 1; next } fences == 2 * wanted - 1' "$package/README.md"
 }
 
-readme_block 1 > src/main.stet
-stet run src/main.stet > printed.txt
-readme_block 2 | diff - printed.txt
+for block in 1 3; do
+  readme_block "$block" > src/main.stet
+  stet run src/main.stet > printed.txt
+  readme_block $((block + 1)) | diff - printed.txt
+done
