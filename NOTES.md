@@ -1,7 +1,10 @@
 # Notes
 
 ## Open questions
-None.
+- How should 1.0e5 print in engineering form? A calculator's `100e3` would read back with one
+  significant digit, and `100.e3` with three, so either breaks rule 1. `1.0e5` breaks rule 10. For now
+  it's `0.10e6`, which keeps both, but has only a 0 before the point. This arises just for two
+  significant digits that end in a zero, with three places to fill: 100 kΩ or 200 mV to two digits.
 
 ## Rules that always hold
 1. If I print a value and read it back, it has as many significant digits as before.
@@ -17,11 +20,15 @@ None.
    was known to the ones place.
 9. If I take the logarithm of a positive reading, and then the antilogarithm in the same base, it
    prints as my reading did and names it.
+10. When my number prints in engineering form with an exponent, that exponent is a multiple of three.
+11. Engineering form shows the same value as scientific form does.
 
 ## Other rules
 - A tie rounds to the even digit, so 0.125 to two digits is 0.12.
 - `1200` has two significant digits. `1200.` has four, and `1.20e3` has three.
 - 1200 to three digits has no plain form that would read back with three, so it prints as `1.20e3`.
+- In engineering form, a point follows a last zero that counts, so 1.20e5 is `120.e3`, and 1.2e5 is
+  `120e3`.
 - The exponent of `pow` is exact, so only the base limits a power.
 - A product keeps the count of digits and not the place, so multiplying by exactly 1 can change
   what's printed. `1.0 - 0.94` prints `0.1`, and that times 1 prints `0.06`.
