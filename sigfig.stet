@@ -55,7 +55,8 @@ pub fn count(number: Int) -> Figure {
   Figure { kind: :exact(ExactNumber.from_int(number)) }
 }
 
-// Reads what `plain` or `scientific` printed. It's a measurement unless it ends in "(exact)".
+// Reads what `plain`, `scientific` or `engineering` printed. It's a measurement unless it ends in
+// "(exact)".
 pub fn parse(text: Str, name: Str? = none) -> Figure fails Problem {
   claim if fails :not_a_number(quoted) { quoted == text }
 
@@ -356,6 +357,15 @@ pub fn Figure.scientific(self) -> Text {
   match @kind {
     :exact(number) => "{number.scientific()} {exact_mark}"
     :measured(measurement) => measurement.shown.scientific()
+  }
+}
+
+// Prints as "25.0e-3", with an exponent that's a multiple of three. To keep its count of
+// significant digits, 1.20e5 prints as "120.e3", and 1.0e5 as "0.10e6".
+pub fn Figure.engineering(self) -> Text {
+  match @kind {
+    :exact(number) => "{number.engineering()} {exact_mark}"
+    :measured(measurement) => measurement.shown.engineering()
   }
 }
 

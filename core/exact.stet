@@ -237,6 +237,10 @@ pub fn ExactNumber.scientific(self) -> Text {
   if @numeral() is some(numeral) { numeral.scientific() } else { @formula() }
 }
 
+pub fn ExactNumber.engineering(self) -> Text {
+  if @numeral() is some(numeral) { numeral.engineering() } else { @formula() }
+}
+
 // Returns all of the number's decimal digits, or none if they don't end within the range of places.
 fn ExactNumber.numeral(self) -> Numeral? {
   if not @is_rational() { return none }

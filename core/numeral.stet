@@ -54,16 +54,7 @@ pub fn Numeral.plain(self) -> Text {
 
   claim not result.has(')')  // So it's never taken for an exact number.
 
-  ends_in_zero = @digits.ends_with("0")
-  if @place > 0 and (ends_in_zero or @digits.is_empty()) { return @scientific() }
-  if @place == 0 and ends_in_zero { return "{@sign()}{@digits}." }
-  if @place >= 0 {
-    return "{@sign()}{@digits.pad_start(1, '0')}{"0".repeat(@place)}"
-  }
-
-  padded = @digits.pad_start(1 - @place, '0')
-  point = padded.size + @place
-  "{@sign()}{padded[..point]}.{padded[point..]}"
+  if @has_mantissa(0) { @mantissa(0) } else { @scientific() }
 }
 
 pub fn Numeral.scientific(self) -> Text {
@@ -72,6 +63,34 @@ pub fn Numeral.scientific(self) -> Text {
 
   if @digits.size <= 1 { return "{@sign()}{@digits.pad_start(1, '0')}e{@place}" }
   "{@sign()}{@digits[..1]}.{@digits[1..]}e{@place + @digits.size - 1}"
+}
+
+// Uses the multiple of three that's at or below the first digit's place, or the next one up if that
+// has no mantissa. So a zero ends at its last place, and 1.0e5 is 0.10e6, since 100e3 would read
+// back with one digit and 100.e3 with three.
+pub fn Numeral.engineering(self) -> Text {
+  usual = (@place + @digits.size - 1).floor_div(3) * 3
+  exponent = if @has_mantissa(usual) { usual } else { usual + 3 }
+  "{@mantissa(exponent)}e{exponent}"
+}
+
+// Returns false if, with that exponent, zeros that only fill places would hide the last known one.
+fn Numeral.has_mantissa(self, exponent: Int) -> Bool {
+  @place <= exponent or not (@digits.ends_with("0") or @digits.is_empty())
+}
+
+// Writes out the numeral divided by 10^exponent. That isn't made a Numeral, since its last place
+// can be out of range.
+fn Numeral.mantissa(self, exponent: Int) -> Text {
+  place = @place - exponent
+  if place == 0 and @digits.ends_with("0") { return "{@sign()}{@digits}." }
+  if place >= 0 {
+    return "{@sign()}{@digits.pad_start(1, '0')}{"0".repeat(place)}"
+  }
+
+  padded = @digits.pad_start(1 - place, '0')
+  point = padded.size + place
+  "{@sign()}{padded[..point]}.{padded[point..]}"
 }
 
 fn Numeral.sign(self) -> Str {
