@@ -35,17 +35,19 @@ test "each form shows just the digits that count" {
   expect Numeral.parse(text).scientific() == scientific
 }
 
-test "every shape of numeral reads back from both forms" {
+test "every shape of numeral reads back from every form" {
   digits = each("", "1", "10", "12", "100", "101", "120", "9000", "1234567890123456789012340")
   numeral = Numeral(each(false, true), digits, each(-6..7))
   expect Numeral.parse(numeral.plain()) == numeral
   expect Numeral.parse(numeral.scientific()) == numeral
+  expect Numeral.parse(numeral.engineering()) == numeral
 }
 
-test "any numeral reads back from both forms" (is_negative: Bool, number: u64, place: i8) {
+test "any numeral reads back from every form" (is_negative: Bool, number: u64, place: i8) {
   numeral = Numeral(is_negative, if number == 0 { "" } else { "{number}" }, place)
   expect Numeral.parse(numeral.plain()) == numeral
   expect Numeral.parse(numeral.scientific()) == numeral
+  expect Numeral.parse(numeral.engineering()) == numeral
 }
 
 test "other text is refused" {
@@ -62,6 +64,7 @@ test "the furthest places read back" {
   numeral = Numeral.parse(each("9e10000", "9.90e10000", "1e-10000", "0e10000", "0e-10000"))
   expect Numeral.parse(numeral.plain()) == numeral
   expect Numeral.parse(numeral.scientific()) == numeral
+  expect Numeral.parse(numeral.engineering()) == numeral
 }
 
 test "a digit beyond the furthest places is refused" {

@@ -87,3 +87,56 @@ test "the longest number prints and reads back" {
   expect longest.engineering() == "77.{"7".repeat(19_999)}e9999"
   expect parse(longest.engineering()).plain() == longest.plain()
 }
+
+// A slow model, which starts from scientific form and moves the point a place at a time.
+fn with_point_moved(scientific: Str) -> Text {
+  (mantissa, after) = scientific.cut('e')
+  var exponent = after?.to_int() else panic("scientific form has an exponent")
+  if mantissa == "0" {
+    var zero = "0"
+    while exponent % 3 != 0 {
+      zero.add(if zero == "0" { ".0" } else { "0" })
+      exponent += 1
+    }
+
+    return "{zero}e{exponent}"
+  }
+
+  sign = if mantissa.starts_with("-") { "-" } else { "" }
+  digits = mantissa.trim_prefix("-").replace(".", "")
+  var point = 1
+  while exponent % 3 != 0 {
+    point += 1
+    exponent -= 1
+  }
+
+  // The first of these that reads back is the answer.
+  padded = digits.pad_end(point, '0')
+  spellings = [
+    "{sign}{padded[..point]}{if padded.size > point { "." } else { "" }}{padded[point..]}e{exponent}",
+    "{sign}{padded[..point]}.e{exponent}",
+    "{sign}0.{digits}e{exponent + 3}",
+  ]
+  for spelling in spellings {
+    if parse(spelling).scientific() == scientific { return spelling }
+  }
+
+  panic("no spelling reads back")
+}
+
+test "every short reading prints as the model says" {
+  for units in -120..=1200 {
+    for place in -7..=4 {
+      figure = measured("{units}.e{place}")
+      expect figure.engineering() == with_point_moved(figure.scientific())
+    }
+  }
+}
+
+test "any reading or exact decimal prints as the model says" (units: Int, place: i8) {
+  (reading, constant) = (measured("{units}.e{place}"), exact("{units}.e{place}"))
+  expect reading.engineering() == with_point_moved(reading.scientific())
+
+  unmarked = constant.scientific().trim_suffix(" (exact)")
+  expect constant.engineering() == "{with_point_moved(unmarked)} (exact)"
+}

@@ -133,7 +133,8 @@ fn Operation.on_models(self, a: Model, b: Model) -> Model {
 
 fn expect_agreement(figure: Figure, model: Model) {
   expect figure.limited_by() == model.source and figure.is_cancelled() == model.is_cancelled
-  for shown in [figure, sigfig.parse(figure.plain()), sigfig.parse(figure.scientific())] {
+  printed = [figure.plain(), figure.scientific(), figure.engineering()]
+  for shown in [figure] + printed.map(text => sigfig.parse(text)) {
     expect shown.significant_digits() == model.digits() and shown.last_place() == model.place
     if model.place is some(place) {
       expect shown.plain() == sigfig.measured("{model.rounded(place)}.e{place}").plain()

@@ -77,7 +77,8 @@ test "whatever is calculated reads back with the same precision" (steps: List<St
       continue
     }
 
-    for read_back in [parse(figure.plain()), parse(figure.scientific())] {
+    for text in [figure.plain(), figure.scientific(), figure.engineering()] {
+      read_back = parse(text)
       expect read_back.significant_digits() == figure.significant_digits()
       expect read_back.last_place() == figure.last_place() and read_back.plain() == figure.plain()
     }
