@@ -2,7 +2,7 @@
 // only here for its proofs, and users can't import it.
 import ./sigfig { Figure }
 
-pub type Form = plain | scientific
+pub type Form = plain | scientific | engineering
 
 // A notebook that's saved as text and opened again has every reading as it was, with no digit more
 // or less. No reading turns into an exact number, nor an exact number into a reading.
@@ -12,7 +12,11 @@ pub fn save_and_open(figure: Figure, form: Form) -> Figure {
   claim if succeeds { result.last_place() == figure.last_place() }
   claim if succeeds and not figure.is_exact() { result.plain() == figure.plain() }
 
-  sigfig.parse(if form is :plain { figure.plain() } else { figure.scientific() })
+  sigfig.parse(match form {
+    :plain => figure.plain()
+    :scientific => figure.scientific()
+    :engineering => figure.engineering()
+  })
 }
 
 // A guess never comes out looking exact, or more precise than it went in, wherever it is in a list.

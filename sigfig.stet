@@ -6,7 +6,7 @@ pub module
 import ./core/exact as exact_numbers { ExactNumber }
 import ./core/formula { Base }
 import ./core/measurement { Measurement, guard_digits }
-import ./core/numeral { Numeral }
+import ./core/numeral { Numeral, is_in_engineering_form }
 import ./core/problem
 import ./core/ratio { Ratio }
 import ./core/whole_root
@@ -363,6 +363,9 @@ pub fn Figure.scientific(self) -> Text {
 // Prints as "25.0e-3", with an exponent that's a multiple of three. To keep its count of
 // significant digits, 1.20e5 prints as "120.e3", and 1.0e5 as "0.10e6".
 pub fn Figure.engineering(self) -> Text {
+  claim if @kind is :measured(measurement) { Numeral.parse(result) == measurement.shown }
+  claim @is_exact() or is_in_engineering_form(result)
+
   match @kind {
     :exact(number) => "{number.engineering()} {exact_mark}"
     :measured(measurement) => measurement.shown.engineering()

@@ -1,7 +1,7 @@
 // Counts and defined constants, and the results that come from those alone. None is ever rounded.
 
 import ./formula { Base, Formula }
-import ./numeral { Numeral }
+import ./numeral { Numeral, is_in_engineering_form }
 import ./problem { Problem, max_place, max_root_size }
 import ./ratio { Ratio }
 import ./whole_root { Degree }
@@ -238,6 +238,12 @@ pub fn ExactNumber.scientific(self) -> Text {
 }
 
 pub fn ExactNumber.engineering(self) -> Text {
+  claim if @numeral() is none {
+    result == @scientific()
+  } else {
+    is_in_engineering_form(result) and Numeral.parse(result) == Numeral.parse(@scientific())
+  }
+
   if @numeral() is some(numeral) { numeral.engineering() } else { @formula() }
 }
 

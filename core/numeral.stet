@@ -47,11 +47,7 @@ pub fn Numeral.unit(self) -> Numeral { Numeral { is_negative: false, digits: "1"
 // Falls back on scientific form where zeros that count would run into zeros that only fill places,
 // as in 1200 to three digits, since a reader couldn't tell them apart.
 pub fn Numeral.plain(self) -> Text {
-  claim Numeral.parse(result) == self by {
-    digits_are_characters(@digits.bytes)
-    @plain_reads_back(result)
-  }
-
+  claim Numeral.parse(result) == self by { @mantissa_reads_back(result, none) }
   claim not result.has(')')  // So it's never taken for an exact number.
 
   if @has_mantissa(0) { @mantissa(0) } else { @scientific() }
@@ -69,9 +65,15 @@ pub fn Numeral.scientific(self) -> Text {
 // has no mantissa. So a zero ends at its last place, and 1.0e5 is 0.10e6, since 100e3 would read
 // back with one digit and 100.e3 with three.
 pub fn Numeral.engineering(self) -> Text {
+  claim Numeral.parse(result) == self
+  claim is_in_engineering_form(result)
+  claim not result.has(')')
+
   usual = (@place + @digits.size - 1).floor_div(3) * 3
   exponent = if @has_mantissa(usual) { usual } else { usual + 3 }
-  "{@mantissa(exponent)}e{exponent}"
+  text = "{@mantissa(exponent)}e{exponent}"
+  proof @mantissa_reads_back(text, exponent)
+  text
 }
 
 // Returns false if, with that exponent, zeros that only fill places would hide the last known one.
@@ -82,6 +84,10 @@ fn Numeral.has_mantissa(self, exponent: Int) -> Bool {
 // Writes out the numeral divided by 10^exponent. That isn't made a Numeral, since its last place
 // can be out of range.
 fn Numeral.mantissa(self, exponent: Int) -> Text {
+  claim result.bytes == @spelled_mantissa(@place - exponent) by {
+    digits_are_characters(@digits.bytes)
+  }
+
   place = @place - exponent
   if place == 0 and @digits.ends_with("0") { return "{@sign()}{@digits}." }
   if place >= 0 {
@@ -104,4 +110,11 @@ pub spec fn Numeral.units(self) -> Int {
 
 pub spec fn are_significant(digits: [u8]) -> Bool {
   (every c in digits { '0' <= c <= '9' }) and (digits.size == 0 or digits[0] != '0')
+}
+
+// Returns true if it has one to three digits before any point, and an exponent that's written with
+// a small e and is a multiple of three.
+pub spec fn is_in_engineering_form(text: Str) -> Bool {
+  written = decimal.split(text) else return false
+  1 <= written.whole.size <= 3 and text.has('e') and written.exponent % 3 == 0
 }

@@ -30,7 +30,7 @@ proof fn splits_into_parts(
 ) {
   require text.bytes == spelled(is_negative, whole, fraction, has_point, exponent)
   require are_digits(whole), are_digits(fraction), whole.size > 0, has_point or fraction.size == 0
-  require -max_place <= (exponent else 0) <= max_place
+  require -max_place - 3 <= (exponent else 0) <= max_place + 3
   claim text.trim() == text
   claim text.has('.') == has_point
   claim decimal.split(text) is not none
@@ -54,7 +54,7 @@ proof fn Numeral.is_read_from(
   require text.bytes == spelled(@is_negative, whole, fraction, has_point, exponent)
   require whole.size > 0,
     has_point or fraction.size == 0,
-    -max_place <= (exponent else 0) <= max_place
+    -max_place - 3 <= (exponent else 0) <= max_place + 3
   require before >= 0,
     after >= 0,
     whole + fraction == repeated_byte('0', before) + @digits.bytes + repeated_byte('0', after)
@@ -90,44 +90,48 @@ proof fn Numeral.scientific_reads_back(self, text: Str) {
   }
 }
 
-proof fn Numeral.plain_reads_back(self, text: Str) {
-  claim if @place == 0
-      and @digits.size > 0
-      and text.bytes == spelled(@is_negative, @digits.bytes, [], true, none) {
-    Numeral.parse(text) == self
-  } by {
-    @is_read_from(text, @digits.bytes, [], true, none, 0, 0)
+// The digits before and after the point, when the last known one is moved to that place.
+spec fn Numeral.whole_at(self, place: Int) -> [u8] {
+  if place >= 0 {
+    return @digits.bytes.pad_start(1, '0') + repeated_byte('0', place)
   }
 
-  spec whole = @digits.bytes.pad_start(1, '0') + repeated_byte('0', @place)
-  claim if @place >= 0
-      and (if @digits.size == 0 { @place == 0 } else { @digits[@digits.size - 1] != '0' })
-      and text.bytes == spelled(@is_negative, whole, [], false, none) {
-    Numeral.parse(text) == self
-  } by {
-    @is_read_from(text, whole, [], false, none, max(1 - @digits.size, 0), @place)
-  }
+  padded = repeated_byte('0', 1 - place - @digits.size) + @digits.bytes
+  padded[..padded.size + place]
+}
 
-  spec padded = repeated_byte('0', 1 - @place - @digits.size) + @digits.bytes
-  claim if @place < 0
-      and text.bytes == spelled(
-        @is_negative,
-        padded[..padded.size + @place],
-        padded[padded.size + @place..],
-        true,
-        none,
-      ) {
+spec fn Numeral.fraction_at(self, place: Int) -> [u8] {
+  if place >= 0 { return [] }
+  padded = repeated_byte('0', 1 - place - @digits.size) + @digits.bytes
+  padded[padded.size + place..]
+}
+
+spec fn Numeral.has_point_at(self, place: Int) -> Bool {
+  place < 0 or (place == 0 and @digits.ends_with("0"))
+}
+
+spec fn Numeral.spelled_mantissa(self, place: Int) -> [u8] {
+  spelled(@is_negative, @whole_at(place), @fraction_at(place), @has_point_at(place), none)
+}
+
+proof fn Numeral.mantissa_reads_back(self, text: Str, exponent: Int?) {
+  require -max_place - 3 <= (exponent else 0) <= max_place + 3
+
+  spec place = @place - (exponent else 0)
+  spec whole = @whole_at(place)
+  spec fraction = @fraction_at(place)
+  claim if @has_mantissa(exponent else 0)
+      and text.bytes == spelled(@is_negative, whole, fraction, @has_point_at(place), exponent) {
     Numeral.parse(text) == self
+      and decimal.split(text) is some(written)
+      and written.whole.size == max(@digits.size + place, 1)
+      and written.exponent == (exponent else 0)
   } by {
-    @is_read_from(
-      text,
-      padded[..padded.size + @place],
-      padded[padded.size + @place..],
-      true,
-      none,
-      padded.size - @digits.size,
-      0,
-    )
+    digits_are_characters(@digits.bytes)
+    after = max(place, 0)
+    before = whole.size + fraction.size - @digits.size - after
+    @is_read_from(text, whole, fraction, @has_point_at(place), exponent, before, after)
+    splits_into_parts(text, @is_negative, whole, fraction, @has_point_at(place), exponent)
   }
 }
 
