@@ -127,7 +127,6 @@ proof fn Numeral.mantissa_reads_back(self, text: Str, exponent: Int?) {
       and written.whole.size == max(@digits.size + place, 1)
       and written.exponent == (exponent else 0)
   } by {
-    digits_are_characters(@digits.bytes)
     after = max(place, 0)
     before = whole.size + fraction.size - @digits.size - after
     @is_read_from(text, whole, fraction, @has_point_at(place), exponent, before, after)
