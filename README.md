@@ -38,8 +38,8 @@ fn main() {
 | Take a power, keeping the base's digits | `a.pow(-2)`, `a.sqrt()`, `a.root(3)`, and for a^1.4, `a.root(5).pow(7)` |
 | Take a logarithm, with a decimal place for each digit | `a.log()` for base 10, `a.ln()` for base e |
 | Take an antilogarithm, with a digit for each decimal place | `a.exp10()` for 10^a, `a.exp()` for e^a |
-| Print | `a.plain()` or `"{a}"`, `a.scientific()`, and with its precision in words, `a.explain()` |
-| Read back what `plain` or `scientific` printed | `parse(text)` |
+| Print | `a.plain()` or `"{a}"`, `a.scientific()`, `a.engineering()`, and with its precision in words, `a.explain()` |
+| Read back what `plain`, `scientific` or `engineering` printed | `parse(text)` |
 | Ask how precise it is | `a.significant_digits()`, `a.last_place()`, `a.limited_by()`. Each is none if `a.is_exact()` |
 | Ask whether any digit is left | `a.is_zero()`, and if a subtraction took them, `a.is_cancelled()` |
 | See the guard digits, as a float | `a.unrounded()` |
@@ -61,6 +61,36 @@ Printing follows the same table, so `plain` gives `1.20e3` where no plain spelli
 count. A tie rounds to the even digit. An exact number prints in full, with a mark that `parse`
 reads: `2.54 (exact)`, `5/9 (exact)` or `(2)^(1/2) (exact)`. Printed text has neither guard digits
 nor names, so calculate from the `Figure` itself.
+
+## Engineering form
+
+`engineering` is scientific form with the point moved so that the exponent is a multiple of three, to
+match a unit's prefix. It prints the number alone, rounds as the other forms do, and never fails.
+
+```stet
+import lab/sigfig { measured }
+
+fn main() {
+  resistance = measured("12.0").div(measured("2.55e-4"))
+  Console.print("{resistance.scientific()} Ω is {resistance.engineering()} Ω")
+  Console.print("{measured("0.251").engineering()} V")
+}
+```
+```
+4.71e4 Ω is 47.1e3 Ω
+251e-3 V
+```
+
+It has one to three digits before the point, and reads back with the same significant digits.
+
+| Number | Prints as | Why |
+|-|-|-|
+| `1.2e5` | `120e3` | With no point, the zero only fills a place. |
+| `1.20e5` | `120.e3` | The point says that the zero counts. |
+| `1.0e5` | `0.10e6` | `100e3` has one significant digit and `100.e3` has three, so it takes the next exponent. |
+| `0.00`, `0.000` | `0.00e0`, `0e-3` | A zero ends at its last known place, with the lowest exponent that allows that. |
+| Exact `0.0254` | `25.4e-3 (exact)` | An exact decimal keeps its mark. |
+| Exact `5/9` | `5/9 (exact)` | Any other exact number prints as it does in the other forms. |
 
 ## Logarithms and antilogarithms
 
@@ -132,8 +162,10 @@ print wrong digits.
 
 ## What's proved
 
-**Printing.** A measurement that's printed by `plain` or `scientific` always reads back, with the
-same sign, significant digits and last place. An exact number never reads back as a measurement.
+**Printing.** A measurement that's printed by `plain`, `scientific` or `engineering` always reads
+back, with the same sign, significant digits and last place, so all three show the same value. An
+exact number never reads back as a measurement. A measurement's engineering form has one to three
+digits before the point, and an exponent that's a multiple of three.
 
 **Precision,** for every call that returns a result:
 - A sum or a difference has the coarsest last place of its measured terms.
@@ -183,6 +215,10 @@ panics or never ends. That a fraction's common factor divides it evenly is check
 - Which texts are numbers, and which of their zeros count. The proof only says that reading agrees
   with printing.
 - Reading an exact number, and that a printed one reads back as itself.
+- Which multiple of three engineering form picks, as in `47.0e3` and not `0.0470e6`.
+  tests/engineering.tests compares that with a slow model. An exact number's engineering form is
+  proved to have such an exponent and the right value, or else to be its scientific form, but adding
+  its mark is only tested.
 - The values that involve an exact irrational number, their 50 guard digits, and when they're refused.
   So is the rule that such a number never costs a zero its place.
 - The values of logarithms and antilogarithms, their guard digits, that a fraction is held with no

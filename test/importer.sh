@@ -35,7 +35,7 @@ readme_block() {
   awk -v wanted="$1" '/^```/ { fences += 1; next } fences == 2 * wanted - 1' "$package/README.md"
 }
 
-for block in 1 3; do
+for block in 1 3 5; do
   readme_block "$block" > src/main.stet
   stet run src/main.stet > printed.txt
   readme_block $((block + 1)) | diff - printed.txt
