@@ -172,7 +172,7 @@ digits before the point, and an exponent that's a multiple of three.
 - A product or a quotient has the fewest significant digits of its measured factors, unless an exact
   zero makes it exactly zero.
 - A root, or a power other than 0, has as many significant digits as its base.
-- Each takes the name that it gives from an operand with just that precision. An exact operand, even
+- Each of those names the same input as an operand that set its precision. An exact operand, even
   one such as ln 2, never sets the precision, and exact operands alone give a result that's marked
   exact.
 - A logarithm has as many decimal places as its measurement has significant digits. An antilogarithm
@@ -184,21 +184,22 @@ digits before the point, and an exponent that's a multiple of three.
   subtracted or an operand was cancelled. A step subtracts if it adds hidden values of opposite
   signs, or takes one from another of the same sign. So `0.0` minus `0.04` isn't marked.
 
-**Values,** one step at a time. An exact irrational operand, such as √2 or ln 2, is left out.
+**Values,** one step at a time. A number's hidden value is the one with its guard digits. Neither
+this list nor the next covers a step with an exact irrational operand, such as √2 or ln 2.
 - A measurement always shows its hidden value, rounded to the nearest, with ties to even.
 - A sum, difference, product or quotient shows the exact result of its operands' hidden values,
   rounded once. It keeps that result or, if its denominator is over 10^50, at least 50 guard digits
   of it. Exact operands alone give the exact result.
-- A product or quotient with no significant digits has the finest place at which the most that it
-  could be rounds to zero. The line above holds for it unless an earlier cut has put its hidden
-  value past that most. A cut never makes that most larger.
-- A reading or a sum with no significant digits could be as much as half of its last place. `neg`
-  doesn't change the most that a zero could be.
+- A zero with no significant digits has a bound on how large it could really be. For a reading or a
+  sum, that's half of its last place, so 0.005 for `0.00`. `neg` doesn't change it.
+- Multiplying or dividing such a zero scales its bound. The result's last place is the finest at
+  which the new bound rounds to zero, so `0.00` times 2 is `0.0`. A cut never makes a bound larger.
+  The result keeps its guard digits as any product does, unless they'd put it beyond its bound.
 - Two numbers that aren't zeros never add up to no digits without being marked as cancelled.
 - A root of a measurement that has significant digits shows the nearest number to the true root.
   Newton's method, which finds it, always ends.
 
-**Refusals,** with the same operands left out:
+**Refusals:**
 - `not_a_number` holds the whole text, just as it was given.
 - A sum, difference, product or quotient fails just when its result is out of range, or its divisor
   is a zero, and names that cause.
@@ -214,11 +215,11 @@ panics or never ends. That a fraction's common factor divides it evenly is check
 
 - Which texts are numbers, and which of their zeros count. The proof only says that reading agrees
   with printing.
-- Reading an exact number, and that a printed one reads back as itself.
+- That an exact number is read and printed with the right value, in any form, and reads back as
+  itself. The proof only says that, before the mark is added, its engineering form agrees with its
+  scientific form, and that a decimal's exponent is a multiple of three.
 - Which multiple of three engineering form picks, as in `47.0e3` and not `0.0470e6`.
-  tests/engineering.tests compares that with a slow model. An exact number's engineering form is
-  proved to have such an exponent and the right value, or else to be its scientific form, but adding
-  its mark is only tested.
+  tests/engineering.tests compares that with a slow model.
 - The values that involve an exact irrational number, their 50 guard digits, and when they're refused.
   So is the rule that such a number never costs a zero its place.
 - The values of logarithms and antilogarithms, their guard digits, that a fraction is held with no
