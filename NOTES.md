@@ -1,10 +1,7 @@
 # Notes
 
 ## Open questions
-- How should 1.0e5 print in engineering form? A calculator's `100e3` would read back with one
-  significant digit, and `100.e3` with three, so either breaks rule 1. `1.0e5` breaks rule 10. For now
-  it's `0.10e6`, which keeps both, but has only a 0 before the point. This arises just for two
-  significant digits that end in a zero, with three places to fill: 100 kΩ or 200 mV to two digits.
+None.
 
 ## Rules that always hold
 1. If I print a value and read it back, it has as many significant digits as before.
@@ -22,6 +19,8 @@
    prints as my reading did and names it.
 10. When my number prints in engineering form with an exponent, that exponent is a multiple of three.
 11. Engineering form shows the same value as scientific form does.
+12. In engineering form, reading back comes before the usual exponent. So 1.0e5 is `0.10e6`, since
+    `100e3` would read back with one significant digit, and `100.e3` with three.
 
 ## Other rules
 - A tie rounds to the even digit, so 0.125 to two digits is 0.12.
