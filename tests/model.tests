@@ -75,11 +75,10 @@ fn Model.times(self, other: Model, is_inverted: Bool) -> Model {
   if @is_exact_zero() or other.is_exact_zero() { return value }
   if not @is_zero() and not other.is_zero() { return value.limited_by(self, other) }
 
-  // It's the finest place at which the most that it could be shows no digit.
   most = product(@furthest(), if is_inverted { other.inverse() } else { other.furthest() })
   Model {
     ..value,
-    place: most.finest_place(0),
+    place: value.finest_zero_place(most),
     source: if @is_zero() { @source } else { other.source },
     is_cancelled: @is_cancelled or other.is_cancelled,
     most: (most.above, most.below),
@@ -98,6 +97,20 @@ fn Model.finest_place(self, digits: Int) -> Int {
   var place = 0
   while @digits_at(place) <= digits { place -= 1 }
   while @digits_at(place) > digits { place += 1 }
+  place
+}
+
+// Returns true if the value is no more than 1.6 units of that place.
+fn Model.is_small_at(self, place: Int) -> Bool {
+  tenths = product(self, ten_to(1 - place))
+  tenths.above.abs().compare(tenths.below.abs().mul_int(16)) <= 0
+}
+
+// Returns the finest place at which the value shows no digit, and the most it could be is small.
+fn Model.finest_zero_place(self, most: Model) -> Int {
+  var place = 0
+  while most.is_small_at(place) { place -= 1 }
+  while not most.is_small_at(place) or @digits_at(place) > 0 { place += 1 }
   place
 }
 
@@ -208,7 +221,7 @@ test "a product with a zero has the finest place that it can vouch for" (factors
     most = product(most, model)
     place = figure.last_place() else panic("it's measured")
     expect figure.significant_digits() == 0
-    expect most.digits_at(place) == 0 and most.digits_at(place - 1) > 0
+    expect most.is_small_at(place) and not most.is_small_at(place - 1)
   }
 }
 

@@ -1,6 +1,6 @@
 // The last place of a zero's product, quotient, power or root.
 
-import sigfig { count, exact, measured }
+import sigfig { Figure, count, exact, measured }
 
 test "a reading of zero doesn't cost a sum a digit" {
   expect measured("0.0").mul(exact("1.8")).add(count(32)).plain() == "32.0"
@@ -40,4 +40,40 @@ test "a cancelled difference keeps its place under a factor of one that was cut"
   reading = measured("{each(11..100)}.e-1")
   figure = measured("5.00").sub(measured("5.00")).mul(reading).div(reading.sqrt().pow(2))
   expect figure.plain() == "0.00" and figure.is_cancelled()
+}
+
+type Place = Int where -30 <= it <= 30
+type Thousandths = Int where 321 <= it <= 3200
+type Digits = Int where 1 <= it <= 99_999
+type Degree = Int where 2 <= it <= 7
+
+// Returns a reading of zero and a cancelled difference.
+fn zeros(place: Int) -> List<Figure> {
+  [measured("0e{place}"), measured("5e{place}").sub(measured("5e{place}"))]
+}
+
+test "a zero keeps its place under any factor over 0.32 and up to 3.2" (
+  place: Place,
+  thousandths: Thousandths,
+) {
+  text = "{each("", "-")}{thousandths}e-3"
+  for zero in zeros(place) {
+    expect zero.mul(measured(text)).last_place() == place
+    expect exact(text).mul(zero).last_place() == place
+    expect zero.div(exact("1/{text}")).last_place() == place
+  }
+}
+
+test "a zero keeps its place under a factor of one, however that was cut" (
+  place: Place,
+  digits: Digits,
+  degree: Degree,
+) {
+  (reading, long) = (measured("{digits}.e-2"), measured("1.2345").pow(30))
+  for same in [reading.root(degree).pow(degree), reading.ln().exp(), reading.mul(long).div(long)] {
+    for zero in zeros(place) {
+      expect zero.mul(reading).div(same).last_place() == place
+      expect zero.mul(same).div(reading).last_place() == place
+    }
+  }
 }
