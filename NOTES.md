@@ -36,7 +36,8 @@ None.
 - A result that comes from a cancelled value is cancelled too, for as long as it has no significant
   digits.
 - A product with a factor that has no significant digits has none either. Its last place is the
-  finest at which it must still round to zero, so `0.00` times 2 is `0.0`.
+  finest at which its bound is at most 1.6 units, and its hidden value rounds to zero. So `0.00` times
+  3.2 is `0.00`, and times 4 it's `0.0`. That goes for a zero's quotient, power and root too.
 - An exact zero times a measurement is an exact zero. That's an exception to rule 3.
 - Anything to the power 0 is exactly 1, even a zero. That's the other exception.
 - An even root of a value with no significant digits is a zero, even if its guard digits are negative.
@@ -50,6 +51,7 @@ None.
 ## Limits
 - After an irrational root, logarithm or antilogarithm, a tie may not go to the even digit. The cube
   root of `1.5`, to the power 6, is 2.25 and prints `2.3`.
+- A zero's bound that's right on the edge of 1.6 units, after a cut in a factor, may take either place.
 - There are 50 guard digits. Three powers of 10^18 in a row use them up, and so can a 100th root of a
   cancelled difference. The wrong digits then print with no warning.
 - An exact calculation may be refused because it can't be kept exact. 1 + √5 is. By way of `root` and

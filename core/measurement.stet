@@ -16,9 +16,9 @@ pub type Measurement {
   pub readonly shown: Numeral,  // The value, rounded for display.
   pub readonly source: Text,    // The name of the input that limited its precision.
   pub readonly is_cancelled: Bool = false,
-  // How large a product with no significant digits could be. Its place is this, rounded up, so
-  // working from the place instead would lose up to a place with each factor. It's often right on
-  // the edge of its place, as 0.005 is for 0.00, so a cut may only ever make it smaller.
+  // How large a product with no significant digits could be. Its place only says so roughly, so
+  // working from the place instead would drift with each factor. It can be right on the edge of its
+  // place, as 0.016 is for 0.00, so a cut may only ever make it smaller.
   pub readonly bound: Ratio? = none,
 }
   claim @value.fraction().rounds_to(@shown.units(), @shown.place)
@@ -67,7 +67,7 @@ pub fn Measurement.to_digits(value: Ratio, digits: Int, source: Str) -> Measurem
 }
 
 // Returns a value that can't be told from zero, and is no further from it than `bound`. It's known
-// to the finest place at which all such values round to zero.
+// to the finest place that the bound allows, and at which the value rounds to zero.
 pub fn Measurement.near_zero(
   value: Ratio,
   bound: Ratio,
@@ -81,23 +81,25 @@ pub fn Measurement.near_zero(
     result.source == source and result.is_cancelled == is_cancelled
   }
 
-  leading = bound.leading_place()
-  first_digit = bound.units(leading, :up)
-  place = if first_digit.sub_int(5).sign() <= 0 { leading + 1 } else { leading + 2 }
-  proof bound.fraction().vanishing_place(first_digit.value(), leading)
-  proof bound.fraction().fits_by_last_place(0, place)
-  shown = Numeral(false, "", place)
-
-  // An earlier cut can leave the value just past its bound, where it might not round to zero.
+  // An earlier cut can leave the value just past its bound, where it could cost a place.
   held = value.within(bound)
-  proof held.fraction().smaller_rounds_to_zero(bound.fraction(), place)
+  finest = finest_place_for(bound)
+  shown = Numeral(false, "", held.vanishing_place(finest))
   Measurement {
     value: trimmed(held, shown),
     shown,
     source,
     is_cancelled,
-    bound: trimmed_bound(bound, place),
+    bound: trimmed_bound(bound, finest),
   }
+}
+
+// Returns the finest place at which the bound is at most 1.6 units. A reading of zero starts at
+// half a unit, so it takes a factor of about three, either way, to move its place.
+fn finest_place_for(bound: Ratio) -> Int {
+  leading = bound.leading_place()
+  tenths = bound.units(leading - 1, :up)
+  if tenths.sub_int(16).sign() <= 0 { leading } else { leading + 1 }
 }
 
 // A value stays exact until its denominator is longer than its guard digits would be. Left alone,

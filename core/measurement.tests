@@ -18,7 +18,7 @@ test "a root that's a fraction isn't cut, so it can land on a tie" {
 }
 
 test "the root of a zero is as coarse as the root of the most that it could be" {
-  (zero, root) = each(("0.00", "0"), ("0.000", "0.0"), ("0e4", "0e3"))
+  (zero, root) = each(("0.00", "0.0"), ("0.000", "0.0"), ("0e4", "0e2"))
   expect Measurement.parse(zero, "zero").root(2).shown.plain() == root
 }
 

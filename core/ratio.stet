@@ -294,6 +294,13 @@ pub fn Ratio.round_to_digits(self, count: Int) -> Numeral {
   Numeral(units.negative, digits[..count], place + digits.size - count)
 }
 
+// Returns the first place, from `finest` up, at which the number rounds to zero.
+pub fn Ratio.vanishing_place(self, finest: Int) -> Int {
+  if @units(finest, :half_even).is_zero() { return finest }
+  above = @leading_place() + 1
+  if @units(above, :half_even).is_zero() { above } else { above + 1 }
+}
+
 // Prints as "5/9", or as "5" if the number is whole.
 pub fn Ratio.text(self) -> Text {
   if @denominator.to_int() == 1 { "{@numerator}" } else { "{@numerator}/{@denominator}" }

@@ -90,14 +90,17 @@ test "the 50th guard digit of an exact root can break a tie" {
 }
 
 test "the most that a zero could be keeps its guard digits through a root" {
-  // 0.0 is at most 0.05. Each result's bound is a hair to one side of a 5, which sets its place.
+  // This zero is at most 0.16. Each result's bound is a hair to one side of the edge of a place.
   (hair, one_place, other_place) = each(("1e-45", "0", "0e1"), ("-1e-45", "0.0", "0"))
-  (zero, nudge) = (measured("0.0"), count(1).add(exact(hair)))
+  (zero, nudge) = (measured("0.0").mul(exact("3.2")), count(1).add(exact(hair)))
   expect zero.mul(count(2).sqrt()).mul(exact("0.5").sqrt()).mul(nudge).plain() == one_place
   expect zero.sqrt().pow(2).mul(count(10)).mul(nudge).plain() == other_place
 }
 
-// A zero starts right on the edge of its place, so a cut that went the wrong way would cost it one.
+// Times 3.2, a zero is right on the edge of its place, so a cut that went the wrong way would cost
+// it one.
+const stretches: List<Text> = ["1", "3.2"]
+
 type Factor { above: Digits, below: Digits, degree: Degree, exponent: Exponent }
 
 fn Factor.figure(self) -> Figure { exact("{@above}/{@below}").root(@degree).pow(7 * @exponent) }
@@ -106,7 +109,7 @@ test "a zero gets its place back when exact factors are undone" (
   place: Exponent,
   factors: [Factor; 3],
 ) {
-  zero = measured("0e{place}")
+  zero = measured("0e{place}").mul(exact(each(stretches)))
   var multiplied = zero, divided = zero
 
   // Each is undone by its inverse, since using it on both sides would cancel its error too.
@@ -124,7 +127,8 @@ test "a zero gets its place back when a root or a measured factor is undone" (
   digits: Digits,
   degree: Degree,
 ) {
-  (zero, factor) = (measured("0e{place}"), measured("{digits}").root(degree))
+  zero = measured("0e{place}").mul(exact(each(stretches)))
+  factor = measured("{digits}").root(degree)
   expect zero.root(degree).pow(degree).plain() == zero.plain()
   expect zero.mul(factor).div(factor).plain() == zero.plain()
   expect zero.div(factor).mul(factor).plain() == zero.plain()
