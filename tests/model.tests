@@ -73,6 +73,14 @@ fn Model.inverse(self) -> Model { Model { above: @below, below: @above } }
 fn Model.times(self, other: Model, is_inverted: Bool) -> Model {
   value = product(self, if is_inverted { other.inverse() } else { other })
   if @is_exact_zero() or other.is_exact_zero() { return value }
+  if @place is some(place) and other.tens() is some(tens) {
+    return @moved(value, place, if is_inverted { -tens } else { tens })
+  }
+
+  if not is_inverted and other.place is some(place) and @tens() is some(tens) {
+    return other.moved(value, place, tens)
+  }
+
   if not @is_zero() and not other.is_zero() { return value.limited_by(self, other) }
 
   most = product(@furthest(), if is_inverted { other.inverse() } else { other.furthest() })
@@ -82,6 +90,24 @@ fn Model.times(self, other: Model, is_inverted: Bool) -> Model {
     source: if @is_zero() { @source } else { other.source },
     is_cancelled: @is_cancelled or other.is_cancelled,
     most: (most.above, most.below),
+  }
+}
+
+// Returns n if the model is exactly 10^n or -10^n.
+fn Model.tens(self) -> Int? {
+  tens = @above.abs().decimal().size - @below.abs().decimal().size
+  one = product(self, ten_to(-tens))
+  if @place is none and one.above.abs() == one.below.abs() { tens } else { none }
+}
+
+fn Model.moved(self, value: Model, place: Int, tens: Int) -> Model {
+  most = product(@furthest(), ten_to(tens))
+  Model {
+    ..self,
+    above: value.above,
+    below: value.below,
+    place: place + tens,
+    most: if @is_zero() { (most.above, most.below) } else { none },
   }
 }
 
@@ -175,13 +201,13 @@ test "a calculation agrees with the model at every step" (first: Input, steps: L
 // Generated calculations seldom meet a zero, so this tries every kind of zero on either side.
 fn operands() -> List<(Figure, Model)> {
   var all = List<(Figure, Model)>()
-  for units in [0, 4, -25] {
+  for units in [0, 4, -10, -25] {
     for is_exact in [false, true] {
       all.push(Input { units, place: -2, is_exact }.enter("{units}"))
     }
   }
 
-  for units in [100, 104, 105, 97] {
+  for units in [100, 104, 105, 106, 97] {
     a = Input { units, place: -2, is_exact: false }.enter("gross")
     b = Input { units: 10, place: -1, is_exact: false }.enter("tare {units}")
     all.push((a.0.sub(b.0), Operation.sub.on_models(a.1, b.1)))

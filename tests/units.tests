@@ -32,3 +32,33 @@ test "any other product takes its digits from the hidden value" {
   expect difference().mul(exact("10*ln(2)")).plain() == "0.4"
   expect count(1000).div(difference()).plain() == "20000"
 }
+
+type Tens = Int where -60 <= it <= 60
+
+// Returns the same digits as the figure shows, with the point moved.
+fn moved_text(figure: Figure, tens: Int) -> Text {
+  text = figure.scientific()
+  (digits, exponent) = text.cut('e')
+  "{digits}e{(exponent?.to_int() else panic("it has an exponent")) + tens}"
+}
+
+fn expect_only_the_point_moves(figure: Figure, tens: Int) {
+  sign = each("", "-")
+  (factor, inverse) = (exact("{sign}1e{tens}"), exact("{sign}1e{-tens}"))
+  for moved in [figure.mul(factor), factor.mul(figure), figure.div(inverse)] {
+    expect moved.scientific() == moved_text(if sign == "-" { figure.neg() } else { figure }, tens)
+    expect moved.is_cancelled() == figure.is_cancelled()
+
+    // Nothing that's hidden has been lost either.
+    expect moved.div(factor) == figure
+  }
+
+  expect figure.pow(1) == figure and figure.root(1) == figure
+}
+
+test "whatever a measurement hides, a power of ten only moves its point" (hidden: i8, tens: Tens) {
+  // Next to these, a hidden value can have more or fewer digits than are shown.
+  reading = measured(each("0.0", "0.1", "-1.0", "10.0"))
+  sum = reading.add(measured("{hidden}.e-3"))
+  expect_only_the_point_moves(each(sum, sum.mul(exact("3.2")), sum.root(3)), tens)
+}
