@@ -1,7 +1,8 @@
 # Notes
 
 ## Open questions
-None.
+- Does a first root count as a first power? For now it does, so `root(1)` leaves a number as it is.
+  Otherwise it would turn `1.0 - 0.94` from `0.1` into `0.06`, which invents a place.
 
 ## Rules that always hold
 1. If I print a value and read it back, it has as many significant digits as before.
@@ -21,6 +22,8 @@ None.
 11. Engineering form shows the same value as scientific form does.
 12. In engineering form, reading back comes before the usual exponent. So 1.0e5 is `0.10e6`, since
     `100e3` would read back with one significant digit, and `100.e3` with three.
+13. Multiplying or dividing my measurement by an exact power of ten, or its negative, never changes
+    its printed digits, or whether it's cancelled.
 
 ## Other rules
 - A tie rounds to the even digit, so 0.125 to two digits is 0.12.
@@ -29,8 +32,9 @@ None.
 - In engineering form, a point follows a last zero that counts, so 1.20e5 is `120.e3`, and 1.2e5 is
   `120e3`.
 - The exponent of `pow` is exact, so only the base limits a power.
-- A product keeps the count of digits and not the place, so multiplying by exactly 1 can change
-  what's printed. `1.0 - 0.94` prints `0.1`, and that times 1 prints `0.06`.
+- A first power or a first root leaves a number as it is.
+- But for rule 13, a product keeps the count of digits and not the place. `1.0 - 0.94` prints `0.1`,
+  and that times the measurement `1000.` prints `60`.
 - If two inputs limit a result equally, it names the one on the left.
 - A measured zero, such as `0.00`, has a last place and no significant digits. It isn't cancelled.
 - A result that comes from a cancelled value is cancelled too, for as long as it has no significant

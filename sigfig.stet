@@ -160,7 +160,7 @@ pub fn Figure.sub(self, other: Figure) -> Figure fails Problem {
 }
 
 // A product keeps the fewest significant digits of its measured factors. An exact zero times
-// anything is an exact zero.
+// anything is an exact zero, and an exact power of ten only moves a measurement's point.
 pub fn Figure.mul(self, other: Figure) -> Figure fails Problem {
   claim if succeeds {
     if @is_exact_zero() or other.is_exact_zero() {
@@ -189,6 +189,14 @@ pub fn Figure.mul(self, other: Figure) -> Figure fails Problem {
     } else {
       fails :out_of_range
     }
+  }
+
+  if @kind is :measured(measurement) and other.tens() is some(tens) {
+    return move_point(measurement, tens, other.sign())
+  }
+
+  if other.kind is :measured(measurement) and @tens() is some(tens) {
+    return move_point(measurement, tens, @sign())
   }
 
   @scale(:times, other)
@@ -231,6 +239,10 @@ pub fn Figure.div(self, other: Figure) -> Figure fails Problem {
   }
 
   if other.is_zero() { fail :division_by_zero }
+  if @kind is :measured(measurement) and other.tens() is some(tens) {
+    return move_point(measurement, -tens, other.sign())
+  }
+
   @scale(:over, other)
 }
 
@@ -454,6 +466,12 @@ fn Figure.scale(self, scaling: Scaling, other: Figure) -> Figure {
   Figure { kind: :measured(Measurement.near_zero(value, bound, limit.source, is_cancelled)) }
 }
 
+// Multiplies by sign × 10^tens.
+fn move_point(measurement: Measurement, tens: Int, sign: Int) -> Figure {
+  moved = measurement.move_point(tens)
+  Figure { kind: :measured(if sign < 0 { moved.neg() } else { moved }) }
+}
+
 fn Figure.logarithm(self, base: Base) -> Figure {
   claim (fails :no_logarithm) == (@sign() < 0 or @is_zero())
 
@@ -478,6 +496,11 @@ fn Figure.sign(self) -> Int {
     :exact(number) => number.sign()
     :measured(measurement) => measurement.value.sign()
   }
+}
+
+// Returns n if the figure is exactly 10^n or -10^n, and otherwise none.
+fn Figure.tens(self) -> Int? {
+  if @kind is :exact(number) { number.tens() } else { none }
 }
 
 // Returns the unrounded value, for use in a sum that's known to this place.

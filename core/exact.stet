@@ -115,6 +115,11 @@ pub fn ExactNumber.sign(self) -> Int { @radicand.sign() }
 
 fn ExactNumber.is_rational(self) -> Bool { @degree == 1 and @factor is none }
 
+// Returns n if the number is 10^n or -10^n, and otherwise none.
+pub fn ExactNumber.tens(self) -> Int? {
+  if @is_rational() and @sign() != 0 { @radicand.abs().whole_logarithm() } else { none }
+}
+
 // Returns the number itself if it's rational, and otherwise that many of its digits.
 pub fn ExactNumber.to_digits(self, digits: Int) -> Ratio {
   if @factor is some(factor) { return factor.to_digits(digits, @radicand) }

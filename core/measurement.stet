@@ -155,6 +155,14 @@ pub fn Measurement.neg(self) -> Measurement {
   Measurement { ..self, value: @value.neg(), shown: @shown.neg() }
 }
 
+// Multiplies by 10^tens. Nothing is rounded again, since a hidden 0.06 that shows as 0.1 would come
+// out a place more precise.
+pub fn Measurement.move_point(self, tens: Int) -> Measurement {
+  shown = Numeral(@shown.is_negative, @shown.digits, @place() + tens)
+  bound = @bound.map(most => most.move_point(tens))
+  Measurement { ..self, value: @value.move_point(tens), shown, bound }
+}
+
 pub fn Measurement.root(self, degree: Degree) -> Measurement {
   claim if succeeds {
     result.digits() == @digits()
@@ -168,6 +176,8 @@ pub fn Measurement.root(self, degree: Degree) -> Measurement {
   claim succeeds or fails :negative_root | :root_too_large | :out_of_range
 
   proof @has_shown_sign()
+  if degree == 1 { return self }
+
   has_root = @value.sign() >= 0 or degree % 2 == 1
   if @digits() > 0 {
     if not has_root { fail Problem.negative_root }

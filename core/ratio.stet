@@ -81,6 +81,12 @@ pub fn Ratio.mul(self, other: Ratio) -> Ratio {
   reduced(@numerator.mul(other.numerator), @denominator.mul(other.denominator))
 }
 
+// Multiplies by 10^tens.
+pub fn Ratio.move_point(self, tens: Int) -> Ratio {
+  (numerator, denominator) = @in_units(-tens)
+  reduced(numerator, denominator)
+}
+
 pub fn Ratio.reciprocal(self) -> Ratio {
   claim if @above() == 0 {
     fails :division_by_zero
