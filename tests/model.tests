@@ -12,6 +12,8 @@ type Model {
   source: Text? = none,
   is_cancelled: Bool = false,
   most: (Integer, Integer)? = none,  // How large a product with no significant digits could be.
+  follows_cut: Bool = false,         // The package would have cut an operand.
+  is_long: Bool = false,             // The package would cut this value.
 }
 
 fn ten_to(exponent: Int) -> Model {
@@ -29,7 +31,33 @@ fn product(a: Model, b: Model) -> Model {
 
 fn Model.rounded(self, place: Int) -> Integer {
   scaled = product(self, ten_to(-place))
-  scaled.above.div_rounded(scaled.below, :half_even) else panic("the model divided by zero")
+  twice_tie = divide(scaled.above, scaled.below, :floor).mul_int(2).add_int(1)
+  distance = Model {
+    above: scaled.above.mul_int(2).sub(twice_tie.mul(scaled.below)),
+    below: scaled.below.mul_int(2),
+  }
+
+  hairs = product(distance, ten_to(30))
+  if @follows_cut and hairs.above.abs().compare(hairs.below.abs()) <= 0 {
+    return divide(twice_tie, Integer.from_int(2), :half_even)
+  }
+
+  divide(scaled.above, scaled.below, :half_even)
+}
+
+fn divide(a: Integer, b: Integer, rounding: Round) -> Integer {
+  a.div_rounded(b, rounding) else panic("the model divided by zero")
+}
+
+fn Model.was_cut(self) -> Bool { @follows_cut or @is_long }
+
+// A value is cut if its denominator outgrows its guard digits, unless just a 5 comes after those.
+fn Model.with_length(self) -> Model {
+  place = @place else return self
+  lowest = divide(@below.abs(), @above.magnitude.gcd(@below.magnitude).to_integer(), :down)
+  halves = product(self, decimal_value(Integer.from_int(2), 50 - place))
+  ends = divide(halves.above, halves.below, :down) == divide(halves.above, halves.below, :up)
+  Model { ..self, is_long: not ends and lowest.compare(ten_to(50 + max(-place, 0)).above) > 0 }
 }
 
 fn Model.digits_at(self, place: Int) -> Int {
@@ -62,16 +90,17 @@ fn Model.plus(self, other: Model) -> Model {
     below: @below.mul(other.below),
     place: coarsest.first()?.place,
     source: coarsest.first()?.source,
+    follows_cut: @was_cut() or other.was_cut(),
   }
 
   is_to_blame = @sign() * other.sign() < 0 or @is_cancelled or other.is_cancelled
-  Model { ..sum, is_cancelled: sum.digits() == 0 and is_to_blame }
+  Model { ..sum, is_cancelled: sum.digits() == 0 and is_to_blame }.with_length()
 }
 
 fn Model.inverse(self) -> Model { Model { above: @below, below: @above } }
 
 fn Model.times(self, other: Model, is_inverted: Bool) -> Model {
-  value = product(self, if is_inverted { other.inverse() } else { other })
+  var value = product(self, if is_inverted { other.inverse() } else { other })
   if @is_exact_zero() or other.is_exact_zero() { return value }
   if @place is some(place) and other.tens() is some(tens) {
     return @moved(value, place, if is_inverted { -tens } else { tens })
@@ -81,7 +110,8 @@ fn Model.times(self, other: Model, is_inverted: Bool) -> Model {
     return other.moved(value, place, tens)
   }
 
-  if not @is_zero() and not other.is_zero() { return value.limited_by(self, other) }
+  value.follows_cut = @was_cut() or other.was_cut()
+  if not @is_zero() and not other.is_zero() { return value.limited_by(self, other).with_length() }
 
   most = product(@furthest(), if is_inverted { other.inverse() } else { other.furthest() })
   Model {
@@ -90,7 +120,7 @@ fn Model.times(self, other: Model, is_inverted: Bool) -> Model {
     source: if @is_zero() { @source } else { other.source },
     is_cancelled: @is_cancelled or other.is_cancelled,
     most: (most.above, most.below),
-  }
+  }.with_length()
 }
 
 // Returns n if the model is exactly 10^n or -10^n.
@@ -226,6 +256,25 @@ test "zeros of every kind agree with the model, guard digits included" {
       expect figure.unrounded() == model.above.divide_to_float(model.below)
       expect_agreement(second.on_figures(figure, last.0), second.on_models(model, last.1))
     }
+  }
+}
+
+type Depth = Int where 28 <= it <= 60
+type Hair { units: Units, depth: Depth }
+
+fn add_exact(total: (Figure, Model), units: Int, place: Int) -> (Figure, Model) {
+  term = decimal_value(Integer.from_int(units), place)
+  (total.0.add(sigfig.exact("{units}e{place}")), total.1.plus(term))
+}
+
+test "sums next to a tie agree with the model, before and after a cut" (
+  first: Input,
+  hairs: List<Hair>,
+) {
+  var total = add_exact(Input { ..first, is_exact: false }.enter("first"), 5, first.place - 1)
+  for hair in hairs {
+    total = add_exact(total, hair.units, first.place - hair.depth)
+    expect_agreement(total.0, total.1)
   }
 }
 

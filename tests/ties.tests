@@ -37,3 +37,105 @@ test "a root, logarithm or antilogarithm that's a fraction isn't a cut" {
   two = each(measured("4.0").sqrt(), measured("100").log(), measured("0.00").exp().mul(count(2)))
   expect two.add(exact("0.05")).add(exact("1e-40")).plain() == "2.1"
 }
+
+// Each of these cuts a positive number's guard digits, and leaves its true value as it was.
+type Detour = root | log | ln | long_fraction | exact_factor | exact_term
+
+fn Detour.apply(self, figure: Figure) -> Figure {
+  match self {
+    :root => figure.root(3).pow(3)
+    :log => figure.log().exp10()
+    :ln => figure.ln().exp()
+    :long_fraction => figure.mul(exact("1001/1003").pow(40)).mul(exact("1003/1001").pow(40))
+    :exact_factor => figure.mul(count(2).sqrt()).mul(exact("1/2").sqrt())
+    :exact_term =>
+      figure.add(exact("(2e-40)^(1/2)")).sub(exact("(8e-40)^(1/2)")).add(exact("(2e-40)^(1/2)"))
+  }
+}
+
+type Units = Int where 1 <= it <= 9999
+type Place = Int where -12 <= it <= 12
+
+// Returns the tie just above a reading of units × 10^place, reached by each kind of last step.
+fn ties_above(reading: Figure, units: Int, place: Int) -> List<Figure> {
+  (half, stretch) = (exact("5e{place - 1}"), exact("{units}.5/{units}"))
+  tie = reading.mul(stretch)
+  [
+    tie,
+    stretch.mul(reading),
+    reading.add(half),
+    half.neg().sub(reading),
+    reading.neg().div(stretch.pow(-1)),
+    reading.mul(count(1000)).mul(stretch),
+    count(1).div(tie.pow(-1)),
+    tie.pow(-1).pow(-1),
+    tie.pow(2).sqrt(),
+    tie.ln().exp(),
+  ]
+}
+
+fn expect_even_ties(units: Int, place: Int) {
+  reading = measured("{units}.e{place}")
+  expected = ties_above(reading, units, place).map(tie => tie.scientific())
+  expect expected[2] == measured("{units + units % 2}.e{place}").scientific()
+  for detour in Detour.all {
+    expect ties_above(detour.apply(reading), units, place).map(tie => tie.scientific()) == expected
+  }
+}
+
+test "any tie prints the same, whatever was cut on the way" (units: Units, place: Place) {
+  expect_even_ties(units, place)
+}
+
+test "a tie that carries prints the same, whatever was cut on the way" {
+  expect_even_ties(each(9, 99, 999), each(-3, 0, 3))
+}
+
+test "a logarithm that's a tie goes to the even digit" {
+  tie = measured("{each(-30..30)}.e-1").add(exact("0.05"))
+  expect tie.exp().ln().plain() == tie.plain() and tie.exp10().log().plain() == tie.plain()
+}
+
+test "a tie next to zero is a zero, whatever was cut on the way" (units: Units, place: Place) {
+  reading = measured("{units}.e{place}")
+  quarter = exact("{each("", "-")}25e{place - 2}")
+  for detour in Detour.all {
+    error = detour.apply(reading).sub(reading)
+    for tie in [error.add(quarter).add(quarter), error.add(quarter).mul(count(2))] {
+      expect tie.is_cancelled() and tie.last_place() == place
+    }
+  }
+}
+
+test "after a cut, a tie reaches just 10^-30 of a unit to either side" {
+  // This was cut, but its error is gone.
+  zero = cut_tie().sub(cut_tie())
+  (tie, edge, even, odd) = each(
+    ("1.25", "1e-31", "1.2", "1.3"),
+    ("1.35", "-1e-31", "1.4", "1.3"),
+    ("-1.25", "-1e-31", "-1.2", "-1.3"),
+    ("-1.35", "1e-31", "-1.4", "-1.3"),
+  )
+
+  expect zero.add(exact(tie)).add(exact(edge)).plain() == even
+  expect zero.add(exact(tie)).add(exact(edge).mul(exact("1.000000001"))).plain() == odd
+}
+
+test "a tie survives a cut's error that's magnified nearly 10^20 times" {
+  // This is truly zero, but the cut leaves 5 in the 51st guard digit.
+  tiny = exact(each("1e-200", "-1e-200"))
+  var error = measured("0.0").add(tiny).sub(tiny)
+  for _ in 0..66 { error = error.add(error) }
+  expect error.add(exact("1.25")).plain() == "1.2" and error.add(exact("1.35")).plain() == "1.4"
+}
+
+test "a result that counts as a tie keeps its own hidden value" {
+  hair = exact("9e-32")
+  near = each(cut_tie(), cut_tie().sub(exact("2.2"))).add(hair)
+  expect near.plain() == near.sub(hair).plain()
+
+  // Losing the hair would put this true tie out of reach.
+  same = near.mul(count(2)).div(count(2))
+  tripled = same.add(same).add(same).sub(hair.mul(count(3)))
+  expect tripled.plain() == if near.is_zero() { "0.2" } else { "6.8" }
+}
