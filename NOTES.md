@@ -24,9 +24,16 @@
     `100e3` would read back with one significant digit, and `100.e3` with three.
 13. Multiplying or dividing my measurement by an exact power of ten, or its negative, never changes
     its printed digits, or whether it's cancelled.
+14. A result that's truly a tie goes to the even digit, unless my calculation magnified a cut's error
+    over 10^20 times.
 
 ## Other rules
 - A tie rounds to the even digit, so 0.125 to two digits is 0.12.
+- If an operand was cut at any earlier step, a result within 10^-30 of a unit from a tie counts as
+  that tie. That only changes what it prints, and not its hidden value.
+- A cut in the same call isn't an earlier one. So `1.2` + exact 0.05 + exact 1e-200 prints `1.3`, and
+  adding exact 0 to that prints `1.2`. A power is one call, however many products it takes.
+- Cutting a zero's bound doesn't count as a cut for ties, since its hidden value loses nothing.
 - `1200` has two significant digits. `1200.` has four, and `1.20e3` has three.
 - 1200 to three digits has no plain form that would read back with three, so it prints as `1.20e3`.
 - In engineering form, a point follows a last zero that counts, so 1.20e5 is `120.e3`, and 1.2e5 is
@@ -53,8 +60,7 @@
   refused, and never rounded.
 
 ## Limits
-- After an irrational root, logarithm or antilogarithm, a tie may not go to the even digit. The cube
-  root of `1.5`, to the power 6, is 2.25 and prints `2.3`.
+- After a cut, a result within 10^-30 of a unit from a tie goes to the even digit even if it isn't one.
 - A zero's bound that's right on the edge of 1.6 units, after a cut in a factor, may take either place.
 - There are 50 guard digits. Three powers of 10^18 in a row use them up, and so can a 100th root of a
   cancelled difference. The wrong digits then print with no warning.

@@ -44,8 +44,8 @@ fn main() {
 | Ask whether any digit is left | `a.is_zero()`, and if a subtraction took them, `a.is_cancelled()` |
 | See the guard digits, as a float | `a.unrounded()` |
 
-Each number is a `Figure`. Its `==` also compares names and guard digits, so to mark an answer,
-compare what `scientific` prints.
+Each number is a `Figure`. Its `==` also compares names, guard digits and whether any were cut, so to
+mark an answer, compare what `scientific` prints.
 
 ## Which zeros count
 
@@ -142,9 +142,14 @@ digits beyond its last known place. Exact results are never cut. An exact root, 
 antilogarithm is worked out to as many digits as the measurement that it meets needs, so dividing by
 `count(n).sqrt()` or `count(2).ln()` costs no digits. That counts as a cut.
 
-After a cut, a later result that should land exactly on a tie may round either way. The cut also
-leaves an error in the last guard digit, so a calculation that magnifies errors 10^50 times can
-print wrong digits.
+Cut digits can't settle whether a result is a tie. So if an operand was cut at any earlier step, a
+result within 10^-30 of a unit in its last place from a tie counts as that tie, and goes to the even
+digit. `(√1.5)⁴` prints `2.2`, just as `1.5²` does. Where nothing was cut, only a true tie counts.
+
+Cuts have these limits:
+- After a cut, a result that close to a tie goes to the even digit even if it isn't one.
+- A cut leaves an error in the last guard digit. A calculation that magnifies it over 10^20 times can
+  miss a true tie, and one that magnifies it 10^50 times can print wrong digits.
 
 ## When a call fails
 

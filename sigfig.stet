@@ -5,7 +5,7 @@ pub module
 
 import ./core/exact as exact_numbers { ExactNumber }
 import ./core/formula { Base }
-import ./core/measurement { Measurement, guard_digits }
+import ./core/measurement { Measurement, first_cut, guard_digits }
 import ./core/numeral { Numeral, is_in_engineering_form }
 import ./core/problem
 import ./core/ratio { Ratio }
@@ -133,7 +133,9 @@ pub fn Figure.add(self, other: Figure) -> Figure fails Problem {
   sum = @as_term(limit.place()).add(other.as_term(limit.place()))
   proof limit.keeps_digits_in(sum)
   is_subtraction = @sign() * other.sign() < 0 or @is_cancelled() or other.is_cancelled()
-  Figure { kind: :measured(Measurement.to_place(sum, limit.place(), limit.source, is_subtraction)) }
+  cut = first_cut(@is_cut() or other.is_cut(), @is_irrational() or other.is_irrational())
+  total = Measurement.to_place(sum, cut, limit.place(), limit.source, is_subtraction)
+  Figure { kind: :measured(total) }
 }
 
 // A difference keeps the coarsest decimal place too, even if no significant digit is left.
@@ -199,7 +201,7 @@ pub fn Figure.mul(self, other: Figure) -> Figure fails Problem {
     return move_point(measurement, tens, @sign())
   }
 
-  @scale(:times, other)
+  @scale(:times, other, after_cut: @is_cut() or other.is_cut())
 }
 
 // A quotient keeps digits as a product does. It fails if the divisor has no significant digits.
@@ -243,7 +245,7 @@ pub fn Figure.div(self, other: Figure) -> Figure fails Problem {
     return move_point(measurement, -tens, other.sign())
   }
 
-  @scale(:over, other)
+  @scale(:over, other, after_cut: @is_cut() or other.is_cut())
 }
 
 // A power keeps the significant digits of its base. Anything to the power 0 is exactly 1.
@@ -258,7 +260,10 @@ pub fn Figure.pow(self, exponent: Int) -> Figure fails Problem {
 
   if exponent == 0 { return count(1) }
   if @kind is :exact(number) { return Figure { kind: :exact(number.pow(exponent)) } }
+  if exponent == 1 { return self }
 
+  // A power is one step, so only a cut in its base comes before it.
+  after_cut = @is_cut()
   var square = if exponent < 0 { count(1).div(self) } else { self }
   var power = count(1), remaining = exponent
   while remaining != 0 {
@@ -269,9 +274,9 @@ pub fn Figure.pow(self, exponent: Int) -> Figure fails Problem {
     invariant power.is_exact() or power.is_cancelled() == @is_cancelled()
     decreases max(remaining, -remaining)
 
-    if remaining % 2 != 0 { power = power.mul(square) }
+    if remaining % 2 != 0 { power = power.scale(:times, square, after_cut) }
     remaining /= 2
-    if remaining != 0 { square = square.mul(square) }
+    if remaining != 0 { square = square.scale(:times, square, after_cut) }
   }
 
   power
@@ -412,7 +417,9 @@ fn Scaling.apply(self, a: Ratio, b: Ratio) -> Ratio {
   }
 }
 
-fn Figure.scale(self, scaling: Scaling, other: Figure) -> Figure {
+// `after_cut` says whether an operand was cut before the user's call, which may take several
+// products.
+fn Figure.scale(self, scaling: Scaling, other: Figure, after_cut: Bool) -> Figure {
   proved require scaling is :times or not other.is_zero()
 
   spec has_exact_zero = @is_exact_zero() or other.is_exact_zero()
@@ -455,15 +462,18 @@ fn Figure.scale(self, scaling: Scaling, other: Figure) -> Figure {
 
   proof if other.kind is :measured(factor) { factor.has_shown_sign() }
   value = scaling.apply(@as_factor(limit.digits()), other.as_factor(limit.digits()))
+  has_cut_factor = @is_cut() or other.is_cut() or @is_irrational() or other.is_irrational()
+  cut = first_cut(after_cut, has_cut_factor)
   if limit.digits() > 0 {
-    return Figure { kind: :measured(Measurement.to_digits(value, limit.digits(), limit.source)) }
+    product = Measurement.to_digits(value, cut, limit.digits(), limit.source)
+    return Figure { kind: :measured(product) }
   }
 
   // An exact irrational number is rounded whichever way makes the bound smaller, so that it never
   // costs a place.
   bound = scaling.apply(@magnitude(), other.magnitude(if scaling is :over { :up } else { :down }))
   is_cancelled = @is_cancelled() or other.is_cancelled()
-  Figure { kind: :measured(Measurement.near_zero(value, bound, limit.source, is_cancelled)) }
+  Figure { kind: :measured(Measurement.near_zero(value, cut, bound, limit.source, is_cancelled)) }
 }
 
 // Multiplies by sign × 10^tens.
@@ -490,6 +500,11 @@ fn Figure.antilogarithm(self, base: Base) -> Figure {
 }
 
 fn Figure.is_exact_zero(self) -> Bool { @is_exact() and @sign() == 0 }
+
+fn Figure.is_cut(self) -> Bool { @kind is :measured(measurement) and measurement.is_cut }
+
+// Returns true if it's an exact number that has to be cut to meet a measurement.
+fn Figure.is_irrational(self) -> Bool { @kind is :exact(number) and not number.is_rational() }
 
 fn Figure.sign(self) -> Int {
   match @kind {

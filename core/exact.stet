@@ -113,7 +113,7 @@ fn parse_fraction(text: Str) -> Ratio {
 
 pub fn ExactNumber.sign(self) -> Int { @radicand.sign() }
 
-fn ExactNumber.is_rational(self) -> Bool { @degree == 1 and @factor is none }
+pub fn ExactNumber.is_rational(self) -> Bool { @degree == 1 and @factor is none }
 
 // Returns n if the number is 10^n or -10^n, and otherwise none.
 pub fn ExactNumber.tens(self) -> Int? {
@@ -123,7 +123,7 @@ pub fn ExactNumber.tens(self) -> Int? {
 // Returns the number itself if it's rational, and otherwise that many of its digits.
 pub fn ExactNumber.to_digits(self, digits: Int) -> Ratio {
   if @factor is some(factor) { return factor.to_digits(digits, @radicand) }
-  if @degree == 1 { @radicand } else { @radicand.root(@degree, digits) }
+  if @degree == 1 { @radicand } else { @radicand.root(@degree, digits).value }
 }
 
 // Returns the number itself if it's rational, and otherwise its digits at least as far as that

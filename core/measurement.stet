@@ -5,7 +5,7 @@ import ./formula { Base, Formula }
 import ./fraction { powers_grow }
 import ./numeral { Numeral, Place }
 import ./problem { Problem }
-import ./ratio { Ratio }
+import ./ratio { Ratio, Root }
 import ./whole_root { Degree }
 
 // How many digits are kept beyond the last known place.
@@ -16,6 +16,8 @@ pub type Measurement {
   pub readonly shown: Numeral,  // The value, rounded for display.
   pub readonly source: Text,    // The name of the input that limited its precision.
   pub readonly is_cancelled: Bool = false,
+  // Whether digits were cut from the value, or from any that it came from.
+  pub readonly is_cut: Bool = false,
   // How large a product with no significant digits could be. Its place only says so roughly, so
   // working from the place instead would drift with each factor. It can be right on the edge of its
   // place, as 0.016 is for 0.00, so a cut may only ever make it smaller.
@@ -26,6 +28,16 @@ pub type Measurement {
   claim if @bound is some(bound) { bound.sign() > 0 }
 
 Measurement is Equal
+
+// When digits were first cut on the way to a value. One cut keeps a value on its own side of a tie,
+// but the steps after it work from its error, and can't tell.
+pub type Cut = not_yet | in_this_step | earlier
+
+pub table first_cut(was_cut: Bool, is_cut_now: Bool) -> Cut {
+  true  | _     => :earlier
+  false | true  => :in_this_step
+  false | false => :not_yet
+}
 
 pub fn Measurement.parse(text: Str, source: Str) -> Measurement {
   claim if succeeds {
@@ -39,6 +51,7 @@ pub fn Measurement.parse(text: Str, source: Str) -> Measurement {
 // `is_subtraction` says whether cancellation is to blame if the value has no digits at that place.
 pub fn Measurement.to_place(
   value: Ratio,
+  cut: Cut,
   place: Int,
   source: Str,
   is_subtraction: Bool,
@@ -50,26 +63,27 @@ pub fn Measurement.to_place(
     result.is_cancelled == (is_subtraction and result.digits() == 0)
   }
 
-  shown = value.round_to_place(place)
+  shown = value.round_to_place(place, after_cut: cut is :earlier)
   is_cancelled = is_subtraction and shown.digits.is_empty()
-  Measurement { value: trimmed(value, shown), shown, source, is_cancelled }
+  Measurement.showing(value, cut, shown, source, is_cancelled)
 }
 
-pub fn Measurement.to_digits(value: Ratio, digits: Int, source: Str) -> Measurement {
+pub fn Measurement.to_digits(value: Ratio, cut: Cut, digits: Int, source: Str) -> Measurement {
   claim if value.fraction().fits_with(digits) { succeeds } else { fails :out_of_range }
   claim if succeeds { result.is_rounding_of(value) and result.ends_as(value) }
   claim if succeeds {
     result.digits() == digits and result.source == source and not result.is_cancelled
   }
 
-  shown = value.round_to_digits(digits)
-  Measurement { value: trimmed(value, shown), shown, source }
+  shown = value.round_to_digits(digits, after_cut: cut is :earlier)
+  Measurement.showing(value, cut, shown, source, is_cancelled: false)
 }
 
-// Returns a value that can't be told from zero, and is no further from it than `bound`. It's known
+// Returns a value that can't be told from zero, and could really be as large as `bound`. It's known
 // to the finest place that the bound allows, and at which the value rounds to zero.
 pub fn Measurement.near_zero(
   value: Ratio,
+  cut: Cut,
   bound: Ratio,
   source: Str,
   is_cancelled: Bool,
@@ -81,17 +95,23 @@ pub fn Measurement.near_zero(
     result.source == source and result.is_cancelled == is_cancelled
   }
 
-  // An earlier cut can leave the value just past its bound, where it could cost a place.
-  held = value.within(bound)
   finest = finest_place_for(bound)
-  shown = Numeral(false, "", held.vanishing_place(finest))
-  Measurement {
-    value: trimmed(held, shown),
-    shown,
-    source,
-    is_cancelled,
-    bound: trimmed_bound(bound, finest),
-  }
+  shown = Numeral(false, "", value.vanishing_place(finest, after_cut: cut is :earlier))
+  zero = Measurement.showing(value, cut, shown, source, is_cancelled)
+  Measurement { ..zero, bound: trimmed_bound(bound, finest) }
+}
+
+// Keeps the value's guard digits, and records whether any have been cut.
+fn Measurement.showing(
+  value: Ratio,
+  cut: Cut,
+  take shown: Numeral,
+  source: Str,
+  is_cancelled: Bool,
+) -> Measurement {
+  kept = trimmed(value, shown)
+  is_cut = cut is not :not_yet or kept != value
+  Measurement { value: kept, shown, source, is_cancelled, is_cut }
 }
 
 // Returns the finest place at which the bound is at most 1.6 units. A reading of zero starts at
@@ -181,8 +201,8 @@ pub fn Measurement.root(self, degree: Degree) -> Measurement {
   has_root = @value.sign() >= 0 or degree % 2 == 1
   if @digits() > 0 {
     if not has_root { fail Problem.negative_root }
-    unrounded = @value.root(degree, @digits() + guard_digits)
-    root = Measurement.to_digits(unrounded, @digits(), @source)
+    Root { value: unrounded, is_cut } = @value.root(degree, @digits() + guard_digits)
+    root = Measurement.to_digits(unrounded, first_cut(@is_cut, is_cut), @digits(), @source)
     proof one_decimal(root.shown.digits)
     proof unrounded.fraction().rounding_ignores_sign(root.shown.units(), root.place())
     proof unrounded.fraction()
@@ -192,25 +212,28 @@ pub fn Measurement.root(self, degree: Degree) -> Measurement {
 
   // This prints as zero, and may really be zero, so the sign of its guard digits is no reason to
   // fail.
-  value = if has_root { @value.root(degree, guard_digits) } else { Ratio.from_int(0) }
+  root = (if has_root { @value } else { Ratio.from_int(0) }).root(degree, guard_digits)
   bound = @magnitude().rounded_root(degree, guard_digits, :down)
-  Measurement.near_zero(value, bound, @source, @is_cancelled)
+  Measurement.near_zero(root.value, first_cut(@is_cut, root.is_cut), bound, @source, @is_cancelled)
 }
 
 pub fn Measurement.logarithm(self, base: Base) -> Measurement {
   if @shown.is_negative or @digits() == 0 { fail Problem.no_logarithm }
 
   place = Place.of(-@digits()) else fail Problem.out_of_range
-  unrounded = Formula.logarithm(base, @value).to_place(place - guard_digits)
-  Measurement.to_place(unrounded, place, @source, is_subtraction: false)
+  formula = Formula.logarithm(base, @value)
+  cut = first_cut(@is_cut, formula.as_fraction() is none)
+  unrounded = formula.to_place(place - guard_digits)
+  Measurement.to_place(unrounded, cut, place, @source, is_subtraction: false)
 }
 
 pub fn Measurement.antilogarithm(self, base: Base) -> Measurement {
   if @place() > 0 { fail Problem.coarse_exponent }
 
   digits = max(-@place(), 1)
-  unrounded = Formula.antilogarithm(base, @value).to_digits(digits + guard_digits)
-  Measurement.to_digits(unrounded, digits, @source)
+  formula = Formula.antilogarithm(base, @value)
+  cut = first_cut(@is_cut, formula.as_fraction() is none)
+  Measurement.to_digits(formula.to_digits(digits + guard_digits), cut, digits, @source)
 }
 
 // Says in words how much is known.

@@ -11,6 +11,13 @@ import ./whole_root { Degree, whole_root }
 pub type Ratio { pub readonly numerator: Integer, pub readonly denominator: Integer }
   claim @denominator.value() > 0
 
+// A root, which is cut if it's irrational.
+pub data Root { value: Ratio, is_cut: Bool }
+
+// After a cut, a number counts as a tie if it's within 10^-tie_digits of a unit from one. That
+// leaves 20 of the guard digits for a cut's error to grow into.
+const tie_digits = 30
+
 pub fn Ratio.from_int(number: Int) -> Ratio {
   claim result.equals(number, 1)
 
@@ -49,16 +56,6 @@ pub fn Ratio.abs(self) -> Ratio {
   claim result.fraction() == @fraction().abs()
 
   Ratio { ..copy self, numerator: @numerator.abs() }
-}
-
-// Returns the number, or if it's further from zero than `limit` is, the nearest one that isn't.
-pub fn Ratio.within(self, limit: Ratio) -> Ratio {
-  claim result.fraction().is_within(limit.fraction())
-  claim if @fraction().is_within(limit.fraction()) { result == self }
-
-  size = @numerator.abs().mul(limit.denominator)
-  if size.compare(limit.numerator.abs().mul(@denominator)) <= 0 { return self }
-  if @sign() < 0 { limit.abs().neg() } else { limit.abs() }
 }
 
 pub fn Ratio.add(self, other: Ratio) -> Ratio {
@@ -133,18 +130,22 @@ pub fn Ratio.exact_root(self, degree: Degree) -> Ratio? {
 
 // Does what `exact_root` does, but cuts an irrational root after `digits` digits, as `cut_at`
 // would.
-pub fn Ratio.root(self, degree: Degree, digits: Int) -> Ratio {
+pub fn Ratio.root(self, degree: Degree, digits: Int) -> Root {
   require digits > 0
   claim if digits * degree <= 1_000_000 { succeeds } else { fails :root_too_large }
-  claim if succeeds { result.sign() == @sign() }
-  claim if succeeds and not result.fraction().is_root_of(@fraction(), degree) {
+  claim if succeeds { result.value.sign() == @sign() }
+  claim if succeeds and not result.is_cut {
+    result.value.fraction().is_root_of(@fraction(), degree)
+  }
+
+  claim if succeeds and result.is_cut {
     any place: Int {
-      result.fraction().is_cut_root_of(@fraction(), degree, digits, place)
+      result.value.fraction().is_cut_root_of(@fraction(), degree, digits, place)
     }
   }
 
   if digits > max_root_size / degree { fail Problem.root_too_large }
-  if @exact_root(degree) is some(root) { return root }
+  if @exact_root(degree) is some(value) { return Root { value, is_cut: false } }
 
   leading = @leading_place()
   place = leading.floor_div(degree) - digits + 1
@@ -153,7 +154,7 @@ pub fn Ratio.root(self, degree: Degree, digits: Int) -> Ratio {
   cut = Ratio.from_units(units.mul_int(10).add_int(5).mul_int(@sign()), place - 1)
   proof @fraction().root_from_digits(degree, digits, leading, place, scaled.value(), units.value())
   proof cut.fraction().is_past_its_digits(@sign(), units.value(), place)
-  cut
+  Root { value: cut, is_cut: true }
 }
 
 // Does what `root` does, but rounds an irrational root, so that it's known which side it errs on.
@@ -163,8 +164,7 @@ pub fn Ratio.rounded_root(self, degree: Degree, digits: Int, rounding: Round) ->
   claim if succeeds { result.sign() > 0 }
 
   root = @root(degree, digits)
-  if @exact_root(degree) is not none { return root }
-  root.rounded_after(digits, rounding)
+  if root.is_cut { root.value.rounded_after(digits, rounding) } else { root.value }
 }
 
 // Rounds to a count of digits, in the given direction.
@@ -184,6 +184,20 @@ pub fn Ratio.units(self, place: Int, rounding: Round) -> Integer {
 
   (dividend, divisor) = @in_units(place)
   dividend.div_rounded(divisor, rounding) else panic("a denominator is never zero")
+}
+
+// Returns the nearest count of 10^place. A tie goes to the even one, and after a cut, so does a
+// number that's next to a tie.
+fn Ratio.nearest_units(self, place: Int, after_cut: Bool) -> Integer {
+  (dividend, divisor) = @in_units(place)
+  lower = dividend.div_rem_floor(divisor) else panic("a denominator is never zero")
+
+  // This is how far the number is past the tie, as a count of 1/(2 × divisor) units.
+  excess = lower.remainder.mul_int(2).sub(divisor)
+  is_tie = excess.is_zero()
+    or (after_cut and excess.abs().mul(power_of_ten(tie_digits)).compare(divisor.mul_int(2)) <= 0)
+  goes_up = if is_tie { lower.quotient.magnitude.is_odd() } else { excess.sign() > 0 }
+  if goes_up { lower.quotient.add_int(1) } else { lower.quotient }
 }
 
 // Returns both halves of the number divided by 10^place.
@@ -268,21 +282,21 @@ pub fn Ratio.rounded_at(self, place: Int, rounding: Round) -> Ratio {
   rounded
 }
 
-// Rounds to the nearest multiple of 10^place. A tie goes to the even one.
-pub fn Ratio.round_to_place(self, place: Int) -> Numeral {
+// Rounds to the nearest multiple of 10^place, and settles a tie as `nearest_units` does.
+pub fn Ratio.round_to_place(self, place: Int, after_cut: Bool = false) -> Numeral {
   claim if succeeds {
     result.place == place and @fraction().rounds_to(result.units(), place)
   }
 
   claim if @fraction().fits_at(place) { succeeds } else { fails :out_of_range }
 
-  units = @units(place, :half_even)
+  units = @nearest_units(place, after_cut)
   proof @fraction().fits_by_length(units.value(), place)
   Numeral(units.negative, if units.is_zero() { "" } else { units.magnitude.decimal() }, place)
 }
 
-// Rounds to a count of significant digits. A tie goes to the even one.
-pub fn Ratio.round_to_digits(self, count: Int) -> Numeral {
+// Rounds to a count of significant digits, and settles a tie as `nearest_units` does.
+pub fn Ratio.round_to_digits(self, count: Int, after_cut: Bool = false) -> Numeral {
   require @sign() != 0, count > 0
   claim if succeeds { result.digits.size == count }
   claim if succeeds { @fraction().is_last_place(count, result.place) }
@@ -290,7 +304,7 @@ pub fn Ratio.round_to_digits(self, count: Int) -> Numeral {
   claim if @fraction().fits_with(count) { succeeds } else { fails :out_of_range }
 
   place = @leading_place() - count + 1
-  units = @units(place, :half_even)
+  units = @nearest_units(place, after_cut)
   digits = units.magnitude.decimal()
   proof @fraction().rounding_from_lead(units.value(), count, place)
   proof leading_digits(units.magnitude.value(), count)
@@ -301,10 +315,10 @@ pub fn Ratio.round_to_digits(self, count: Int) -> Numeral {
 }
 
 // Returns the first place, from `finest` up, at which the number rounds to zero.
-pub fn Ratio.vanishing_place(self, finest: Int) -> Int {
-  if @units(finest, :half_even).is_zero() { return finest }
+pub fn Ratio.vanishing_place(self, finest: Int, after_cut: Bool) -> Int {
+  if @nearest_units(finest, after_cut).is_zero() { return finest }
   above = @leading_place() + 1
-  if @units(above, :half_even).is_zero() { above } else { above + 1 }
+  if @nearest_units(above, after_cut).is_zero() { above } else { above + 1 }
 }
 
 // Prints as "5/9", or as "5" if the number is whole.

@@ -13,11 +13,6 @@ test "arithmetic is exact" {
   expect ratio("0.0").reciprocal() fails :division_by_zero
 }
 
-test "a number is held within a limit on either side of zero" {
-  (text, held) = each(("0.4", "0.4"), ("-0.5", "-0.5"), ("0.51", "0.5"), ("-7", "-0.5"))
-  expect ratio(text).within(ratio("0.5")) == ratio(held)
-}
-
 test "the leading place is right on both sides of a power of ten" {
   (text, place) = each(("1", 0), ("9.99", 0), ("-10", 1), ("0.1", -1), ("0.0999", -2))
   expect ratio(text).leading_place() == place

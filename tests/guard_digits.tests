@@ -78,15 +78,16 @@ test "a fraction that has grown long keeps 50 guard digits" {
   expect error(figure, units, place - 53).abs() <= 1000.0
 }
 
-test "the 50th guard digit of an exact root can break a tie" {
+test "the 50th guard digit of an exact root is kept, though it can't break a tie" {
   // √2 lies between these two, which differ in the 51st decimal place.
-  (near, rounded) = each(
-    ("1.414213562373095048801688724209698078569671875376948", "1.1"),
-    ("1.414213562373095048801688724209698078569671875376949", "1.0"),
+  (near, side) = each(
+    ("1.414213562373095048801688724209698078569671875376948", 1.0),
+    ("1.414213562373095048801688724209698078569671875376949", -1.0),
   )
 
-  tie = measured("1.0").add(exact("0.05"))
-  expect tie.add(count(2).sqrt()).sub(exact(near)).plain() == rounded
+  figure = measured("1.0").add(exact("0.05")).add(count(2).sqrt()).sub(exact(near))
+  expect error(figure, Integer.from_int(105), -2) * side > 0.0
+  expect figure.plain() == "1.0"
 }
 
 test "the most that a zero could be keeps its guard digits through a root" {

@@ -139,3 +139,16 @@ test "a result that counts as a tie keeps its own hidden value" {
   tripled = same.add(same).add(same).sub(hair.mul(count(3)))
   expect tripled.plain() == if near.is_zero() { "0.2" } else { "6.8" }
 }
+
+test "a sum that counts as the tie next to zero isn't cancelled, since nothing was subtracted" {
+  barely = measured("0.0").add(exact("0.05")).add(exact("1e-200"))
+  sum = barely.add(exact("1e-40"))
+  expect barely.plain() == "0.1" and sum.plain() == "0.0" and not sum.is_cancelled()
+}
+
+test "a cut is remembered through a change of sign or of units" {
+  near = measured("1.2").add(exact("0.05")).add(exact("1e-200"))
+  for same in [near.neg().neg(), near.mul(count(1000)).div(count(1000)), near.pow(1)] {
+    expect same.plain() == "1.3" and same.add(count(0)).plain() == "1.2"
+  }
+}
