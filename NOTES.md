@@ -42,6 +42,8 @@
 - A first power or a first root leaves a number as it is.
 - But for rule 13, a product keeps the count of digits and not the place. `1.0 - 0.94` prints `0.1`,
   and that times the measurement `1000.` prints `60`.
+- A measurement with no name is named by its text, without the spaces around it. A typeset minus
+  stays in that name, so `−2.5` prints as `-2.5` and is limited by `−2.5`.
 - If two inputs limit a result equally, it names the one on the left.
 - A measured zero, such as `0.00`, has a last place and no significant digits. It isn't cancelled.
 - A result that comes from a cancelled value is cancelled too, for as long as it has no significant

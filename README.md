@@ -62,6 +62,9 @@ count. A tie rounds to the even digit. An exact number prints in full, with a ma
 reads: `2.54 (exact)`, `5/9 (exact)` or `(2)^(1/2) (exact)`. Printed text has neither guard digits
 nor names, so calculate from the `Figure` itself.
 
+A pasted number can have a typeset minus (U+2212) wherever a hyphen is read, and a no-break space
+(U+00A0) wherever an ordinary one is allowed, even if it's exact. Printed numbers use the hyphen.
+
 ## Engineering form
 
 `engineering` is scientific form with the point moved so that the exponent is a multiple of three, to

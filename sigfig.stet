@@ -30,20 +30,27 @@ const exact_mark = "(exact)"
 // Reads a measurement, such as "2.50", "1200." or "6.02e23". The results that it limits will give
 // its name, or its text if it has none.
 pub fn measured(text: Str, name: Str? = none) -> Figure fails Problem {
-  claim succeeds == (Numeral.parse(text) succeeds)
+  claim succeeds == (Numeral.parse(as_typed(text)) succeeds)
   claim if fails :not_a_number(quoted) { quoted == text }
   claim if succeeds {
-    result.is_just(Numeral.parse(text)) and result.limited_by() == (name else text.trim())
+    result.is_just(Numeral.parse(as_typed(text)))
+      and result.limited_by() == (name else with_plain_spaces(text).trim())
   }
 
-  Figure { kind: :measured(Measurement.parse(text, name else text.trim())) }
+  spaced = with_plain_spaces(text)
+  measurement = Measurement.parse(as_typed(text), name else spaced.trim()) catch :not_a_number(_) {
+    fail :not_a_number(text)
+  }
+
+  Figure { kind: :measured(measurement) }
 }
 
 // Reads a defined constant, such as "2.54", "5/9" or "ln(2)".
 pub fn exact(text: Str) -> Figure fails Problem {
   claim if fails :not_a_number(quoted) { quoted == text }
 
-  unmarked = text.trim().trim_suffix(exact_mark).trim()
+  typed = as_typed(text)
+  unmarked = typed.trim().trim_suffix(exact_mark).trim()
   number = ExactNumber.parse(unmarked) catch :not_a_number(_) { fail :not_a_number(text) }
   Figure { kind: :exact(number) }
 }
@@ -60,8 +67,13 @@ pub fn count(number: Int) -> Figure {
 pub fn parse(text: Str, name: Str? = none) -> Figure fails Problem {
   claim if fails :not_a_number(quoted) { quoted == text }
 
-  if text.trim().ends_with(exact_mark) { exact(text) } else { measured(text, name) }
+  if as_typed(text).trim().ends_with(exact_mark) { exact(text) } else { measured(text, name) }
 }
+
+// Pasted text can have a typeset minus or a no-break space, where a keyboard gives a plain one.
+fn as_typed(text: Str) -> Text { with_plain_spaces(text).replace("\u{2212}", "-") }
+
+fn with_plain_spaces(text: Str) -> Text { text.replace("\u{a0}", " ") }
 
 // Returns true if no measurement limits the figure's precision.
 pub fn Figure.is_exact(self) -> Bool { @kind is :exact(_) }
