@@ -57,6 +57,26 @@ pub fn convert(reading: Figure, factors: [Figure]) -> Figure {
   converted
 }
 
+pub type Side = left | right | below
+
+// A change of units by a power of ten never invents a place or loses one, whatever the reading
+// hides. It prints the same digits, and is cancelled just if it was.
+pub fn change_units(reading: Figure, factor: Figure, side: Side) -> Figure {
+  claim every tens: Int {
+    if succeeds and factor.is_power_of_ten(tens) and reading.last_place() is some(place) {
+      result.last_place() == (if side is :below { place - tens } else { place + tens })
+        and result.printed_digits() == reading.printed_digits()
+        and result.is_cancelled() == reading.is_cancelled()
+    }
+  }
+
+  match side {
+    :left => factor.mul(reading)
+    :right => reading.mul(factor)
+    :below => reading.div(factor)
+  }
+}
+
 pub type Base = ten | e
 
 // A concentration that's turned into a pH and back gains no digit, loses none, and keeps its name.

@@ -5,8 +5,10 @@ pub module
 
 import ./core/exact as exact_numbers { ExactNumber }
 import ./core/formula { Base }
+import ./core/fraction { digits_fit }
 import ./core/measurement { Measurement, first_cut, guard_digits }
 import ./core/numeral { Numeral, is_in_engineering_form }
+import ./core/pasted { as_typed, with_plain_spaces }
 import ./core/problem
 import ./core/ratio { Ratio }
 import ./core/whole_root
@@ -66,14 +68,21 @@ pub fn count(number: Int) -> Figure {
 // "(exact)".
 pub fn parse(text: Str, name: Str? = none) -> Figure fails Problem {
   claim if fails :not_a_number(quoted) { quoted == text }
+  claim if succeeds and text.ends_with(exact_mark) { result.is_exact() }
+  claim if text.bytes.is_ascii() and not text.has(')') and Numeral.parse(text) succeeds {
+    succeeds and result.is_just(Numeral.parse(text))
+  }
 
-  if as_typed(text).trim().ends_with(exact_mark) { exact(text) } else { measured(text, name) }
+  typed = as_typed(text)
+  prove exact_mark.bytes.is_ascii()
+  prove if text.ends_with(exact_mark) { typed.ends_with(exact_mark) }
+  prove if typed.ends_with(exact_mark) {
+    typed[typed.size - 7] == '(' and typed[typed.size - 1] == ')'
+  }
+
+  prove if typed.ends_with(exact_mark) { typed.trim().ends_with(exact_mark) }
+  if typed.trim().ends_with(exact_mark) { exact(text) } else { measured(text, name) }
 }
-
-// Pasted text can have a typeset minus or a no-break space, where a keyboard gives a plain one.
-fn as_typed(text: Str) -> Text { with_plain_spaces(text).replace("\u{2212}", "-") }
-
-fn with_plain_spaces(text: Str) -> Text { text.replace("\u{a0}", " ") }
 
 // Returns true if no measurement limits the figure's precision.
 pub fn Figure.is_exact(self) -> Bool { @kind is :exact(_) }
@@ -105,7 +114,7 @@ pub fn Figure.is_cancelled(self) -> Bool {
 // Changes the sign, and nothing else.
 pub fn Figure.neg(self) -> Figure {
   claim result.has_place_of(self) and result.has_digits_of(self)
-  claim result.is_cancelled() == @is_cancelled()
+  claim result.is_cancelled() == @is_cancelled() and result.is_cut() == @is_cut()
   claim if @ratio() is some(a) { result.ratio() == a.neg() }
   claim result.bound() == @bound()
 
@@ -117,6 +126,7 @@ pub fn Figure.neg(self) -> Figure {
 
 // A sum keeps the coarsest decimal place of its measured terms.
 pub fn Figure.add(self, other: Figure) -> Figure fails Problem {
+  spec after_cut = @is_cut() or other.is_cut()
   claim if succeeds { result.has_coarsest_place_of(self, other) }
   claim if succeeds { result.bound() is none }
   claim if succeeds {
@@ -124,12 +134,19 @@ pub fn Figure.add(self, other: Figure) -> Figure fails Problem {
   }
 
   claim if succeeds and @ratio() is some(a) and other.ratio() is some(b) {
-    result.is_rounding_of(a.add(b))
+    result.is_rounding_of(a.add(b), after_cut) and result.is_cut_just_if(after_cut, a.add(b))
   }
 
-  // Whatever the signs, two numbers that had digits never lose them all without saying so.
-  claim if succeeds and @ratio() is not none and other.ratio() is not none {
-    @is_zero() or other.is_zero() or result.significant_digits() != 0 or result.is_cancelled()
+  claim if succeeds { result.keeps_cuts_of(self, other) }
+
+  // Whatever the signs, two numbers that had digits never lose them all without saying so, unless
+  // their sum is over half a unit, and a cut made it count as that tie.
+  claim if succeeds and @ratio() is some(a) and other.ratio() is some(b) {
+    @is_zero()
+      or other.is_zero()
+      or result.significant_digits() != 0
+      or result.is_cancelled()
+      or (after_cut and not result.is_rounding_of(a.add(b), after_cut: false))
   }
 
   claim if @ratio() is some(a) and other.ratio() is some(b) {
@@ -152,6 +169,7 @@ pub fn Figure.add(self, other: Figure) -> Figure fails Problem {
 
 // A difference keeps the coarsest decimal place too, even if no significant digit is left.
 pub fn Figure.sub(self, other: Figure) -> Figure fails Problem {
+  spec after_cut = @is_cut() or other.is_cut()
   claim if succeeds { result.has_coarsest_place_of(self, other) }
   claim if succeeds { result.bound() is none }
   claim if succeeds {
@@ -163,8 +181,11 @@ pub fn Figure.sub(self, other: Figure) -> Figure fails Problem {
   }
 
   claim if succeeds and @ratio() is some(a) and other.ratio() is some(b) {
-    result.is_rounding_of(a.add(b.neg()))
+    result.is_rounding_of(a.add(b.neg()), after_cut)
+      and result.is_cut_just_if(after_cut, a.add(b.neg()))
   }
+
+  claim if succeeds { result.keeps_cuts_of(self, other) }
 
   claim if @ratio() is some(a) and other.ratio() is some(b) {
     if is_sum_in_range(a.add(b.neg()), self, other) { succeeds } else { fails :out_of_range }
@@ -176,6 +197,8 @@ pub fn Figure.sub(self, other: Figure) -> Figure fails Problem {
 // A product keeps the fewest significant digits of its measured factors. An exact zero times
 // anything is an exact zero, and an exact power of ten only moves a measurement's point.
 pub fn Figure.mul(self, other: Figure) -> Figure fails Problem {
+  spec after_cut = @is_cut() or other.is_cut()
+  spec is_rounded = not (@is_moved_by(other) or other.is_moved_by(self))
   claim if succeeds {
     if @is_exact_zero() or other.is_exact_zero() {
       result.is_exact_zero()
@@ -184,22 +207,53 @@ pub fn Figure.mul(self, other: Figure) -> Figure fails Problem {
     }
   }
 
-  claim if succeeds { result.is_cancelled_by(self, other, false) }
-  claim if succeeds and @ratio() is some(a) and other.ratio() is some(b) {
-    if not (@is_zero() or other.is_zero()) { result.is_product(a.mul(b)) }
+  claim if succeeds {
+    result.is_cancelled_by(self, other, false) and result.keeps_cuts_of(self, other)
   }
 
-  claim if not (@is_zero() or other.is_zero())
+  claim if not @is_exact() and other.tens() is some(tens) {
+    if @can_move(tens) {
+      succeeds and result.is_moved_from(self, tens, other.sign())
+    } else {
+      fails :out_of_range
+    }
+  }
+
+  claim if not other.is_exact() and @tens() is some(tens) {
+    if other.can_move(tens) {
+      succeeds and result.is_moved_from(other, tens, @sign())
+    } else {
+      fails :out_of_range
+    }
+  }
+
+  claim if succeeds and is_rounded and @ratio() is some(a) and other.ratio() is some(b) {
+    if not (@is_zero() or other.is_zero()) { result.is_product(a.mul(b), after_cut) }
+  }
+
+  claim if succeeds and is_rounded and @ratio() is some(a) and other.ratio() is some(b) {
+    result.is_exact() or result.is_cut_just_if(after_cut, a.mul(b))
+  }
+
+  claim if is_rounded
+      and not (@is_zero() or other.is_zero())
       and @ratio() is some(a)
       and other.ratio() is some(b) {
-    if is_product_in_range(a.mul(b), self, other) { succeeds } else { fails :out_of_range }
+    if is_product_in_range(a.mul(b), self, other, after_cut) {
+      succeeds
+    } else {
+      fails :out_of_range
+    }
   }
 
   claim if @is_exact_zero() or other.is_exact_zero() {
     succeeds
-  } else if (@is_zero() or other.is_zero()) and @ratio() is some(a) and other.ratio() is some(b) {
-    if @magnitude().mul(other.magnitude()).fraction().fits_with(0) {
-      succeeds and result.is_zero_for(a.mul(b), @magnitude().mul(other.magnitude()))
+  } else if is_rounded
+      and (@is_zero() or other.is_zero())
+      and @ratio() is some(a)
+      and other.ratio() is some(b) {
+    if a.mul(b).fraction().fits_as_zero(@magnitude().mul(other.magnitude()).fraction(), after_cut) {
+      succeeds and result.is_zero_for(a.mul(b), @magnitude().mul(other.magnitude()), after_cut)
     } else {
       fails :out_of_range
     }
@@ -218,34 +272,59 @@ pub fn Figure.mul(self, other: Figure) -> Figure fails Problem {
 
 // A quotient keeps digits as a product does. It fails if the divisor has no significant digits.
 pub fn Figure.div(self, other: Figure) -> Figure fails Problem {
+  spec after_cut = @is_cut() or other.is_cut()
+  spec is_rounded = not @is_moved_by(other)
   claim if other.is_zero() { fails :division_by_zero }
   claim if succeeds {
     if @is_exact_zero() { result.is_exact_zero() } else { result.has_fewest_digits_of(self, other) }
   }
 
-  claim if succeeds { result.is_cancelled_by(self, other, false) }
-  claim if succeeds and @ratio() is some(a) and other.ratio() is some(b) {
-    if not (@is_zero() or other.is_zero()) { result.is_product(a.mul(b.reciprocal())) }
+  claim if succeeds {
+    result.is_cancelled_by(self, other, false) and result.keeps_cuts_of(self, other)
   }
 
-  claim if not (@is_zero() or other.is_zero())
+  claim if not @is_exact() and other.tens() is some(tens) {
+    if @can_move(-tens) {
+      succeeds and result.is_moved_from(self, -tens, other.sign())
+    } else {
+      fails :out_of_range
+    }
+  }
+
+  claim if succeeds and is_rounded and @ratio() is some(a) and other.ratio() is some(b) {
+    if not (@is_zero() or other.is_zero()) { result.is_product(a.mul(b.reciprocal()), after_cut) }
+  }
+
+  claim if succeeds and is_rounded and @ratio() is some(a) and other.ratio() is some(b) {
+    result.is_exact() or result.is_cut_just_if(after_cut, a.mul(b.reciprocal()))
+  }
+
+  claim if is_rounded
+      and not (@is_zero() or other.is_zero())
       and @ratio() is some(a)
       and other.ratio() is some(b) {
-    if is_product_in_range(a.mul(b.reciprocal()), self, other) {
+    if is_product_in_range(a.mul(b.reciprocal()), self, other, after_cut) {
       succeeds
     } else {
       fails :out_of_range
     }
   }
 
-  claim if @is_zero() and not other.is_zero() and @ratio() is some(a) and other.ratio() is some(b) {
+  claim if is_rounded
+      and @is_zero()
+      and not other.is_zero()
+      and @ratio() is some(a)
+      and other.ratio() is some(b) {
     if @is_exact() {
       succeeds
-    } else if @magnitude().mul(other.magnitude().reciprocal()).fraction().fits_with(0) {
+    } else if a.mul(b.reciprocal())
+        .fraction()
+        .fits_as_zero(@magnitude().mul(other.magnitude().reciprocal()).fraction(), after_cut) {
       succeeds
         and result.is_zero_for(
           a.mul(b.reciprocal()),
           @magnitude().mul(other.magnitude().reciprocal()),
+          after_cut,
         )
     } else {
       fails :out_of_range
@@ -268,11 +347,13 @@ pub fn Figure.pow(self, exponent: Int) -> Figure fails Problem {
 
   claim if succeeds and exponent != 0 { result.is_cancelled() == @is_cancelled() }
   claim if exponent == 0 { succeeds and result == count(1) }
+  claim if exponent == 1 { succeeds and result == self }
+  claim if succeeds { result.keeps_cuts_of(self, self) }
   claim if exponent < 0 and @is_zero() { fails :division_by_zero }
 
   if exponent == 0 { return count(1) }
-  if @kind is :exact(number) { return Figure { kind: :exact(number.pow(exponent)) } }
   if exponent == 1 { return self }
+  if @kind is :exact(number) { return Figure { kind: :exact(number.pow(exponent)) } }
 
   // A power is one step, so only a cut in its base comes before it.
   after_cut = @is_cut()
@@ -284,6 +365,7 @@ pub fn Figure.pow(self, exponent: Int) -> Figure fails Problem {
     invariant power.has_digits_of(self) or remaining != 0
     invariant square.is_cancelled() == @is_cancelled()
     invariant power.is_exact() or power.is_cancelled() == @is_cancelled()
+    invariant power.is_exact() or power.is_cut() or not after_cut
     decreases max(remaining, -remaining)
 
     if remaining % 2 != 0 { power = power.scale(:times, square, after_cut) }
@@ -301,9 +383,12 @@ pub fn Figure.root(self, degree: Degree) -> Figure fails Problem {
     result.has_digits_of(self) and result.is_cancelled() == @is_cancelled()
   }
 
-  claim if succeeds and @kind is :measured(base) and base.digits() > 0 {
-    result.kind is :measured(root) and root.shows_root_of(base.value, degree)
+  claim if degree == 1 and not @is_exact() { succeeds and result == self }
+  claim if succeeds and degree > 1 and @kind is :measured(base) and base.digits() > 0 {
+    result.kind is :measured(root) and root.shows_root_of(base, degree)
   }
+
+  claim if succeeds { result.keeps_cuts_of(self, self) }
 
   claim (fails :negative_root) == (degree % 2 == 0 and @sign() < 0 and not @is_zero())
   claim if @significant_digits() is some(digits) and fails :root_too_large {
@@ -324,7 +409,7 @@ pub fn Figure.sqrt(self) -> Figure fails Problem {
   }
 
   claim if succeeds and @kind is :measured(base) and base.digits() > 0 {
-    result.kind is :measured(root) and root.shows_root_of(base.value, 2)
+    result.kind is :measured(root) and root.shows_root_of(base, 2)
   }
 
   @root(2)
@@ -334,6 +419,7 @@ pub fn Figure.sqrt(self) -> Figure fails Problem {
 // digits.
 pub fn Figure.log(self) -> Figure fails Problem {
   claim if succeeds { result.is_as_precise_as_logarithm_of(self) }
+  claim if succeeds { result.keeps_cuts_of(self, self) }
   claim (fails :no_logarithm) == (@sign() < 0 or @is_zero())
   claim @is_exact() or succeeds or fails :no_logarithm | :out_of_range
 
@@ -343,6 +429,7 @@ pub fn Figure.log(self) -> Figure fails Problem {
 // Returns the natural logarithm, which is as precise as `log`.
 pub fn Figure.ln(self) -> Figure fails Problem {
   claim if succeeds { result.is_as_precise_as_logarithm_of(self) }
+  claim if succeeds { result.keeps_cuts_of(self, self) }
   claim (fails :no_logarithm) == (@sign() < 0 or @is_zero())
   claim @is_exact() or succeeds or fails :no_logarithm | :out_of_range
 
@@ -353,6 +440,7 @@ pub fn Figure.ln(self) -> Figure fails Problem {
 // decimal places, or one if the figure is known just to the ones place. A coarser one is refused.
 pub fn Figure.exp10(self) -> Figure fails Problem {
   claim if succeeds { result.is_as_precise_as_antilogarithm_of(self) }
+  claim if succeeds { result.keeps_cuts_of(self, self) }
   claim (fails :coarse_exponent) == (@last_place() is some(place) and place > 0)
   claim @is_exact() or succeeds or fails :coarse_exponent | :out_of_range
 
@@ -362,6 +450,7 @@ pub fn Figure.exp10(self) -> Figure fails Problem {
 // Returns e to the power of the figure, which is as precise as `exp10`.
 pub fn Figure.exp(self) -> Figure fails Problem {
   claim if succeeds { result.is_as_precise_as_antilogarithm_of(self) }
+  claim if succeeds { result.keeps_cuts_of(self, self) }
   claim (fails :coarse_exponent) == (@last_place() is some(place) and place > 0)
   claim @is_exact() or succeeds or fails :coarse_exponent | :out_of_range
 
@@ -437,24 +526,38 @@ fn Figure.scale(self, scaling: Scaling, other: Figure, after_cut: Bool) -> Figur
   spec has_exact_zero = @is_exact_zero() or other.is_exact_zero()
   claim if has_exact_zero { succeeds and result.is_exact_zero() }
   claim if succeeds and not has_exact_zero { result.has_fewest_digits_of(self, other) }
-  claim if succeeds { result.is_cancelled_by(self, other, false) }
+  claim if succeeds {
+    result.is_cancelled_by(self, other, false) and result.keeps_cuts_of(self, other)
+  }
+
+  claim if succeeds and after_cut { result.is_exact() or result.is_cut() }
+  claim if succeeds and not has_exact_zero and @ratio() is some(a) and other.ratio() is some(b) {
+    result.is_cut_just_if(after_cut or @is_cut() or other.is_cut(), scaling.apply(a, b))
+  }
+
   claim if succeeds and not has_exact_zero and @ratio() is some(a) and other.ratio() is some(b) {
     if result.kind is :measured(zero) and zero.digits() == 0 {
-      zero.is_zero_for(scaling.apply(a, b), scaling.apply(@magnitude(), other.magnitude()))
+      zero.is_zero_for(
+        scaling.apply(a, b),
+        scaling.apply(@magnitude(), other.magnitude()),
+        after_cut,
+      )
     } else {
-      result.is_product(scaling.apply(a, b))
+      result.is_product(scaling.apply(a, b), after_cut)
     }
   }
 
   claim if not has_exact_zero and @ratio() is some(a) and other.ratio() is some(b) {
     if @is_zero() or other.is_zero() {
-      if scaling.apply(@magnitude(), other.magnitude()).fraction().fits_with(0) {
+      if scaling.apply(a, b)
+          .fraction()
+          .fits_as_zero(scaling.apply(@magnitude(), other.magnitude()).fraction(), after_cut) {
         succeeds
       } else {
         fails :out_of_range
       }
     } else {
-      if is_product_in_range(scaling.apply(a, b), self, other) {
+      if is_product_in_range(scaling.apply(a, b), self, other, after_cut) {
         succeeds
       } else {
         fails :out_of_range
@@ -527,6 +630,9 @@ fn Figure.sign(self) -> Int {
 
 // Returns n if the figure is exactly 10^n or -10^n, and otherwise none.
 fn Figure.tens(self) -> Int? {
+  claim every tens: Int { (result == tens) == @is_power_of_ten(tens) }
+  claim result is none or @sign() != 0
+
   if @kind is :exact(number) { number.tens() } else { none }
 }
 
@@ -627,46 +733,85 @@ spec fn Figure.bound(self) -> Ratio? {
   if @kind is :measured(measurement) { measurement.bound } else { none }
 }
 
-// A reading has no hidden digits, and hasn't been cancelled.
+// A reading has no hidden digits, and hasn't been cancelled or cut.
 spec fn Figure.is_just(self, numeral: Numeral) -> Bool {
   :measured(reading) = @kind else return false
   reading.shown == numeral
     and reading.value.fraction().versus(numeral.units(), numeral.place) == 0
     and not reading.is_cancelled
+    and not reading.is_cut
     and reading.bound is none
 }
 
 // A measured result shows the value rounded once, and an exact one is the value.
-spec fn Figure.is_rounding_of(self, value: Ratio) -> Bool {
+spec fn Figure.is_rounding_of(self, value: Ratio, after_cut: Bool) -> Bool {
   if @kind is :measured(measurement) {
-    measurement.is_rounding_of(value)
+    measurement.is_rounding_of(value, after_cut)
   } else {
     @ratio() == value
   }
 }
 
 // A product's last place follows from its value and its count of digits.
-spec fn Figure.is_product(self, value: Ratio) -> Bool {
-  @is_rounding_of(value)
-    and (@kind is not :measured(_) or (@kind is :measured(product) and product.ends_as(value)))
+spec fn Figure.is_product(self, value: Ratio, after_cut: Bool) -> Bool {
+  @is_rounding_of(value, after_cut)
+    and (@kind is not :measured(_)
+      or (@kind is :measured(product) and product.ends_as(value, after_cut)))
 }
 
-spec fn Figure.is_zero_for(self, value: Ratio, most: Ratio) -> Bool {
-  @kind is :measured(zero) and zero.is_zero_for(value, most)
+spec fn Figure.is_zero_for(self, value: Ratio, most: Ratio, after_cut: Bool) -> Bool {
+  @kind is :measured(zero) and zero.is_zero_for(value, most, after_cut)
+}
+
+// A measured result never forgets that an operand was cut, or had to be.
+spec fn Figure.keeps_cuts_of(self, a: Figure, b: Figure) -> Bool {
+  @is_exact()
+    or @is_cut()
+    or not (a.is_cut() or b.is_cut() or a.ratio() is none or b.ratio() is none)
+}
+
+// Nor is it marked as cut for any other reason than that it doesn't hold all of its value.
+spec fn Figure.is_cut_just_if(self, after_cut: Bool, value: Ratio) -> Bool {
+  @is_exact() or @is_cut() == (after_cut or @ratio() != value)
+}
+
+// Returns true if the figure is exactly 10^tens or -10^tens.
+internal spec fn Figure.is_power_of_ten(self, tens: Int) -> Bool {
+  @is_exact() and @ratio() is some(ratio) and ratio.fraction().abs().versus(1, tens) == 0
+}
+
+// Returns the significant digits that a measurement prints, or none if it's exact.
+internal spec fn Figure.printed_digits(self) -> [u8]? {
+  if @kind is :measured(measurement) { measurement.shown.digits.bytes } else { none }
+}
+
+spec fn Figure.is_moved_by(self, factor: Figure) -> Bool {
+  not @is_exact() and factor.tens() is not none
+}
+
+spec fn Figure.can_move(self, tens: Int) -> Bool {
+  @kind is :measured(measurement) and digits_fit(measurement.digits(), measurement.place() + tens)
+}
+
+spec fn Figure.is_moved_from(self, original: Figure, tens: Int, sign: Int) -> Bool {
+  @kind is :measured(moved)
+    and original.kind is :measured(measurement)
+    and moved.is_moved_from(measurement, tens, is_negated: sign < 0)
 }
 
 spec fn is_sum_in_range(sum: Ratio, a: Figure, b: Figure) -> Bool {
+  after_cut = a.is_cut() or b.is_cut()
   match (a.last_place(), b.last_place()) {
     (none, none) => sum.fraction().fits_exactly()
-    (some(only), none) | (none, some(only)) => sum.fraction().fits_at(only)
-    (some(left), some(right)) => sum.fraction().fits_at(max(left, right))
+    (some(only), none) | (none, some(only)) => sum.fraction().fits_at(only, after_cut)
+    (some(left), some(right)) => sum.fraction().fits_at(max(left, right), after_cut)
   }
 }
 
-spec fn is_product_in_range(product: Ratio, a: Figure, b: Figure) -> Bool {
+spec fn is_product_in_range(product: Ratio, a: Figure, b: Figure, after_cut: Bool) -> Bool {
   match (a.significant_digits(), b.significant_digits()) {
     (none, none) => product.fraction().fits_exactly()
-    (some(only), none) | (none, some(only)) => product.fraction().fits_with(only)
-    (some(left), some(right)) => product.fraction().fits_with(min(left, right))
+    (some(only), none) | (none, some(only)) => product.fraction().fits_with(only, after_cut)
+    (some(left), some(right)) => product.fraction().fits_with(min(left, right), after_cut)
   }
 }

@@ -43,6 +43,11 @@ pub spec fn Fraction.leads_at(self, place: Int) -> Bool {
   @abs().versus(1, place) >= 0 and @abs().versus(1, place + 1) < 0
 }
 
+// Returns true if it's the other fraction times 10^tens.
+pub spec fn Fraction.is_moved_from(self, other: Fraction, tens: Int) -> Bool {
+  @equals(other.in_units(-tens))
+}
+
 // Returns true if the two are equal, or have the same digits down to that place and both have more.
 pub spec fn Fraction.agrees_with(self, other: Fraction, place: Int) -> Bool {
   units = other.floor_at(place)
@@ -57,20 +62,47 @@ pub spec fn Fraction.is_just_past(self, units: Int, place: Int) -> Bool {
   @versus(units, place) > 0 and @versus(units + 1, place) < 0
 }
 
-// Returns true if units × 10^place is the nearest such number, or the even one of two.
-pub spec fn Fraction.rounds_to(self, units: Int, place: Int) -> Bool {
-  is_rounded_quotient(units, @in_units(place).above, @in_units(place).below, :half_even)
+// Returns the point halfway from units to units + 1, as a count of 10^-30 of a unit.
+pub spec fn tie_above(units: Int) -> Int {
+  (10 * units + 5) * 100_000_000_000_000_000_000_000_000_000
+}
+
+// Returns how far a tie reaches to either side, in the same terms. README.md gives that distance.
+pub spec fn reach(after_cut: Bool) -> Int {
+  if after_cut { 1 } else { 0 }
+}
+
+// Returns -1, 0 or 1 as the fraction is short of the tie above units × 10^place, counts as that
+// tie, or is past it.
+pub spec fn Fraction.versus_tie(self, units: Int, place: Int, after_cut: Bool) -> Int {
+  if @versus(tie_above(units) - reach(after_cut), place - 30) < 0 { return -1 }
+  if @versus(tie_above(units) + reach(after_cut), place - 30) > 0 { 1 } else { 0 }
+}
+
+// Returns true if units × 10^place is the nearest such number, or the even one beside a tie.
+pub spec fn Fraction.rounds_to(self, units: Int, place: Int, after_cut: Bool) -> Bool {
+  lower = @versus_tie(units - 1, place, after_cut)
+  upper = @versus_tie(units, place, after_cut)
+  if units % 2 == 0 { lower >= 0 and upper <= 0 } else { lower > 0 and upper < 0 }
 }
 
 // Returns true if rounding to that place leaves more than `count` digits. For a count of 2 in the
 // ones place that starts at 99.5, and for a count of 0, just past 0.5.
-pub spec fn Fraction.overflows(self, count: Int, place: Int) -> Bool {
-  @abs().versus(10 * power(10, count) - 5, place - 1) >= if count > 0 { 0 } else { 1 }
+pub spec fn Fraction.overflows(self, count: Int, place: Int, after_cut: Bool) -> Bool {
+  @abs().versus_tie(power(10, count) - 1, place, after_cut) >= if count > 0 { 0 } else { 1 }
 }
 
 // Returns true if that's the finest place at which the fraction shows no more than `count` digits.
-pub spec fn Fraction.is_last_place(self, count: Int, place: Int) -> Bool {
-  not @overflows(count, place) and @overflows(count, place - 1)
+pub spec fn Fraction.is_last_place(self, count: Int, place: Int, after_cut: Bool) -> Bool {
+  not @overflows(count, place, after_cut) and @overflows(count, place - 1, after_cut)
+}
+
+// Returns true if the fraction is at most 1.6 units of that place.
+pub spec fn Fraction.is_small_at(self, place: Int) -> Bool { @versus(16, place - 1) <= 0 }
+
+// Returns true if a zero with this hidden value and that bound can be known to that place.
+pub spec fn Fraction.is_zero_at(self, bound: Fraction, place: Int, after_cut: Bool) -> Bool {
+  bound.is_small_at(place) and not @overflows(0, place, after_cut)
 }
 
 // Does what `versus` does for the root of the fraction's magnitude, by raising the other side to
@@ -100,27 +132,45 @@ pub spec fn Fraction.is_cut_root_of(
     and base.root_versus(degree, units + 1, place) < 0
 }
 
-// Returns true if no number of `count` digits is nearer to the true root than size × 10^place. The
-// last part rules out 10. for a root of 9.6, which is the nearest in its own place.
-pub spec fn Fraction.root_rounds_to(self, degree: Int, size: Int, count: Int, place: Int) -> Bool {
-  @root_versus(degree, 10 * size - 5, place - 1) >= 0
-    and @root_versus(degree, 10 * size + 5, place - 1) <= 0
-    and @root_versus(degree, 10 * power(10, count) - 5, place - 2) >= 0
+// Returns true if no number of `count` digits is nearer to the true root than size × 10^place, or
+// the root counts as a tie beside it. The last part rules out 10. for a root of 9.6, which is the
+// nearest in its own place.
+pub spec fn Fraction.root_rounds_to(
+  self,
+  degree: Int,
+  size: Int,
+  count: Int,
+  place: Int,
+  after_cut: Bool,
+) -> Bool {
+  @root_versus(degree, tie_above(size - 1) - reach(after_cut), place - 30) >= 0
+    and @root_versus(degree, tie_above(size) + reach(after_cut), place - 30) <= 0
+    and @root_versus(degree, tie_above(power(10, count) - 1) - reach(after_cut), place - 31) >= 0
 }
 
 // The furthest that README.md lets a digit be from the ones place. It's apart from the code's own
 // limit, so that the claims would notice if that one shrank.
 const furthest = 10_000
 
-// Returns true if every digit is in range, once it's rounded to that place.
-pub spec fn Fraction.fits_at(self, place: Int) -> Bool {
-  -furthest <= place <= furthest and not @overflows(furthest + 1 - place, place)
+// Returns true if that many digits are all in range, when the last is in that place.
+pub spec fn digits_fit(count: Int, place: Int) -> Bool {
+  -furthest <= place <= furthest + 1 - max(count, 1)
 }
 
-// Returns true if every digit is in range, once it's rounded to that many. A zero has to have its
-// last place in range.
-pub spec fn Fraction.fits_with(self, count: Int) -> Bool {
-  @overflows(count, -furthest - 1) and not @overflows(count, furthest + 1 - max(count, 1))
+// Returns true if every digit is in range, once it's rounded to that place.
+pub spec fn Fraction.fits_at(self, place: Int, after_cut: Bool) -> Bool {
+  -furthest <= place <= furthest and not @overflows(furthest + 1 - place, place, after_cut)
+}
+
+// Returns true if every digit is in range, once it's rounded to that many.
+pub spec fn Fraction.fits_with(self, count: Int, after_cut: Bool) -> Bool {
+  @overflows(count, -furthest - 1, after_cut)
+    and not @overflows(count, furthest + 1 - count, after_cut)
+}
+
+// Returns true if a zero with this hidden value and that bound has its last place in range.
+pub spec fn Fraction.fits_as_zero(self, bound: Fraction, after_cut: Bool) -> Bool {
+  @is_zero_at(bound, furthest, after_cut) and not @is_zero_at(bound, -furthest - 1, after_cut)
 }
 
 // Returns true if every digit of both halves is in range.

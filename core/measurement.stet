@@ -2,7 +2,7 @@
 
 import big { Integer }
 import ./formula { Base, Formula }
-import ./fraction { powers_grow }
+import ./fraction { digits_fit, powers_grow }
 import ./numeral { Numeral, Place }
 import ./problem { Problem }
 import ./ratio { Ratio, Root }
@@ -23,7 +23,8 @@ pub type Measurement {
   // place, as 0.016 is for 0.00, so a cut may only ever make it smaller.
   pub readonly bound: Ratio? = none,
 }
-  claim @value.fraction().rounds_to(@shown.units(), @shown.place)
+  claim @value.fraction().rounds_to(@shown.units(), @shown.place, after_cut: false)
+    or (@is_cut and @value.fraction().rounds_to(@shown.units(), @shown.place, after_cut: true))
   claim not @is_cancelled or @shown.digits.is_empty()
   claim if @bound is some(bound) { bound.sign() > 0 }
 
@@ -45,7 +46,9 @@ pub fn Measurement.parse(text: Str, source: Str) -> Measurement {
   }
 
   shown = Numeral.parse(text)
-  Measurement { value: Ratio.from_numeral(shown), shown, source }
+  value = Ratio.from_numeral(shown)
+  proof value.fraction().whole_rounds_to_itself(shown.units(), shown.place)
+  Measurement { value, shown, source }
 }
 
 // `is_subtraction` says whether cancellation is to blame if the value has no digits at that place.
@@ -56,8 +59,17 @@ pub fn Measurement.to_place(
   source: Str,
   is_subtraction: Bool,
 ) -> Measurement {
-  claim if value.fraction().fits_at(place) { succeeds } else { fails :out_of_range }
-  claim if succeeds { result.is_rounding_of(value) and result.bound is none }
+  claim if value.fraction().fits_at(place, cut is :earlier) {
+    succeeds
+  } else {
+    fails :out_of_range
+  }
+
+  claim if succeeds {
+    result.is_rounding_of(value, cut is :earlier) and result.bound is none
+  }
+
+  claim if succeeds { result.records(cut, value) }
   claim if succeeds { result.place() == place and result.source == source }
   claim if succeeds {
     result.is_cancelled == (is_subtraction and result.digits() == 0)
@@ -69,8 +81,17 @@ pub fn Measurement.to_place(
 }
 
 pub fn Measurement.to_digits(value: Ratio, cut: Cut, digits: Int, source: Str) -> Measurement {
-  claim if value.fraction().fits_with(digits) { succeeds } else { fails :out_of_range }
-  claim if succeeds { result.is_rounding_of(value) and result.ends_as(value) }
+  claim if value.fraction().fits_with(digits, cut is :earlier) {
+    succeeds
+  } else {
+    fails :out_of_range
+  }
+
+  claim if succeeds {
+    result.is_rounding_of(value, cut is :earlier) and result.ends_as(value, cut is :earlier)
+  }
+
+  claim if succeeds { result.records(cut, value) }
   claim if succeeds {
     result.digits() == digits and result.source == source and not result.is_cancelled
   }
@@ -89,16 +110,29 @@ pub fn Measurement.near_zero(
   is_cancelled: Bool,
 ) -> Measurement {
   proved require bound.sign() > 0
-  claim if bound.fraction().fits_with(0) { succeeds } else { fails :out_of_range }
-  claim if succeeds { result.is_zero_for(value, bound) }
+  claim if value.fraction().fits_as_zero(bound.fraction(), cut is :earlier) {
+    succeeds
+  } else {
+    fails :out_of_range
+  }
+
+  claim if succeeds {
+    result.is_zero_for(value, bound, cut is :earlier) and result.records(cut, value)
+  }
+
   claim if succeeds {
     result.source == source and result.is_cancelled == is_cancelled
   }
 
   finest = finest_place_for(bound)
-  shown = Numeral(false, "", value.vanishing_place(finest, after_cut: cut is :earlier))
-  zero = Measurement.showing(value, cut, shown, source, is_cancelled)
-  Measurement { ..zero, bound: trimmed_bound(bound, finest) }
+  place = value.vanishing_place(finest, after_cut: cut is :earlier)
+  proof bound.fraction().is_small_when_coarser(finest, place)
+  proof value.fraction().fits_by_zero_place(bound.fraction(), place, cut is :earlier)
+  proof value.fraction().rounds_to_zero(place, cut is :earlier)
+  zero = Measurement.showing(value, cut, Numeral(false, "", place), source, is_cancelled)
+  kept = trimmed_bound(bound, finest)
+  proof kept.fraction().reaches_coarser_floor(bound.fraction(), finest - 50, place - 50)
+  Measurement { ..zero, bound: kept }
 }
 
 // Keeps the value's guard digits, and records whether any have been cut.
@@ -109,7 +143,22 @@ fn Measurement.showing(
   source: Str,
   is_cancelled: Bool,
 ) -> Measurement {
-  kept = trimmed(value, shown)
+  proved require value.fraction().rounds_to(shown.units(), shown.place, cut is :earlier)
+  proved require not is_cancelled or shown.digits.is_empty()
+  claim result.shown == old shown
+    and result.source == source
+    and result.is_cancelled == is_cancelled
+  claim result.value.stands_for(value, result.place()) and result.value.sign() == value.sign()
+  claim result.records(cut, value) and result.bound is none
+
+  kept = trimmed(value, shown.place)
+  proof kept.fraction().rounds_like(
+    value.fraction(),
+    shown.place - guard_digits,
+    shown.units(),
+    shown.place,
+    cut is :earlier,
+  )
   is_cut = cut is not :not_yet or kept != value
   Measurement { value: kept, shown, source, is_cancelled, is_cut }
 }
@@ -117,31 +166,31 @@ fn Measurement.showing(
 // Returns the finest place at which the bound is at most 1.6 units. A reading of zero starts at
 // half a unit, so it takes a factor of about three, either way, to move its place.
 fn finest_place_for(bound: Ratio) -> Int {
+  proved require bound.sign() > 0
+  claim bound.fraction().is_small_at(result) and not bound.fraction().is_small_at(result - 1)
+
   leading = bound.leading_place()
   tenths = bound.units(leading - 1, :up)
+  proof bound.fraction().is_small_near_lead(tenths.value(), leading)
   if tenths.sub_int(16).sign() <= 0 { leading } else { leading + 1 }
 }
 
 // A value stays exact until its denominator is longer than its guard digits would be. Left alone,
 // it could double in length with each product.
-fn trimmed(value: Ratio, shown: Numeral) -> Ratio {
-  claim result.stands_for(value, shown.place) by { powers_grow(50, 50 + max(-shown.place, 0)) }
-  claim result.fraction().rounds_to(shown.units(), shown.place)
-      == value.fraction().rounds_to(shown.units(), shown.place) by {
-    result.fraction()
-      .rounds_like(value.fraction(), shown.place - guard_digits, shown.units(), shown.place)
-  }
-
+fn trimmed(value: Ratio, place: Int) -> Ratio {
+  claim result.stands_for(value, place) by { powers_grow(50, 50 + max(-place, 0)) }
+  claim result.fraction().agrees_with(value.fraction(), place - guard_digits)
   claim result.sign() == value.sign()
 
-  if is_short(value, shown.place) { value } else { value.cut_at(shown.place - guard_digits) }
+  if is_short(value, place) { value } else { value.cut_at(place - guard_digits) }
 }
 
 fn trimmed_bound(bound: Ratio, place: Int) -> Ratio {
-  proved require bound.sign() > 0, bound.fraction().versus(1, place - 2) >= 0
+  proved require bound.sign() > 0, not bound.fraction().is_small_at(place - 1)
   claim result.stands_under(bound, place) by { powers_grow(50, 50 + max(-place, 0)) }
   claim result.sign() > 0
 
+  proof bound.fraction().is_ordered(1, 16, place - 2)
   proof bound.fraction().reaches_finer_place(place - 2, place - guard_digits)
   if is_short(bound, place) { bound } else { bound.rounded_at(place - guard_digits, :down) }
 }
@@ -172,15 +221,24 @@ pub fn Measurement.magnitude(self) -> Ratio {
 }
 
 pub fn Measurement.neg(self) -> Measurement {
+  proof @value.fraction().rounding_when_negated(@shown.units(), @place(), false)
+  proof @value.fraction().rounding_when_negated(@shown.units(), @place(), true)
   Measurement { ..self, value: @value.neg(), shown: @shown.neg() }
 }
 
 // Multiplies by 10^tens. Nothing is rounded again, since a hidden 0.06 that shows as 0.1 would come
 // out a place more precise.
 pub fn Measurement.move_point(self, tens: Int) -> Measurement {
+  claim if digits_fit(@digits(), @place() + tens) { succeeds } else { fails :out_of_range }
+  claim if succeeds { result.is_moved_from(self, tens, is_negated: false) }
+
   shown = Numeral(@shown.is_negative, @shown.digits, @place() + tens)
-  bound = @bound.map(most => most.move_point(tens))
-  Measurement { ..self, value: @value.move_point(tens), shown, bound }
+  value = @value.move_point(tens)
+  proof value.fraction()
+    .rounding_when_moved(@value.fraction(), tens, @shown.units(), @place(), false)
+  proof value.fraction()
+    .rounding_when_moved(@value.fraction(), tens, @shown.units(), @place(), true)
+  Measurement { ..self, value, shown, bound: @bound.map(most => most.move_point(tens)) }
 }
 
 pub fn Measurement.root(self, degree: Degree) -> Measurement {
@@ -190,7 +248,9 @@ pub fn Measurement.root(self, degree: Degree) -> Measurement {
       and result.is_cancelled == @is_cancelled
   }
 
-  claim if succeeds and @digits() > 0 { result.shows_root_of(@value, degree) }
+  claim if degree == 1 { succeeds and result == self }
+  claim if succeeds and degree > 1 and @digits() > 0 { result.shows_root_of(self, degree) }
+  claim if succeeds and @is_cut { result.is_cut }
   claim (fails :negative_root) == (@shown.is_negative and degree % 2 == 0)
   claim if fails :root_too_large { (@digits() + 50) * degree > 1_000_000 }
   claim succeeds or fails :negative_root | :root_too_large | :out_of_range
@@ -204,9 +264,15 @@ pub fn Measurement.root(self, degree: Degree) -> Measurement {
     Root { value: unrounded, is_cut } = @value.root(degree, @digits() + guard_digits)
     root = Measurement.to_digits(unrounded, first_cut(@is_cut, is_cut), @digits(), @source)
     proof one_decimal(root.shown.digits)
-    proof unrounded.fraction().rounding_ignores_sign(root.shown.units(), root.place())
-    proof unrounded.fraction()
-      .rounds_as_root(@value.fraction(), degree, @digits(), root.shown.units(), root.place())
+    proof unrounded.fraction().rounding_ignores_sign(root.shown.units(), root.place(), @is_cut)
+    proof unrounded.fraction().rounds_as_root(
+      @value.fraction(),
+      degree,
+      @digits(),
+      root.shown.units(),
+      root.place(),
+      @is_cut,
+    )
     return root
   }
 
@@ -247,29 +313,59 @@ pub fn Measurement.precision(self) -> Text {
 }
 
 // Returns true if it shows that value, rounded once, and keeps the value's guard digits.
-pub spec fn Measurement.is_rounding_of(self, value: Ratio) -> Bool {
-  value.fraction().rounds_to(@shown.units(), @place()) and @value.stands_for(value, @place())
+pub spec fn Measurement.is_rounding_of(self, value: Ratio, after_cut: Bool) -> Bool {
+  value.fraction().rounds_to(@shown.units(), @place(), after_cut)
+    and @value.stands_for(value, @place())
+}
+
+// Returns true if it's marked as cut just when that value was, or it doesn't keep all of the value.
+spec fn Measurement.records(self, cut: Cut, value: Ratio) -> Bool {
+  @is_cut == (cut is not :not_yet or @value != value)
 }
 
 // Returns true if its last place is the finest at which that value has no more digits than it has.
-pub spec fn Measurement.ends_as(self, value: Ratio) -> Bool {
-  value.fraction().is_last_place(@digits(), @place())
+pub spec fn Measurement.ends_as(self, value: Ratio, after_cut: Bool) -> Bool {
+  value.fraction().is_last_place(@digits(), @place(), after_cut)
 }
 
-// Returns true if it's a zero that takes its place from the bound, and keeps that for the next
-// step.
-pub spec fn Measurement.is_zero_for(self, value: Ratio, bound: Ratio) -> Bool {
+// Returns true if it's a zero at the finest place that the value and the bound allow, and keeps
+// both for the next step.
+pub spec fn Measurement.is_zero_for(self, value: Ratio, bound: Ratio, after_cut: Bool) -> Bool {
   @digits() == 0
-    and @ends_as(bound)
+    and value.fraction().is_zero_at(bound.fraction(), @place(), after_cut)
+    and not value.fraction().is_zero_at(bound.fraction(), @place() - 1, after_cut)
     and (@bound is some(kept) and kept.stands_under(bound, @place()))
-    and (not value.fraction().is_within(bound.fraction()) or @is_rounding_of(value))
+    and @is_rounding_of(value, after_cut)
 }
 
-// Returns true if it shows the true root of that value, to the nearest number with as many digits.
-pub spec fn Measurement.shows_root_of(self, value: Ratio, degree: Int) -> Bool {
-  @shown.is_negative == (value.sign() < 0)
-    and value.fraction()
-      .root_rounds_to(degree, value_of_digits(@shown.digits, 10), @digits(), @place())
+// Returns true if it's the original with its point moved, and nothing else changed but maybe its
+// sign.
+pub spec fn Measurement.is_moved_from(
+  self,
+  original: Measurement,
+  tens: Int,
+  is_negated: Bool,
+) -> Bool {
+  value = if is_negated { original.value.fraction().neg() } else { original.value.fraction() }
+  @shown.digits == original.shown.digits
+    and @shown.is_negative == (@digits() > 0 and original.shown.is_negative != is_negated)
+    and @place() == original.place() + tens
+    and @value.fraction().is_moved_from(value, tens)
+    and @source == original.source
+    and @is_cancelled == original.is_cancelled
+    and @is_cut == original.is_cut
+    and match (@bound, original.bound) {
+      (some(moved), some(bound)) => moved.fraction().is_moved_from(bound.fraction(), tens)
+      (none, none) => true
+      else => false
+    }
+}
+
+// Returns true if it shows the true root of the base, to the nearest number with as many digits.
+pub spec fn Measurement.shows_root_of(self, base: Measurement, degree: Int) -> Bool {
+  @shown.is_negative == (base.value.sign() < 0)
+    and base.value.fraction()
+      .root_rounds_to(degree, value_of_digits(@shown.digits, 10), @digits(), @place(), base.is_cut)
 }
 
 // A value that shows a digit isn't zero underneath, so it's safe to divide by.
@@ -279,18 +375,23 @@ pub proof fn Measurement.has_shown_sign(self) {
   }
 
   one_decimal(@shown.digits)
+  @value.fraction().rounding_ignores_sign(@shown.units(), @place(), false)
+  @value.fraction().rounding_ignores_sign(@shown.units(), @place(), true)
 }
 
-// A sum that's no smaller than a term with digits has a digit at that term's place.
+// A sum that's no smaller than a term with digits is over half a unit of that term's place.
 pub proof fn Measurement.keeps_digits_in(self, sum: Ratio) {
   claim if @digits() > 0 and @value.fraction().is_within(sum.fraction()) {
-    not sum.fraction().rounds_to(0, @place())
+    not sum.fraction().rounds_to(0, @place(), after_cut: false)
   }
 
   one_decimal(@shown.digits)
-  if @value.fraction().is_within(sum.fraction()) and sum.fraction().rounds_to(0, @place()) {
-    sum.fraction().overflow_by_rounding(0, 0, @place())
-    @value.fraction().overflow_by_rounding(@shown.units(), 0, @place())
-    @value.fraction().smaller_compares_lower(sum.fraction(), 5, @place() - 1)
+  if @digits() > 0
+      and @value.fraction().is_within(sum.fraction())
+      and sum.fraction().rounds_to(0, @place(), false) {
+    after_cut = not @value.fraction().rounds_to(@shown.units(), @place(), false)
+    sum.fraction().overflow_by_rounding(0, 0, @place(), false)
+    @value.fraction().is_past_half(@shown.units(), @place(), after_cut)
+    @value.fraction().larger_overflows(sum.fraction(), @place())
   }
 }

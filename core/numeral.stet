@@ -49,6 +49,7 @@ pub fn Numeral.unit(self) -> Numeral { Numeral { is_negative: false, digits: "1"
 pub fn Numeral.plain(self) -> Text {
   claim Numeral.parse(result) == self by { @mantissa_reads_back(result, none) }
   claim not result.has(')')  // So it's never taken for an exact number.
+  claim result.bytes.is_ascii()
 
   if @has_mantissa(0) { @mantissa(0) } else { @scientific() }
 }
@@ -56,6 +57,7 @@ pub fn Numeral.plain(self) -> Text {
 pub fn Numeral.scientific(self) -> Text {
   claim Numeral.parse(result) == self by { @scientific_reads_back(result) }
   claim not result.has(')')
+  claim result.bytes.is_ascii()
 
   if @digits.size <= 1 { return "{@sign()}{@digits.pad_start(1, '0')}e{@place}" }
   "{@sign()}{@digits[..1]}.{@digits[1..]}e{@place + @digits.size - 1}"
@@ -68,6 +70,7 @@ pub fn Numeral.engineering(self) -> Text {
   claim Numeral.parse(result) == self
   claim is_in_engineering_form(result)
   claim not result.has(')')
+  claim result.bytes.is_ascii()
 
   usual = (@place + @digits.size - 1).floor_div(3) * 3
   exponent = if @has_mantissa(usual) { usual } else { usual + 3 }

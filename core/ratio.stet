@@ -80,6 +80,9 @@ pub fn Ratio.mul(self, other: Ratio) -> Ratio {
 
 // Multiplies by 10^tens.
 pub fn Ratio.move_point(self, tens: Int) -> Ratio {
+  claim result.fraction().is_moved_from(@fraction(), tens)
+  claim result.sign() == @sign()
+
   (numerator, denominator) = @in_units(-tens)
   reduced(numerator, denominator)
 }
@@ -189,6 +192,13 @@ pub fn Ratio.units(self, place: Int, rounding: Round) -> Integer {
 // Returns the nearest count of 10^place. A tie goes to the even one, and after a cut, so does a
 // number that's next to a tie.
 fn Ratio.nearest_units(self, place: Int, after_cut: Bool) -> Integer {
+  spec scaled = @fraction().in_units(place)
+  claim @fraction().rounds_to(result.value(), place, after_cut)
+  claim after_cut
+      or is_rounded_quotient(result.value(), scaled.above, scaled.below, :half_even) by {
+    @fraction().rounds_half_even(result.value(), place)
+  }
+
   (dividend, divisor) = @in_units(place)
   lower = dividend.div_rem_floor(divisor) else panic("a denominator is never zero")
 
@@ -197,6 +207,8 @@ fn Ratio.nearest_units(self, place: Int, after_cut: Bool) -> Integer {
   is_tie = excess.is_zero()
     or (after_cut and excess.abs().mul(power_of_ten(tie_digits)).compare(divisor.mul_int(2)) <= 0)
   goes_up = if is_tie { lower.quotient.magnitude.is_odd() } else { excess.sign() > 0 }
+  proof @fraction()
+    .rounding_by_remainder(lower.quotient.value(), lower.remainder.value(), place, after_cut)
   if goes_up { lower.quotient.add_int(1) } else { lower.quotient }
 }
 
@@ -237,8 +249,14 @@ pub fn Ratio.to_int(self) -> Int? {
 
 // Returns n if the number is 10^n, and otherwise none.
 pub fn Ratio.whole_logarithm(self) -> Int? {
+  claim if @sign() > 0 {
+    every tens: Int { (result == tens) == (@fraction().versus(1, tens) == 0) }
+  }
+
   leading = @leading_place()
-  if @units(leading, :up).to_int() == 1 { leading } else { none }
+  units = @units(leading, :up)
+  proof if @sign() > 0 { @fraction().is_power_by_lead(units.value(), leading) }
+  if units.to_int() == 1 { leading } else { none }
 }
 
 // Returns the count of digits in the numerator or the denominator, whichever has more.
@@ -285,13 +303,13 @@ pub fn Ratio.rounded_at(self, place: Int, rounding: Round) -> Ratio {
 // Rounds to the nearest multiple of 10^place, and settles a tie as `nearest_units` does.
 pub fn Ratio.round_to_place(self, place: Int, after_cut: Bool = false) -> Numeral {
   claim if succeeds {
-    result.place == place and @fraction().rounds_to(result.units(), place)
+    result.place == place and @fraction().rounds_to(result.units(), place, after_cut)
   }
 
-  claim if @fraction().fits_at(place) { succeeds } else { fails :out_of_range }
+  claim if @fraction().fits_at(place, after_cut) { succeeds } else { fails :out_of_range }
 
   units = @nearest_units(place, after_cut)
-  proof @fraction().fits_by_length(units.value(), place)
+  proof @fraction().fits_by_length(units.value(), place, after_cut)
   Numeral(units.negative, if units.is_zero() { "" } else { units.magnitude.decimal() }, place)
 }
 
@@ -299,16 +317,19 @@ pub fn Ratio.round_to_place(self, place: Int, after_cut: Bool = false) -> Numera
 pub fn Ratio.round_to_digits(self, count: Int, after_cut: Bool = false) -> Numeral {
   require @sign() != 0, count > 0
   claim if succeeds { result.digits.size == count }
-  claim if succeeds { @fraction().is_last_place(count, result.place) }
-  claim if succeeds { @fraction().rounds_to(result.units(), result.place) }
-  claim if @fraction().fits_with(count) { succeeds } else { fails :out_of_range }
+  claim if succeeds { @fraction().is_last_place(count, result.place, after_cut) }
+  claim if succeeds {
+    @fraction().rounds_to(result.units(), result.place, after_cut)
+  }
+
+  claim if @fraction().fits_with(count, after_cut) { succeeds } else { fails :out_of_range }
 
   place = @leading_place() - count + 1
   units = @nearest_units(place, after_cut)
   digits = units.magnitude.decimal()
-  proof @fraction().rounding_from_lead(units.value(), count, place)
+  proof @fraction().rounding_from_lead(units.value(), count, place, after_cut)
   proof leading_digits(units.magnitude.value(), count)
-  proof @fraction().fits_by_last_place(count, place + digits.size - count)
+  proof @fraction().fits_by_last_place(count, place + digits.size - count, after_cut)
 
   // A carry, as from 9.96 to 10.0, leaves one zero too many.
   Numeral(units.negative, digits[..count], place + digits.size - count)
@@ -316,9 +337,25 @@ pub fn Ratio.round_to_digits(self, count: Int, after_cut: Bool = false) -> Numer
 
 // Returns the first place, from `finest` up, at which the number rounds to zero.
 pub fn Ratio.vanishing_place(self, finest: Int, after_cut: Bool) -> Int {
-  if @nearest_units(finest, after_cut).is_zero() { return finest }
+  claim result >= finest and not @fraction().overflows(0, result, after_cut)
+  claim result == finest or @fraction().overflows(0, result - 1, after_cut)
+
+  if @vanishes_at(finest, after_cut) { return finest }
   above = @leading_place() + 1
-  if @nearest_units(above, after_cut).is_zero() { above } else { above + 1 }
+  proof @fraction().vanishes_near_lead(above - 1, after_cut)
+  proof @fraction().overflows_when_finer(0, above, finest, after_cut)
+  proof @fraction().overflows_when_finer(0, above + 1, finest, after_cut)
+  if @vanishes_at(above, after_cut) { above } else { above + 1 }
+}
+
+fn Ratio.vanishes_at(self, place: Int, after_cut: Bool) -> Bool {
+  claim result == not @fraction().overflows(0, place, after_cut)
+  claim result or @sign() != 0
+
+  units = @nearest_units(place, after_cut)
+  proof @fraction().overflow_by_rounding(units.value(), 0, place, after_cut)
+  proof @fraction().rounding_ignores_sign(units.value(), place, after_cut)
+  units.is_zero()
 }
 
 // Prints as "5/9", or as "5" if the number is whole.

@@ -31,58 +31,242 @@ pub proof fn Fraction.reaches_finer_place(self, place: Int, finer: Int) {
   @finer_by(place - finer, 1, place)
 }
 
-// Rounding goes by the two halfway points on either side.
-pub proof fn Fraction.rounding_by_halves(self, units: Int, place: Int) {
-  require @below > 0
-  claim @rounds_to(units, place)
-    == (@versus(10 * units - 5, place - 1) >= (if units % 2 == 0 { 0 } else { 1 })
-      and @versus(10 * units + 5, place - 1) <= if units % 2 == 0 { 0 } else { -1 })
+// A comparison at a finer place can be made without leaving the coarser one.
+proof fn Fraction.versus_when_finer(self, steps: Int, units: Int, place: Int) {
+  require steps >= 0
+
+  spec excess = @in_units(place).above * power(10, steps) - units * @in_units(place).below
+  claim @versus(units, place - steps) == if excess < 0 { -1 } else if excess > 0 { 1 } else { 0 }
+
+  if place <= 0 {
+    big.exponents_add(10, -place, steps)
+  } else if steps <= place {
+    big.exponents_add(10, place - steps, steps)
+    finer = @above - units * (@below * power(10, place - steps))
+    prove excess == finer * power(10, steps)
+  } else {
+    big.exponents_add(10, steps - place, place)
+    finer = @above * power(10, steps - place) - units * @below
+    prove excess == finer * power(10, place)
+  }
 }
 
-pub proof fn Fraction.rounding_ignores_sign(self, units: Int, place: Int) {
+// Which side of a tie a number is on follows from twice its distance past it.
+proof fn Fraction.tie_by_distance(self, units: Int, place: Int, after_cut: Bool) {
   require @below > 0
-  claim @rounds_to(units, place) == @abs().rounds_to(if @above < 0 { -units } else { units }, place)
-  claim if @rounds_to(units, place) { (units <= 0 or @above > 0) and (units >= 0 or @above < 0) }
+
+  spec scaled = @in_units(place)
+  spec excess = (2 * scaled.above - (2 * units + 1) * scaled.below) * power(10, 30)
+  spec most = if after_cut { 2 * scaled.below } else { 0 }
+  claim @versus_tie(units, place, after_cut)
+    == if excess < -most { -1 } else if excess > most { 1 } else { 0 }
+
+  prove power(10, 30) == 1_000_000_000_000_000_000_000_000_000_000
+  @versus_when_finer(30, tie_above(units) - reach(after_cut), place)
+  @versus_when_finer(30, tie_above(units) + reach(after_cut), place)
+}
+
+// A number rounds to its whole part or the next, as its remainder says.
+pub proof fn Fraction.rounding_by_remainder(
+  self,
+  whole: Int,
+  rest: Int,
+  place: Int,
+  after_cut: Bool,
+) {
+  spec scaled = @in_units(place)
+
+  require @below > 0, 0 <= rest < scaled.below, scaled.above == whole * scaled.below + rest
+
+  spec excess = 2 * rest - scaled.below
+  spec is_tie =
+    excess == 0 or (after_cut and max(excess, -excess) * power(10, 30) <= 2 * scaled.below)
+  spec goes_up = if is_tie { whole % 2 != 0 } else { excess > 0 }
+  claim @rounds_to(if goes_up { whole + 1 } else { whole }, place, after_cut)
+
+  prove power(10, 30) == 1_000_000_000_000_000_000_000_000_000_000
+  @tie_by_distance(whole - 1, place, after_cut)
+  @tie_by_distance(whole, place, after_cut)
+  @tie_by_distance(whole + 1, place, after_cut)
+}
+
+// Where nothing was cut, `rounds_to` is the usual rounding, with ties to even.
+pub proof fn Fraction.rounds_half_even(self, units: Int, place: Int) {
+  require @below > 0
+  claim @rounds_to(units, place, false)
+    == is_rounded_quotient(units, @in_units(place).above, @in_units(place).below, :half_even)
+
+  prove power(10, 30) == 1_000_000_000_000_000_000_000_000_000_000
+
+  @tie_by_distance(units - 1, place, false)
+  @tie_by_distance(units, place, false)
+}
+
+proof fn Fraction.versus_when_negated(self, units: Int, place: Int) {
+  claim @neg().versus(-units, place) == -@versus(units, place)
+}
+
+proof fn Fraction.tie_when_negated(self, units: Int, place: Int, after_cut: Bool) {
+  require @below > 0
+  claim @neg().versus_tie(-units - 1, place, after_cut) == -@versus_tie(units, place, after_cut)
+
+  @versus_when_negated(tie_above(units) - reach(after_cut), place - 30)
+  @versus_when_negated(tie_above(units) + reach(after_cut), place - 30)
+  @is_ordered(tie_above(units) - reach(after_cut), tie_above(units) + reach(after_cut), place - 30)
+}
+
+pub proof fn Fraction.rounding_when_negated(self, units: Int, place: Int, after_cut: Bool) {
+  require @below > 0
+  claim @neg().rounds_to(-units, place, after_cut) == @rounds_to(units, place, after_cut)
+
+  @tie_when_negated(units - 1, place, after_cut)
+  @tie_when_negated(units, place, after_cut)
+}
+
+// A number that's not past a whole count is short of the tie above it, and the other way round.
+proof fn Fraction.tie_from_whole(self, whole: Int, units: Int, place: Int, after_cut: Bool) {
+  require @below > 0
+  claim if whole <= units and @versus(whole, place) <= 0 {
+    @versus_tie(units, place, after_cut) < 0
+  }
+
+  claim if whole > units and @versus(whole, place) >= 0 { @versus_tie(units, place, after_cut) > 0 }
+
+  prove power(10, 30) == 1_000_000_000_000_000_000_000_000_000_000
+
+  mark = whole * 1_000_000_000_000_000_000_000_000_000_000
+  @finer_by(30, whole, place)
+  @is_ordered(mark, tie_above(units) - reach(after_cut), place - 30)
+  @is_ordered(tie_above(units) - reach(after_cut), mark, place - 30)
+  @is_ordered(tie_above(units) + reach(after_cut), mark, place - 30)
+}
+
+proof fn Fraction.ties_are_ordered(self, low: Int, high: Int, place: Int, after_cut: Bool) {
+  require @below > 0
+  claim if low < high {
+    @versus_tie(low, place, after_cut) > 0 or @versus_tie(high, place, after_cut) < 0
+  }
+
+  @is_ordered(tie_above(low) + reach(after_cut), tie_above(high) - reach(after_cut), place - 30)
+  @is_ordered(tie_above(low) - reach(after_cut), tie_above(high) - reach(after_cut), place - 30)
+}
+
+pub proof fn Fraction.whole_rounds_to_itself(self, units: Int, place: Int) {
+  require @below > 0, @versus(units, place) == 0
+  claim @rounds_to(units, place, false)
+
+  @tie_from_whole(units, units - 1, place, false)
+  @tie_from_whole(units, units, place, false)
+}
+
+pub proof fn Fraction.rounding_ignores_sign(self, units: Int, place: Int, after_cut: Bool) {
+  require @below > 0
+  claim @rounds_to(units, place, after_cut)
+    == @abs().rounds_to(if @above < 0 { -units } else { units }, place, after_cut)
+  claim if @rounds_to(units, place, after_cut) {
+    (units <= 0 or @above > 0) and (units >= 0 or @above < 0)
+  }
+
+  @rounding_when_negated(units, place, after_cut)
+  prove @versus(0, place) == if @above < 0 { -1 } else if @above > 0 { 1 } else { 0 }
+  @tie_from_whole(0, units - 1, place, after_cut)
+  @tie_from_whole(0, units, place, after_cut)
+}
+
+pub proof fn Fraction.rounds_to_zero(self, place: Int, after_cut: Bool) {
+  require @below > 0, not @overflows(0, place, after_cut)
+  claim @rounds_to(0, place, after_cut)
+
+  prove @abs().versus(0, place) >= 0
+
+  @abs().tie_from_whole(0, -1, place, after_cut)
+  @rounding_ignores_sign(0, place, after_cut)
 }
 
 // `overflows` says what it's meant to, of the number that rounding gives.
-pub proof fn Fraction.overflow_by_rounding(self, units: Int, count: Int, place: Int) {
-  require @below > 0, @rounds_to(units, place)
-  claim @overflows(count, place) == (max(units, -units) >= power(10, count))
+pub proof fn Fraction.overflow_by_rounding(
+  self,
+  units: Int,
+  count: Int,
+  place: Int,
+  after_cut: Bool,
+) {
+  require @below > 0, @rounds_to(units, place, after_cut)
+  claim @overflows(count, place, after_cut) == (max(units, -units) >= power(10, count))
 
   size = max(units, -units)
-  @rounding_ignores_sign(units, place)
-  @abs().rounding_by_halves(size, place)
+  @rounding_ignores_sign(units, place, after_cut)
+  prove @abs().rounds_to(size, place, after_cut)
+  prove (power(10, count) % 2 == 0) == (count > 0)
+  @abs().ties_are_ordered(power(10, count) - 1, size - 1, place, after_cut)
+  @abs().ties_are_ordered(size, power(10, count) - 1, place, after_cut)
 }
 
 // A number that's rounded `count` digits from its start has that many, unless it carries.
-pub proof fn Fraction.rounding_from_lead(self, units: Int, count: Int, place: Int) {
-  require @below > 0, count > 0, @leads_at(place + count - 1), @rounds_to(units, place)
+pub proof fn Fraction.rounding_from_lead(
+  self,
+  units: Int,
+  count: Int,
+  place: Int,
+  after_cut: Bool,
+) {
+  require @below > 0, count > 0, @leads_at(place + count - 1), @rounds_to(units, place, after_cut)
   claim power(10, count - 1) <= max(units, -units) <= power(10, count)
   claim if max(units, -units) < power(10, count) {
-    @is_last_place(count, place)
+    @is_last_place(count, place, after_cut)
   } else {
-    @is_last_place(count, place + 1)
+    @is_last_place(count, place + 1, after_cut)
       and @rounds_to(
         if units < 0 { -power(10, count - 1) } else { power(10, count - 1) },
         place + 1,
+        after_cut,
       )
   }
 
   (x, size, least) = (@abs(), max(units, -units), power(10, count - 1))
-  prove power(10, count) == 10 * least and power(10, count + 1) == 100 * least
-  @rounding_ignores_sign(units, place)
-  @overflow_by_rounding(units, count, place)
-  x.rounding_by_halves(size, place)
-  x.finer_by(count, 1, place + count - 1)
-  x.finer_by(count + 1, 1, place + count)
+  prove power(10, count) == 10 * least
+  @rounding_ignores_sign(units, place, after_cut)
+  prove x.rounds_to(size, place, after_cut)
+  @overflow_by_rounding(units, count, place, after_cut)
+  x.finer_by(count - 1, 1, place + count - 1)
+  x.finer_by(count, 1, place + count)
+  x.tie_from_whole(least, size, place, after_cut)
+  x.tie_from_whole(10 * least, size - 1, place, after_cut)
+  prove least <= size <= 10 * least
   if size < 10 * least {
-    x.one_place_finer(10 * least, place - 1)
-    x.is_ordered(100 * least - 5, 100 * least, place - 2)
+    x.one_place_finer(least, place)
+    x.tie_from_whole(10 * least, 10 * least - 1, place - 1, after_cut)
   } else {
     rounded = if units < 0 { -least } else { least }
-    @rounding_ignores_sign(rounded, place + 1)
+    x.one_place_finer(least, place + 1)
+    x.tie_from_whole(least, least, place + 1, after_cut)
+    x.tie_when_coarser(least - 1, size - 1, place + 1, after_cut)
+    prove x.rounds_to(least, place + 1, after_cut)
+    @rounding_ignores_sign(rounded, place + 1, after_cut)
+    @overflow_by_rounding(rounded, count, place + 1, after_cut)
   }
+}
+
+// Compares a tie with one in the next place down, which is more than a unit there from it.
+proof fn Fraction.tie_when_coarser(self, units: Int, finer: Int, place: Int, after_cut: Bool) {
+  require @below > 0
+  claim if finer > 10 * units + 5 and @versus_tie(finer, place - 1, after_cut) >= 0 {
+    @versus_tie(units, place, after_cut) > 0
+  }
+
+  claim if finer < 10 * units + 4 and @versus_tie(units, place, after_cut) >= 0 {
+    @versus_tie(finer, place - 1, after_cut) > 0
+  }
+
+  (low, high) = (tie_above(units) - reach(after_cut), tie_above(units) + reach(after_cut))
+  (finer_low, finer_high) =
+    (tie_above(finer) - reach(after_cut), tie_above(finer) + reach(after_cut))
+  @one_place_finer(low, place - 30)
+  @one_place_finer(high, place - 30)
+  @is_ordered(10 * low, finer_low, place - 31)
+  @is_ordered(10 * high, finer_low, place - 31)
+  @is_ordered(finer_low, 10 * low, place - 31)
+  @is_ordered(finer_high, 10 * low, place - 31)
 }
 
 pub proof fn powers_grow(low: Int, high: Int) {
@@ -169,13 +353,56 @@ pub proof fn Fraction.equals_compare_alike(self, other: Fraction, units: Int, pl
   prove (mine < 0) == (theirs < 0) and (mine > 0) == (theirs > 0)
 }
 
-// Numbers that agree beyond a place round alike at that place, even next to a tie.
-pub proof fn Fraction.rounds_like(self, other: Fraction, cut: Int, units: Int, place: Int) {
-  require @below > 0, other.below > 0, cut < place, @agrees_with(other, cut)
-  claim @rounds_to(units, place) == other.rounds_to(units, place)
+// Numbers that agree far enough beyond a place round alike at that place, even next to a tie.
+pub proof fn Fraction.rounds_like(
+  self,
+  other: Fraction,
+  cut: Int,
+  units: Int,
+  place: Int,
+  after_cut: Bool,
+) {
+  require @below > 0, other.below > 0, cut <= place - 30, @agrees_with(other, cut)
+  claim @rounds_to(units, place, after_cut) == other.rounds_to(units, place, after_cut)
 
-  @compares_like(other, cut, 10 * units - 5, place - 1)
-  @compares_like(other, cut, 10 * units + 5, place - 1)
+  @compares_like(other, cut, tie_above(units - 1) - reach(after_cut), place - 30)
+  @compares_like(other, cut, tie_above(units - 1) + reach(after_cut), place - 30)
+  @compares_like(other, cut, tie_above(units) - reach(after_cut), place - 30)
+  @compares_like(other, cut, tie_above(units) + reach(after_cut), place - 30)
+}
+
+proof fn Fraction.compares_when_moved(self, other: Fraction, tens: Int, units: Int, place: Int) {
+  require @below > 0, other.below > 0, @is_moved_from(other, tens)
+  claim @versus(units, place + tens) == other.versus(units, place)
+
+  moved = other.in_units(-tens)
+  @equals_compare_alike(moved, units, place + tens)
+  if tens >= 0 {
+    other.versus_when_finer(tens, units, place + tens)
+  } else {
+    moved.versus_when_finer(-tens, units, place)
+    excess = other.in_units(place).above - units * other.in_units(place).below
+    prove moved.in_units(place).above * power(10, -tens) - units * moved.in_units(place).below
+      == excess * power(10, -tens)
+  }
+}
+
+// Moving a number's point moves the place at which it rounds to the same digits.
+pub proof fn Fraction.rounding_when_moved(
+  self,
+  other: Fraction,
+  tens: Int,
+  units: Int,
+  place: Int,
+  after_cut: Bool,
+) {
+  require @below > 0, other.below > 0, @is_moved_from(other, tens)
+  claim @rounds_to(units, place + tens, after_cut) == other.rounds_to(units, place, after_cut)
+
+  @compares_when_moved(other, tens, tie_above(units - 1) - reach(after_cut), place - 30)
+  @compares_when_moved(other, tens, tie_above(units - 1) + reach(after_cut), place - 30)
+  @compares_when_moved(other, tens, tie_above(units) - reach(after_cut), place - 30)
+  @compares_when_moved(other, tens, tie_above(units) + reach(after_cut), place - 30)
 }
 
 proof fn Fraction.compares_like(self, other: Fraction, cut: Int, units: Int, place: Int) {
@@ -215,54 +442,156 @@ pub proof fn Fraction.smaller_compares_lower(self, limit: Fraction, units: Int, 
   prove (theirs >= 0 or mine < 0) and (theirs > 0 or mine <= 0)
 }
 
-pub proof fn Fraction.smaller_rounds_to_zero(self, limit: Fraction, place: Int) {
-  require @below > 0, limit.below > 0, @is_within(limit), not limit.overflows(0, place)
-  claim @rounds_to(0, place)
+// A number that shows a digit, by either rule for ties, is more than half a unit from zero.
+pub proof fn Fraction.is_past_half(self, units: Int, place: Int, after_cut: Bool) {
+  require @below > 0, @rounds_to(units, place, after_cut), units != 0
+  claim @overflows(0, place, false)
 
-  @smaller_compares_lower(limit, 5, place - 1)
+  @overflow_by_rounding(units, 0, place, after_cut)
+  @abs().is_ordered(tie_above(0), tie_above(0) + reach(after_cut), place - 30)
 }
 
-// A number first rounds to zero one place above its start, or two if it's more than 5 there.
-pub proof fn Fraction.vanishing_place(self, units: Int, leading: Int) {
+pub proof fn Fraction.larger_overflows(self, larger: Fraction, place: Int) {
+  require @below > 0, larger.below > 0, @is_within(larger), @overflows(0, place, false)
+  claim larger.overflows(0, place, false)
+
+  @smaller_compares_lower(larger, tie_above(0), place - 30)
+}
+
+// A number shows a digit in the place where it starts, and none two places above.
+pub proof fn Fraction.vanishes_near_lead(self, leading: Int, after_cut: Bool) {
+  require @below > 0, @leads_at(leading)
+  claim @overflows(0, leading, after_cut) and not @overflows(0, leading + 2, after_cut)
+
+  @abs().tie_from_whole(1, 0, leading, after_cut)
+  @abs().tie_from_whole(1, 1, leading + 1, after_cut)
+  @abs().tie_when_coarser(0, 1, leading + 2, after_cut)
+}
+
+// A bound is first small in the place where it starts, or the next if it's more than 1.6 there.
+pub proof fn Fraction.is_small_near_lead(self, tenths: Int, leading: Int) {
+  require @below > 0, @above > 0, @leads_at(leading)
+  require is_rounded_quotient(
+    tenths,
+    @in_units(leading - 1).above,
+    @in_units(leading - 1).below,
+    :up,
+  )
+  claim @is_small_at(leading) == (tenths <= 16)
+  claim @is_small_at(leading + 1) and not @is_small_at(leading - 1)
+
+  prove @abs() == self
+
+  @one_place_finer(1, leading + 1)
+  @is_ordered(10, 16, leading)
+  @finer_by(2, 1, leading)
+  @is_ordered(16, 100, leading - 2)
+}
+
+// A power of ten is just 1 in the place where it starts.
+pub proof fn Fraction.is_power_by_lead(self, units: Int, leading: Int) {
   require @below > 0, @above > 0, @leads_at(leading)
   require is_rounded_quotient(units, @in_units(leading).above, @in_units(leading).below, :up)
-  claim @is_last_place(0, if units <= 5 { leading + 1 } else { leading + 2 })
+  claim (units == 1) == (@versus(1, leading) == 0)
+  claim every tens: Int {
+    if tens != leading { @versus(1, tens) != 0 }
+  } by {
+    if tens > leading {
+      if @versus(1, tens) >= 0 { @reaches_finer_place(tens, leading + 1) }
+    } else {
+      @reaches_finer_place(leading, tens + 1)
+      @one_place_finer(1, tens + 1)
+      @is_ordered(1, 10, tens)
+    }
+  }
+
+  prove @abs() == self
 }
 
-proof fn Fraction.overflows_when_finer(self, count: Int, fine: Int, coarse: Int) {
-  require @below > 0, fine <= coarse
+pub proof fn Fraction.is_small_when_coarser(self, fine: Int, coarse: Int) {
+  require @below > 0
   decreases coarse - fine
-  claim if @overflows(count, coarse) { @overflows(count, fine) }
+  claim if fine <= coarse and @is_small_at(fine) { @is_small_at(coarse) }
 
   if fine < coarse {
-    mark = 10 * power(10, count) - 5
-    @overflows_when_finer(count, fine + 1, coarse)
-    @abs().one_place_finer(mark, fine)
+    @is_small_when_coarser(fine + 1, coarse)
+    @one_place_finer(16, fine)
+    @is_ordered(16, 160, fine - 1)
+  }
+}
+
+pub proof fn Fraction.overflows_when_finer(
+  self,
+  count: Int,
+  fine: Int,
+  coarse: Int,
+  after_cut: Bool,
+) {
+  require @below > 0
+  decreases coarse - fine
+  claim if fine <= coarse and @overflows(count, coarse, after_cut) {
+    @overflows(count, fine, after_cut)
+  }
+
+  if fine < coarse {
+    @overflows_when_finer(count, fine + 1, coarse, after_cut)
+    @abs().tie_when_coarser(power(10, count) - 1, power(10, count) - 1, fine + 1, after_cut)
   }
 }
 
 // There's only one last place for each count of digits, so it settles whether they're in range.
-pub proof fn Fraction.fits_by_last_place(self, count: Int, place: Int) {
-  require @below > 0, @is_last_place(count, place)
-  claim @fits_with(count) == (-furthest <= place <= furthest + 1 - max(count, 1))
+pub proof fn Fraction.fits_by_last_place(self, count: Int, place: Int, after_cut: Bool) {
+  require @below > 0, count > 0, @is_last_place(count, place, after_cut)
+  claim @fits_with(count, after_cut) == digits_fit(count, place)
 
-  @only_last_place(count, place, -furthest - 1)
+  @overflows_when_finer(count, -furthest - 1, place - 1, after_cut)
+  @overflows_when_finer(count, place, -furthest - 1, after_cut)
+  @overflows_when_finer(count, furthest + 1 - count, place - 1, after_cut)
+  @overflows_when_finer(count, place, furthest + 1 - count, after_cut)
 }
 
-proof fn Fraction.only_last_place(self, count: Int, place: Int, other: Int) {
-  require @below > 0, @is_last_place(count, place)
-  claim @overflows(count, other) == (other < place)
+// The same goes for a zero.
+pub proof fn Fraction.fits_by_zero_place(self, bound: Fraction, place: Int, after_cut: Bool) {
+  require @below > 0, bound.below > 0
+  require @is_zero_at(bound, place, after_cut), not @is_zero_at(bound, place - 1, after_cut)
+  claim @fits_as_zero(bound, after_cut) == digits_fit(0, place)
 
-  if other < place { @overflows_when_finer(count, other, place - 1) }
+  @only_zero_place(bound, place, furthest, after_cut)
+  @only_zero_place(bound, place, -furthest - 1, after_cut)
 }
 
-pub proof fn Fraction.fits_by_length(self, units: Int, place: Int) {
-  require @below > 0, @rounds_to(units, place)
-  claim @fits_at(place)
+proof fn Fraction.only_zero_place(self, bound: Fraction, place: Int, other: Int, after_cut: Bool) {
+  require @below > 0, bound.below > 0
+  require @is_zero_at(bound, place, after_cut), not @is_zero_at(bound, place - 1, after_cut)
+  claim @is_zero_at(bound, other, after_cut) == (other >= place)
+
+  @overflows_when_finer(0, other, place - 1, after_cut)
+  @overflows_when_finer(0, place, other, after_cut)
+  bound.is_small_when_coarser(other, place - 1)
+  bound.is_small_when_coarser(place, other)
+}
+
+// A number that has another's digits down to one place has them down to any coarser place too.
+pub proof fn Fraction.reaches_coarser_floor(self, other: Fraction, fine: Int, coarse: Int) {
+  require @below > 0, other.below > 0, fine <= coarse
+  claim if @versus(other.floor_at(fine), fine) >= 0 { @versus(other.floor_at(coarse), coarse) >= 0 }
+
+  mark = other.floor_at(coarse) * power(10, coarse - fine)
+  prove other.versus(other.floor_at(coarse), coarse) >= 0
+  prove other.versus(other.floor_at(fine) + 1, fine) < 0
+  other.finer_by(coarse - fine, other.floor_at(coarse), coarse)
+  other.is_ordered(other.floor_at(fine) + 1, mark, fine)
+  @finer_by(coarse - fine, other.floor_at(coarse), coarse)
+  @is_ordered(mark, other.floor_at(fine), fine)
+}
+
+pub proof fn Fraction.fits_by_length(self, units: Int, place: Int, after_cut: Bool) {
+  require @below > 0, @rounds_to(units, place, after_cut)
+  claim @fits_at(place, after_cut)
     == (-furthest <= place <= furthest
       and (units == 0 or place + decimal(max(units, -units)).size - 1 <= furthest))
 
-  @overflow_by_rounding(units, furthest + 1 - place, place)
+  @overflow_by_rounding(units, furthest + 1 - place, place, after_cut)
   if units != 0 and place <= furthest {
     length_against_power(max(units, -units), furthest + 1 - place)
   }

@@ -63,23 +63,32 @@ pub proof fn Fraction.rounds_as_root(
   count: Int,
   units: Int,
   place: Int,
+  after_cut: Bool,
 ) {
   require @below > 0, base.below > 0, degree >= 1, count > 0, units != 0
-  require @rounds_to(units, place), @is_last_place(count, place)
+  require @rounds_to(units, place, after_cut), @is_last_place(count, place, after_cut)
 
   spec size = max(units, -units)
-  claim if @is_root_of(base, degree) { base.root_rounds_to(degree, size, count, place) }
+  claim if @is_root_of(base, degree) { base.root_rounds_to(degree, size, count, place, after_cut) }
   claim every cut: Int {
     if @is_cut_root_of(base, degree, count + 50, cut) {
-      base.root_rounds_to(degree, size, count, place)
+      base.root_rounds_to(degree, size, count, place, after_cut)
     }
   } by {
-    @rounds_as_cut_root(base, degree, count, size, place, cut)
+    @rounds_as_cut_root(base, degree, count, size, place, cut, after_cut)
   }
 
-  @rounding_ignores_sign(units, place)
-  @abs().rounding_by_halves(size, place)
-  if @is_root_of(base, degree) { @compares_as_root(base, degree, 10 * size - 5, place - 1) }
+  @rounding_ignores_sign(units, place, after_cut)
+  if @is_root_of(base, degree) {
+    @compares_as_root(base, degree, tie_above(size - 1) - reach(after_cut), place - 30)
+    @compares_as_root(base, degree, tie_above(size) + reach(after_cut), place - 30)
+    @compares_as_root(base, degree, tie_above(power(10, count) - 1) - reach(after_cut), place - 31)
+    @abs().is_ordered(
+      tie_above(size) - reach(after_cut),
+      tie_above(size) + reach(after_cut),
+      place - 30,
+    )
+  }
 }
 
 proof fn Fraction.rounds_as_cut_root(
@@ -90,24 +99,50 @@ proof fn Fraction.rounds_as_cut_root(
   size: Int,
   place: Int,
   cut: Int,
+  after_cut: Bool,
 ) {
   require @below > 0, base.below > 0, degree >= 1, count > 0, size > 0
-  require @abs().rounds_to(size, place), @is_last_place(count, place)
+  require @abs().rounds_to(size, place, after_cut), @is_last_place(count, place, after_cut)
   require @is_cut_root_of(base, degree, count + 50, cut)
-  claim base.root_rounds_to(degree, size, count, place)
+  claim base.root_rounds_to(degree, size, count, place, after_cut)
 
-  // The cut is finer than the halfway points, or the number would have too many digits.
-  (floor, largest) = (@abs().floor_at(cut), 10 * power(10, count) - 5)
-  if place - 1 <= cut {
-    powers_grow(count + 1, count + 49)
-    @abs().finer_by(cut - place + 1, floor, cut)
-    @abs().is_ordered(largest, floor * power(10, cut - place + 1), place - 1)
+  // The cut is finer than the edges of a tie, or the number would have too many digits.
+  (floor, limit) = (@abs().floor_at(cut), power(10, count))
+  if place - 31 < cut {
+    @abs().is_ordered(power(10, count + 49), floor, cut)
+    @abs().finer_by(count + 49, 1, cut + count + 49)
+    @abs().reaches_finer_place(cut + count + 49, place + count)
+    @abs().finer_by(count, 1, place + count)
+    @abs().tie_from_whole(limit, limit - 1, place, after_cut)
   }
 
-  @abs().rounding_by_halves(size, place)
-  @compares_as_cut_root(base, degree, count + 50, cut, 10 * size - 5, place - 1)
-  @compares_as_cut_root(base, degree, count + 50, cut, 10 * size + 5, place - 1)
-  @compares_as_cut_root(base, degree, count + 50, cut, largest, place - 2)
+  prove cut <= place - 31
+  @abs()
+    .is_ordered(tie_above(size) - reach(after_cut), tie_above(size) + reach(after_cut), place - 30)
+  @compares_as_cut_root(
+    base,
+    degree,
+    count + 50,
+    cut,
+    tie_above(size - 1) - reach(after_cut),
+    place - 30,
+  )
+  @compares_as_cut_root(
+    base,
+    degree,
+    count + 50,
+    cut,
+    tie_above(size) + reach(after_cut),
+    place - 30,
+  )
+  @compares_as_cut_root(
+    base,
+    degree,
+    count + 50,
+    cut,
+    tie_above(limit - 1) - reach(after_cut),
+    place - 31,
+  )
 }
 
 // The whole root of the base's leading digits gives the root's leading digits.
