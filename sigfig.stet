@@ -75,12 +75,7 @@ pub fn parse(text: Str, name: Str? = none) -> Figure fails Problem {
 
   typed = as_typed(text)
   prove exact_mark.bytes.is_ascii()
-  prove if text.ends_with(exact_mark) { typed.ends_with(exact_mark) }
-  prove if typed.ends_with(exact_mark) {
-    typed[typed.size - 7] == '(' and typed[typed.size - 1] == ')'
-  }
 
-  prove if typed.ends_with(exact_mark) { typed.trim().ends_with(exact_mark) }
   if typed.trim().ends_with(exact_mark) { exact(text) } else { measured(text, name) }
 }
 

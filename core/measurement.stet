@@ -190,7 +190,6 @@ fn trimmed_bound(bound: Ratio, place: Int) -> Ratio {
   claim result.stands_under(bound, place) by { powers_grow(50, 50 + max(-place, 0)) }
   claim result.sign() > 0
 
-  proof bound.fraction().is_ordered(1, 16, place - 2)
   proof bound.fraction().reaches_finer_place(place - 2, place - guard_digits)
   if is_short(bound, place) { bound } else { bound.rounded_at(place - guard_digits, :down) }
 }
@@ -221,6 +220,7 @@ pub fn Measurement.magnitude(self) -> Ratio {
 }
 
 pub fn Measurement.neg(self) -> Measurement {
+  // It may have been rounded by either rule for ties.
   proof @value.fraction().rounding_when_negated(@shown.units(), @place(), false)
   proof @value.fraction().rounding_when_negated(@shown.units(), @place(), true)
   Measurement { ..self, value: @value.neg(), shown: @shown.neg() }
@@ -390,7 +390,6 @@ pub proof fn Measurement.keeps_digits_in(self, sum: Ratio) {
       and @value.fraction().is_within(sum.fraction())
       and sum.fraction().rounds_to(0, @place(), false) {
     after_cut = not @value.fraction().rounds_to(@shown.units(), @place(), false)
-    sum.fraction().overflow_by_rounding(0, 0, @place(), false)
     @value.fraction().is_past_half(@shown.units(), @place(), after_cut)
     @value.fraction().larger_overflows(sum.fraction(), @place())
   }

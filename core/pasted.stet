@@ -24,8 +24,6 @@ proof fn keeps_ascii_ending(text: [u8], from: [u8], to: [u8], ending: [u8]) {
   claim if text.ends_with(ending) { text.replace(from, to).ends_with(ending) }
 
   if text.ends_with(ending) and text.find_bytes(from) is some(at) {
-    prove text[at + from.size - 1] == from[from.size - 1]
-    prove at + from.size <= text.size - ending.size
     keeps_ascii_ending(text[at + from.size..], from, to, ending)
   }
 }

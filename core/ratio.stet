@@ -194,10 +194,7 @@ pub fn Ratio.units(self, place: Int, rounding: Round) -> Integer {
 fn Ratio.nearest_units(self, place: Int, after_cut: Bool) -> Integer {
   spec scaled = @fraction().in_units(place)
   claim @fraction().rounds_to(result.value(), place, after_cut)
-  claim after_cut
-      or is_rounded_quotient(result.value(), scaled.above, scaled.below, :half_even) by {
-    @fraction().rounds_half_even(result.value(), place)
-  }
+  claim after_cut or is_rounded_quotient(result.value(), scaled.above, scaled.below, :half_even)
 
   (dividend, divisor) = @in_units(place)
   lower = dividend.div_rem_floor(divisor) else panic("a denominator is never zero")
@@ -344,7 +341,6 @@ pub fn Ratio.vanishing_place(self, finest: Int, after_cut: Bool) -> Int {
   above = @leading_place() + 1
   proof @fraction().vanishes_near_lead(above - 1, after_cut)
   proof @fraction().overflows_when_finer(0, above, finest, after_cut)
-  proof @fraction().overflows_when_finer(0, above + 1, finest, after_cut)
   if @vanishes_at(above, after_cut) { above } else { above + 1 }
 }
 
@@ -354,7 +350,6 @@ fn Ratio.vanishes_at(self, place: Int, after_cut: Bool) -> Bool {
 
   units = @nearest_units(place, after_cut)
   proof @fraction().overflow_by_rounding(units.value(), 0, place, after_cut)
-  proof @fraction().rounding_ignores_sign(units.value(), place, after_cut)
   units.is_zero()
 }
 

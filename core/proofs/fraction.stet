@@ -61,7 +61,6 @@ proof fn Fraction.tie_by_distance(self, units: Int, place: Int, after_cut: Bool)
   claim @versus_tie(units, place, after_cut)
     == if excess < -most { -1 } else if excess > most { 1 } else { 0 }
 
-  prove power(10, 30) == 1_000_000_000_000_000_000_000_000_000_000
   @versus_when_finer(30, tie_above(units) - reach(after_cut), place)
   @versus_when_finer(30, tie_above(units) + reach(after_cut), place)
 }
@@ -87,40 +86,11 @@ pub proof fn Fraction.rounding_by_remainder(
   prove power(10, 30) == 1_000_000_000_000_000_000_000_000_000_000
   @tie_by_distance(whole - 1, place, after_cut)
   @tie_by_distance(whole, place, after_cut)
-  @tie_by_distance(whole + 1, place, after_cut)
-}
-
-// Where nothing was cut, `rounds_to` is the usual rounding, with ties to even.
-pub proof fn Fraction.rounds_half_even(self, units: Int, place: Int) {
-  require @below > 0
-  claim @rounds_to(units, place, false)
-    == is_rounded_quotient(units, @in_units(place).above, @in_units(place).below, :half_even)
-
-  prove power(10, 30) == 1_000_000_000_000_000_000_000_000_000_000
-
-  @tie_by_distance(units - 1, place, false)
-  @tie_by_distance(units, place, false)
-}
-
-proof fn Fraction.versus_when_negated(self, units: Int, place: Int) {
-  claim @neg().versus(-units, place) == -@versus(units, place)
-}
-
-proof fn Fraction.tie_when_negated(self, units: Int, place: Int, after_cut: Bool) {
-  require @below > 0
-  claim @neg().versus_tie(-units - 1, place, after_cut) == -@versus_tie(units, place, after_cut)
-
-  @versus_when_negated(tie_above(units) - reach(after_cut), place - 30)
-  @versus_when_negated(tie_above(units) + reach(after_cut), place - 30)
-  @is_ordered(tie_above(units) - reach(after_cut), tie_above(units) + reach(after_cut), place - 30)
 }
 
 pub proof fn Fraction.rounding_when_negated(self, units: Int, place: Int, after_cut: Bool) {
   require @below > 0
   claim @neg().rounds_to(-units, place, after_cut) == @rounds_to(units, place, after_cut)
-
-  @tie_when_negated(units - 1, place, after_cut)
-  @tie_when_negated(units, place, after_cut)
 }
 
 // A number that's not past a whole count is short of the tie above it, and the other way round.
@@ -146,9 +116,6 @@ proof fn Fraction.ties_are_ordered(self, low: Int, high: Int, place: Int, after_
   claim if low < high {
     @versus_tie(low, place, after_cut) > 0 or @versus_tie(high, place, after_cut) < 0
   }
-
-  @is_ordered(tie_above(low) + reach(after_cut), tie_above(high) - reach(after_cut), place - 30)
-  @is_ordered(tie_above(low) - reach(after_cut), tie_above(high) - reach(after_cut), place - 30)
 }
 
 pub proof fn Fraction.whole_rounds_to_itself(self, units: Int, place: Int) {
@@ -170,17 +137,11 @@ pub proof fn Fraction.rounding_ignores_sign(self, units: Int, place: Int, after_
   @rounding_when_negated(units, place, after_cut)
   prove @versus(0, place) == if @above < 0 { -1 } else if @above > 0 { 1 } else { 0 }
   @tie_from_whole(0, units - 1, place, after_cut)
-  @tie_from_whole(0, units, place, after_cut)
 }
 
 pub proof fn Fraction.rounds_to_zero(self, place: Int, after_cut: Bool) {
   require @below > 0, not @overflows(0, place, after_cut)
   claim @rounds_to(0, place, after_cut)
-
-  prove @abs().versus(0, place) >= 0
-
-  @abs().tie_from_whole(0, -1, place, after_cut)
-  @rounding_ignores_sign(0, place, after_cut)
 }
 
 // `overflows` says what it's meant to, of the number that rounding gives.
@@ -196,8 +157,6 @@ pub proof fn Fraction.overflow_by_rounding(
 
   size = max(units, -units)
   @rounding_ignores_sign(units, place, after_cut)
-  prove @abs().rounds_to(size, place, after_cut)
-  prove (power(10, count) % 2 == 0) == (count > 0)
   @abs().ties_are_ordered(power(10, count) - 1, size - 1, place, after_cut)
   @abs().ties_are_ordered(size, power(10, count) - 1, place, after_cut)
 }
@@ -224,15 +183,12 @@ pub proof fn Fraction.rounding_from_lead(
   }
 
   (x, size, least) = (@abs(), max(units, -units), power(10, count - 1))
-  prove power(10, count) == 10 * least
   @rounding_ignores_sign(units, place, after_cut)
-  prove x.rounds_to(size, place, after_cut)
   @overflow_by_rounding(units, count, place, after_cut)
   x.finer_by(count - 1, 1, place + count - 1)
   x.finer_by(count, 1, place + count)
   x.tie_from_whole(least, size, place, after_cut)
   x.tie_from_whole(10 * least, size - 1, place, after_cut)
-  prove least <= size <= 10 * least
   if size < 10 * least {
     x.one_place_finer(least, place)
     x.tie_from_whole(10 * least, 10 * least - 1, place - 1, after_cut)
@@ -241,9 +197,7 @@ pub proof fn Fraction.rounding_from_lead(
     x.one_place_finer(least, place + 1)
     x.tie_from_whole(least, least, place + 1, after_cut)
     x.tie_when_coarser(least - 1, size - 1, place + 1, after_cut)
-    prove x.rounds_to(least, place + 1, after_cut)
     @rounding_ignores_sign(rounded, place + 1, after_cut)
-    @overflow_by_rounding(rounded, count, place + 1, after_cut)
   }
 }
 
@@ -264,9 +218,7 @@ proof fn Fraction.tie_when_coarser(self, units: Int, finer: Int, place: Int, aft
   @one_place_finer(low, place - 30)
   @one_place_finer(high, place - 30)
   @is_ordered(10 * low, finer_low, place - 31)
-  @is_ordered(10 * high, finer_low, place - 31)
   @is_ordered(finer_low, 10 * low, place - 31)
-  @is_ordered(finer_high, 10 * low, place - 31)
 }
 
 pub proof fn powers_grow(low: Int, high: Int) {
@@ -366,9 +318,6 @@ pub proof fn Fraction.rounds_like(
   claim @rounds_to(units, place, after_cut) == other.rounds_to(units, place, after_cut)
 
   @compares_like(other, cut, tie_above(units - 1) - reach(after_cut), place - 30)
-  @compares_like(other, cut, tie_above(units - 1) + reach(after_cut), place - 30)
-  @compares_like(other, cut, tie_above(units) - reach(after_cut), place - 30)
-  @compares_like(other, cut, tie_above(units) + reach(after_cut), place - 30)
 }
 
 proof fn Fraction.compares_when_moved(self, other: Fraction, tens: Int, units: Int, place: Int) {
@@ -400,9 +349,6 @@ pub proof fn Fraction.rounding_when_moved(
   claim @rounds_to(units, place + tens, after_cut) == other.rounds_to(units, place, after_cut)
 
   @compares_when_moved(other, tens, tie_above(units - 1) - reach(after_cut), place - 30)
-  @compares_when_moved(other, tens, tie_above(units - 1) + reach(after_cut), place - 30)
-  @compares_when_moved(other, tens, tie_above(units) - reach(after_cut), place - 30)
-  @compares_when_moved(other, tens, tie_above(units) + reach(after_cut), place - 30)
 }
 
 proof fn Fraction.compares_like(self, other: Fraction, cut: Int, units: Int, place: Int) {
@@ -448,7 +394,6 @@ pub proof fn Fraction.is_past_half(self, units: Int, place: Int, after_cut: Bool
   claim @overflows(0, place, false)
 
   @overflow_by_rounding(units, 0, place, after_cut)
-  @abs().is_ordered(tie_above(0), tie_above(0) + reach(after_cut), place - 30)
 }
 
 pub proof fn Fraction.larger_overflows(self, larger: Fraction, place: Int) {
@@ -479,13 +424,6 @@ pub proof fn Fraction.is_small_near_lead(self, tenths: Int, leading: Int) {
   )
   claim @is_small_at(leading) == (tenths <= 16)
   claim @is_small_at(leading + 1) and not @is_small_at(leading - 1)
-
-  prove @abs() == self
-
-  @one_place_finer(1, leading + 1)
-  @is_ordered(10, 16, leading)
-  @finer_by(2, 1, leading)
-  @is_ordered(16, 100, leading - 2)
 }
 
 // A power of ten is just 1 in the place where it starts.
@@ -500,12 +438,8 @@ pub proof fn Fraction.is_power_by_lead(self, units: Int, leading: Int) {
       if @versus(1, tens) >= 0 { @reaches_finer_place(tens, leading + 1) }
     } else {
       @reaches_finer_place(leading, tens + 1)
-      @one_place_finer(1, tens + 1)
-      @is_ordered(1, 10, tens)
     }
   }
-
-  prove @abs() == self
 }
 
 pub proof fn Fraction.is_small_when_coarser(self, fine: Int, coarse: Int) {
@@ -513,11 +447,7 @@ pub proof fn Fraction.is_small_when_coarser(self, fine: Int, coarse: Int) {
   decreases coarse - fine
   claim if fine <= coarse and @is_small_at(fine) { @is_small_at(coarse) }
 
-  if fine < coarse {
-    @is_small_when_coarser(fine + 1, coarse)
-    @one_place_finer(16, fine)
-    @is_ordered(16, 160, fine - 1)
-  }
+  if fine < coarse { @is_small_when_coarser(fine + 1, coarse) }
 }
 
 pub proof fn Fraction.overflows_when_finer(
@@ -545,9 +475,6 @@ pub proof fn Fraction.fits_by_last_place(self, count: Int, place: Int, after_cut
   claim @fits_with(count, after_cut) == digits_fit(count, place)
 
   @overflows_when_finer(count, -furthest - 1, place - 1, after_cut)
-  @overflows_when_finer(count, place, -furthest - 1, after_cut)
-  @overflows_when_finer(count, furthest + 1 - count, place - 1, after_cut)
-  @overflows_when_finer(count, place, furthest + 1 - count, after_cut)
 }
 
 // The same goes for a zero.
@@ -557,7 +484,6 @@ pub proof fn Fraction.fits_by_zero_place(self, bound: Fraction, place: Int, afte
   claim @fits_as_zero(bound, after_cut) == digits_fit(0, place)
 
   @only_zero_place(bound, place, furthest, after_cut)
-  @only_zero_place(bound, place, -furthest - 1, after_cut)
 }
 
 proof fn Fraction.only_zero_place(self, bound: Fraction, place: Int, other: Int, after_cut: Bool) {
@@ -566,9 +492,7 @@ proof fn Fraction.only_zero_place(self, bound: Fraction, place: Int, other: Int,
   claim @is_zero_at(bound, other, after_cut) == (other >= place)
 
   @overflows_when_finer(0, other, place - 1, after_cut)
-  @overflows_when_finer(0, place, other, after_cut)
   bound.is_small_when_coarser(other, place - 1)
-  bound.is_small_when_coarser(place, other)
 }
 
 // A number that has another's digits down to one place has them down to any coarser place too.
@@ -577,8 +501,6 @@ pub proof fn Fraction.reaches_coarser_floor(self, other: Fraction, fine: Int, co
   claim if @versus(other.floor_at(fine), fine) >= 0 { @versus(other.floor_at(coarse), coarse) >= 0 }
 
   mark = other.floor_at(coarse) * power(10, coarse - fine)
-  prove other.versus(other.floor_at(coarse), coarse) >= 0
-  prove other.versus(other.floor_at(fine) + 1, fine) < 0
   other.finer_by(coarse - fine, other.floor_at(coarse), coarse)
   other.is_ordered(other.floor_at(fine) + 1, mark, fine)
   @finer_by(coarse - fine, other.floor_at(coarse), coarse)

@@ -81,8 +81,6 @@ pub proof fn Fraction.rounds_as_root(
   @rounding_ignores_sign(units, place, after_cut)
   if @is_root_of(base, degree) {
     @compares_as_root(base, degree, tie_above(size - 1) - reach(after_cut), place - 30)
-    @compares_as_root(base, degree, tie_above(size) + reach(after_cut), place - 30)
-    @compares_as_root(base, degree, tie_above(power(10, count) - 1) - reach(after_cut), place - 31)
     @abs().is_ordered(
       tie_above(size) - reach(after_cut),
       tie_above(size) + reach(after_cut),
@@ -116,7 +114,6 @@ proof fn Fraction.rounds_as_cut_root(
     @abs().tie_from_whole(limit, limit - 1, place, after_cut)
   }
 
-  prove cut <= place - 31
   @abs()
     .is_ordered(tie_above(size) - reach(after_cut), tie_above(size) + reach(after_cut), place - 30)
   @compares_as_cut_root(
