@@ -75,7 +75,6 @@ pub fn parse(text: Str, name: Str? = none) -> Figure fails Problem {
 
   typed = as_typed(text)
   prove exact_mark.bytes.is_ascii()
-
   if typed.trim().ends_with(exact_mark) { exact(text) } else { measured(text, name) }
 }
 
@@ -406,6 +405,8 @@ pub fn Figure.sqrt(self) -> Figure fails Problem {
   claim if succeeds and @kind is :measured(base) and base.digits() > 0 {
     result.kind is :measured(root) and root.shows_root_of(base, 2)
   }
+
+  claim if succeeds { result.keeps_cuts_of(self, self) }
 
   @root(2)
 }
