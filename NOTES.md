@@ -3,6 +3,9 @@
 ## Open questions
 - Does a first root count as a first power? For now it does, so `root(1)` leaves a number as it is.
   Otherwise it would turn `1.0 - 0.94` from `0.1` into `0.06`, which invents a place.
+- Is a sum cancelled if its terms have digits and one sign, but a cut makes it count as the tie next
+  to zero? For now it isn't, since nothing was subtracted. `0.0` + exact 0.05 + exact 1e-200 prints
+  `0.1`, and adding exact 1e-40 to that prints `0.0`.
 
 ## Rules that always hold
 1. If I print a value and read it back, it has as many significant digits as before.
@@ -70,6 +73,9 @@
   `pow`, so is 10^1.2347, which has 12,348 digits under its root, and so is
   10^(199/200) ÷ 10^(198/199), whose answer would fit but whose working doesn't. As an antilogarithm,
   10^1.2347 is exact.
+- Everyday exact work can be out of range, as (1 + 0.05/365)^3650 is, and `1.00` × exact
+  (1/2)^(1/24100) fails with `root_too_large`.
+- A typed formula is refused if its power alone is out of range, as `1e-100*e^(23100)` is.
 - The logarithm of a reading with over 10,000 significant digits is out of range, since rule 8 puts
   its last digit past the furthest place. So rule 9 doesn't reach such a reading.
 - A logarithm or an antilogarithm that's in range answers within ten seconds, and so does a call that

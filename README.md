@@ -65,6 +65,27 @@ nor names, so calculate from the `Figure` itself.
 A pasted number can have a typeset minus (U+2212) wherever a hyphen is read, and a no-break space
 (U+00A0) wherever an ordinary one is allowed, even if it's exact. Printed numbers use the hyphen.
 
+## Changing units
+
+Multiplying by an exact power of ten, on either side, or dividing by one, only moves the point. The
+printed digits stay, and the last place moves with them. So 1.0 m − 0.94 m prints `0.1`, and that
+times exactly 1000 prints `100`, while the hidden 60 travels on. The same goes for 1, and for
+negatives such as −1000, which also change the sign. A first power or a first root leaves a number as
+it is.
+
+Any other product is rounded from the hidden value, so that difference times the measurement `1000.`
+prints `60`.
+
+## Zeros
+
+A zero has no significant digits, but it has a bound on how large it could really be. For a reading or
+a sum, that's half of its last place, so 0.005 for `0.00`. A zero's product, quotient, power or root
+works on that bound too. Its last place is the finest at which the bound is at most 1.6 units, and
+the hidden value still rounds to zero.
+
+So a reading of zero keeps its place under any factor over 0.32 and up to 3.2. 24.37 − 0.00 × 1.025
+prints `24.37`, and 0.0 °C is `32.0` °F. Times exactly 4, `0.00` prints `0.0`.
+
 ## Engineering form
 
 `engineering` is scientific form with the point moved so that the exponent is a multiple of three, to
@@ -151,6 +172,8 @@ digit. `(√1.5)⁴` prints `2.2`, just as `1.5²` does. Where nothing was cut, 
 
 Cuts have these limits:
 - After a cut, a result that close to a tie goes to the even digit even if it isn't one.
+- A zero's bound that's right on the edge of 1.6 units, after a cut in a factor, may take either
+  place.
 - A cut leaves an error in the last guard digit. A calculation that magnifies it over 10^20 times can
   miss a true tie, and one that magnifies it 10^50 times can print wrong digits.
 
@@ -194,18 +217,26 @@ digits before the point, and an exponent that's a multiple of three.
 
 **Values,** one step at a time. A number's hidden value is the one with its guard digits. Neither
 this list nor the next covers a step with an exact irrational operand, such as √2 or ln 2.
-- A measurement always shows its hidden value, rounded to the nearest, with ties to even.
-- A sum, difference, product or quotient shows the exact result of its operands' hidden values,
-  rounded once. It keeps that result or, if its denominator is over 10^50, at least 50 guard digits
-  of it. Exact operands alone give the exact result.
-- A zero with no significant digits has a bound on how large it could really be. For a reading or a
-  sum, that's half of its last place, so 0.005 for `0.00`. `neg` doesn't change it.
-- Multiplying or dividing such a zero scales its bound. The result's last place is the finest at
-  which the new bound rounds to zero, so `0.00` times 2 is `0.0`. A cut never makes a bound larger.
-  The result keeps its guard digits as any product does, unless they'd put it beyond its bound.
-- Two numbers that aren't zeros never add up to no digits without being marked as cancelled.
-- A root of a measurement that has significant digits shows the nearest number to the true root.
-  Newton's method, which finds it, always ends.
+- A measurement always shows its hidden value, rounded to the nearest, with ties to even. Only one
+  that was cut can count a value within 10^-30 of a unit from a tie as that tie.
+- Multiplying or dividing a measurement by an exact power of ten, or its negative, keeps its printed
+  digits, its name and whether it's cancelled. Its last place, its hidden value and a zero's bound all
+  move by just that power. A first power or a first root of a measurement is that measurement.
+- Any other sum, difference, product or quotient shows the exact result of its operands' hidden
+  values, rounded once. One within 10^-30 of a unit from a tie counts as that tie just when an operand
+  was cut. It keeps that result or, if its denominator is over 10^50, at least 50 guard digits of it.
+  Exact operands alone give the exact result.
+- If that result is a measurement, it counts as cut just when an operand was, or it didn't keep all of
+  its value. No call that returns a measurement forgets that an operand was cut.
+- The bound of a zero that's a reading or a sum is half of its last place. `neg` doesn't change a bound.
+- Multiplying or dividing a zero by anything else scales its bound. The result's last place is the
+  finest at which the new bound is at most 1.6 units, and the hidden value rounds to zero. Cutting
+  that bound never makes it larger. The result keeps its guard digits as any product does.
+- Two numbers that aren't zeros never add up to no digits without being marked as cancelled, unless
+  a cut makes their sum count as the tie next to zero.
+- A second or higher root of a measurement that has significant digits shows the nearest number to
+  the true root. If the measurement was cut, it may show either neighbor of a root that's within
+  10^-30 of a unit from a tie. Newton's method, which finds it, always ends.
 
 **Refusals:**
 - `not_a_number` holds the whole text, just as it was given.
@@ -221,8 +252,8 @@ panics or never ends. That a fraction's common factor divides it evenly is check
 
 ## What's only tested
 
-- Which texts are numbers, and which of their zeros count. The proof only says that reading agrees
-  with printing.
+- Which texts are numbers, pasted ones among them, and which of their zeros count. The proof only says
+  that reading agrees with printing.
 - That an exact number is read and printed with the right value, in any form, and reads back as
   itself. The proof only says that, before the mark is added, its engineering form agrees with its
   scientific form, and that a decimal's exponent is a multiple of three.
@@ -236,6 +267,10 @@ panics or never ends. That a fraction's common factor divides it evenly is check
 - A root's guard digits, which way it rounds a tie, and when it's out of range. So are the value and
   the place of a zero's root.
 - The values of powers, and when they're out of range.
+- That a root, logarithm or antilogarithm counts as a cut if it's irrational, and not if it's a short
+  fraction. So is how a power, a logarithm or an antilogarithm settles a tie.
+- That a whole calculation that's truly a tie goes to the even digit. tests/ties.tests reaches
+  generated ties by way of each kind of cut.
 - That a whole calculation prints the right value, rounded once. Generated calculations are compared
   with a slow, exact model in tests/model.tests.
 - That fractions are kept in lowest terms, and exact roots at their lowest degree. `==` and the limits
