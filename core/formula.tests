@@ -1,6 +1,4 @@
-import ./numeral { Numeral }
-
-fn number(text: Str) -> Ratio { Ratio.from_numeral(Numeral.parse(text)) }
+import ./helpers { number }
 
 fn formula(function: Function, base: Base, text: Str) -> Formula {
   Formula { function, base, argument: number(text) }

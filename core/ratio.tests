@@ -1,21 +1,21 @@
-fn ratio(text: Str) -> Ratio { Ratio.from_numeral(Numeral.parse(text)) }
+import ./helpers { number }
 
 fn fraction(numerator: Int, denominator: Int) -> Ratio {
   reduced(Integer.from_int(numerator), Integer.from_int(denominator))
 }
 
 test "arithmetic is exact" {
-  expect ratio("0.1").add(ratio("0.20")) == ratio("3e-1")
-  expect fraction(1, 3).mul(ratio("3")) == ratio("1")
+  expect number("0.1").add(number("0.20")) == number("3e-1")
+  expect fraction(1, 3).mul(number("3")) == number("1")
   expect fraction(1, 6).add(fraction(1, 2).neg()) == fraction(-1, 3)
-  expect ratio("-1200").abs() == Ratio.from_int(1200)
-  expect ratio("-0.4").reciprocal() == ratio("-2.5")
-  expect ratio("0.0").reciprocal() fails :division_by_zero
+  expect number("-1200").abs() == Ratio.from_int(1200)
+  expect number("-0.4").reciprocal() == number("-2.5")
+  expect number("0.0").reciprocal() fails :division_by_zero
 }
 
 test "the leading place is right on both sides of a power of ten" {
   (text, place) = each(("1", 0), ("9.99", 0), ("-10", 1), ("0.1", -1), ("0.0999", -2))
-  expect ratio(text).leading_place() == place
+  expect number(text).leading_place() == place
 }
 
 test "rounding to a place sends a tie to the even digit" {
@@ -29,20 +29,20 @@ test "rounding to a place sends a tie to the even digit" {
     ("3", "3.0"),
   )
 
-  expect ratio(text).round_to_place(-1).plain() == rounded
+  expect number(text).round_to_place(-1).plain() == rounded
 }
 
 test "rounding to a count of digits keeps that count through a carry" {
   (text, rounded) = each(("9.94", "9.9"), ("9.96", "10."), ("-0.0995", "-0.10"), ("996", "1.0e3"))
-  expect ratio(text).round_to_digits(2).plain() == rounded
+  expect number(text).round_to_digits(2).plain() == rounded
 }
 
 test "cutting a number that ends in time leaves it alone" {
-  expect ratio("0.25").cut_at(-2) == ratio("0.25") and ratio("0.25").cut_at(-1) == ratio("0.25")
-  expect ratio("-0.201").cut_at(-1) == ratio("-0.25")
+  expect number("0.25").cut_at(-2) == number("0.25") and number("0.25").cut_at(-1) == number("0.25")
+  expect number("-0.201").cut_at(-1) == number("-0.25")
 }
 
 test "cutting a number doesn't change how it rounds" (numerator: i32, denominator: u16) {
-  number = fraction(numerator, Int(denominator) + 1)
-  expect number.cut_at(-2).round_to_place(-1) == number.round_to_place(-1)
+  value = fraction(numerator, Int(denominator) + 1)
+  expect value.cut_at(-2).round_to_place(-1) == value.round_to_place(-1)
 }

@@ -3,6 +3,7 @@
 
 import big { Integer }
 import sigfig { Figure, count, exact, measured }
+import ./ranges { FourDigits, NearPlace, SmallDegree }
 
 // Returns how far a result's hidden value is from `units` × 10^place, in units of that place.
 fn error(figure: Figure, units: Integer, place: Int) -> F64 {
@@ -29,15 +30,11 @@ fn expect_root(figure: Figure, digits: Int, exponent: Int, degree: Int, slack: F
   expect error(figure, slow_root(digits, exponent, degree, place), place).abs() <= slack * 1000.0
 }
 
-type Digits = Int where 1 <= it <= 9999
-type Exponent = Int where -12 <= it <= 12
-type Degree = Int where 2 <= it <= 7
-
 test "an exact root in a sum has 50 guard digits" (
-  digits: Digits,
-  exponent: Exponent,
-  degree: Degree,
-  place: Exponent,
+  digits: FourDigits,
+  exponent: NearPlace,
+  degree: SmallDegree,
+  place: NearPlace,
 ) {
   (root, zero) = (exact("{digits}e{exponent}").root(degree), measured("0e{place}"))
   expect_root(zero.add(root), digits, exponent, degree)
@@ -45,9 +42,9 @@ test "an exact root in a sum has 50 guard digits" (
 }
 
 test "an exact root in a product has 50 more digits than the product shows" (
-  digits: Digits,
-  exponent: Exponent,
-  degree: Degree,
+  digits: FourDigits,
+  exponent: NearPlace,
+  degree: SmallDegree,
 ) {
   root = exact("{digits}e{exponent}").root(degree)
   one = measured(each("1", "1.000"))
@@ -58,9 +55,9 @@ test "an exact root in a product has 50 more digits than the product shows" (
 }
 
 test "a root of a measurement has 50 guard digits" (
-  digits: Digits,
-  exponent: Exponent,
-  degree: Degree,
+  digits: FourDigits,
+  exponent: NearPlace,
+  degree: SmallDegree,
 ) {
   base = measured("{digits}.e{exponent}")
   expect_root(base.root(degree), digits, exponent, degree)
@@ -102,12 +99,12 @@ test "the most that a zero could be keeps its guard digits through a root" {
 // it one.
 const stretches: List<Text> = ["1", "3.2"]
 
-type Factor { above: Digits, below: Digits, degree: Degree, exponent: Exponent }
+type Factor { above: FourDigits, below: FourDigits, degree: SmallDegree, exponent: NearPlace }
 
 fn Factor.figure(self) -> Figure { exact("{@above}/{@below}").root(@degree).pow(7 * @exponent) }
 
 test "a zero gets its place back when exact factors are undone" (
-  place: Exponent,
+  place: NearPlace,
   factors: [Factor; 3],
 ) {
   zero = measured("0e{place}").mul(exact(each(stretches)))
@@ -124,9 +121,9 @@ test "a zero gets its place back when exact factors are undone" (
 }
 
 test "a zero gets its place back when a root or a measured factor is undone" (
-  place: Exponent,
-  digits: Digits,
-  degree: Degree,
+  place: NearPlace,
+  digits: FourDigits,
+  degree: SmallDegree,
 ) {
   zero = measured("0e{place}").mul(exact(each(stretches)))
   factor = measured("{digits}").root(degree)

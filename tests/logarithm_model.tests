@@ -3,6 +3,7 @@
 
 import big { Integer }
 import sigfig { Figure, count, exact, measured }
+import ./ranges { NearPlace, SixDigits }
 
 // Each of the model's numbers is a count of 10^-places.
 const places = 200
@@ -79,15 +80,17 @@ fn expect_value(figure: Figure, value: Integer, place: Int, slack: F64 = 1.0) {
   expect error.mul(exact("1e{50 - place}")).unrounded() is some(units) and units.abs() <= slack
 }
 
-type Positive = Int where 1 <= it <= 999_999
-type Place = Int where -12 <= it <= 12
 type Whole = Int where -40 <= it <= 40
-type Exponent { whole: Whole, millionths: Positive, decimals: Decimals }
+type Exponent { whole: Whole, millionths: SixDigits, decimals: Decimals }
 type Decimals = Int where 0 <= it <= 6
 
 fn Exponent.units(self) -> Int { (@whole * 1_000_000 + @millionths) / 10.pow(6 - @decimals) }
 
-test "a measurement's logarithm agrees with the model" (units: Positive, place: Place, hidden: i8) {
+test "a measurement's logarithm agrees with the model" (
+  units: SixDigits,
+  place: NearPlace,
+  hidden: i8,
+) {
   figure = measured("{units}.e{place}", "input").add(exact("{hidden}e{place - 3}"))
   for call in [Call.log, :ln] {
     value = call.on_model(1000 * units + hidden, place - 3)
@@ -126,10 +129,10 @@ fn expect_exact_value(figure: Figure, value: Integer, sevenths: Int, place: Int)
 }
 
 test "an exact logarithm agrees with the model" (
-  units: Positive,
-  place: Place,
+  units: SixDigits,
+  place: NearPlace,
   sevenths: i16,
-  known_to: Place,
+  known_to: NearPlace,
 ) {
   for call in [Call.log, :ln] {
     figure = call.on_figure(exact("{units}e{place}"))
@@ -140,7 +143,7 @@ test "an exact logarithm agrees with the model" (
 test "an exact antilogarithm agrees with the model" (
   exponent: Exponent,
   sevenths: i16,
-  known_to: Place,
+  known_to: NearPlace,
 ) {
   (units, place) = (exponent.units(), -exponent.decimals)
   for call in [Call.exp10, :exp] {

@@ -1,6 +1,7 @@
 // The rules for logarithms and antilogarithms, mostly as a chemistry class would meet them.
 
 import sigfig { count, exact, measured, parse }
+import ./ranges { AnyDigits, AnyPlace }
 
 test "a logarithm has a decimal place for each significant digit" {
   expect measured("2.5e-4", "acid").log().neg().explain()
@@ -117,10 +118,7 @@ fn expect_round_trips(text: Text) {
   expect reading.ln().exp().explain() == reading.explain()
 }
 
-type Digits = Int where it >= 1
-type Place = Int where -10_000 <= it <= 9980
-
-test "any positive reading comes back from its logarithm" (digits: Digits, place: Place) {
+test "any positive reading comes back from its logarithm" (digits: AnyDigits, place: AnyPlace) {
   expect_round_trips("{digits}.e{place}")
 }
 

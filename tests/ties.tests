@@ -1,6 +1,7 @@
 // Which results count as ties, and so go to the even digit.
 
 import sigfig { Figure, count, exact, measured }
+import ./ranges { FourDigits, NearPlace }
 
 // It's truly 2.25, which is a tie.
 fn cut_tie() -> Figure { measured("1.5").sqrt().pow(4) }
@@ -53,9 +54,6 @@ fn Detour.apply(self, figure: Figure) -> Figure {
   }
 }
 
-type Units = Int where 1 <= it <= 9999
-type Place = Int where -12 <= it <= 12
-
 // Returns the tie just above a reading of units × 10^place, reached by each kind of last step.
 fn ties_above(reading: Figure, units: Int, place: Int) -> List<Figure> {
   (half, stretch) = (exact("5e{place - 1}"), exact("{units}.5/{units}"))
@@ -83,7 +81,7 @@ fn expect_even_ties(units: Int, place: Int) {
   }
 }
 
-test "any tie prints the same, whatever was cut on the way" (units: Units, place: Place) {
+test "any tie prints the same, whatever was cut on the way" (units: FourDigits, place: NearPlace) {
   expect_even_ties(units, place)
 }
 
@@ -96,7 +94,10 @@ test "a logarithm that's a tie goes to the even digit" {
   expect tie.exp().ln().plain() == tie.plain() and tie.exp10().log().plain() == tie.plain()
 }
 
-test "a tie next to zero is a zero, whatever was cut on the way" (units: Units, place: Place) {
+test "a tie next to zero is a zero, whatever was cut on the way" (
+  units: FourDigits,
+  place: NearPlace,
+) {
   reading = measured("{units}.e{place}")
   quarter = exact("{each("", "-")}25e{place - 2}")
   for detour in Detour.all {

@@ -1,6 +1,7 @@
 // The last place of a zero's product, quotient, power or root.
 
 import sigfig { Figure, count, exact, measured }
+import ./ranges { FarPlace, FiveDigits, SmallDegree }
 
 test "a reading of zero doesn't cost a sum a digit" {
   expect measured("0.0").mul(exact("1.8")).add(count(32)).plain() == "32.0"
@@ -42,10 +43,7 @@ test "a cancelled difference keeps its place under a factor of one that was cut"
   expect figure.plain() == "0.00" and figure.is_cancelled()
 }
 
-type Place = Int where -30 <= it <= 30
 type Thousandths = Int where 321 <= it <= 3200
-type Digits = Int where 1 <= it <= 99_999
-type Degree = Int where 2 <= it <= 7
 
 // Returns a reading of zero and a cancelled difference.
 fn zeros(place: Int) -> List<Figure> {
@@ -53,7 +51,7 @@ fn zeros(place: Int) -> List<Figure> {
 }
 
 test "a zero keeps its place under any factor over 0.32 and up to 3.2" (
-  place: Place,
+  place: FarPlace,
   thousandths: Thousandths,
 ) {
   text = "{each("", "-")}{thousandths}e-3"
@@ -65,9 +63,9 @@ test "a zero keeps its place under any factor over 0.32 and up to 3.2" (
 }
 
 test "a zero keeps its place under a factor of one, however that was cut" (
-  place: Place,
-  digits: Digits,
-  degree: Degree,
+  place: FarPlace,
+  digits: FiveDigits,
+  degree: SmallDegree,
 ) {
   (reading, long) = (measured("{digits}.e-2"), measured("1.2345").pow(30))
   for same in [reading.root(degree).pow(degree), reading.ln().exp(), reading.mul(long).div(long)] {

@@ -1,0 +1,6 @@
+// What the tests of several modules here share.
+
+import ./numeral { Numeral }
+import ./ratio { Ratio }
+
+pub fn number(text: Str) -> Ratio { Ratio.from_numeral(Numeral.parse(text)) }
