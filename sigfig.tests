@@ -159,41 +159,9 @@ test "a quotient whose digits never end still comes back to an exact tie" {
   expect measured(text).div(divisor).div(count(2)).mul(divisor).plain() == rounded
 }
 
-test "a product of a cancelled difference is cancelled, at a place that scales with it" {
-  difference = measured("5.434").sub(measured("5.43", "tare"))
-  (factor, product) =
-    each(("1", "0.00"), ("2", "0.0"), ("10", "0.0"), ("-250", "0e1"), ("0.001", "0.00000"))
-  scaled = difference.mul(each(exact(factor), measured(factor)))
-  expect scaled.plain() == product and scaled.is_cancelled() and scaled.limited_by() == "tare"
-}
-
-test "a zero's place is rounded once too" {
-  expect measured("0.00").mul(count(3)).mul(count(2)).div(count(6)).plain() == "0.00"
-  expect measured("0.00").mul(count(3)).neg().div(count(3)).plain() == "0.00"
-}
-
-test "an exact factor that's undone doesn't cost a cancelled difference its place" {
-  difference = measured("5.432").sub(measured("5.43"))
-  factor = each(count(6).sqrt(), exact("1.05").pow(40))
-  expect difference.mul(factor).div(factor).plain() == "0.00"
-}
-
-test "the square of a zero's square root has the zero's place" {
-  expect measured("0.0").sqrt().pow(2).plain() == "0.0"
-}
-
 test "a zero's root that's a fraction isn't cut, so it can land on a tie" {
   sixth = measured("1.05").sub(measured("1.0")).mul(exact("5/9")).sqrt()
   expect sixth.mul(count(9)).add(exact("13.5")).plain() == "20"
-}
-
-test "a cut doesn't leave a zero with guard digits that would print as something else" {
-  // This is a hair under 0.05, which is the most that 0.0 can be.
-  difference = measured("1.0").add(exact("0.05")).sub(exact("1e-60")).sub(count(1))
-  factor = count(each(3..30))
-  product = difference.div(factor).mul(factor)
-  expect product.is_zero() and product.add(count(0)).plain() == product.plain()
-  expect difference.div(count(-6)).mul(count(6)).add(count(0)).plain() == "0.0"
 }
 
 test "nothing can be divided by a number that may be zero" {

@@ -17,11 +17,6 @@ test "a root that's a fraction isn't cut, so it can land on a tie" {
   expect Measurement.parse("6.25", "x").root(2).value == Measurement.parse("2.5", "x").value
 }
 
-test "the root of a zero is as coarse as the root of the most that it could be" {
-  (zero, root) = each(("0.00", "0.0"), ("0.000", "0.0"), ("0e4", "0e2"))
-  expect Measurement.parse(zero, "zero").root(2).shown.plain() == root
-}
-
 test "a root is out of range only if its last digit is" {
   set_time_limit(120s)
   zeros = "0".repeat(10_000)

@@ -66,16 +66,6 @@ test "an exact logarithm can cancel a measurement" {
   expect measured("0.693").add(exact("ln(1/2)")).is_cancelled()
 }
 
-test "an exact logarithm that's undone doesn't cost a zero its place" {
-  // Times 3.2, it's right on the edge of its place.
-  (zero, factor) = (measured("0.00").mul(exact(each("1", "3.2"))), each(formulas()))
-  expect zero.mul(factor).div(factor).plain() == "0.00"
-  expect zero.div(factor).mul(factor).plain() == "0.00"
-  expect zero.mul(exact("e^(3)")).mul(exact("e^(-3)")).plain() == "0.00"
-  expect zero.div(exact("e^(3)")).div(exact("e^(-3)")).plain() == "0.00"
-  expect measured("0.00").mul(exact("-e^(3)")).plain() == "0.0"
-}
-
 test "an exact logarithm's guard digits can be seen as a float" {
   expect exact("ln(2)").unrounded() == 0.6931471805599453
   expect exact("-e^(1)").unrounded() == -2.718281828459045

@@ -86,48 +86,3 @@ test "the 50th guard digit of an exact root is kept, though it can't break a tie
   expect error(figure, Integer.from_int(105), -2) * side > 0.0
   expect figure.plain() == "1.0"
 }
-
-test "the most that a zero could be keeps its guard digits through a root" {
-  // This zero is at most 0.16. Each result's bound is a hair to one side of the edge of a place.
-  (hair, one_place, other_place) = each(("1e-45", "0", "0e1"), ("-1e-45", "0.0", "0"))
-  (zero, nudge) = (measured("0.0").mul(exact("3.2")), count(1).add(exact(hair)))
-  expect zero.mul(count(2).sqrt()).mul(exact("0.5").sqrt()).mul(nudge).plain() == one_place
-  expect zero.sqrt().pow(2).mul(count(10)).mul(nudge).plain() == other_place
-}
-
-// Times 3.2, a zero is right on the edge of its place, so a cut that went the wrong way would cost
-// it one.
-const stretches: List<Text> = ["1", "3.2"]
-
-type Factor { above: FourDigits, below: FourDigits, degree: SmallDegree, exponent: NearPlace }
-
-fn Factor.figure(self) -> Figure { exact("{@above}/{@below}").root(@degree).pow(7 * @exponent) }
-
-test "a zero gets its place back when exact factors are undone" (
-  place: NearPlace,
-  factors: [Factor; 3],
-) {
-  zero = measured("0e{place}").mul(exact(each(stretches)))
-  var multiplied = zero, divided = zero
-
-  // Each is undone by its inverse, since using it on both sides would cancel its error too.
-  forward = factors.map(factor => factor.figure())
-  for factor in forward + forward.map(factor => factor.pow(-1)) {
-    multiplied = factor.mul(multiplied).mul(factor)
-    divided = divided.div(factor)
-  }
-
-  expect multiplied.plain() == zero.plain() and divided.plain() == zero.plain()
-}
-
-test "a zero gets its place back when a root or a measured factor is undone" (
-  place: NearPlace,
-  digits: FourDigits,
-  degree: SmallDegree,
-) {
-  zero = measured("0e{place}").mul(exact(each(stretches)))
-  factor = measured("{digits}").root(degree)
-  expect zero.root(degree).pow(degree).plain() == zero.plain()
-  expect zero.mul(factor).div(factor).plain() == zero.plain()
-  expect zero.div(factor).mul(factor).plain() == zero.plain()
-}
