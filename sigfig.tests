@@ -153,17 +153,6 @@ test "an exact factor doesn't limit a product" {
   expect count(0).mul(measured("2.5")) == count(0) and count(0).div(measured("2.5")) == count(0)
 }
 
-test "a quotient whose digits never end still comes back to an exact tie" {
-  (text, rounded) = each(("2.5", "1.2"), ("2.7", "1.4"))
-  divisor = count(each(3, 7, 11))
-  expect measured(text).div(divisor).div(count(2)).mul(divisor).plain() == rounded
-}
-
-test "a zero's root that's a fraction isn't cut, so it can land on a tie" {
-  sixth = measured("1.05").sub(measured("1.0")).mul(exact("5/9")).sqrt()
-  expect sixth.mul(count(9)).add(exact("13.5")).plain() == "20"
-}
-
 test "nothing can be divided by a number that may be zero" {
   divisor = each(count(0), measured("0.0"), measured("1.04").sub(measured("1.0")))
   expect each(count(0), count(1), measured("2.5")).div(divisor) fails :division_by_zero
@@ -210,11 +199,6 @@ test "powers of exact numbers, and the power 0, are exact" {
 test "a power with no answer in range is refused" {
   expect each(count(0), measured("0.0")).pow(-1) fails :division_by_zero
   expect each(count(2), measured("0.5"), measured("0.0")).pow(Int.max_value()) fails :out_of_range
-}
-
-test "a term beyond the guard digits still breaks a tie" {
-  tie = measured("1.0").add(exact("0.05"))
-  expect tie.plain() == "1.0" and tie.add(measured("1e-200")).plain() == "1.1"
 }
 
 test "a long calculation doesn't grow" {

@@ -13,10 +13,6 @@ test "a root keeps the digits of its base" {
   expect Measurement.parse(base, "base").root(degree).shown.plain() == root
 }
 
-test "a root that's a fraction isn't cut, so it can land on a tie" {
-  expect Measurement.parse("6.25", "x").root(2).value == Measurement.parse("2.5", "x").value
-}
-
 test "a root is out of range only if its last digit is" {
   set_time_limit(120s)
   zeros = "0".repeat(10_000)

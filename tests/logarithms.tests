@@ -128,20 +128,6 @@ test "a reading at the edge of a place, or of the range, comes back from its log
   )
 }
 
-test "an answer that's a fraction has no error, so it can land on a tie" {
-  (figure, value) = each(
-    (measured("1.00e3").log(), "3"),
-    (measured("1.00e-900").log(), "-900"),
-    (measured("1.00").ln(), "0"),
-    (measured("-900.00").exp10(), "1e-900"),
-    (measured("0.00").exp(), "1"),
-  )
-
-  half = exact("5e{(figure.last_place() else panic("it's measured")) - 1}")
-  expect figure.sub(exact(value)).unrounded() == 0.0
-  expect figure.add(half).plain() == figure.plain() and figure.sub(half).plain() == figure.plain()
-}
-
 test "the antilogarithm of an exact fraction is exact" {
   expect count(-2).exp10() == exact("0.01") and count(0).exp() == count(1)
 

@@ -3,6 +3,40 @@
 import sigfig { Figure, count, exact, measured }
 import ./ranges { FourDigits, NearPlace }
 
+test "a quotient whose digits never end still comes back to an exact tie" {
+  (text, rounded) = each(("2.5", "1.2"), ("2.7", "1.4"))
+  divisor = count(each(3, 7, 11))
+  expect measured(text).div(divisor).div(count(2)).mul(divisor).plain() == rounded
+}
+
+test "a root that's a fraction isn't cut, so it can land on a tie" {
+  expect measured("6.25").sqrt().sub(exact("2.5")).unrounded() == 0.0
+}
+
+test "a zero's root that's a fraction isn't cut, so it can land on a tie" {
+  sixth = measured("1.05").sub(measured("1.0")).mul(exact("5/9")).sqrt()
+  expect sixth.mul(count(9)).add(exact("13.5")).plain() == "20"
+}
+
+test "a logarithm or antilogarithm that's a fraction has no error, so it can land on a tie" {
+  (figure, value) = each(
+    (measured("1.00e3").log(), "3"),
+    (measured("1.00e-900").log(), "-900"),
+    (measured("1.00").ln(), "0"),
+    (measured("-900.00").exp10(), "1e-900"),
+    (measured("0.00").exp(), "1"),
+  )
+
+  half = exact("5e{(figure.last_place() else panic("it's measured")) - 1}")
+  expect figure.sub(exact(value)).unrounded() == 0.0
+  expect figure.add(half).plain() == figure.plain() and figure.sub(half).plain() == figure.plain()
+}
+
+test "a term beyond the guard digits still breaks a tie" {
+  tie = measured("1.0").add(exact("0.05"))
+  expect tie.plain() == "1.0" and tie.add(measured("1e-200")).plain() == "1.1"
+}
+
 // It's truly 2.25, which is a tie.
 fn cut_tie() -> Figure { measured("1.5").sqrt().pow(4) }
 
