@@ -10,20 +10,8 @@ cd "$project"
 stet new . tool empty
 stet add "$package" lab/sigfig
 
-mkdir -p tests
-cat > tests/equality.tests <<'END'
-import lab/sigfig { count, exact, measured }
-
-test "a user can compare figures" {
-  expect exact("24/2") == count(12) and count(0).neg() == count(0)
-  expect measured("2.50", "mass") == measured("250.e-2", "mass")
-  expect measured("2.50", "mass") != measured("2.5", "mass")
-  expect measured("2.50", "mass") != measured("2.50", "volume")
-  expect measured("2.50").add(exact("0.001")) != measured("2.50")
-}
-END
-
 # Whatever the tests in tests/ do with a figure, a user can do too.
+mkdir -p tests
 for file in "$package"/tests/*.tests; do
   sed 's|^import sigfig|import lab/sigfig|' "$file" > "tests/$(basename "$file")"
 done

@@ -5,6 +5,12 @@ import big { Integer }
 import sigfig { Figure, count, exact, measured }
 import ./ranges { FourDigits, NearPlace, SmallDegree }
 
+test "the unrounded value shows the guard digits" {
+  expect measured("4.56").mul(measured("1.4")).unrounded() == 6.384
+  expect count(2).sqrt().unrounded() == F64(2).sqrt() and count(0).unrounded() == 0.0
+  expect measured(each("1e400", "1e-400")).unrounded() is none
+}
+
 // Returns how far a result's hidden value is from `units` × 10^place, in units of that place.
 fn error(figure: Figure, units: Integer, place: Int) -> F64 {
   difference = figure.sub(exact("{units}e{place}")).mul(exact("1e{-place}"))
