@@ -24,6 +24,20 @@ test "a power with no answer in range is refused" {
   expect each(count(2), measured("0.5"), measured("0.0")).pow(Int.max_value()) fails :out_of_range
 }
 
+test "a typed formula's power has to be in range by itself" {
+  expect exact("1e-100*e^(23000)") succeeds
+  expect exact("1e-100*e^(23100)") fails :out_of_range
+}
+
+test "everyday exact work can be too long to keep" {
+  daily = count(1).add(exact("0.05/365"))
+  expect measured("1000.00").mul(daily.pow(1825)).plain() == "1284.00"
+  expect daily.pow(3650) fails :out_of_range
+
+  decay = exact("1/2").root(24_100)
+  expect measured("1.00").mul(decay) fails :root_too_large
+}
+
 test "the longest numbers can be used, printed and read back" {
   set_time_limit(120s)
   longest = measured("{"7".repeat(10_001)}.{"7".repeat(10_000)}")

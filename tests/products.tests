@@ -51,6 +51,11 @@ test "a power keeps the digits of its base" {
   expect measured(base, "base").pow(exponent).limited_by() == "base"
 }
 
+test "a power that's a fraction is taken by way of a root" {
+  expect measured("2.00", "ratio").root(5).pow(7).explain()
+    == "2.64 (3 significant digits, limited by ratio)"
+}
+
 test "powers of exact numbers, and the power 0, are exact" {
   expect exact("-2/3").pow(-3) == exact("-27/8")
   expect each(measured("2.5"), measured("0.0"), count(0)).pow(0) == count(1)

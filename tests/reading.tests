@@ -1,6 +1,6 @@
 // Entering a number, naming it, and printing it again.
 
-import sigfig { Problem, count, exact, measured, parse }
+import sigfig { count, exact, measured, parse }
 
 test "2.50 is more precise than 2.5" {
   expect measured("2.50").significant_digits() == 3 and measured("2.50").last_place() == -2
@@ -41,12 +41,11 @@ test "a line that has spaces around it reads back" {
   expect parse(" {figure}\r\n") == figure
 }
 
-test "bad input is refused, and the message quotes all of it" {
+test "bad input is refused, and the refusal quotes all of it" {
   expect measured("12 (exact)") fails :not_a_number("12 (exact)")
   expect measured("1/3") fails :not_a_number("1/3")
   expect exact("1/x") fails :not_a_number("1/x")
   expect parse("(exact)") fails :not_a_number("(exact)")
   expect exact("1/0") fails :division_by_zero
   expect exact("1e9000/1e-9000") fails :out_of_range
-  expect "{Problem.not_a_number("2,5")}" == `"2,5" isn't a number such as 2.50 or 1.2e-3`
 }

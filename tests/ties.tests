@@ -73,6 +73,13 @@ test "a root, logarithm or antilogarithm that's a fraction isn't a cut" {
   expect two.add(exact("0.05")).add(exact("1e-40")).plain() == "2.1"
 }
 
+test "the root of a zero is a cut just when it's irrational" {
+  (hidden, printed) = each(("0.03", "2"), ("0.04", "3"))
+  root = measured("0.0").add(exact(hidden)).sqrt()
+  expect root.is_zero()
+  expect root.sub(root).add(exact("2.5")).add(exact("1e-40")).plain() == printed
+}
+
 // Each of these cuts a positive number's guard digits, and leaves its true value as it was.
 type Detour = root | log | ln | long_fraction | exact_factor | exact_term
 
