@@ -3,10 +3,11 @@
 
 pub module
 
+import ./core/cut { guard_digits }
 import ./core/exact as exact_numbers { ExactNumber }
 import ./core/formula { Base }
 import ./core/fraction { digits_fit }
-import ./core/measurement { Measurement, first_cut, guard_digits }
+import ./core/measurement { Measurement, first_cut }
 import ./core/numeral { Numeral, is_in_engineering_form }
 import ./core/pasted { as_typed, with_plain_spaces }
 import ./core/problem

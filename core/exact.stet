@@ -4,6 +4,7 @@ import ./formula { Base, Formula }
 import ./numeral { Numeral, is_in_engineering_form }
 import ./problem { Problem, max_place, max_root_size }
 import ./ratio { Ratio }
+import ./root { cut_root, rounded_root }
 import ./whole_root { Degree }
 
 // A root of a fraction's magnitude, with the fraction's sign. Any fixed count of digits for √2
@@ -123,7 +124,7 @@ pub fn ExactNumber.tens(self) -> Int? {
 // Returns the number itself if it's rational, and otherwise that many of its digits.
 pub fn ExactNumber.to_digits(self, digits: Int) -> Ratio {
   if @factor is some(factor) { return factor.to_digits(digits, @radicand) }
-  if @degree == 1 { @radicand } else { @radicand.root(@degree, digits).value }
+  if @degree == 1 { @radicand } else { cut_root(@radicand, @degree, digits).value }
 }
 
 // Returns the number itself if it's rational, and otherwise its digits at least as far as that
@@ -144,7 +145,7 @@ pub fn ExactNumber.magnitude(self, digits: Int, rounding: Round) -> Ratio {
     return factor.to_digits(digits, size).rounded_after(digits, rounding)
   }
 
-  if @degree == 1 { size } else { size.rounded_root(@degree, digits, rounding) }
+  if @degree == 1 { size } else { rounded_root(size, @degree, digits, rounding) }
 }
 
 pub fn ExactNumber.neg(self) -> ExactNumber { ExactNumber { ..self, radicand: @radicand.neg() } }

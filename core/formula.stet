@@ -1,6 +1,7 @@
 // Logarithms and antilogarithms of fractions, and their digits.
 
 import big { Integer }
+import ./cut { just_past }
 import ./fixed
 import ./problem { Problem, max_place }
 import ./ratio { Ratio, digit_count, power_of_ten }
@@ -52,8 +53,7 @@ pub fn Formula.as_fraction(self) -> Ratio? {
   }
 }
 
-// Returns the value times the multiplier. If that's irrational, it's cut after that many digits, as
-// `Ratio.cut_at` would.
+// Returns the value times the multiplier. If that's irrational, it's cut after that many digits.
 pub fn Formula.to_digits(self, digits: Int, multiplier: Ratio = Ratio.from_int(1)) -> Ratio {
   if @as_fraction() is some(value) { return value.mul(multiplier) }
 
@@ -61,7 +61,7 @@ pub fn Formula.to_digits(self, digits: Int, multiplier: Ratio = Ratio.from_int(1
   units = @units(multiplier, place)
   surplus = digit_count(units) - digits
   kept = units.div_rounded(power_of_ten(surplus), :down) else panic("no power of ten is zero")
-  just_past(kept, place + surplus)
+  just_past(kept, place + surplus, side: kept.sign())
 }
 
 // Does what `to_digits` does, but keeps the digits at least as far as that place, and the first.
@@ -69,14 +69,8 @@ pub fn Formula.to_place(self, place: Int, multiplier: Ratio = Ratio.from_int(1))
   if @as_fraction() is some(value) { return value.mul(multiplier) }
 
   finest = min(place, @lowest_start(multiplier))
-  just_past(@units(multiplier, finest), finest)
-}
-
-// Puts a 5 after the digits, to stand for all the rest.
-fn just_past(units: Integer, place: Int) -> Ratio {
-  require not units.is_zero()
-
-  Ratio.from_units(units.mul_int(10).add_int(5 * units.sign()), place - 1)
+  kept = @units(multiplier, finest)
+  just_past(kept, finest, side: kept.sign())
 }
 
 // Returns a place that the product's first digit isn't below, and is only a few places above.

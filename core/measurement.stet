@@ -1,15 +1,14 @@
 // A value that's known only to some decimal place.
 
 import big { Integer }
+import ./cut { cut_if_long, guard_digits, lower_if_long }
 import ./formula { Base, Formula }
-import ./fraction { digits_fit, powers_grow }
+import ./fraction { digits_fit }
 import ./numeral { Numeral, Place }
 import ./problem { Problem }
-import ./ratio { Ratio, Root }
+import ./ratio { Ratio }
+import ./root { Root, cut_root, rounded_root }
 import ./whole_root { Degree }
-
-// How many digits are kept beyond the last known place.
-pub const guard_digits = 50
 
 pub type Measurement {
   pub readonly value: Ratio,    // What arithmetic works from. It includes the guard digits.
@@ -130,7 +129,7 @@ pub fn Measurement.near_zero(
   proof value.fraction().fits_by_zero_place(bound.fraction(), place, cut is :earlier)
   proof value.fraction().rounds_to_zero(place, cut is :earlier)
   zero = Measurement.showing(value, cut, Numeral(false, "", place), source, is_cancelled)
-  kept = trimmed_bound(bound, finest)
+  kept = lower_if_long(bound, finest)
   proof kept.fraction().reaches_coarser_floor(bound.fraction(), finest - 50, place - 50)
   Measurement { ..zero, bound: kept }
 }
@@ -151,7 +150,7 @@ fn Measurement.showing(
   claim result.value.stands_for(value, result.place()) and result.value.sign() == value.sign()
   claim result.records(cut, value) and result.bound is none
 
-  kept = trimmed(value, shown.place)
+  kept = cut_if_long(value, shown.place)
   proof kept.fraction().rounds_like(
     value.fraction(),
     shown.place - guard_digits,
@@ -173,29 +172,6 @@ fn finest_place_for(bound: Ratio) -> Int {
   tenths = bound.units(leading - 1, :up)
   proof bound.fraction().is_small_near_lead(tenths.value(), leading)
   if tenths.sub_int(16).sign() <= 0 { leading } else { leading + 1 }
-}
-
-// A value stays exact until its denominator is longer than its guard digits would be. Left alone,
-// it could double in length with each product.
-fn trimmed(value: Ratio, place: Int) -> Ratio {
-  claim result.stands_for(value, place) by { powers_grow(50, 50 + max(-place, 0)) }
-  claim result.fraction().agrees_with(value.fraction(), place - guard_digits)
-  claim result.sign() == value.sign()
-
-  if is_short(value, place) { value } else { value.cut_at(place - guard_digits) }
-}
-
-fn trimmed_bound(bound: Ratio, place: Int) -> Ratio {
-  proved require bound.sign() > 0, not bound.fraction().is_small_at(place - 1)
-  claim result.stands_under(bound, place) by { powers_grow(50, 50 + max(-place, 0)) }
-  claim result.sign() > 0
-
-  proof bound.fraction().reaches_finer_place(place - 2, place - guard_digits)
-  if is_short(bound, place) { bound } else { bound.rounded_at(place - guard_digits, :down) }
-}
-
-fn is_short(value: Ratio, place: Int) -> Bool {
-  value.denominator_is_within(guard_digits + max(-place, 0))
 }
 
 pub fn Measurement.digits(self) -> Size { @shown.digits.size }
@@ -261,7 +237,7 @@ pub fn Measurement.root(self, degree: Degree) -> Measurement {
   has_root = @value.sign() >= 0 or degree % 2 == 1
   if @digits() > 0 {
     if not has_root { fail Problem.negative_root }
-    Root { value: unrounded, is_cut } = @value.root(degree, @digits() + guard_digits)
+    Root { value: unrounded, is_cut } = cut_root(@value, degree, @digits() + guard_digits)
     root = Measurement.to_digits(unrounded, first_cut(@is_cut, is_cut), @digits(), @source)
     proof one_decimal(root.shown.digits)
     proof unrounded.fraction().rounding_ignores_sign(root.shown.units(), root.place(), @is_cut)
@@ -278,8 +254,8 @@ pub fn Measurement.root(self, degree: Degree) -> Measurement {
 
   // This prints as zero, and may really be zero, so the sign of its guard digits is no reason to
   // fail.
-  root = (if has_root { @value } else { Ratio.from_int(0) }).root(degree, guard_digits)
-  bound = @magnitude().rounded_root(degree, guard_digits, :down)
+  root = cut_root(if has_root { @value } else { Ratio.from_int(0) }, degree, guard_digits)
+  bound = rounded_root(@magnitude(), degree, guard_digits, :down)
   Measurement.near_zero(root.value, first_cut(@is_cut, root.is_cut), bound, @source, @is_cancelled)
 }
 

@@ -4,15 +4,12 @@
 import big { Integer, Nat, is_rounded_quotient, power }
 import ./fraction { Fraction, leading_digits }
 import ./numeral { Numeral }
-import ./problem { Problem, max_place, max_root_size }
+import ./problem { Problem, max_place }
 import ./whole_root { Degree, whole_root }
 
 // It's kept in lowest terms, so `==` compares values.
 pub type Ratio { pub readonly numerator: Integer, pub readonly denominator: Integer }
   claim @denominator.value() > 0
-
-// A root, which is cut if it's irrational.
-pub data Root { value: Ratio, is_cut: Bool }
 
 // After a cut, a number counts as a tie if it's within 10^-tie_digits of a unit from one. That
 // leaves 20 of the guard digits for a cut's error to grow into.
@@ -131,45 +128,6 @@ pub fn Ratio.exact_root(self, degree: Degree) -> Ratio? {
   root
 }
 
-// Does what `exact_root` does, but cuts an irrational root after `digits` digits, as `cut_at`
-// would.
-pub fn Ratio.root(self, degree: Degree, digits: Int) -> Root {
-  require digits > 0
-  claim if digits * degree <= 1_000_000 { succeeds } else { fails :root_too_large }
-  claim if succeeds { result.value.sign() == @sign() }
-  claim if succeeds and not result.is_cut {
-    result.value.fraction().is_root_of(@fraction(), degree)
-  }
-
-  claim if succeeds and result.is_cut {
-    any place: Int {
-      result.value.fraction().is_cut_root_of(@fraction(), degree, digits, place)
-    }
-  }
-
-  if digits > max_root_size / degree { fail Problem.root_too_large }
-  if @exact_root(degree) is some(value) { return Root { value, is_cut: false } }
-
-  leading = @leading_place()
-  place = leading.floor_div(degree) - digits + 1
-  scaled = @units(place * degree, :down)
-  units = whole_root(scaled.magnitude, degree).to_integer()
-  cut = Ratio.from_units(units.mul_int(10).add_int(5).mul_int(@sign()), place - 1)
-  proof @fraction().root_from_digits(degree, digits, leading, place, scaled.value(), units.value())
-  proof cut.fraction().is_past_its_digits(@sign(), units.value(), place)
-  Root { value: cut, is_cut: true }
-}
-
-// Does what `root` does, but rounds an irrational root, so that it's known which side it errs on.
-pub fn Ratio.rounded_root(self, degree: Degree, digits: Int, rounding: Round) -> Ratio {
-  require digits > 0, @sign() > 0
-  claim if digits * degree <= 1_000_000 { succeeds } else { fails :root_too_large }
-  claim if succeeds { result.sign() > 0 }
-
-  root = @root(degree, digits)
-  if root.is_cut { root.value.rounded_after(digits, rounding) } else { root.value }
-}
-
 // Rounds to a count of digits, in the given direction.
 pub fn Ratio.rounded_after(self, digits: Int, rounding: Round) -> Ratio {
   require digits > 0, @sign() > 0
@@ -262,22 +220,6 @@ pub fn Ratio.longest_half(self) -> Int { max(digit_count(@numerator), digit_coun
 // Returns true if the denominator is at most 10^places.
 pub fn Ratio.denominator_is_within(self, places: Size) -> Bool {
   @denominator.compare(power_of_ten(places)) <= 0
-}
-
-// Replaces the digits beyond a place, unless they're all zeros, with a single 5. Dropping them or
-// rounding them could put the number on a tie, and so change how it's rounded later.
-pub fn Ratio.cut_at(self, place: Int) -> Ratio {
-  claim result.fraction().agrees_with(@fraction(), place)
-  claim result.sign() == @sign()
-
-  (dividend, divisor) = @in_units(place)
-  kept = dividend.div_rem_floor(divisor) else panic("a denominator is never zero")
-  if kept.remainder.is_zero() { return self }
-
-  cut = Ratio.from_units(kept.quotient.mul_int(10).add_int(5), place - 1)
-  proof cut.fraction()
-    .agrees_when_cut(@fraction(), kept.quotient.value(), kept.remainder.value(), place)
-  cut
 }
 
 // Rounds to a multiple of 10^place, in the given direction.

@@ -1,8 +1,4 @@
-import ./helpers { number }
-
-fn fraction(numerator: Int, denominator: Int) -> Ratio {
-  reduced(Integer.from_int(numerator), Integer.from_int(denominator))
-}
+import ./helpers { fraction, number }
 
 test "arithmetic is exact" {
   expect number("0.1").add(number("0.20")) == number("3e-1")
@@ -35,14 +31,4 @@ test "rounding to a place sends a tie to the even digit" {
 test "rounding to a count of digits keeps that count through a carry" {
   (text, rounded) = each(("9.94", "9.9"), ("9.96", "10."), ("-0.0995", "-0.10"), ("996", "1.0e3"))
   expect number(text).round_to_digits(2).plain() == rounded
-}
-
-test "cutting a number that ends in time leaves it alone" {
-  expect number("0.25").cut_at(-2) == number("0.25") and number("0.25").cut_at(-1) == number("0.25")
-  expect number("-0.201").cut_at(-1) == number("-0.25")
-}
-
-test "cutting a number doesn't change how it rounds" (numerator: i32, denominator: u16) {
-  value = fraction(numerator, Int(denominator) + 1)
-  expect value.cut_at(-2).round_to_place(-1) == value.round_to_place(-1)
 }

@@ -1,0 +1,63 @@
+// Cuts.
+//
+// Arithmetic works from a measurement's hidden value, which is an exact fraction for as long as it
+// can be. If the fraction grows long, or the true value is irrational, it's cut: the guard digits
+// are kept, and a single 5 stands for all the rest.
+
+import big { Integer }
+import ./fraction { powers_grow }
+import ./ratio { Ratio }
+
+// How many digits are kept beyond the last known place.
+pub const guard_digits = 50
+
+// This is the cut itself. It puts a 5 after digits that end at that place, on the side where the
+// rest of the number lies, which is 1 for above and -1 for below. Dropping the rest, or rounding
+// it, could put the number on a tie, and so change how it's shown.
+pub fn just_past(kept: Integer, place: Int, side: Int) -> Ratio {
+  require side == 1 or side == -1
+  claim result.fraction().versus(10 * kept.value() + 5 * side, place - 1) == 0
+
+  Ratio.from_units(kept.mul_int(10).add_int(5 * side), place - 1)
+}
+
+// Cuts the digits beyond a place, unless they're all zeros.
+fn cut_at(value: Ratio, place: Int) -> Ratio {
+  claim result.fraction().agrees_with(value.fraction(), place)
+  claim result.sign() == value.sign()
+
+  (dividend, divisor) = value.in_units(place)
+  kept = dividend.div_rem_floor(divisor) else panic("a denominator is never zero")
+  if kept.remainder.is_zero() { return value }
+
+  cut = just_past(kept.quotient, place, side: 1)
+  proof cut.fraction()
+    .agrees_when_cut(value.fraction(), kept.quotient.value(), kept.remainder.value(), place)
+  cut
+}
+
+// Returns what to keep of a value that's known to that place. It stays whole until its denominator
+// is longer than its guard digits would be. Left alone, it could double in length with each
+// product.
+pub fn cut_if_long(value: Ratio, place: Int) -> Ratio {
+  claim result.stands_for(value, place) by { powers_grow(50, 50 + max(-place, 0)) }
+  claim result.fraction().agrees_with(value.fraction(), place - guard_digits)
+  claim result.sign() == value.sign()
+
+  if is_short(value, place) { value } else { cut_at(value, place - guard_digits) }
+}
+
+// Does the same for a zero's bound, but adds no 5. A bound can be right on the edge of its place,
+// as 0.016 is for 0.00, so it may only ever get smaller.
+pub fn lower_if_long(bound: Ratio, place: Int) -> Ratio {
+  proved require bound.sign() > 0, not bound.fraction().is_small_at(place - 1)
+  claim result.stands_under(bound, place) by { powers_grow(50, 50 + max(-place, 0)) }
+  claim result.sign() > 0
+
+  proof bound.fraction().reaches_finer_place(place - 2, place - guard_digits)
+  if is_short(bound, place) { bound } else { bound.rounded_at(place - guard_digits, :down) }
+}
+
+fn is_short(value: Ratio, place: Int) -> Bool {
+  value.denominator_is_within(guard_digits + max(-place, 0))
+}
