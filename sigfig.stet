@@ -3,15 +3,15 @@
 
 pub module
 
-import ./core/cut { guard_digits }
+import ./core/cut { Hidden, guard_digits }
 import ./core/exact as exact_numbers { ExactNumber }
 import ./core/formula { Base }
 import ./core/fraction { digits_fit }
-import ./core/measurement { Measurement, first_cut }
+import ./core/measurement { Measurement }
 import ./core/numeral { Numeral, is_in_engineering_form }
 import ./core/pasted { as_typed, with_plain_spaces }
 import ./core/problem
-import ./core/ratio { Ratio }
+import ./core/ratio { Ratio, Scaling }
 import ./core/whole_root
 
 // Why a number couldn't be read, or a calculation has no answer.
@@ -155,10 +155,10 @@ pub fn Figure.add(self, other: Figure) -> Figure fails Problem {
   }
 
   sum = @as_term(limit.place()).add(other.as_term(limit.place()))
-  proof limit.keeps_digits_in(sum)
+  proof limit.keeps_digits_in(sum.value)
   is_subtraction = @sign() * other.sign() < 0 or @is_cancelled() or other.is_cancelled()
-  cut = first_cut(@is_cut() or other.is_cut(), @is_irrational() or other.is_irrational())
-  total = Measurement.to_place(sum, cut, limit.place(), limit.source, is_subtraction)
+  follows_cut = @is_cut() or other.is_cut()
+  total = Measurement.to_place(sum, follows_cut, limit.place(), limit.source, is_subtraction)
   Figure { kind: :measured(total) }
 }
 
@@ -497,7 +497,7 @@ pub fn Figure.explain(self) -> Text {
 // Returns the value with its guard digits as the nearest float, for a plot or to show the working.
 // Returns none if it's too large for a float, or too small to be told from zero in one.
 pub fn Figure.unrounded(self) -> F64? fails Problem {
-  value = @as_factor(0)
+  value = @as_factor(0).value
   float = try value.numerator.divide_to_float(value.denominator)
   if float == 0.0 and value.sign() != 0 { none } else { float }
 }
@@ -506,19 +506,11 @@ pub Figure is Shown {
   fn text(self) -> Text { @plain() }
 }
 
-type Scaling = times | over
-
-fn Scaling.apply(self, a: Ratio, b: Ratio) -> Ratio {
-  match self {
-    :times => a.mul(b)
-    :over => a.mul(b.reciprocal())
-  }
-}
-
 // `after_cut` says whether an operand was cut before the user's call, which may take several
 // products.
 fn Figure.scale(self, scaling: Scaling, other: Figure, after_cut: Bool) -> Figure {
   proved require scaling is :times or not other.is_zero()
+  proved require @is_cut() or other.is_cut() or not after_cut
 
   spec has_exact_zero = @is_exact_zero() or other.is_exact_zero()
   claim if has_exact_zero { succeeds and result.is_exact_zero() }
@@ -527,34 +519,33 @@ fn Figure.scale(self, scaling: Scaling, other: Figure, after_cut: Bool) -> Figur
     result.is_cancelled_by(self, other, false) and result.keeps_cuts_of(self, other)
   }
 
-  claim if succeeds and after_cut { result.is_exact() or result.is_cut() }
   claim if succeeds and not has_exact_zero and @ratio() is some(a) and other.ratio() is some(b) {
-    result.is_cut_just_if(after_cut or @is_cut() or other.is_cut(), scaling.apply(a, b))
+    result.is_cut_just_if(@is_cut() or other.is_cut(), a.scale(scaling, b))
   }
 
   claim if succeeds and not has_exact_zero and @ratio() is some(a) and other.ratio() is some(b) {
     if result.kind is :measured(zero) and zero.digits() == 0 {
       zero.is_zero_for(
-        scaling.apply(a, b),
-        scaling.apply(@magnitude(), other.magnitude()),
+        a.scale(scaling, b),
+        @magnitude().scale(scaling, other.magnitude()),
         after_cut,
       )
     } else {
-      result.is_product(scaling.apply(a, b), after_cut)
+      result.is_product(a.scale(scaling, b), after_cut)
     }
   }
 
   claim if not has_exact_zero and @ratio() is some(a) and other.ratio() is some(b) {
     if @is_zero() or other.is_zero() {
-      if scaling.apply(a, b)
+      if a.scale(scaling, b)
           .fraction()
-          .fits_as_zero(scaling.apply(@magnitude(), other.magnitude()).fraction(), after_cut) {
+          .fits_as_zero(@magnitude().scale(scaling, other.magnitude()).fraction(), after_cut) {
         succeeds
       } else {
         fails :out_of_range
       }
     } else {
-      if is_product_in_range(scaling.apply(a, b), self, other, after_cut) {
+      if is_product_in_range(a.scale(scaling, b), self, other, after_cut) {
         succeeds
       } else {
         fails :out_of_range
@@ -573,19 +564,19 @@ fn Figure.scale(self, scaling: Scaling, other: Figure, after_cut: Bool) -> Figur
   }
 
   proof if other.kind is :measured(factor) { factor.has_shown_sign() }
-  value = scaling.apply(@as_factor(limit.digits()), other.as_factor(limit.digits()))
-  has_cut_factor = @is_cut() or other.is_cut() or @is_irrational() or other.is_irrational()
-  cut = first_cut(after_cut, has_cut_factor)
+  hidden = @as_factor(limit.digits()).scale(scaling, other.as_factor(limit.digits()))
   if limit.digits() > 0 {
-    product = Measurement.to_digits(value, cut, limit.digits(), limit.source)
+    product = Measurement.to_digits(hidden, after_cut, limit.digits(), limit.source)
     return Figure { kind: :measured(product) }
   }
 
   // An exact irrational number is rounded whichever way makes the bound smaller, so that it never
   // costs a place.
-  bound = scaling.apply(@magnitude(), other.magnitude(if scaling is :over { :up } else { :down }))
+  bound = @magnitude().scale(scaling, other.magnitude(if scaling is :over { :up } else { :down }))
   is_cancelled = @is_cancelled() or other.is_cancelled()
-  Figure { kind: :measured(Measurement.near_zero(value, cut, bound, limit.source, is_cancelled)) }
+  Figure {
+    kind: :measured(Measurement.near_zero(hidden, after_cut, bound, limit.source, is_cancelled)),
+  }
 }
 
 // Multiplies by sign × 10^tens.
@@ -613,15 +604,14 @@ fn Figure.antilogarithm(self, base: Base) -> Figure {
 
 fn Figure.is_exact_zero(self) -> Bool { @is_exact() and @sign() == 0 }
 
-fn Figure.is_cut(self) -> Bool { @kind is :measured(measurement) and measurement.is_cut }
-
-// Returns true if it's an exact number that has to be cut to meet a measurement.
-fn Figure.is_irrational(self) -> Bool { @kind is :exact(number) and not number.is_rational() }
+fn Figure.is_cut(self) -> Bool {
+  @kind is :measured(measurement) and measurement.hidden.is_cut
+}
 
 fn Figure.sign(self) -> Int {
   match @kind {
     :exact(number) => number.sign()
-    :measured(measurement) => measurement.value.sign()
+    :measured(measurement) => measurement.hidden.value.sign()
   }
 }
 
@@ -634,22 +624,24 @@ fn Figure.tens(self) -> Int? {
 }
 
 // Returns the unrounded value, for use in a sum that's known to this place.
-fn Figure.as_term(self, place: Int) -> Ratio {
-  claim if @ratio() is some(ratio) { succeeds and result == ratio }
+fn Figure.as_term(self, place: Int) -> Hidden {
+  claim if @ratio() is some(ratio) { succeeds and result.value == ratio }
+  claim if succeeds { result.is_cut == (@is_cut() or @ratio() is none) }
 
   match @kind {
     :exact(number) => number.to_place(place - guard_digits)
-    :measured(measurement) => measurement.value
+    :measured(measurement) => measurement.hidden
   }
 }
 
 // Returns the unrounded value, for use in a product that has this many digits.
-fn Figure.as_factor(self, digits: Size) -> Ratio {
-  claim if @ratio() is some(ratio) { succeeds and result == ratio }
+fn Figure.as_factor(self, digits: Size) -> Hidden {
+  claim if @ratio() is some(ratio) { succeeds and result.value == ratio }
+  claim if succeeds { result.is_cut == (@is_cut() or @ratio() is none) }
 
   match @kind {
     :exact(number) => number.to_digits(digits + guard_digits)
-    :measured(measurement) => measurement.value
+    :measured(measurement) => measurement.hidden
   }
 }
 
@@ -721,7 +713,7 @@ spec fn Figure.is_cancelled_by(self, a: Figure, b: Figure, subtracts: Bool) -> B
 spec fn Figure.ratio(self) -> Ratio? {
   match @kind {
     :exact(number) => number.ratio()
-    :measured(measurement) => measurement.value
+    :measured(measurement) => measurement.hidden.value
   }
 }
 
@@ -734,9 +726,9 @@ spec fn Figure.bound(self) -> Ratio? {
 spec fn Figure.is_just(self, numeral: Numeral) -> Bool {
   :measured(reading) = @kind else return false
   reading.shown == numeral
-    and reading.value.fraction().versus(numeral.units(), numeral.place) == 0
+    and reading.hidden.value.fraction().versus(numeral.units(), numeral.place) == 0
     and not reading.is_cancelled
-    and not reading.is_cut
+    and not reading.hidden.is_cut
     and reading.bound is none
 }
 

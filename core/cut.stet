@@ -6,10 +6,31 @@
 
 import big { Integer }
 import ./fraction { powers_grow }
-import ./ratio { Ratio }
+import ./ratio { Ratio, Scaling }
 
 // How many digits are kept beyond the last known place.
 pub const guard_digits = 50
+
+// A number before it's rounded for display.
+pub data Hidden {
+  value: Ratio,
+  is_cut: Bool = false,  // Whether digits were cut from the value, or from any that it came from.
+}
+
+pub fn Hidden.neg(self) -> Hidden { Hidden { value: @value.neg(), is_cut: @is_cut } }
+
+pub fn Hidden.add(self, other: Hidden) -> Hidden {
+  Hidden { value: @value.add(other.value), is_cut: @is_cut or other.is_cut }
+}
+
+pub fn Hidden.scale(self, scaling: Scaling, other: Hidden) -> Hidden {
+  Hidden { value: @value.scale(scaling, other.value), is_cut: @is_cut or other.is_cut }
+}
+
+// Returns the same value, which is also cut if the operand that it was worked out from was.
+pub fn Hidden.derived_from(take self, operand: Hidden) -> Hidden {
+  Hidden { value: take @value, is_cut: @is_cut or operand.is_cut }
+}
 
 // This is the cut itself. It puts a 5 after digits that end at that place, on the side where the
 // rest of the number lies, which is 1 for above and -1 for below. Dropping the rest, or rounding
@@ -39,12 +60,16 @@ fn cut_at(value: Ratio, place: Int) -> Ratio {
 // Returns what to keep of a value that's known to that place. It stays whole until its denominator
 // is longer than its guard digits would be. Left alone, it could double in length with each
 // product.
-pub fn cut_if_long(value: Ratio, place: Int) -> Ratio {
-  claim result.stands_for(value, place) by { powers_grow(50, 50 + max(-place, 0)) }
-  claim result.fraction().agrees_with(value.fraction(), place - guard_digits)
-  claim result.sign() == value.sign()
+pub fn Hidden.cut_if_long(self, place: Int) -> Hidden {
+  claim result.value.stands_for(@value, place) by { powers_grow(50, 50 + max(-place, 0)) }
+  claim result.value.fraction().agrees_with(@value.fraction(), place - guard_digits)
+  claim result.value.sign() == @value.sign()
+  claim result.records_cuts_of(self)
 
-  if is_short(value, place) { value } else { cut_at(value, place - guard_digits) }
+  if is_short(@value, place) { return self }
+  kept = cut_at(@value, place - guard_digits)
+  is_cut = @is_cut or kept != @value
+  Hidden { value: kept, is_cut }
 }
 
 // Does the same for a zero's bound, but adds no 5. A bound can be right on the edge of its place,
@@ -60,4 +85,9 @@ pub fn lower_if_long(bound: Ratio, place: Int) -> Ratio {
 
 fn is_short(value: Ratio, place: Int) -> Bool {
   value.denominator_is_within(guard_digits + max(-place, 0))
+}
+
+// Returns true if it's marked as cut just when the original was, or it isn't all of the original.
+pub spec fn Hidden.records_cuts_of(self, original: Hidden) -> Bool {
+  @is_cut == (original.is_cut or @value != original.value)
 }

@@ -1,10 +1,11 @@
 // Counts and defined constants, and the results that come from those alone. None is ever rounded.
 
+import ./cut { Hidden }
 import ./formula { Base, Formula }
 import ./numeral { Numeral, is_in_engineering_form }
 import ./problem { Problem, max_place, max_root_size }
 import ./ratio { Ratio }
-import ./root { cut_root, rounded_root }
+import ./root { cut_irrational_root, rounded_root }
 import ./whole_root { Degree }
 
 // A root of a fraction's magnitude, with the fraction's sign. Any fixed count of digits for √2
@@ -59,7 +60,10 @@ fn ExactNumber.multiple(multiplier: Ratio, take factor: Formula) -> ExactNumber 
   if fraction.sign() == 0 { return fraction }
 
   // Its digits never end, so it's the first that has to be in range.
-  if factor.to_digits(1, multiplier).leading_place().abs() > max_place { fail Problem.out_of_range }
+  if factor.to_digits(1, multiplier).value.leading_place().abs() > max_place {
+    fail Problem.out_of_range
+  }
+
   ExactNumber { ..fraction, factor }
 }
 
@@ -114,7 +118,7 @@ fn parse_fraction(text: Str) -> Ratio {
 
 pub fn ExactNumber.sign(self) -> Int { @radicand.sign() }
 
-pub fn ExactNumber.is_rational(self) -> Bool { @degree == 1 and @factor is none }
+fn ExactNumber.is_rational(self) -> Bool { @degree == 1 and @factor is none }
 
 // Returns n if the number is 10^n or -10^n, and otherwise none.
 pub fn ExactNumber.tens(self) -> Int? {
@@ -122,16 +126,17 @@ pub fn ExactNumber.tens(self) -> Int? {
 }
 
 // Returns the number itself if it's rational, and otherwise that many of its digits.
-pub fn ExactNumber.to_digits(self, digits: Int) -> Ratio {
+pub fn ExactNumber.to_digits(self, digits: Int) -> Hidden {
   if @factor is some(factor) { return factor.to_digits(digits, @radicand) }
-  if @degree == 1 { @radicand } else { cut_root(@radicand, @degree, digits).value }
+  if @degree == 1 { return Hidden { value: @radicand } }
+  cut_irrational_root(@radicand, @degree, digits)
 }
 
 // Returns the number itself if it's rational, and otherwise its digits at least as far as that
 // place.
-pub fn ExactNumber.to_place(self, place: Int) -> Ratio {
+pub fn ExactNumber.to_place(self, place: Int) -> Hidden {
   if @factor is some(factor) { return factor.to_place(place, @radicand) }
-  if @degree == 1 { return @radicand }
+  if @degree == 1 { return Hidden { value: @radicand } }
   leading = @radicand.leading_place().floor_div(@degree)
   @to_digits(max(leading - place, 0) + 1)
 }
@@ -142,7 +147,7 @@ pub fn ExactNumber.magnitude(self, digits: Int, rounding: Round) -> Ratio {
 
   size = @radicand.abs()
   if @factor is some(factor) {
-    return factor.to_digits(digits, size).rounded_after(digits, rounding)
+    return factor.to_digits(digits, size).value.rounded_after(digits, rounding)
   }
 
   if @degree == 1 { size } else { rounded_root(size, @degree, digits, rounding) }

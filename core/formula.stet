@@ -1,7 +1,7 @@
 // Logarithms and antilogarithms of fractions, and their digits.
 
 import big { Integer }
-import ./cut { just_past }
+import ./cut { Hidden, just_past }
 import ./fixed
 import ./problem { Problem, max_place }
 import ./ratio { Ratio, digit_count, power_of_ten }
@@ -54,23 +54,23 @@ pub fn Formula.as_fraction(self) -> Ratio? {
 }
 
 // Returns the value times the multiplier. If that's irrational, it's cut after that many digits.
-pub fn Formula.to_digits(self, digits: Int, multiplier: Ratio = Ratio.from_int(1)) -> Ratio {
-  if @as_fraction() is some(value) { return value.mul(multiplier) }
+pub fn Formula.to_digits(self, digits: Int, multiplier: Ratio = Ratio.from_int(1)) -> Hidden {
+  if @as_fraction() is some(value) { return Hidden { value: value.mul(multiplier) } }
 
   place = @lowest_start(multiplier) - digits + 1
   units = @units(multiplier, place)
   surplus = digit_count(units) - digits
   kept = units.div_rounded(power_of_ten(surplus), :down) else panic("no power of ten is zero")
-  just_past(kept, place + surplus, side: kept.sign())
+  Hidden { value: just_past(kept, place + surplus, side: kept.sign()), is_cut: true }
 }
 
 // Does what `to_digits` does, but keeps the digits at least as far as that place, and the first.
-pub fn Formula.to_place(self, place: Int, multiplier: Ratio = Ratio.from_int(1)) -> Ratio {
-  if @as_fraction() is some(value) { return value.mul(multiplier) }
+pub fn Formula.to_place(self, place: Int, multiplier: Ratio = Ratio.from_int(1)) -> Hidden {
+  if @as_fraction() is some(value) { return Hidden { value: value.mul(multiplier) } }
 
   finest = min(place, @lowest_start(multiplier))
   kept = @units(multiplier, finest)
-  just_past(kept, finest, side: kept.sign())
+  Hidden { value: just_past(kept, finest, side: kept.sign()), is_cut: true }
 }
 
 // Returns a place that the product's first digit isn't below, and is only a few places above.

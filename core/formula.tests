@@ -4,8 +4,10 @@ fn formula(function: Function, base: Base, text: Str) -> Formula {
   Formula { function, base, argument: number(text) }
 }
 
+fn cut_number(text: Str) -> Hidden { Hidden { value: number(text), is_cut: true } }
+
 test "an irrational value keeps its true digits, and then a 5" {
-  (value, cut) = each(
+  (value, digits) = each(
     (formula(:logarithm, :e, "2"), "0.69314718055"),
     (formula(:logarithm, :e, "1e-10000"), "-23025.850925"),
     (formula(:logarithm, :ten, "0.5"), "-0.30102999565"),
@@ -15,9 +17,9 @@ test "an irrational value keeps its true digits, and then a 5" {
     (formula(:antilogarithm, :ten, "-99.5"), "3.1622776605e-100"),
   )
 
-  expect value.as_fraction() is none and value.to_digits(10) == number(cut)
-  expect value.to_place(number(cut).leading_place() - 9) == number(cut)
-  expect value.to_digits(10, number("-1e20")) == number(cut).mul(number("-1e20"))
+  expect value.as_fraction() is none and value.to_digits(10) == cut_number(digits)
+  expect value.to_place(number(digits).leading_place() - 9) == cut_number(digits)
+  expect value.to_digits(10, number("-1e20")).value == number(digits).mul(number("-1e20"))
 }
 
 test "a value that's a fraction isn't cut" {
@@ -29,19 +31,20 @@ test "a value that's a fraction isn't cut" {
   )
 
   expect value.as_fraction() == number(fraction)
-  expect value.to_digits(1) == number(fraction) and value.to_place(5) == number(fraction)
+  whole = Hidden { value: number(fraction) }
+  expect value.to_digits(1) == whole and value.to_place(5) == whole
 }
 
 test "a long run of zeros or nines doesn't change the digits before it" {
-  expect formula(:antilogarithm, each(Base.all), "1e-900").to_digits(3) == number("1.005")
-  expect formula(:antilogarithm, each(Base.all), "-1e-900").to_digits(3) == number("0.9995")
-  expect formula(:logarithm, :ten, "100.{"0".repeat(900)}1").to_place(-2) == number("2.005")
-  expect formula(:logarithm, :ten, "99.{"9".repeat(900)}").to_place(-2) == number("1.995")
+  expect formula(:antilogarithm, each(Base.all), "1e-900").to_digits(3) == cut_number("1.005")
+  expect formula(:antilogarithm, each(Base.all), "-1e-900").to_digits(3) == cut_number("0.9995")
+  expect formula(:logarithm, :ten, "100.{"0".repeat(900)}1").to_place(-2) == cut_number("2.005")
+  expect formula(:logarithm, :ten, "99.{"9".repeat(900)}").to_place(-2) == cut_number("1.995")
 }
 
 test "the largest exponents are worked out, and larger ones are refused" {
   (exponent, leading) = each(("30000.9", 13_029), ("-30000.9", -13_030))
-  expect Formula.antilogarithm(:e, number(exponent)).to_digits(1).leading_place() == leading
+  expect Formula.antilogarithm(:e, number(exponent)).to_digits(1).value.leading_place() == leading
   expect Formula.antilogarithm(
     each(Base.all),
     number(each("30001", "-9e10000")),

@@ -1,122 +1,118 @@
 // A value that's known only to some decimal place.
 
 import big { Integer }
-import ./cut { cut_if_long, guard_digits, lower_if_long }
+import ./cut { Hidden, guard_digits, lower_if_long }
 import ./formula { Base, Formula }
 import ./fraction { digits_fit }
 import ./numeral { Numeral, Place }
 import ./problem { Problem }
 import ./ratio { Ratio }
-import ./root { Root, cut_root, rounded_root }
+import ./root { cut_root, rounded_root }
 import ./whole_root { Degree }
 
 pub type Measurement {
-  pub readonly value: Ratio,    // What arithmetic works from. It includes the guard digits.
+  pub readonly hidden: Hidden,  // What arithmetic works from. It includes the guard digits.
   pub readonly shown: Numeral,  // The value, rounded for display.
   pub readonly source: Text,    // The name of the input that limited its precision.
   pub readonly is_cancelled: Bool = false,
-  // Whether digits were cut from the value, or from any that it came from.
-  pub readonly is_cut: Bool = false,
   // How large a product with no significant digits could be. Its place only says so roughly, so
-  // working from the place instead would drift with each factor. It can be right on the edge of its
-  // place, as 0.016 is for 0.00, so a cut may only ever make it smaller.
+  // working from the place instead would drift with each factor.
   pub readonly bound: Ratio? = none,
 }
-  claim @value.fraction().rounds_to(@shown.units(), @shown.place, after_cut: false)
-    or (@is_cut and @value.fraction().rounds_to(@shown.units(), @shown.place, after_cut: true))
+  claim @hidden.value.fraction().rounds_to(@shown.units(), @shown.place, after_cut: false)
+    or (@hidden.is_cut
+      and @hidden.value.fraction().rounds_to(@shown.units(), @shown.place, after_cut: true))
   claim not @is_cancelled or @shown.digits.is_empty()
   claim if @bound is some(bound) { bound.sign() > 0 }
 
 Measurement is Equal
 
-// When digits were first cut on the way to a value. One cut keeps a value on its own side of a tie,
-// but the steps after it work from its error, and can't tell.
-pub type Cut = not_yet | in_this_step | earlier
-
-pub table first_cut(was_cut: Bool, is_cut_now: Bool) -> Cut {
-  true  | _     => :earlier
-  false | true  => :in_this_step
-  false | false => :not_yet
-}
-
 pub fn Measurement.parse(text: Str, source: Str) -> Measurement {
   claim if succeeds {
-    result.value.fraction().versus(result.shown.units(), result.place()) == 0
+    result.hidden.value.fraction().versus(result.shown.units(), result.place()) == 0
   }
 
   shown = Numeral.parse(text)
   value = Ratio.from_numeral(shown)
   proof value.fraction().whole_rounds_to_itself(shown.units(), shown.place)
-  Measurement { value, shown, source }
+  Measurement { hidden: Hidden { value }, shown, source }
 }
 
 // `is_subtraction` says whether cancellation is to blame if the value has no digits at that place.
 pub fn Measurement.to_place(
-  value: Ratio,
-  cut: Cut,
+  hidden: Hidden,
+  after_cut: Bool,
   place: Int,
   source: Str,
   is_subtraction: Bool,
 ) -> Measurement {
-  claim if value.fraction().fits_at(place, cut is :earlier) {
+  proved require hidden.is_cut or not after_cut
+  claim if hidden.value.fraction().fits_at(place, after_cut) {
     succeeds
   } else {
     fails :out_of_range
   }
 
   claim if succeeds {
-    result.is_rounding_of(value, cut is :earlier) and result.bound is none
+    result.is_rounding_of(hidden.value, after_cut) and result.bound is none
   }
 
-  claim if succeeds { result.records(cut, value) }
+  claim if succeeds { result.hidden.records_cuts_of(hidden) }
   claim if succeeds { result.place() == place and result.source == source }
   claim if succeeds {
     result.is_cancelled == (is_subtraction and result.digits() == 0)
   }
 
-  shown = value.round_to_place(place, after_cut: cut is :earlier)
+  shown = hidden.value.round_to_place(place, after_cut)
   is_cancelled = is_subtraction and shown.digits.is_empty()
-  Measurement.showing(value, cut, shown, source, is_cancelled)
+  Measurement.showing(hidden, after_cut, shown, source, is_cancelled)
 }
 
-pub fn Measurement.to_digits(value: Ratio, cut: Cut, digits: Int, source: Str) -> Measurement {
-  claim if value.fraction().fits_with(digits, cut is :earlier) {
+pub fn Measurement.to_digits(
+  hidden: Hidden,
+  after_cut: Bool,
+  digits: Int,
+  source: Str,
+) -> Measurement {
+  proved require hidden.is_cut or not after_cut
+  claim if hidden.value.fraction().fits_with(digits, after_cut) {
     succeeds
   } else {
     fails :out_of_range
   }
 
   claim if succeeds {
-    result.is_rounding_of(value, cut is :earlier) and result.ends_as(value, cut is :earlier)
+    result.is_rounding_of(hidden.value, after_cut) and result.ends_as(hidden.value, after_cut)
   }
 
-  claim if succeeds { result.records(cut, value) }
+  claim if succeeds { result.hidden.records_cuts_of(hidden) }
   claim if succeeds {
     result.digits() == digits and result.source == source and not result.is_cancelled
   }
 
-  shown = value.round_to_digits(digits, after_cut: cut is :earlier)
-  Measurement.showing(value, cut, shown, source, is_cancelled: false)
+  shown = hidden.value.round_to_digits(digits, after_cut)
+  Measurement.showing(hidden, after_cut, shown, source, is_cancelled: false)
 }
 
 // Returns a value that can't be told from zero, and could really be as large as `bound`. It's known
 // to the finest place that the bound allows, and at which the value rounds to zero.
 pub fn Measurement.near_zero(
-  value: Ratio,
-  cut: Cut,
+  hidden: Hidden,
+  after_cut: Bool,
   bound: Ratio,
   source: Str,
   is_cancelled: Bool,
 ) -> Measurement {
+  proved require hidden.is_cut or not after_cut
   proved require bound.sign() > 0
-  claim if value.fraction().fits_as_zero(bound.fraction(), cut is :earlier) {
+  claim if hidden.value.fraction().fits_as_zero(bound.fraction(), after_cut) {
     succeeds
   } else {
     fails :out_of_range
   }
 
   claim if succeeds {
-    result.is_zero_for(value, bound, cut is :earlier) and result.records(cut, value)
+    result.is_zero_for(hidden.value, bound, after_cut) and result.hidden.records_cuts_of(hidden)
   }
 
   claim if succeeds {
@@ -124,11 +120,11 @@ pub fn Measurement.near_zero(
   }
 
   finest = finest_place_for(bound)
-  place = value.vanishing_place(finest, after_cut: cut is :earlier)
+  place = hidden.value.vanishing_place(finest, after_cut)
   proof bound.fraction().is_small_when_coarser(finest, place)
-  proof value.fraction().fits_by_zero_place(bound.fraction(), place, cut is :earlier)
-  proof value.fraction().rounds_to_zero(place, cut is :earlier)
-  zero = Measurement.showing(value, cut, Numeral(false, "", place), source, is_cancelled)
+  proof hidden.value.fraction().fits_by_zero_place(bound.fraction(), place, after_cut)
+  proof hidden.value.fraction().rounds_to_zero(place, after_cut)
+  zero = Measurement.showing(hidden, after_cut, Numeral(false, "", place), source, is_cancelled)
   kept = lower_if_long(bound, finest)
   proof kept.fraction().reaches_coarser_floor(bound.fraction(), finest - 50, place - 50)
   Measurement { ..zero, bound: kept }
@@ -136,30 +132,31 @@ pub fn Measurement.near_zero(
 
 // Keeps the value's guard digits, and records whether any have been cut.
 fn Measurement.showing(
-  value: Ratio,
-  cut: Cut,
+  hidden: Hidden,
+  after_cut: Bool,
   take shown: Numeral,
   source: Str,
   is_cancelled: Bool,
 ) -> Measurement {
-  proved require value.fraction().rounds_to(shown.units(), shown.place, cut is :earlier)
+  proved require hidden.is_cut or not after_cut
+  proved require hidden.value.fraction().rounds_to(shown.units(), shown.place, after_cut)
   proved require not is_cancelled or shown.digits.is_empty()
   claim result.shown == old shown
     and result.source == source
     and result.is_cancelled == is_cancelled
-  claim result.value.stands_for(value, result.place()) and result.value.sign() == value.sign()
-  claim result.records(cut, value) and result.bound is none
+  claim result.hidden.value.stands_for(hidden.value, result.place())
+    and result.hidden.value.sign() == hidden.value.sign()
+  claim result.hidden.records_cuts_of(hidden) and result.bound is none
 
-  kept = cut_if_long(value, shown.place)
-  proof kept.fraction().rounds_like(
-    value.fraction(),
+  kept = hidden.cut_if_long(shown.place)
+  proof kept.value.fraction().rounds_like(
+    hidden.value.fraction(),
     shown.place - guard_digits,
     shown.units(),
     shown.place,
-    cut is :earlier,
+    after_cut,
   )
-  is_cut = cut is not :not_yet or kept != value
-  Measurement { value: kept, shown, source, is_cancelled, is_cut }
+  Measurement { hidden: kept, shown, source, is_cancelled }
 }
 
 // Returns the finest place at which the bound is at most 1.6 units. A reading of zero starts at
@@ -181,7 +178,7 @@ pub fn Measurement.place(self) -> Int { @shown.place }
 // Returns how large the value is or, if it has no significant digits, how large it could be.
 pub fn Measurement.magnitude(self) -> Ratio {
   claim if @digits() > 0 {
-    result.fraction() == @value.fraction().abs()
+    result.fraction() == @hidden.value.fraction().abs()
   } else if @bound is some(bound) {
     result == bound
   } else {
@@ -191,15 +188,15 @@ pub fn Measurement.magnitude(self) -> Ratio {
   claim result.sign() > 0
 
   proof @has_shown_sign()
-  if @digits() > 0 { return @value.abs() }
+  if @digits() > 0 { return @hidden.value.abs() }
   @bound else Ratio.from_units(Integer.from_int(5), @place() - 1)
 }
 
 pub fn Measurement.neg(self) -> Measurement {
   // It may have been rounded by either rule for ties.
-  proof @value.fraction().rounding_when_negated(@shown.units(), @place(), false)
-  proof @value.fraction().rounding_when_negated(@shown.units(), @place(), true)
-  Measurement { ..self, value: @value.neg(), shown: @shown.neg() }
+  proof @hidden.value.fraction().rounding_when_negated(@shown.units(), @place(), false)
+  proof @hidden.value.fraction().rounding_when_negated(@shown.units(), @place(), true)
+  Measurement { ..self, hidden: @hidden.neg(), shown: @shown.neg() }
 }
 
 // Multiplies by 10^tens. Nothing is rounded again, since a hidden 0.06 that shows as 0.1 would come
@@ -209,12 +206,13 @@ pub fn Measurement.move_point(self, tens: Int) -> Measurement {
   claim if succeeds { result.is_moved_from(self, tens, is_negated: false) }
 
   shown = Numeral(@shown.is_negative, @shown.digits, @place() + tens)
-  value = @value.move_point(tens)
+  value = @hidden.value.move_point(tens)
   proof value.fraction()
-    .rounding_when_moved(@value.fraction(), tens, @shown.units(), @place(), false)
+    .rounding_when_moved(@hidden.value.fraction(), tens, @shown.units(), @place(), false)
   proof value.fraction()
-    .rounding_when_moved(@value.fraction(), tens, @shown.units(), @place(), true)
-  Measurement { ..self, value, shown, bound: @bound.map(most => most.move_point(tens)) }
+    .rounding_when_moved(@hidden.value.fraction(), tens, @shown.units(), @place(), true)
+  hidden = Hidden { value, is_cut: @hidden.is_cut }
+  Measurement { ..self, hidden, shown, bound: @bound.map(most => most.move_point(tens)) }
 }
 
 pub fn Measurement.root(self, degree: Degree) -> Measurement {
@@ -226,7 +224,7 @@ pub fn Measurement.root(self, degree: Degree) -> Measurement {
 
   claim if degree == 1 { succeeds and result == self }
   claim if succeeds and degree > 1 and @digits() > 0 { result.shows_root_of(self, degree) }
-  claim if succeeds and @is_cut { result.is_cut }
+  claim if succeeds and @hidden.is_cut { result.hidden.is_cut }
   claim (fails :negative_root) == (@shown.is_negative and degree % 2 == 0)
   claim if fails :root_too_large { (@digits() + 50) * degree > 1_000_000 }
   claim succeeds or fails :negative_root | :root_too_large | :out_of_range
@@ -234,48 +232,49 @@ pub fn Measurement.root(self, degree: Degree) -> Measurement {
   proof @has_shown_sign()
   if degree == 1 { return self }
 
-  has_root = @value.sign() >= 0 or degree % 2 == 1
+  has_root = @hidden.value.sign() >= 0 or degree % 2 == 1
   if @digits() > 0 {
     if not has_root { fail Problem.negative_root }
-    Root { value: unrounded, is_cut } = cut_root(@value, degree, @digits() + guard_digits)
-    root = Measurement.to_digits(unrounded, first_cut(@is_cut, is_cut), @digits(), @source)
+    hidden = cut_root(@hidden.value, degree, @digits() + guard_digits).derived_from(@hidden)
+    root = Measurement.to_digits(hidden, @hidden.is_cut, @digits(), @source)
     proof one_decimal(root.shown.digits)
-    proof unrounded.fraction().rounding_ignores_sign(root.shown.units(), root.place(), @is_cut)
-    proof unrounded.fraction().rounds_as_root(
-      @value.fraction(),
+    proof hidden.value.fraction()
+      .rounding_ignores_sign(root.shown.units(), root.place(), @hidden.is_cut)
+    proof hidden.value.fraction().rounds_as_root(
+      @hidden.value.fraction(),
       degree,
       @digits(),
       root.shown.units(),
       root.place(),
-      @is_cut,
+      @hidden.is_cut,
     )
     return root
   }
 
   // This prints as zero, and may really be zero, so the sign of its guard digits is no reason to
   // fail.
-  root = cut_root(if has_root { @value } else { Ratio.from_int(0) }, degree, guard_digits)
+  base = if has_root { @hidden.value } else { Ratio.from_int(0) }
+  hidden = cut_root(base, degree, guard_digits).derived_from(@hidden)
   bound = rounded_root(@magnitude(), degree, guard_digits, :down)
-  Measurement.near_zero(root.value, first_cut(@is_cut, root.is_cut), bound, @source, @is_cancelled)
+  Measurement.near_zero(hidden, @hidden.is_cut, bound, @source, @is_cancelled)
 }
 
 pub fn Measurement.logarithm(self, base: Base) -> Measurement {
   if @shown.is_negative or @digits() == 0 { fail Problem.no_logarithm }
 
   place = Place.of(-@digits()) else fail Problem.out_of_range
-  formula = Formula.logarithm(base, @value)
-  cut = first_cut(@is_cut, formula.as_fraction() is none)
-  unrounded = formula.to_place(place - guard_digits)
-  Measurement.to_place(unrounded, cut, place, @source, is_subtraction: false)
+  formula = Formula.logarithm(base, @hidden.value)
+  hidden = formula.to_place(place - guard_digits).derived_from(@hidden)
+  Measurement.to_place(hidden, @hidden.is_cut, place, @source, is_subtraction: false)
 }
 
 pub fn Measurement.antilogarithm(self, base: Base) -> Measurement {
   if @place() > 0 { fail Problem.coarse_exponent }
 
   digits = max(-@place(), 1)
-  formula = Formula.antilogarithm(base, @value)
-  cut = first_cut(@is_cut, formula.as_fraction() is none)
-  Measurement.to_digits(formula.to_digits(digits + guard_digits), cut, digits, @source)
+  formula = Formula.antilogarithm(base, @hidden.value)
+  hidden = formula.to_digits(digits + guard_digits).derived_from(@hidden)
+  Measurement.to_digits(hidden, @hidden.is_cut, digits, @source)
 }
 
 // Says in words how much is known.
@@ -291,12 +290,7 @@ pub fn Measurement.precision(self) -> Text {
 // Returns true if it shows that value, rounded once, and keeps the value's guard digits.
 pub spec fn Measurement.is_rounding_of(self, value: Ratio, after_cut: Bool) -> Bool {
   value.fraction().rounds_to(@shown.units(), @place(), after_cut)
-    and @value.stands_for(value, @place())
-}
-
-// Returns true if it's marked as cut just when that value was, or it doesn't keep all of the value.
-spec fn Measurement.records(self, cut: Cut, value: Ratio) -> Bool {
-  @is_cut == (cut is not :not_yet or @value != value)
+    and @hidden.value.stands_for(value, @place())
 }
 
 // Returns true if its last place is the finest at which that value has no more digits than it has.
@@ -322,14 +316,19 @@ pub spec fn Measurement.is_moved_from(
   tens: Int,
   is_negated: Bool,
 ) -> Bool {
-  value = if is_negated { original.value.fraction().neg() } else { original.value.fraction() }
+  value = if is_negated {
+    original.hidden.value.fraction().neg()
+  } else {
+    original.hidden.value.fraction()
+  }
+
   @shown.digits == original.shown.digits
     and @shown.is_negative == (@digits() > 0 and original.shown.is_negative != is_negated)
     and @place() == original.place() + tens
-    and @value.fraction().is_moved_from(value, tens)
+    and @hidden.value.fraction().is_moved_from(value, tens)
     and @source == original.source
     and @is_cancelled == original.is_cancelled
-    and @is_cut == original.is_cut
+    and @hidden.is_cut == original.hidden.is_cut
     and match (@bound, original.bound) {
       (some(moved), some(bound)) => moved.fraction().is_moved_from(bound.fraction(), tens)
       (none, none) => true
@@ -339,34 +338,39 @@ pub spec fn Measurement.is_moved_from(
 
 // Returns true if it shows the true root of the base, to the nearest number with as many digits.
 pub spec fn Measurement.shows_root_of(self, base: Measurement, degree: Int) -> Bool {
-  @shown.is_negative == (base.value.sign() < 0)
-    and base.value.fraction()
-      .root_rounds_to(degree, value_of_digits(@shown.digits, 10), @digits(), @place(), base.is_cut)
+  @shown.is_negative == (base.hidden.value.sign() < 0)
+    and base.hidden.value.fraction().root_rounds_to(
+      degree,
+      value_of_digits(@shown.digits, 10),
+      @digits(),
+      @place(),
+      base.hidden.is_cut,
+    )
 }
 
 // A value that shows a digit isn't zero underneath, so it's safe to divide by.
 pub proof fn Measurement.has_shown_sign(self) {
   claim if @digits() > 0 {
-    @value.sign() == if @shown.is_negative { -1 } else { 1 }
+    @hidden.value.sign() == if @shown.is_negative { -1 } else { 1 }
   }
 
   one_decimal(@shown.digits)
-  @value.fraction().rounding_ignores_sign(@shown.units(), @place(), false)
-  @value.fraction().rounding_ignores_sign(@shown.units(), @place(), true)
+  @hidden.value.fraction().rounding_ignores_sign(@shown.units(), @place(), false)
+  @hidden.value.fraction().rounding_ignores_sign(@shown.units(), @place(), true)
 }
 
 // A sum that's no smaller than a term with digits is over half a unit of that term's place.
 pub proof fn Measurement.keeps_digits_in(self, sum: Ratio) {
-  claim if @digits() > 0 and @value.fraction().is_within(sum.fraction()) {
+  claim if @digits() > 0 and @hidden.value.fraction().is_within(sum.fraction()) {
     not sum.fraction().rounds_to(0, @place(), after_cut: false)
   }
 
   one_decimal(@shown.digits)
   if @digits() > 0
-      and @value.fraction().is_within(sum.fraction())
+      and @hidden.value.fraction().is_within(sum.fraction())
       and sum.fraction().rounds_to(0, @place(), false) {
-    after_cut = not @value.fraction().rounds_to(@shown.units(), @place(), false)
-    @value.fraction().is_past_half(@shown.units(), @place(), after_cut)
-    @value.fraction().larger_overflows(sum.fraction(), @place())
+    after_cut = not @hidden.value.fraction().rounds_to(@shown.units(), @place(), false)
+    @hidden.value.fraction().is_past_half(@shown.units(), @place(), after_cut)
+    @hidden.value.fraction().larger_overflows(sum.fraction(), @place())
   }
 }

@@ -15,6 +15,9 @@ pub type Ratio { pub readonly numerator: Integer, pub readonly denominator: Inte
 // leaves 20 of the guard digits for a cut's error to grow into.
 const tie_digits = 30
 
+// Whether a second number multiplies the first, or divides it.
+pub type Scaling = times | over
+
 pub fn Ratio.from_int(number: Int) -> Ratio {
   claim result.equals(number, 1)
 
@@ -95,6 +98,13 @@ pub fn Ratio.reciprocal(self) -> Ratio {
 
   if @sign() == 0 { fail Problem.division_by_zero }
   Ratio { numerator: @denominator.mul_int(@sign()), denominator: @numerator.abs() }
+}
+
+pub fn Ratio.scale(self, scaling: Scaling, other: Ratio) -> Ratio {
+  match scaling {
+    :times => @mul(other)
+    :over => @mul(other.reciprocal())
+  }
 }
 
 // Returns a power of the number's magnitude, with the number's sign. It refuses one that no factor

@@ -1,16 +1,13 @@
 // The digits of a fraction's root. Each root here is that of the base's magnitude, with the base's
 // sign.
 
-import ./cut { just_past }
+import ./cut { Hidden, just_past }
 import ./problem { Problem, max_root_size }
 import ./ratio { Ratio }
 import ./whole_root { Degree, whole_root }
 
-// A root, which is cut if it's irrational.
-pub data Root { value: Ratio, is_cut: Bool }
-
 // Returns the root whole if it's a fraction, and otherwise cut after that many digits.
-pub fn cut_root(base: Ratio, degree: Degree, digits: Int) -> Root {
+pub fn cut_root(base: Ratio, degree: Degree, digits: Int) -> Hidden {
   require digits > 0
   claim if digits * degree <= 1_000_000 { succeeds } else { fails :root_too_large }
   claim if succeeds { result.value.sign() == base.sign() }
@@ -24,9 +21,23 @@ pub fn cut_root(base: Ratio, degree: Degree, digits: Int) -> Root {
     }
   }
 
-  if digits > max_root_size / degree { fail Problem.root_too_large }
-  if base.exact_root(degree) is some(value) { return Root { value, is_cut: false } }
+  check_size(degree, digits)
+  if base.exact_root(degree) is some(value) { return Hidden { value } }
+  cut_irrational_root(base, degree, digits)
+}
 
+// Does what `cut_root` does, for a root that's known to be irrational.
+pub fn cut_irrational_root(base: Ratio, degree: Degree, digits: Int) -> Hidden {
+  require digits > 0, base.sign() != 0
+  claim if digits * degree <= 1_000_000 { succeeds } else { fails :root_too_large }
+  claim if succeeds { result.is_cut and result.value.sign() == base.sign() }
+  claim if succeeds {
+    any place: Int {
+      result.value.fraction().is_cut_root_of(base.fraction(), degree, digits, place)
+    }
+  }
+
+  check_size(degree, digits)
   leading = base.leading_place()
   place = leading.floor_div(degree) - digits + 1
   scaled = base.units(place * degree, :down)
@@ -35,7 +46,11 @@ pub fn cut_root(base: Ratio, degree: Degree, digits: Int) -> Root {
   proof base.fraction()
     .root_from_digits(degree, digits, leading, place, scaled.value(), units.value())
   proof value.fraction().is_past_its_digits(base.sign(), units.value(), place)
-  Root { value, is_cut: true }
+  Hidden { value, is_cut: true }
+}
+
+fn check_size(degree: Degree, digits: Int) {
+  if digits > max_root_size / degree { fail Problem.root_too_large }
 }
 
 // Does what `cut_root` does, but rounds an irrational root, so that it's known which side it errs
