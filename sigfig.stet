@@ -3,10 +3,10 @@
 
 pub module
 
-import ./core/cut { Hidden, guard_digits }
+import ./core/cut { Hidden, Ties, guard_digits }
 import ./core/exact as exact_numbers { ExactNumber }
 import ./core/formula { Base }
-import ./core/fraction { digits_fit }
+import ./core/fraction { digits_fit, ties_after }
 import ./core/measurement { Measurement }
 import ./core/numeral { Numeral, is_in_engineering_form }
 import ./core/pasted { as_typed, with_plain_spaces }
@@ -121,7 +121,8 @@ pub fn Figure.neg(self) -> Figure {
 
 // A sum keeps the coarsest decimal place of its measured terms.
 pub fn Figure.add(self, other: Figure) -> Figure fails Problem {
-  spec after_cut = @is_cut() or other.is_cut()
+  spec was_cut = @is_cut() or other.is_cut()
+  spec ties = ties_after(was_cut)
   claim if succeeds { result.has_coarsest_place_of(self, other) }
   claim if succeeds { result.bound() is none }
   claim if succeeds {
@@ -129,7 +130,7 @@ pub fn Figure.add(self, other: Figure) -> Figure fails Problem {
   }
 
   claim if succeeds and @ratio() is some(a) and other.ratio() is some(b) {
-    result.is_rounding_of(a.add(b), after_cut) and result.is_cut_just_if(after_cut, a.add(b))
+    result.is_rounding_of(a.add(b), ties) and result.is_cut_just_if(was_cut, a.add(b))
   }
 
   claim if succeeds { result.keeps_cuts_of(self, other) }
@@ -141,7 +142,7 @@ pub fn Figure.add(self, other: Figure) -> Figure fails Problem {
       or other.is_zero()
       or result.significant_digits() != 0
       or result.is_cancelled()
-      or (after_cut and not result.is_rounding_of(a.add(b), after_cut: false))
+      or (was_cut and not result.is_rounding_of(a.add(b), :strict))
   }
 
   claim if @ratio() is some(a) and other.ratio() is some(b) {
@@ -157,14 +158,14 @@ pub fn Figure.add(self, other: Figure) -> Figure fails Problem {
   sum = @as_term(limit.place()).add(other.as_term(limit.place()))
   proof limit.keeps_digits_in(sum.value)
   is_subtraction = @sign() * other.sign() < 0 or @is_cancelled() or other.is_cancelled()
-  follows_cut = @is_cut() or other.is_cut()
-  total = Measurement.to_place(sum, follows_cut, limit.place(), limit.source, is_subtraction)
+  total = Measurement.to_place(sum, @ties_with(other), limit.place(), limit.source, is_subtraction)
   Figure { kind: :measured(total) }
 }
 
 // A difference keeps the coarsest decimal place too, even if no significant digit is left.
 pub fn Figure.sub(self, other: Figure) -> Figure fails Problem {
-  spec after_cut = @is_cut() or other.is_cut()
+  spec was_cut = @is_cut() or other.is_cut()
+  spec ties = ties_after(was_cut)
   claim if succeeds { result.has_coarsest_place_of(self, other) }
   claim if succeeds { result.bound() is none }
   claim if succeeds {
@@ -176,8 +177,7 @@ pub fn Figure.sub(self, other: Figure) -> Figure fails Problem {
   }
 
   claim if succeeds and @ratio() is some(a) and other.ratio() is some(b) {
-    result.is_rounding_of(a.add(b.neg()), after_cut)
-      and result.is_cut_just_if(after_cut, a.add(b.neg()))
+    result.is_rounding_of(a.add(b.neg()), ties) and result.is_cut_just_if(was_cut, a.add(b.neg()))
   }
 
   claim if succeeds { result.keeps_cuts_of(self, other) }
@@ -192,7 +192,8 @@ pub fn Figure.sub(self, other: Figure) -> Figure fails Problem {
 // A product keeps the fewest significant digits of its measured factors. An exact zero times
 // anything is an exact zero, and an exact power of ten only moves a measurement's point.
 pub fn Figure.mul(self, other: Figure) -> Figure fails Problem {
-  spec after_cut = @is_cut() or other.is_cut()
+  spec was_cut = @is_cut() or other.is_cut()
+  spec ties = ties_after(was_cut)
   spec is_rounded = not (@is_moved_by(other) or other.is_moved_by(self))
   claim if succeeds {
     if @is_exact_zero() or other.is_exact_zero() {
@@ -223,22 +224,18 @@ pub fn Figure.mul(self, other: Figure) -> Figure fails Problem {
   }
 
   claim if succeeds and is_rounded and @ratio() is some(a) and other.ratio() is some(b) {
-    if not (@is_zero() or other.is_zero()) { result.is_product(a.mul(b), after_cut) }
+    if not (@is_zero() or other.is_zero()) { result.is_product(a.mul(b), ties) }
   }
 
   claim if succeeds and is_rounded and @ratio() is some(a) and other.ratio() is some(b) {
-    result.is_exact() or result.is_cut_just_if(after_cut, a.mul(b))
+    result.is_exact() or result.is_cut_just_if(was_cut, a.mul(b))
   }
 
   claim if is_rounded
       and not (@is_zero() or other.is_zero())
       and @ratio() is some(a)
       and other.ratio() is some(b) {
-    if is_product_in_range(a.mul(b), self, other, after_cut) {
-      succeeds
-    } else {
-      fails :out_of_range
-    }
+    if is_product_in_range(a.mul(b), self, other, ties) { succeeds } else { fails :out_of_range }
   }
 
   claim if @is_exact_zero() or other.is_exact_zero() {
@@ -247,8 +244,8 @@ pub fn Figure.mul(self, other: Figure) -> Figure fails Problem {
       and (@is_zero() or other.is_zero())
       and @ratio() is some(a)
       and other.ratio() is some(b) {
-    if a.mul(b).fraction().fits_as_zero(@magnitude().mul(other.magnitude()).fraction(), after_cut) {
-      succeeds and result.is_zero_for(a.mul(b), @magnitude().mul(other.magnitude()), after_cut)
+    if a.mul(b).fraction().fits_as_zero(@magnitude().mul(other.magnitude()).fraction(), ties) {
+      succeeds and result.is_zero_for(a.mul(b), @magnitude().mul(other.magnitude()), ties)
     } else {
       fails :out_of_range
     }
@@ -262,12 +259,13 @@ pub fn Figure.mul(self, other: Figure) -> Figure fails Problem {
     return move_point(measurement, tens, @sign())
   }
 
-  @scale(:times, other, after_cut: @is_cut() or other.is_cut())
+  @scale(:times, other, @ties_with(other))
 }
 
 // A quotient keeps digits as a product does. It fails if the divisor has no significant digits.
 pub fn Figure.div(self, other: Figure) -> Figure fails Problem {
-  spec after_cut = @is_cut() or other.is_cut()
+  spec was_cut = @is_cut() or other.is_cut()
+  spec ties = ties_after(was_cut)
   spec is_rounded = not @is_moved_by(other)
   claim if other.is_zero() { fails :division_by_zero }
   claim if succeeds {
@@ -287,18 +285,18 @@ pub fn Figure.div(self, other: Figure) -> Figure fails Problem {
   }
 
   claim if succeeds and is_rounded and @ratio() is some(a) and other.ratio() is some(b) {
-    if not (@is_zero() or other.is_zero()) { result.is_product(a.mul(b.reciprocal()), after_cut) }
+    if not (@is_zero() or other.is_zero()) { result.is_product(a.mul(b.reciprocal()), ties) }
   }
 
   claim if succeeds and is_rounded and @ratio() is some(a) and other.ratio() is some(b) {
-    result.is_exact() or result.is_cut_just_if(after_cut, a.mul(b.reciprocal()))
+    result.is_exact() or result.is_cut_just_if(was_cut, a.mul(b.reciprocal()))
   }
 
   claim if is_rounded
       and not (@is_zero() or other.is_zero())
       and @ratio() is some(a)
       and other.ratio() is some(b) {
-    if is_product_in_range(a.mul(b.reciprocal()), self, other, after_cut) {
+    if is_product_in_range(a.mul(b.reciprocal()), self, other, ties) {
       succeeds
     } else {
       fails :out_of_range
@@ -314,12 +312,12 @@ pub fn Figure.div(self, other: Figure) -> Figure fails Problem {
       succeeds
     } else if a.mul(b.reciprocal())
         .fraction()
-        .fits_as_zero(@magnitude().mul(other.magnitude().reciprocal()).fraction(), after_cut) {
+        .fits_as_zero(@magnitude().mul(other.magnitude().reciprocal()).fraction(), ties) {
       succeeds
         and result.is_zero_for(
           a.mul(b.reciprocal()),
           @magnitude().mul(other.magnitude().reciprocal()),
-          after_cut,
+          ties,
         )
     } else {
       fails :out_of_range
@@ -331,7 +329,7 @@ pub fn Figure.div(self, other: Figure) -> Figure fails Problem {
     return move_point(measurement, -tens, other.sign())
   }
 
-  @scale(:over, other, after_cut: @is_cut() or other.is_cut())
+  @scale(:over, other, @ties_with(other))
 }
 
 // A power keeps the significant digits of its base. Anything to the power 0 is exactly 1.
@@ -351,7 +349,7 @@ pub fn Figure.pow(self, exponent: Int) -> Figure fails Problem {
   if @kind is :exact(number) { return Figure { kind: :exact(number.pow(exponent)) } }
 
   // A power is one step, so only a cut in its base comes before it.
-  after_cut = @is_cut()
+  ties = Ties.for_call(@is_cut())
   var square = if exponent < 0 { count(1).div(self) } else { self }
   var power = count(1), remaining = exponent
   while remaining != 0 {
@@ -360,12 +358,12 @@ pub fn Figure.pow(self, exponent: Int) -> Figure fails Problem {
     invariant power.has_digits_of(self) or remaining != 0
     invariant square.is_cancelled() == @is_cancelled()
     invariant power.is_exact() or power.is_cancelled() == @is_cancelled()
-    invariant power.is_exact() or power.is_cut() or not after_cut
+    invariant power.is_exact() or power.is_cut() or not @is_cut()
     decreases max(remaining, -remaining)
 
-    if remaining % 2 != 0 { power = power.scale(:times, square, after_cut) }
+    if remaining % 2 != 0 { power = power.scale(:times, square, ties) }
     remaining /= 2
-    if remaining != 0 { square = square.scale(:times, square, after_cut) }
+    if remaining != 0 { square = square.scale(:times, square, ties) }
   }
 
   power
@@ -506,11 +504,10 @@ pub Figure is Shown {
   fn text(self) -> Text { @plain() }
 }
 
-// `after_cut` says whether an operand was cut before the user's call, which may take several
-// products.
-fn Figure.scale(self, scaling: Scaling, other: Figure, after_cut: Bool) -> Figure {
+// `ties` comes from the user's call, which may take several products.
+fn Figure.scale(self, scaling: Scaling, other: Figure, ties: Ties) -> Figure {
   proved require scaling is :times or not other.is_zero()
-  proved require @is_cut() or other.is_cut() or not after_cut
+  proved require @is_cut() or other.is_cut() or ties is :strict
 
   spec has_exact_zero = @is_exact_zero() or other.is_exact_zero()
   claim if has_exact_zero { succeeds and result.is_exact_zero() }
@@ -525,13 +522,9 @@ fn Figure.scale(self, scaling: Scaling, other: Figure, after_cut: Bool) -> Figur
 
   claim if succeeds and not has_exact_zero and @ratio() is some(a) and other.ratio() is some(b) {
     if result.kind is :measured(zero) and zero.digits() == 0 {
-      zero.is_zero_for(
-        a.scale(scaling, b),
-        @magnitude().scale(scaling, other.magnitude()),
-        after_cut,
-      )
+      zero.is_zero_for(a.scale(scaling, b), @magnitude().scale(scaling, other.magnitude()), ties)
     } else {
-      result.is_product(a.scale(scaling, b), after_cut)
+      result.is_product(a.scale(scaling, b), ties)
     }
   }
 
@@ -539,13 +532,13 @@ fn Figure.scale(self, scaling: Scaling, other: Figure, after_cut: Bool) -> Figur
     if @is_zero() or other.is_zero() {
       if a.scale(scaling, b)
           .fraction()
-          .fits_as_zero(@magnitude().scale(scaling, other.magnitude()).fraction(), after_cut) {
+          .fits_as_zero(@magnitude().scale(scaling, other.magnitude()).fraction(), ties) {
         succeeds
       } else {
         fails :out_of_range
       }
     } else {
-      if is_product_in_range(a.scale(scaling, b), self, other, after_cut) {
+      if is_product_in_range(a.scale(scaling, b), self, other, ties) {
         succeeds
       } else {
         fails :out_of_range
@@ -566,7 +559,7 @@ fn Figure.scale(self, scaling: Scaling, other: Figure, after_cut: Bool) -> Figur
   proof if other.kind is :measured(factor) { factor.has_shown_sign() }
   hidden = @as_factor(limit.digits()).scale(scaling, other.as_factor(limit.digits()))
   if limit.digits() > 0 {
-    product = Measurement.to_digits(hidden, after_cut, limit.digits(), limit.source)
+    product = Measurement.to_digits(hidden, ties, limit.digits(), limit.source)
     return Figure { kind: :measured(product) }
   }
 
@@ -574,9 +567,7 @@ fn Figure.scale(self, scaling: Scaling, other: Figure, after_cut: Bool) -> Figur
   // costs a place.
   bound = @magnitude().scale(scaling, other.magnitude(if scaling is :over { :up } else { :down }))
   is_cancelled = @is_cancelled() or other.is_cancelled()
-  Figure {
-    kind: :measured(Measurement.near_zero(hidden, after_cut, bound, limit.source, is_cancelled)),
-  }
+  Figure { kind: :measured(Measurement.near_zero(hidden, ties, bound, limit.source, is_cancelled)) }
 }
 
 // Multiplies by sign × 10^tens.
@@ -607,6 +598,8 @@ fn Figure.is_exact_zero(self) -> Bool { @is_exact() and @sign() == 0 }
 fn Figure.is_cut(self) -> Bool {
   @kind is :measured(measurement) and measurement.hidden.is_cut
 }
+
+fn Figure.ties_with(self, other: Figure) -> Ties { Ties.for_call(@is_cut() or other.is_cut()) }
 
 fn Figure.sign(self) -> Int {
   match @kind {
@@ -733,23 +726,23 @@ spec fn Figure.is_just(self, numeral: Numeral) -> Bool {
 }
 
 // A measured result shows the value rounded once, and an exact one is the value.
-spec fn Figure.is_rounding_of(self, value: Ratio, after_cut: Bool) -> Bool {
+spec fn Figure.is_rounding_of(self, value: Ratio, ties: Ties) -> Bool {
   if @kind is :measured(measurement) {
-    measurement.is_rounding_of(value, after_cut)
+    measurement.is_rounding_of(value, ties)
   } else {
     @ratio() == value
   }
 }
 
 // A product's last place follows from its value and its count of digits.
-spec fn Figure.is_product(self, value: Ratio, after_cut: Bool) -> Bool {
-  @is_rounding_of(value, after_cut)
+spec fn Figure.is_product(self, value: Ratio, ties: Ties) -> Bool {
+  @is_rounding_of(value, ties)
     and (@kind is not :measured(_)
-      or (@kind is :measured(product) and product.ends_as(value, after_cut)))
+      or (@kind is :measured(product) and product.ends_as(value, ties)))
 }
 
-spec fn Figure.is_zero_for(self, value: Ratio, most: Ratio, after_cut: Bool) -> Bool {
-  @kind is :measured(zero) and zero.is_zero_for(value, most, after_cut)
+spec fn Figure.is_zero_for(self, value: Ratio, most: Ratio, ties: Ties) -> Bool {
+  @kind is :measured(zero) and zero.is_zero_for(value, most, ties)
 }
 
 // A measured result never forgets that an operand was cut, or had to be.
@@ -760,8 +753,8 @@ spec fn Figure.keeps_cuts_of(self, a: Figure, b: Figure) -> Bool {
 }
 
 // Nor is it marked as cut for any other reason than that it doesn't hold all of its value.
-spec fn Figure.is_cut_just_if(self, after_cut: Bool, value: Ratio) -> Bool {
-  @is_exact() or @is_cut() == (after_cut or @ratio() != value)
+spec fn Figure.is_cut_just_if(self, was_cut: Bool, value: Ratio) -> Bool {
+  @is_exact() or @is_cut() == (was_cut or @ratio() != value)
 }
 
 // Returns true if the figure is exactly 10^tens or -10^tens.
@@ -789,18 +782,18 @@ spec fn Figure.is_moved_from(self, original: Figure, tens: Int, sign: Int) -> Bo
 }
 
 spec fn is_sum_in_range(sum: Ratio, a: Figure, b: Figure) -> Bool {
-  after_cut = a.is_cut() or b.is_cut()
+  ties = ties_after(a.is_cut() or b.is_cut())
   match (a.last_place(), b.last_place()) {
     (none, none) => sum.fraction().fits_exactly()
-    (some(only), none) | (none, some(only)) => sum.fraction().fits_at(only, after_cut)
-    (some(left), some(right)) => sum.fraction().fits_at(max(left, right), after_cut)
+    (some(only), none) | (none, some(only)) => sum.fraction().fits_at(only, ties)
+    (some(left), some(right)) => sum.fraction().fits_at(max(left, right), ties)
   }
 }
 
-spec fn is_product_in_range(product: Ratio, a: Figure, b: Figure, after_cut: Bool) -> Bool {
+spec fn is_product_in_range(product: Ratio, a: Figure, b: Figure, ties: Ties) -> Bool {
   match (a.significant_digits(), b.significant_digits()) {
     (none, none) => product.fraction().fits_exactly()
-    (some(only), none) | (none, some(only)) => product.fraction().fits_with(only, after_cut)
-    (some(left), some(right)) => product.fraction().fits_with(min(left, right), after_cut)
+    (some(only), none) | (none, some(only)) => product.fraction().fits_with(only, ties)
+    (some(left), some(right)) => product.fraction().fits_with(min(left, right), ties)
   }
 }

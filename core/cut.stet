@@ -1,12 +1,19 @@
-// Cuts.
+// Cuts and ties.
 //
 // Arithmetic works from a measurement's hidden value, which is an exact fraction for as long as it
 // can be. If the fraction grows long, or the true value is irrational, it's cut: the guard digits
-// are kept, and a single 5 stands for all the rest.
+// are kept, and a single 5 stands for all the rest. A `Hidden` says whether that has happened to
+// it, or to any value that it came from.
+//
+// The 5 keeps a value on its own side of every tie, so the call that makes a cut still rounds as
+// the true value would. But a later call works from the cut's error, and can't tell a tie from a
+// near miss: (√1.5)⁴ comes out a hair from 2.25. So a call whose operand was already cut counts a
+// near miss as a tie, and `Ties` says whether to. An exact number is never cut until the call that
+// uses it, so it never loosens that call's ties.
 
-import big { Integer }
+import big { Integer, is_rounded_quotient }
 import ./fraction { powers_grow }
-import ./ratio { Ratio, Scaling }
+import ./ratio { Ratio, Scaling, power_of_ten }
 
 // How many digits are kept beyond the last known place.
 pub const guard_digits = 50
@@ -85,6 +92,38 @@ pub fn lower_if_long(bound: Ratio, place: Int) -> Ratio {
 
 fn is_short(value: Ratio, place: Int) -> Bool {
   value.denominator_is_within(guard_digits + max(-place, 0))
+}
+
+// Which numbers count as ties: only true ones, or also those within 10^-tie_digits of a unit.
+pub type Ties = strict | loose
+
+// This leaves 20 of the guard digits for a cut's error to grow into.
+const tie_digits = 30
+
+// Each of the user's calls chooses once, before it cuts anything itself.
+pub fn Ties.for_call(has_cut_operand: Bool) -> Ties {
+  if has_cut_operand { :loose } else { :strict }
+}
+
+// Returns the nearest count of 10^place. A tie goes to the even one.
+pub fn nearest_units(value: Ratio, place: Int, ties: Ties) -> Integer {
+  spec scaled = value.fraction().in_units(place)
+  claim value.fraction().rounds_to(result.value(), place, ties)
+  claim ties is :loose
+    or is_rounded_quotient(result.value(), scaled.above, scaled.below, :half_even)
+
+  (dividend, divisor) = value.in_units(place)
+  lower = dividend.div_rem_floor(divisor) else panic("a denominator is never zero")
+
+  // This is how far the number is past the tie, as a count of 1/(2 × divisor) units.
+  excess = lower.remainder.mul_int(2).sub(divisor)
+  is_tie = excess.is_zero()
+    or (ties is :loose
+      and excess.abs().mul(power_of_ten(tie_digits)).compare(divisor.mul_int(2)) <= 0)
+  goes_up = if is_tie { lower.quotient.magnitude.is_odd() } else { excess.sign() > 0 }
+  proof value.fraction()
+    .rounding_by_remainder(lower.quotient.value(), lower.remainder.value(), place, ties)
+  if goes_up { lower.quotient.add_int(1) } else { lower.quotient }
 }
 
 // Returns true if it's marked as cut just when the original was, or it isn't all of the original.

@@ -1,3 +1,4 @@
+import ./display { shown_to_place }
 import ./helpers { fraction, number }
 
 test "cutting a number that ends in time leaves it alone" {
@@ -8,5 +9,5 @@ test "cutting a number that ends in time leaves it alone" {
 
 test "cutting a number doesn't change how it rounds" (numerator: i32, denominator: u16) {
   value = fraction(numerator, Int(denominator) + 1)
-  expect cut_at(value, -2).round_to_place(-1) == value.round_to_place(-1)
+  expect shown_to_place(cut_at(value, -2), -1, :strict) == shown_to_place(value, -1, :strict)
 }

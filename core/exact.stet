@@ -1,6 +1,7 @@
 // Counts and defined constants, and the results that come from those alone. None is ever rounded.
 
 import ./cut { Hidden }
+import ./display { shown_to_place }
 import ./formula { Base, Formula }
 import ./numeral { Numeral, is_in_engineering_form }
 import ./problem { Problem, max_place, max_root_size }
@@ -261,7 +262,7 @@ pub fn ExactNumber.engineering(self) -> Text {
 // Returns all of the number's decimal digits, or none if they don't end within the range of places.
 fn ExactNumber.numeral(self) -> Numeral? {
   if not @is_rational() { return none }
-  @radicand.round_to_place(try @radicand.final_place()) catch _ { return none }
+  shown_to_place(@radicand, try @radicand.final_place(), :strict) catch _ { return none }
 }
 
 fn ExactNumber.formula(self) -> Text {

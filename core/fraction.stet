@@ -4,6 +4,7 @@
 part proofs/fraction, proofs/roots
 
 import big { is_rounded_quotient, power }
+import ./cut { Ties }
 import ./whole_root { is_whole_root, power_of_power, power_of_product, powers_keep_order }
 
 // It needn't be in lowest terms. Everything here is for a `below` that's more than zero.
@@ -67,42 +68,47 @@ pub spec fn tie_above(units: Int) -> Int {
   (10 * units + 5) * 100_000_000_000_000_000_000_000_000_000
 }
 
+// README.md counts a result that's next to a tie as that tie just when an operand was cut.
+pub spec fn ties_after(was_cut: Bool) -> Ties {
+  if was_cut { :loose } else { :strict }
+}
+
 // Returns how far a tie reaches to either side, in the same terms. README.md gives that distance.
-pub spec fn reach(after_cut: Bool) -> Int {
-  if after_cut { 1 } else { 0 }
+pub spec fn reach(ties: Ties) -> Int {
+  if ties is :loose { 1 } else { 0 }
 }
 
 // Returns -1, 0 or 1 as the fraction is short of the tie above units × 10^place, counts as that
 // tie, or is past it.
-pub spec fn Fraction.versus_tie(self, units: Int, place: Int, after_cut: Bool) -> Int {
-  if @versus(tie_above(units) - reach(after_cut), place - 30) < 0 { return -1 }
-  if @versus(tie_above(units) + reach(after_cut), place - 30) > 0 { 1 } else { 0 }
+pub spec fn Fraction.versus_tie(self, units: Int, place: Int, ties: Ties) -> Int {
+  if @versus(tie_above(units) - reach(ties), place - 30) < 0 { return -1 }
+  if @versus(tie_above(units) + reach(ties), place - 30) > 0 { 1 } else { 0 }
 }
 
 // Returns true if units × 10^place is the nearest such number, or the even one beside a tie.
-pub spec fn Fraction.rounds_to(self, units: Int, place: Int, after_cut: Bool) -> Bool {
-  lower = @versus_tie(units - 1, place, after_cut)
-  upper = @versus_tie(units, place, after_cut)
+pub spec fn Fraction.rounds_to(self, units: Int, place: Int, ties: Ties) -> Bool {
+  lower = @versus_tie(units - 1, place, ties)
+  upper = @versus_tie(units, place, ties)
   if units % 2 == 0 { lower >= 0 and upper <= 0 } else { lower > 0 and upper < 0 }
 }
 
 // Returns true if rounding to that place leaves more than `count` digits. For a count of 2 in the
 // ones place that starts at 99.5, and for a count of 0, just past 0.5.
-pub spec fn Fraction.overflows(self, count: Int, place: Int, after_cut: Bool) -> Bool {
-  @abs().versus_tie(power(10, count) - 1, place, after_cut) >= if count > 0 { 0 } else { 1 }
+pub spec fn Fraction.overflows(self, count: Int, place: Int, ties: Ties) -> Bool {
+  @abs().versus_tie(power(10, count) - 1, place, ties) >= if count > 0 { 0 } else { 1 }
 }
 
 // Returns true if that's the finest place at which the fraction shows no more than `count` digits.
-pub spec fn Fraction.is_last_place(self, count: Int, place: Int, after_cut: Bool) -> Bool {
-  not @overflows(count, place, after_cut) and @overflows(count, place - 1, after_cut)
+pub spec fn Fraction.is_last_place(self, count: Int, place: Int, ties: Ties) -> Bool {
+  not @overflows(count, place, ties) and @overflows(count, place - 1, ties)
 }
 
 // Returns true if the fraction is at most 1.6 units of that place.
 pub spec fn Fraction.is_small_at(self, place: Int) -> Bool { @versus(16, place - 1) <= 0 }
 
 // Returns true if a zero with this hidden value and that bound can be known to that place.
-pub spec fn Fraction.is_zero_at(self, bound: Fraction, place: Int, after_cut: Bool) -> Bool {
-  bound.is_small_at(place) and not @overflows(0, place, after_cut)
+pub spec fn Fraction.is_zero_at(self, bound: Fraction, place: Int, ties: Ties) -> Bool {
+  bound.is_small_at(place) and not @overflows(0, place, ties)
 }
 
 // Does what `versus` does for the root of the fraction's magnitude, by raising the other side to
@@ -141,11 +147,11 @@ pub spec fn Fraction.root_rounds_to(
   size: Int,
   count: Int,
   place: Int,
-  after_cut: Bool,
+  ties: Ties,
 ) -> Bool {
-  @root_versus(degree, tie_above(size - 1) - reach(after_cut), place - 30) >= 0
-    and @root_versus(degree, tie_above(size) + reach(after_cut), place - 30) <= 0
-    and @root_versus(degree, tie_above(power(10, count) - 1) - reach(after_cut), place - 31) >= 0
+  @root_versus(degree, tie_above(size - 1) - reach(ties), place - 30) >= 0
+    and @root_versus(degree, tie_above(size) + reach(ties), place - 30) <= 0
+    and @root_versus(degree, tie_above(power(10, count) - 1) - reach(ties), place - 31) >= 0
 }
 
 // The furthest that README.md lets a digit be from the ones place. It's apart from the code's own
@@ -158,19 +164,18 @@ pub spec fn digits_fit(count: Int, place: Int) -> Bool {
 }
 
 // Returns true if every digit is in range, once it's rounded to that place.
-pub spec fn Fraction.fits_at(self, place: Int, after_cut: Bool) -> Bool {
-  -furthest <= place <= furthest and not @overflows(furthest + 1 - place, place, after_cut)
+pub spec fn Fraction.fits_at(self, place: Int, ties: Ties) -> Bool {
+  -furthest <= place <= furthest and not @overflows(furthest + 1 - place, place, ties)
 }
 
 // Returns true if every digit is in range, once it's rounded to that many.
-pub spec fn Fraction.fits_with(self, count: Int, after_cut: Bool) -> Bool {
-  @overflows(count, -furthest - 1, after_cut)
-    and not @overflows(count, furthest + 1 - count, after_cut)
+pub spec fn Fraction.fits_with(self, count: Int, ties: Ties) -> Bool {
+  @overflows(count, -furthest - 1, ties) and not @overflows(count, furthest + 1 - count, ties)
 }
 
 // Returns true if a zero with this hidden value and that bound has its last place in range.
-pub spec fn Fraction.fits_as_zero(self, bound: Fraction, after_cut: Bool) -> Bool {
-  @is_zero_at(bound, furthest, after_cut) and not @is_zero_at(bound, -furthest - 1, after_cut)
+pub spec fn Fraction.fits_as_zero(self, bound: Fraction, ties: Ties) -> Bool {
+  @is_zero_at(bound, furthest, ties) and not @is_zero_at(bound, -furthest - 1, ties)
 }
 
 // Returns true if every digit of both halves is in range.

@@ -1,9 +1,10 @@
 // A value that's known only to some decimal place.
 
 import big { Integer }
-import ./cut { Hidden, guard_digits, lower_if_long }
+import ./cut { Hidden, Ties, guard_digits, lower_if_long }
+import ./display { shown_to_digits, shown_to_place, vanishing_place }
 import ./formula { Base, Formula }
-import ./fraction { digits_fit }
+import ./fraction { digits_fit, ties_after }
 import ./numeral { Numeral, Place }
 import ./problem { Problem }
 import ./ratio { Ratio }
@@ -19,9 +20,8 @@ pub type Measurement {
   // working from the place instead would drift with each factor.
   pub readonly bound: Ratio? = none,
 }
-  claim @hidden.value.fraction().rounds_to(@shown.units(), @shown.place, after_cut: false)
-    or (@hidden.is_cut
-      and @hidden.value.fraction().rounds_to(@shown.units(), @shown.place, after_cut: true))
+  claim @hidden.value.fraction().rounds_to(@shown.units(), @shown.place, :strict)
+    or (@hidden.is_cut and @hidden.value.fraction().rounds_to(@shown.units(), @shown.place, :loose))
   claim not @is_cancelled or @shown.digits.is_empty()
   claim if @bound is some(bound) { bound.sign() > 0 }
 
@@ -41,20 +41,16 @@ pub fn Measurement.parse(text: Str, source: Str) -> Measurement {
 // `is_subtraction` says whether cancellation is to blame if the value has no digits at that place.
 pub fn Measurement.to_place(
   hidden: Hidden,
-  after_cut: Bool,
+  ties: Ties,
   place: Int,
   source: Str,
   is_subtraction: Bool,
 ) -> Measurement {
-  proved require hidden.is_cut or not after_cut
-  claim if hidden.value.fraction().fits_at(place, after_cut) {
-    succeeds
-  } else {
-    fails :out_of_range
-  }
+  proved require hidden.is_cut or ties is :strict
+  claim if hidden.value.fraction().fits_at(place, ties) { succeeds } else { fails :out_of_range }
 
   claim if succeeds {
-    result.is_rounding_of(hidden.value, after_cut) and result.bound is none
+    result.is_rounding_of(hidden.value, ties) and result.bound is none
   }
 
   claim if succeeds { result.hidden.records_cuts_of(hidden) }
@@ -63,26 +59,17 @@ pub fn Measurement.to_place(
     result.is_cancelled == (is_subtraction and result.digits() == 0)
   }
 
-  shown = hidden.value.round_to_place(place, after_cut)
+  shown = shown_to_place(hidden.value, place, ties)
   is_cancelled = is_subtraction and shown.digits.is_empty()
-  Measurement.showing(hidden, after_cut, shown, source, is_cancelled)
+  Measurement.showing(hidden, ties, shown, source, is_cancelled)
 }
 
-pub fn Measurement.to_digits(
-  hidden: Hidden,
-  after_cut: Bool,
-  digits: Int,
-  source: Str,
-) -> Measurement {
-  proved require hidden.is_cut or not after_cut
-  claim if hidden.value.fraction().fits_with(digits, after_cut) {
-    succeeds
-  } else {
-    fails :out_of_range
-  }
+pub fn Measurement.to_digits(hidden: Hidden, ties: Ties, digits: Int, source: Str) -> Measurement {
+  proved require hidden.is_cut or ties is :strict
+  claim if hidden.value.fraction().fits_with(digits, ties) { succeeds } else { fails :out_of_range }
 
   claim if succeeds {
-    result.is_rounding_of(hidden.value, after_cut) and result.ends_as(hidden.value, after_cut)
+    result.is_rounding_of(hidden.value, ties) and result.ends_as(hidden.value, ties)
   }
 
   claim if succeeds { result.hidden.records_cuts_of(hidden) }
@@ -90,29 +77,29 @@ pub fn Measurement.to_digits(
     result.digits() == digits and result.source == source and not result.is_cancelled
   }
 
-  shown = hidden.value.round_to_digits(digits, after_cut)
-  Measurement.showing(hidden, after_cut, shown, source, is_cancelled: false)
+  shown = shown_to_digits(hidden.value, digits, ties)
+  Measurement.showing(hidden, ties, shown, source, is_cancelled: false)
 }
 
 // Returns a value that can't be told from zero, and could really be as large as `bound`. It's known
 // to the finest place that the bound allows, and at which the value rounds to zero.
 pub fn Measurement.near_zero(
   hidden: Hidden,
-  after_cut: Bool,
+  ties: Ties,
   bound: Ratio,
   source: Str,
   is_cancelled: Bool,
 ) -> Measurement {
-  proved require hidden.is_cut or not after_cut
+  proved require hidden.is_cut or ties is :strict
   proved require bound.sign() > 0
-  claim if hidden.value.fraction().fits_as_zero(bound.fraction(), after_cut) {
+  claim if hidden.value.fraction().fits_as_zero(bound.fraction(), ties) {
     succeeds
   } else {
     fails :out_of_range
   }
 
   claim if succeeds {
-    result.is_zero_for(hidden.value, bound, after_cut) and result.hidden.records_cuts_of(hidden)
+    result.is_zero_for(hidden.value, bound, ties) and result.hidden.records_cuts_of(hidden)
   }
 
   claim if succeeds {
@@ -120,11 +107,11 @@ pub fn Measurement.near_zero(
   }
 
   finest = finest_place_for(bound)
-  place = hidden.value.vanishing_place(finest, after_cut)
+  place = vanishing_place(hidden.value, finest, ties)
   proof bound.fraction().is_small_when_coarser(finest, place)
-  proof hidden.value.fraction().fits_by_zero_place(bound.fraction(), place, after_cut)
-  proof hidden.value.fraction().rounds_to_zero(place, after_cut)
-  zero = Measurement.showing(hidden, after_cut, Numeral(false, "", place), source, is_cancelled)
+  proof hidden.value.fraction().fits_by_zero_place(bound.fraction(), place, ties)
+  proof hidden.value.fraction().rounds_to_zero(place, ties)
+  zero = Measurement.showing(hidden, ties, Numeral(false, "", place), source, is_cancelled)
   kept = lower_if_long(bound, finest)
   proof kept.fraction().reaches_coarser_floor(bound.fraction(), finest - 50, place - 50)
   Measurement { ..zero, bound: kept }
@@ -133,13 +120,13 @@ pub fn Measurement.near_zero(
 // Keeps the value's guard digits, and records whether any have been cut.
 fn Measurement.showing(
   hidden: Hidden,
-  after_cut: Bool,
+  ties: Ties,
   take shown: Numeral,
   source: Str,
   is_cancelled: Bool,
 ) -> Measurement {
-  proved require hidden.is_cut or not after_cut
-  proved require hidden.value.fraction().rounds_to(shown.units(), shown.place, after_cut)
+  proved require hidden.is_cut or ties is :strict
+  proved require hidden.value.fraction().rounds_to(shown.units(), shown.place, ties)
   proved require not is_cancelled or shown.digits.is_empty()
   claim result.shown == old shown
     and result.source == source
@@ -154,7 +141,7 @@ fn Measurement.showing(
     shown.place - guard_digits,
     shown.units(),
     shown.place,
-    after_cut,
+    ties,
   )
   Measurement { hidden: kept, shown, source, is_cancelled }
 }
@@ -194,8 +181,8 @@ pub fn Measurement.magnitude(self) -> Ratio {
 
 pub fn Measurement.neg(self) -> Measurement {
   // It may have been rounded by either rule for ties.
-  proof @hidden.value.fraction().rounding_when_negated(@shown.units(), @place(), false)
-  proof @hidden.value.fraction().rounding_when_negated(@shown.units(), @place(), true)
+  proof @hidden.value.fraction().rounding_when_negated(@shown.units(), @place(), :strict)
+  proof @hidden.value.fraction().rounding_when_negated(@shown.units(), @place(), :loose)
   Measurement { ..self, hidden: @hidden.neg(), shown: @shown.neg() }
 }
 
@@ -208,9 +195,9 @@ pub fn Measurement.move_point(self, tens: Int) -> Measurement {
   shown = Numeral(@shown.is_negative, @shown.digits, @place() + tens)
   value = @hidden.value.move_point(tens)
   proof value.fraction()
-    .rounding_when_moved(@hidden.value.fraction(), tens, @shown.units(), @place(), false)
+    .rounding_when_moved(@hidden.value.fraction(), tens, @shown.units(), @place(), :strict)
   proof value.fraction()
-    .rounding_when_moved(@hidden.value.fraction(), tens, @shown.units(), @place(), true)
+    .rounding_when_moved(@hidden.value.fraction(), tens, @shown.units(), @place(), :loose)
   hidden = Hidden { value, is_cut: @hidden.is_cut }
   Measurement { ..self, hidden, shown, bound: @bound.map(most => most.move_point(tens)) }
 }
@@ -232,21 +219,21 @@ pub fn Measurement.root(self, degree: Degree) -> Measurement {
   proof @has_shown_sign()
   if degree == 1 { return self }
 
+  ties = Ties.for_call(@hidden.is_cut)
   has_root = @hidden.value.sign() >= 0 or degree % 2 == 1
   if @digits() > 0 {
     if not has_root { fail Problem.negative_root }
     hidden = cut_root(@hidden.value, degree, @digits() + guard_digits).derived_from(@hidden)
-    root = Measurement.to_digits(hidden, @hidden.is_cut, @digits(), @source)
+    root = Measurement.to_digits(hidden, ties, @digits(), @source)
     proof one_decimal(root.shown.digits)
-    proof hidden.value.fraction()
-      .rounding_ignores_sign(root.shown.units(), root.place(), @hidden.is_cut)
+    proof hidden.value.fraction().rounding_ignores_sign(root.shown.units(), root.place(), ties)
     proof hidden.value.fraction().rounds_as_root(
       @hidden.value.fraction(),
       degree,
       @digits(),
       root.shown.units(),
       root.place(),
-      @hidden.is_cut,
+      ties,
     )
     return root
   }
@@ -256,7 +243,7 @@ pub fn Measurement.root(self, degree: Degree) -> Measurement {
   base = if has_root { @hidden.value } else { Ratio.from_int(0) }
   hidden = cut_root(base, degree, guard_digits).derived_from(@hidden)
   bound = rounded_root(@magnitude(), degree, guard_digits, :down)
-  Measurement.near_zero(hidden, @hidden.is_cut, bound, @source, @is_cancelled)
+  Measurement.near_zero(hidden, ties, bound, @source, @is_cancelled)
 }
 
 pub fn Measurement.logarithm(self, base: Base) -> Measurement {
@@ -265,7 +252,7 @@ pub fn Measurement.logarithm(self, base: Base) -> Measurement {
   place = Place.of(-@digits()) else fail Problem.out_of_range
   formula = Formula.logarithm(base, @hidden.value)
   hidden = formula.to_place(place - guard_digits).derived_from(@hidden)
-  Measurement.to_place(hidden, @hidden.is_cut, place, @source, is_subtraction: false)
+  Measurement.to_place(hidden, Ties.for_call(@hidden.is_cut), place, @source, is_subtraction: false)
 }
 
 pub fn Measurement.antilogarithm(self, base: Base) -> Measurement {
@@ -274,7 +261,7 @@ pub fn Measurement.antilogarithm(self, base: Base) -> Measurement {
   digits = max(-@place(), 1)
   formula = Formula.antilogarithm(base, @hidden.value)
   hidden = formula.to_digits(digits + guard_digits).derived_from(@hidden)
-  Measurement.to_digits(hidden, @hidden.is_cut, digits, @source)
+  Measurement.to_digits(hidden, Ties.for_call(@hidden.is_cut), digits, @source)
 }
 
 // Says in words how much is known.
@@ -288,24 +275,24 @@ pub fn Measurement.precision(self) -> Text {
 }
 
 // Returns true if it shows that value, rounded once, and keeps the value's guard digits.
-pub spec fn Measurement.is_rounding_of(self, value: Ratio, after_cut: Bool) -> Bool {
-  value.fraction().rounds_to(@shown.units(), @place(), after_cut)
+pub spec fn Measurement.is_rounding_of(self, value: Ratio, ties: Ties) -> Bool {
+  value.fraction().rounds_to(@shown.units(), @place(), ties)
     and @hidden.value.stands_for(value, @place())
 }
 
 // Returns true if its last place is the finest at which that value has no more digits than it has.
-pub spec fn Measurement.ends_as(self, value: Ratio, after_cut: Bool) -> Bool {
-  value.fraction().is_last_place(@digits(), @place(), after_cut)
+pub spec fn Measurement.ends_as(self, value: Ratio, ties: Ties) -> Bool {
+  value.fraction().is_last_place(@digits(), @place(), ties)
 }
 
 // Returns true if it's a zero at the finest place that the value and the bound allow, and keeps
 // both for the next step.
-pub spec fn Measurement.is_zero_for(self, value: Ratio, bound: Ratio, after_cut: Bool) -> Bool {
+pub spec fn Measurement.is_zero_for(self, value: Ratio, bound: Ratio, ties: Ties) -> Bool {
   @digits() == 0
-    and value.fraction().is_zero_at(bound.fraction(), @place(), after_cut)
-    and not value.fraction().is_zero_at(bound.fraction(), @place() - 1, after_cut)
+    and value.fraction().is_zero_at(bound.fraction(), @place(), ties)
+    and not value.fraction().is_zero_at(bound.fraction(), @place() - 1, ties)
     and (@bound is some(kept) and kept.stands_under(bound, @place()))
-    and @is_rounding_of(value, after_cut)
+    and @is_rounding_of(value, ties)
 }
 
 // Returns true if it's the original with its point moved, and nothing else changed but maybe its
@@ -344,7 +331,7 @@ pub spec fn Measurement.shows_root_of(self, base: Measurement, degree: Int) -> B
       value_of_digits(@shown.digits, 10),
       @digits(),
       @place(),
-      base.hidden.is_cut,
+      ties_after(base.hidden.is_cut),
     )
 }
 
@@ -355,22 +342,23 @@ pub proof fn Measurement.has_shown_sign(self) {
   }
 
   one_decimal(@shown.digits)
-  @hidden.value.fraction().rounding_ignores_sign(@shown.units(), @place(), false)
-  @hidden.value.fraction().rounding_ignores_sign(@shown.units(), @place(), true)
+  @hidden.value.fraction().rounding_ignores_sign(@shown.units(), @place(), :strict)
+  @hidden.value.fraction().rounding_ignores_sign(@shown.units(), @place(), :loose)
 }
 
 // A sum that's no smaller than a term with digits is over half a unit of that term's place.
 pub proof fn Measurement.keeps_digits_in(self, sum: Ratio) {
   claim if @digits() > 0 and @hidden.value.fraction().is_within(sum.fraction()) {
-    not sum.fraction().rounds_to(0, @place(), after_cut: false)
+    not sum.fraction().rounds_to(0, @place(), :strict)
   }
 
   one_decimal(@shown.digits)
   if @digits() > 0
       and @hidden.value.fraction().is_within(sum.fraction())
-      and sum.fraction().rounds_to(0, @place(), false) {
-    after_cut = not @hidden.value.fraction().rounds_to(@shown.units(), @place(), false)
-    @hidden.value.fraction().is_past_half(@shown.units(), @place(), after_cut)
+      and sum.fraction().rounds_to(0, @place(), :strict) {
+    is_strict = @hidden.value.fraction().rounds_to(@shown.units(), @place(), :strict)
+    ties: Ties = if is_strict { :strict } else { :loose }
+    @hidden.value.fraction().is_past_half(@shown.units(), @place(), ties)
     @hidden.value.fraction().larger_overflows(sum.fraction(), @place())
   }
 }

@@ -2,7 +2,7 @@
 // third times three is exactly one, so a result that should land on a tie does.
 
 import big { Integer, Nat, is_rounded_quotient, power }
-import ./fraction { Fraction, leading_digits }
+import ./fraction { Fraction }
 import ./numeral { Numeral }
 import ./problem { Problem, max_place }
 import ./whole_root { Degree, whole_root }
@@ -10,10 +10,6 @@ import ./whole_root { Degree, whole_root }
 // It's kept in lowest terms, so `==` compares values.
 pub type Ratio { pub readonly numerator: Integer, pub readonly denominator: Integer }
   claim @denominator.value() > 0
-
-// After a cut, a number counts as a tie if it's within 10^-tie_digits of a unit from one. That
-// leaves 20 of the guard digits for a cut's error to grow into.
-const tie_digits = 30
 
 // Whether a second number multiplies the first, or divides it.
 pub type Scaling = times | over
@@ -157,26 +153,6 @@ pub fn Ratio.units(self, place: Int, rounding: Round) -> Integer {
   dividend.div_rounded(divisor, rounding) else panic("a denominator is never zero")
 }
 
-// Returns the nearest count of 10^place. A tie goes to the even one, and after a cut, so does a
-// number that's next to a tie.
-fn Ratio.nearest_units(self, place: Int, after_cut: Bool) -> Integer {
-  spec scaled = @fraction().in_units(place)
-  claim @fraction().rounds_to(result.value(), place, after_cut)
-  claim after_cut or is_rounded_quotient(result.value(), scaled.above, scaled.below, :half_even)
-
-  (dividend, divisor) = @in_units(place)
-  lower = dividend.div_rem_floor(divisor) else panic("a denominator is never zero")
-
-  // This is how far the number is past the tie, as a count of 1/(2 × divisor) units.
-  excess = lower.remainder.mul_int(2).sub(divisor)
-  is_tie = excess.is_zero()
-    or (after_cut and excess.abs().mul(power_of_ten(tie_digits)).compare(divisor.mul_int(2)) <= 0)
-  goes_up = if is_tie { lower.quotient.magnitude.is_odd() } else { excess.sign() > 0 }
-  proof @fraction()
-    .rounding_by_remainder(lower.quotient.value(), lower.remainder.value(), place, after_cut)
-  if goes_up { lower.quotient.add_int(1) } else { lower.quotient }
-}
-
 // Returns both halves of the number divided by 10^place.
 pub fn Ratio.in_units(self, place: Int) -> (Integer, Integer) {
   (@numerator.mul(power_of_ten(max(-place, 0))), @denominator.mul(power_of_ten(max(place, 0))))
@@ -247,62 +223,6 @@ pub fn Ratio.rounded_at(self, place: Int, rounding: Round) -> Ratio {
   }
 
   rounded
-}
-
-// Rounds to the nearest multiple of 10^place, and settles a tie as `nearest_units` does.
-pub fn Ratio.round_to_place(self, place: Int, after_cut: Bool = false) -> Numeral {
-  claim if succeeds {
-    result.place == place and @fraction().rounds_to(result.units(), place, after_cut)
-  }
-
-  claim if @fraction().fits_at(place, after_cut) { succeeds } else { fails :out_of_range }
-
-  units = @nearest_units(place, after_cut)
-  proof @fraction().fits_by_length(units.value(), place, after_cut)
-  Numeral(units.negative, if units.is_zero() { "" } else { units.magnitude.decimal() }, place)
-}
-
-// Rounds to a count of significant digits, and settles a tie as `nearest_units` does.
-pub fn Ratio.round_to_digits(self, count: Int, after_cut: Bool = false) -> Numeral {
-  require @sign() != 0, count > 0
-  claim if succeeds { result.digits.size == count }
-  claim if succeeds { @fraction().is_last_place(count, result.place, after_cut) }
-  claim if succeeds {
-    @fraction().rounds_to(result.units(), result.place, after_cut)
-  }
-
-  claim if @fraction().fits_with(count, after_cut) { succeeds } else { fails :out_of_range }
-
-  place = @leading_place() - count + 1
-  units = @nearest_units(place, after_cut)
-  digits = units.magnitude.decimal()
-  proof @fraction().rounding_from_lead(units.value(), count, place, after_cut)
-  proof leading_digits(units.magnitude.value(), count)
-  proof @fraction().fits_by_last_place(count, place + digits.size - count, after_cut)
-
-  // A carry, as from 9.96 to 10.0, leaves one zero too many.
-  Numeral(units.negative, digits[..count], place + digits.size - count)
-}
-
-// Returns the first place, from `finest` up, at which the number rounds to zero.
-pub fn Ratio.vanishing_place(self, finest: Int, after_cut: Bool) -> Int {
-  claim result >= finest and not @fraction().overflows(0, result, after_cut)
-  claim result == finest or @fraction().overflows(0, result - 1, after_cut)
-
-  if @vanishes_at(finest, after_cut) { return finest }
-  above = @leading_place() + 1
-  proof @fraction().vanishes_near_lead(above - 1, after_cut)
-  proof @fraction().overflows_when_finer(0, above, finest, after_cut)
-  if @vanishes_at(above, after_cut) { above } else { above + 1 }
-}
-
-fn Ratio.vanishes_at(self, place: Int, after_cut: Bool) -> Bool {
-  claim result == not @fraction().overflows(0, place, after_cut)
-  claim result or @sign() != 0
-
-  units = @nearest_units(place, after_cut)
-  proof @fraction().overflow_by_rounding(units.value(), 0, place, after_cut)
-  units.is_zero()
 }
 
 // Prints as "5/9", or as "5" if the number is whole.

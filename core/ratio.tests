@@ -13,22 +13,3 @@ test "the leading place is right on both sides of a power of ten" {
   (text, place) = each(("1", 0), ("9.99", 0), ("-10", 1), ("0.1", -1), ("0.0999", -2))
   expect number(text).leading_place() == place
 }
-
-test "rounding to a place sends a tie to the even digit" {
-  (text, rounded) = each(
-    ("0.25", "0.2"),
-    ("0.35", "0.4"),
-    ("-0.25", "-0.2"),
-    ("0.2501", "0.3"),
-    ("9.96", "10.0"),
-    ("-0.05", "0.0"),
-    ("3", "3.0"),
-  )
-
-  expect number(text).round_to_place(-1).plain() == rounded
-}
-
-test "rounding to a count of digits keeps that count through a carry" {
-  (text, rounded) = each(("9.94", "9.9"), ("9.96", "10."), ("-0.0995", "-0.10"), ("996", "1.0e3"))
-  expect number(text).round_to_digits(2).plain() == rounded
-}

@@ -52,169 +52,148 @@ proof fn Fraction.versus_when_finer(self, steps: Int, units: Int, place: Int) {
 }
 
 // Which side of a tie a number is on follows from twice its distance past it.
-proof fn Fraction.tie_by_distance(self, units: Int, place: Int, after_cut: Bool) {
+proof fn Fraction.tie_by_distance(self, units: Int, place: Int, ties: Ties) {
   require @below > 0
 
   spec scaled = @in_units(place)
   spec excess = (2 * scaled.above - (2 * units + 1) * scaled.below) * power(10, 30)
-  spec most = if after_cut { 2 * scaled.below } else { 0 }
-  claim @versus_tie(units, place, after_cut)
+  spec most = if ties is :loose { 2 * scaled.below } else { 0 }
+  claim @versus_tie(units, place, ties)
     == if excess < -most { -1 } else if excess > most { 1 } else { 0 }
 
-  @versus_when_finer(30, tie_above(units) - reach(after_cut), place)
-  @versus_when_finer(30, tie_above(units) + reach(after_cut), place)
+  @versus_when_finer(30, tie_above(units) - reach(ties), place)
+  @versus_when_finer(30, tie_above(units) + reach(ties), place)
 }
 
 // A number rounds to its whole part or the next, as its remainder says.
-pub proof fn Fraction.rounding_by_remainder(
-  self,
-  whole: Int,
-  rest: Int,
-  place: Int,
-  after_cut: Bool,
-) {
+pub proof fn Fraction.rounding_by_remainder(self, whole: Int, rest: Int, place: Int, ties: Ties) {
   spec scaled = @in_units(place)
 
   require @below > 0, 0 <= rest < scaled.below, scaled.above == whole * scaled.below + rest
 
   spec excess = 2 * rest - scaled.below
   spec is_tie =
-    excess == 0 or (after_cut and max(excess, -excess) * power(10, 30) <= 2 * scaled.below)
+    excess == 0 or (ties is :loose and max(excess, -excess) * power(10, 30) <= 2 * scaled.below)
   spec goes_up = if is_tie { whole % 2 != 0 } else { excess > 0 }
-  claim @rounds_to(if goes_up { whole + 1 } else { whole }, place, after_cut)
+  claim @rounds_to(if goes_up { whole + 1 } else { whole }, place, ties)
 
   prove power(10, 30) == 1_000_000_000_000_000_000_000_000_000_000
-  @tie_by_distance(whole - 1, place, after_cut)
-  @tie_by_distance(whole, place, after_cut)
+  @tie_by_distance(whole - 1, place, ties)
+  @tie_by_distance(whole, place, ties)
 }
 
-pub proof fn Fraction.rounding_when_negated(self, units: Int, place: Int, after_cut: Bool) {
+pub proof fn Fraction.rounding_when_negated(self, units: Int, place: Int, ties: Ties) {
   require @below > 0
-  claim @neg().rounds_to(-units, place, after_cut) == @rounds_to(units, place, after_cut)
+  claim @neg().rounds_to(-units, place, ties) == @rounds_to(units, place, ties)
 }
 
 // A number that's not past a whole count is short of the tie above it, and the other way round.
-proof fn Fraction.tie_from_whole(self, whole: Int, units: Int, place: Int, after_cut: Bool) {
+proof fn Fraction.tie_from_whole(self, whole: Int, units: Int, place: Int, ties: Ties) {
   require @below > 0
-  claim if whole <= units and @versus(whole, place) <= 0 {
-    @versus_tie(units, place, after_cut) < 0
-  }
+  claim if whole <= units and @versus(whole, place) <= 0 { @versus_tie(units, place, ties) < 0 }
 
-  claim if whole > units and @versus(whole, place) >= 0 { @versus_tie(units, place, after_cut) > 0 }
+  claim if whole > units and @versus(whole, place) >= 0 { @versus_tie(units, place, ties) > 0 }
 
   prove power(10, 30) == 1_000_000_000_000_000_000_000_000_000_000
 
   mark = whole * 1_000_000_000_000_000_000_000_000_000_000
   @finer_by(30, whole, place)
-  @is_ordered(mark, tie_above(units) - reach(after_cut), place - 30)
-  @is_ordered(tie_above(units) - reach(after_cut), mark, place - 30)
-  @is_ordered(tie_above(units) + reach(after_cut), mark, place - 30)
+  @is_ordered(mark, tie_above(units) - reach(ties), place - 30)
+  @is_ordered(tie_above(units) - reach(ties), mark, place - 30)
+  @is_ordered(tie_above(units) + reach(ties), mark, place - 30)
 }
 
-proof fn Fraction.ties_are_ordered(self, low: Int, high: Int, place: Int, after_cut: Bool) {
+proof fn Fraction.ties_are_ordered(self, low: Int, high: Int, place: Int, ties: Ties) {
   require @below > 0
   claim if low < high {
-    @versus_tie(low, place, after_cut) > 0 or @versus_tie(high, place, after_cut) < 0
+    @versus_tie(low, place, ties) > 0 or @versus_tie(high, place, ties) < 0
   }
 }
 
 pub proof fn Fraction.whole_rounds_to_itself(self, units: Int, place: Int) {
   require @below > 0, @versus(units, place) == 0
-  claim @rounds_to(units, place, false)
+  claim @rounds_to(units, place, :strict)
 
-  @tie_from_whole(units, units - 1, place, false)
-  @tie_from_whole(units, units, place, false)
+  @tie_from_whole(units, units - 1, place, :strict)
+  @tie_from_whole(units, units, place, :strict)
 }
 
-pub proof fn Fraction.rounding_ignores_sign(self, units: Int, place: Int, after_cut: Bool) {
+pub proof fn Fraction.rounding_ignores_sign(self, units: Int, place: Int, ties: Ties) {
   require @below > 0
-  claim @rounds_to(units, place, after_cut)
-    == @abs().rounds_to(if @above < 0 { -units } else { units }, place, after_cut)
-  claim if @rounds_to(units, place, after_cut) {
+  claim @rounds_to(units, place, ties)
+    == @abs().rounds_to(if @above < 0 { -units } else { units }, place, ties)
+  claim if @rounds_to(units, place, ties) {
     (units <= 0 or @above > 0) and (units >= 0 or @above < 0)
   }
 
-  @rounding_when_negated(units, place, after_cut)
+  @rounding_when_negated(units, place, ties)
   prove @versus(0, place) == if @above < 0 { -1 } else if @above > 0 { 1 } else { 0 }
-  @tie_from_whole(0, units - 1, place, after_cut)
+  @tie_from_whole(0, units - 1, place, ties)
 }
 
-pub proof fn Fraction.rounds_to_zero(self, place: Int, after_cut: Bool) {
-  require @below > 0, not @overflows(0, place, after_cut)
-  claim @rounds_to(0, place, after_cut)
+pub proof fn Fraction.rounds_to_zero(self, place: Int, ties: Ties) {
+  require @below > 0, not @overflows(0, place, ties)
+  claim @rounds_to(0, place, ties)
 }
 
 // `overflows` says what it's meant to, of the number that rounding gives.
-pub proof fn Fraction.overflow_by_rounding(
-  self,
-  units: Int,
-  count: Int,
-  place: Int,
-  after_cut: Bool,
-) {
-  require @below > 0, @rounds_to(units, place, after_cut)
-  claim @overflows(count, place, after_cut) == (max(units, -units) >= power(10, count))
+pub proof fn Fraction.overflow_by_rounding(self, units: Int, count: Int, place: Int, ties: Ties) {
+  require @below > 0, @rounds_to(units, place, ties)
+  claim @overflows(count, place, ties) == (max(units, -units) >= power(10, count))
 
   size = max(units, -units)
-  @rounding_ignores_sign(units, place, after_cut)
-  @abs().ties_are_ordered(power(10, count) - 1, size - 1, place, after_cut)
-  @abs().ties_are_ordered(size, power(10, count) - 1, place, after_cut)
+  @rounding_ignores_sign(units, place, ties)
+  @abs().ties_are_ordered(power(10, count) - 1, size - 1, place, ties)
+  @abs().ties_are_ordered(size, power(10, count) - 1, place, ties)
 }
 
 // A number that's rounded `count` digits from its start has that many, unless it carries.
-pub proof fn Fraction.rounding_from_lead(
-  self,
-  units: Int,
-  count: Int,
-  place: Int,
-  after_cut: Bool,
-) {
-  require @below > 0, count > 0, @leads_at(place + count - 1), @rounds_to(units, place, after_cut)
+pub proof fn Fraction.rounding_from_lead(self, units: Int, count: Int, place: Int, ties: Ties) {
+  require @below > 0, count > 0, @leads_at(place + count - 1), @rounds_to(units, place, ties)
   claim power(10, count - 1) <= max(units, -units) <= power(10, count)
   claim if max(units, -units) < power(10, count) {
-    @is_last_place(count, place, after_cut)
+    @is_last_place(count, place, ties)
   } else {
-    @is_last_place(count, place + 1, after_cut)
+    @is_last_place(count, place + 1, ties)
       and @rounds_to(
         if units < 0 { -power(10, count - 1) } else { power(10, count - 1) },
         place + 1,
-        after_cut,
+        ties,
       )
   }
 
   (x, size, least) = (@abs(), max(units, -units), power(10, count - 1))
-  @rounding_ignores_sign(units, place, after_cut)
-  @overflow_by_rounding(units, count, place, after_cut)
+  @rounding_ignores_sign(units, place, ties)
+  @overflow_by_rounding(units, count, place, ties)
   x.finer_by(count - 1, 1, place + count - 1)
   x.finer_by(count, 1, place + count)
-  x.tie_from_whole(least, size, place, after_cut)
-  x.tie_from_whole(10 * least, size - 1, place, after_cut)
+  x.tie_from_whole(least, size, place, ties)
+  x.tie_from_whole(10 * least, size - 1, place, ties)
   if size < 10 * least {
     x.one_place_finer(least, place)
-    x.tie_from_whole(10 * least, 10 * least - 1, place - 1, after_cut)
+    x.tie_from_whole(10 * least, 10 * least - 1, place - 1, ties)
   } else {
     rounded = if units < 0 { -least } else { least }
     x.one_place_finer(least, place + 1)
-    x.tie_from_whole(least, least, place + 1, after_cut)
-    x.tie_when_coarser(least - 1, size - 1, place + 1, after_cut)
-    @rounding_ignores_sign(rounded, place + 1, after_cut)
+    x.tie_from_whole(least, least, place + 1, ties)
+    x.tie_when_coarser(least - 1, size - 1, place + 1, ties)
+    @rounding_ignores_sign(rounded, place + 1, ties)
   }
 }
 
 // Compares a tie with one in the next place down, which is more than a unit there from it.
-proof fn Fraction.tie_when_coarser(self, units: Int, finer: Int, place: Int, after_cut: Bool) {
+proof fn Fraction.tie_when_coarser(self, units: Int, finer: Int, place: Int, ties: Ties) {
   require @below > 0
-  claim if finer > 10 * units + 5 and @versus_tie(finer, place - 1, after_cut) >= 0 {
-    @versus_tie(units, place, after_cut) > 0
+  claim if finer > 10 * units + 5 and @versus_tie(finer, place - 1, ties) >= 0 {
+    @versus_tie(units, place, ties) > 0
   }
 
-  claim if finer < 10 * units + 4 and @versus_tie(units, place, after_cut) >= 0 {
-    @versus_tie(finer, place - 1, after_cut) > 0
+  claim if finer < 10 * units + 4 and @versus_tie(units, place, ties) >= 0 {
+    @versus_tie(finer, place - 1, ties) > 0
   }
 
-  (low, high) = (tie_above(units) - reach(after_cut), tie_above(units) + reach(after_cut))
-  (finer_low, finer_high) =
-    (tie_above(finer) - reach(after_cut), tie_above(finer) + reach(after_cut))
+  (low, high) = (tie_above(units) - reach(ties), tie_above(units) + reach(ties))
+  (finer_low, finer_high) = (tie_above(finer) - reach(ties), tie_above(finer) + reach(ties))
   @one_place_finer(low, place - 30)
   @one_place_finer(high, place - 30)
   @is_ordered(10 * low, finer_low, place - 31)
@@ -312,12 +291,12 @@ pub proof fn Fraction.rounds_like(
   cut: Int,
   units: Int,
   place: Int,
-  after_cut: Bool,
+  ties: Ties,
 ) {
   require @below > 0, other.below > 0, cut <= place - 30, @agrees_with(other, cut)
-  claim @rounds_to(units, place, after_cut) == other.rounds_to(units, place, after_cut)
+  claim @rounds_to(units, place, ties) == other.rounds_to(units, place, ties)
 
-  @compares_like(other, cut, tie_above(units - 1) - reach(after_cut), place - 30)
+  @compares_like(other, cut, tie_above(units - 1) - reach(ties), place - 30)
 }
 
 proof fn Fraction.compares_when_moved(self, other: Fraction, tens: Int, units: Int, place: Int) {
@@ -343,12 +322,12 @@ pub proof fn Fraction.rounding_when_moved(
   tens: Int,
   units: Int,
   place: Int,
-  after_cut: Bool,
+  ties: Ties,
 ) {
   require @below > 0, other.below > 0, @is_moved_from(other, tens)
-  claim @rounds_to(units, place + tens, after_cut) == other.rounds_to(units, place, after_cut)
+  claim @rounds_to(units, place + tens, ties) == other.rounds_to(units, place, ties)
 
-  @compares_when_moved(other, tens, tie_above(units - 1) - reach(after_cut), place - 30)
+  @compares_when_moved(other, tens, tie_above(units - 1) - reach(ties), place - 30)
 }
 
 proof fn Fraction.compares_like(self, other: Fraction, cut: Int, units: Int, place: Int) {
@@ -389,28 +368,28 @@ pub proof fn Fraction.smaller_compares_lower(self, limit: Fraction, units: Int, 
 }
 
 // A number that shows a digit, by either rule for ties, is more than half a unit from zero.
-pub proof fn Fraction.is_past_half(self, units: Int, place: Int, after_cut: Bool) {
-  require @below > 0, @rounds_to(units, place, after_cut), units != 0
-  claim @overflows(0, place, false)
+pub proof fn Fraction.is_past_half(self, units: Int, place: Int, ties: Ties) {
+  require @below > 0, @rounds_to(units, place, ties), units != 0
+  claim @overflows(0, place, :strict)
 
-  @overflow_by_rounding(units, 0, place, after_cut)
+  @overflow_by_rounding(units, 0, place, ties)
 }
 
 pub proof fn Fraction.larger_overflows(self, larger: Fraction, place: Int) {
-  require @below > 0, larger.below > 0, @is_within(larger), @overflows(0, place, false)
-  claim larger.overflows(0, place, false)
+  require @below > 0, larger.below > 0, @is_within(larger), @overflows(0, place, :strict)
+  claim larger.overflows(0, place, :strict)
 
   @smaller_compares_lower(larger, tie_above(0), place - 30)
 }
 
 // A number shows a digit in the place where it starts, and none two places above.
-pub proof fn Fraction.vanishes_near_lead(self, leading: Int, after_cut: Bool) {
+pub proof fn Fraction.vanishes_near_lead(self, leading: Int, ties: Ties) {
   require @below > 0, @leads_at(leading)
-  claim @overflows(0, leading, after_cut) and not @overflows(0, leading + 2, after_cut)
+  claim @overflows(0, leading, ties) and not @overflows(0, leading + 2, ties)
 
-  @abs().tie_from_whole(1, 0, leading, after_cut)
-  @abs().tie_from_whole(1, 1, leading + 1, after_cut)
-  @abs().tie_when_coarser(0, 1, leading + 2, after_cut)
+  @abs().tie_from_whole(1, 0, leading, ties)
+  @abs().tie_from_whole(1, 1, leading + 1, ties)
+  @abs().tie_when_coarser(0, 1, leading + 2, ties)
 }
 
 // A bound is first small in the place where it starts, or the next if it's more than 1.6 there.
@@ -450,48 +429,40 @@ pub proof fn Fraction.is_small_when_coarser(self, fine: Int, coarse: Int) {
   if fine < coarse { @is_small_when_coarser(fine + 1, coarse) }
 }
 
-pub proof fn Fraction.overflows_when_finer(
-  self,
-  count: Int,
-  fine: Int,
-  coarse: Int,
-  after_cut: Bool,
-) {
+pub proof fn Fraction.overflows_when_finer(self, count: Int, fine: Int, coarse: Int, ties: Ties) {
   require @below > 0
   decreases coarse - fine
-  claim if fine <= coarse and @overflows(count, coarse, after_cut) {
-    @overflows(count, fine, after_cut)
-  }
+  claim if fine <= coarse and @overflows(count, coarse, ties) { @overflows(count, fine, ties) }
 
   if fine < coarse {
-    @overflows_when_finer(count, fine + 1, coarse, after_cut)
-    @abs().tie_when_coarser(power(10, count) - 1, power(10, count) - 1, fine + 1, after_cut)
+    @overflows_when_finer(count, fine + 1, coarse, ties)
+    @abs().tie_when_coarser(power(10, count) - 1, power(10, count) - 1, fine + 1, ties)
   }
 }
 
 // There's only one last place for each count of digits, so it settles whether they're in range.
-pub proof fn Fraction.fits_by_last_place(self, count: Int, place: Int, after_cut: Bool) {
-  require @below > 0, count > 0, @is_last_place(count, place, after_cut)
-  claim @fits_with(count, after_cut) == digits_fit(count, place)
+pub proof fn Fraction.fits_by_last_place(self, count: Int, place: Int, ties: Ties) {
+  require @below > 0, count > 0, @is_last_place(count, place, ties)
+  claim @fits_with(count, ties) == digits_fit(count, place)
 
-  @overflows_when_finer(count, -furthest - 1, place - 1, after_cut)
+  @overflows_when_finer(count, -furthest - 1, place - 1, ties)
 }
 
 // The same goes for a zero.
-pub proof fn Fraction.fits_by_zero_place(self, bound: Fraction, place: Int, after_cut: Bool) {
+pub proof fn Fraction.fits_by_zero_place(self, bound: Fraction, place: Int, ties: Ties) {
   require @below > 0, bound.below > 0
-  require @is_zero_at(bound, place, after_cut), not @is_zero_at(bound, place - 1, after_cut)
-  claim @fits_as_zero(bound, after_cut) == digits_fit(0, place)
+  require @is_zero_at(bound, place, ties), not @is_zero_at(bound, place - 1, ties)
+  claim @fits_as_zero(bound, ties) == digits_fit(0, place)
 
-  @only_zero_place(bound, place, furthest, after_cut)
+  @only_zero_place(bound, place, furthest, ties)
 }
 
-proof fn Fraction.only_zero_place(self, bound: Fraction, place: Int, other: Int, after_cut: Bool) {
+proof fn Fraction.only_zero_place(self, bound: Fraction, place: Int, other: Int, ties: Ties) {
   require @below > 0, bound.below > 0
-  require @is_zero_at(bound, place, after_cut), not @is_zero_at(bound, place - 1, after_cut)
-  claim @is_zero_at(bound, other, after_cut) == (other >= place)
+  require @is_zero_at(bound, place, ties), not @is_zero_at(bound, place - 1, ties)
+  claim @is_zero_at(bound, other, ties) == (other >= place)
 
-  @overflows_when_finer(0, other, place - 1, after_cut)
+  @overflows_when_finer(0, other, place - 1, ties)
   bound.is_small_when_coarser(other, place - 1)
 }
 
@@ -507,13 +478,13 @@ pub proof fn Fraction.reaches_coarser_floor(self, other: Fraction, fine: Int, co
   @is_ordered(mark, other.floor_at(fine), fine)
 }
 
-pub proof fn Fraction.fits_by_length(self, units: Int, place: Int, after_cut: Bool) {
-  require @below > 0, @rounds_to(units, place, after_cut)
-  claim @fits_at(place, after_cut)
+pub proof fn Fraction.fits_by_length(self, units: Int, place: Int, ties: Ties) {
+  require @below > 0, @rounds_to(units, place, ties)
+  claim @fits_at(place, ties)
     == (-furthest <= place <= furthest
       and (units == 0 or place + decimal(max(units, -units)).size - 1 <= furthest))
 
-  @overflow_by_rounding(units, furthest + 1 - place, place, after_cut)
+  @overflow_by_rounding(units, furthest + 1 - place, place, ties)
   if units != 0 and place <= furthest {
     length_against_power(max(units, -units), furthest + 1 - place)
   }

@@ -63,29 +63,25 @@ pub proof fn Fraction.rounds_as_root(
   count: Int,
   units: Int,
   place: Int,
-  after_cut: Bool,
+  ties: Ties,
 ) {
   require @below > 0, base.below > 0, degree >= 1, count > 0, units != 0
-  require @rounds_to(units, place, after_cut), @is_last_place(count, place, after_cut)
+  require @rounds_to(units, place, ties), @is_last_place(count, place, ties)
 
   spec size = max(units, -units)
-  claim if @is_root_of(base, degree) { base.root_rounds_to(degree, size, count, place, after_cut) }
+  claim if @is_root_of(base, degree) { base.root_rounds_to(degree, size, count, place, ties) }
   claim every cut: Int {
     if @is_cut_root_of(base, degree, count + 50, cut) {
-      base.root_rounds_to(degree, size, count, place, after_cut)
+      base.root_rounds_to(degree, size, count, place, ties)
     }
   } by {
-    @rounds_as_cut_root(base, degree, count, size, place, cut, after_cut)
+    @rounds_as_cut_root(base, degree, count, size, place, cut, ties)
   }
 
-  @rounding_ignores_sign(units, place, after_cut)
+  @rounding_ignores_sign(units, place, ties)
   if @is_root_of(base, degree) {
-    @compares_as_root(base, degree, tie_above(size - 1) - reach(after_cut), place - 30)
-    @abs().is_ordered(
-      tie_above(size) - reach(after_cut),
-      tie_above(size) + reach(after_cut),
-      place - 30,
-    )
+    @compares_as_root(base, degree, tie_above(size - 1) - reach(ties), place - 30)
+    @abs().is_ordered(tie_above(size) - reach(ties), tie_above(size) + reach(ties), place - 30)
   }
 }
 
@@ -97,12 +93,12 @@ proof fn Fraction.rounds_as_cut_root(
   size: Int,
   place: Int,
   cut: Int,
-  after_cut: Bool,
+  ties: Ties,
 ) {
   require @below > 0, base.below > 0, degree >= 1, count > 0, size > 0
-  require @abs().rounds_to(size, place, after_cut), @is_last_place(count, place, after_cut)
+  require @abs().rounds_to(size, place, ties), @is_last_place(count, place, ties)
   require @is_cut_root_of(base, degree, count + 50, cut)
-  claim base.root_rounds_to(degree, size, count, place, after_cut)
+  claim base.root_rounds_to(degree, size, count, place, ties)
 
   // The cut is finer than the edges of a tie, or the number would have too many digits.
   (floor, limit) = (@abs().floor_at(cut), power(10, count))
@@ -111,33 +107,25 @@ proof fn Fraction.rounds_as_cut_root(
     @abs().finer_by(count + 49, 1, cut + count + 49)
     @abs().reaches_finer_place(cut + count + 49, place + count)
     @abs().finer_by(count, 1, place + count)
-    @abs().tie_from_whole(limit, limit - 1, place, after_cut)
+    @abs().tie_from_whole(limit, limit - 1, place, ties)
   }
 
-  @abs()
-    .is_ordered(tie_above(size) - reach(after_cut), tie_above(size) + reach(after_cut), place - 30)
+  @abs().is_ordered(tie_above(size) - reach(ties), tie_above(size) + reach(ties), place - 30)
   @compares_as_cut_root(
     base,
     degree,
     count + 50,
     cut,
-    tie_above(size - 1) - reach(after_cut),
+    tie_above(size - 1) - reach(ties),
     place - 30,
   )
+  @compares_as_cut_root(base, degree, count + 50, cut, tie_above(size) + reach(ties), place - 30)
   @compares_as_cut_root(
     base,
     degree,
     count + 50,
     cut,
-    tie_above(size) + reach(after_cut),
-    place - 30,
-  )
-  @compares_as_cut_root(
-    base,
-    degree,
-    count + 50,
-    cut,
-    tie_above(limit - 1) - reach(after_cut),
+    tie_above(limit - 1) - reach(ties),
     place - 31,
   )
 }
