@@ -3,6 +3,8 @@
 
 pub module
 
+part figure/rules, figure/workings
+
 import ./core/cut { Hidden, Ties, guard_digits }
 import ./core/exact as exact_numbers { ExactNumber }
 import ./core/formula { Base }
@@ -502,298 +504,4 @@ pub fn Figure.unrounded(self) -> F64? fails Problem {
 
 pub Figure is Shown {
   fn text(self) -> Text { @plain() }
-}
-
-// `ties` comes from the user's call, which may take several products.
-fn Figure.scale(self, scaling: Scaling, other: Figure, ties: Ties) -> Figure {
-  proved require scaling is :times or not other.is_zero()
-  proved require @is_cut() or other.is_cut() or ties is :strict
-
-  spec has_exact_zero = @is_exact_zero() or other.is_exact_zero()
-  claim if has_exact_zero { succeeds and result.is_exact_zero() }
-  claim if succeeds and not has_exact_zero { result.has_fewest_digits_of(self, other) }
-  claim if succeeds {
-    result.is_cancelled_by(self, other, false) and result.keeps_cuts_of(self, other)
-  }
-
-  claim if succeeds and not has_exact_zero and @ratio() is some(a) and other.ratio() is some(b) {
-    result.is_cut_just_if(@is_cut() or other.is_cut(), a.scale(scaling, b))
-  }
-
-  claim if succeeds and not has_exact_zero and @ratio() is some(a) and other.ratio() is some(b) {
-    if result.kind is :measured(zero) and zero.digits() == 0 {
-      zero.is_zero_for(a.scale(scaling, b), @magnitude().scale(scaling, other.magnitude()), ties)
-    } else {
-      result.is_product(a.scale(scaling, b), ties)
-    }
-  }
-
-  claim if not has_exact_zero and @ratio() is some(a) and other.ratio() is some(b) {
-    if @is_zero() or other.is_zero() {
-      if a.scale(scaling, b)
-          .fraction()
-          .fits_as_zero(@magnitude().scale(scaling, other.magnitude()).fraction(), ties) {
-        succeeds
-      } else {
-        fails :out_of_range
-      }
-    } else {
-      if is_product_in_range(a.scale(scaling, b), self, other, ties) {
-        succeeds
-      } else {
-        fails :out_of_range
-      }
-    }
-  }
-
-  if @is_exact_zero() or other.is_exact_zero() { return count(0) }
-
-  limit = match (@kind, other.kind) {
-    (:exact(a), :exact(b)) => {
-      return Figure { kind: :exact(a.mul(if scaling is :over { b.reciprocal() } else { b })) }
-    }
-    (:measured(only), :exact(_)) | (:exact(_), :measured(only)) => only
-    (:measured(a), :measured(b)) => if b.digits() < a.digits() { b } else { a }
-  }
-
-  proof if other.kind is :measured(factor) { factor.has_shown_sign() }
-  hidden = @as_factor(limit.digits()).scale(scaling, other.as_factor(limit.digits()))
-  if limit.digits() > 0 {
-    product = Measurement.to_digits(hidden, ties, limit.digits(), limit.source)
-    return Figure { kind: :measured(product) }
-  }
-
-  // An exact irrational number is rounded whichever way makes the bound smaller, so that it never
-  // costs a place.
-  bound = @magnitude().scale(scaling, other.magnitude(if scaling is :over { :up } else { :down }))
-  is_cancelled = @is_cancelled() or other.is_cancelled()
-  Figure { kind: :measured(Measurement.near_zero(hidden, ties, bound, limit.source, is_cancelled)) }
-}
-
-// Multiplies by sign × 10^tens.
-fn move_point(measurement: Measurement, tens: Int, sign: Int) -> Figure {
-  moved = measurement.move_point(tens)
-  Figure { kind: :measured(if sign < 0 { moved.neg() } else { moved }) }
-}
-
-fn Figure.logarithm(self, base: Base) -> Figure {
-  claim (fails :no_logarithm) == (@sign() < 0 or @is_zero())
-
-  proof if @kind is :measured(number) { number.has_shown_sign() }
-  match @kind {
-    :exact(number) => Figure { kind: :exact(number.logarithm(base)) }
-    :measured(measurement) => Figure { kind: :measured(measurement.logarithm(base)) }
-  }
-}
-
-fn Figure.antilogarithm(self, base: Base) -> Figure {
-  match @kind {
-    :exact(number) => Figure { kind: :exact(number.antilogarithm(base)) }
-    :measured(measurement) => Figure { kind: :measured(measurement.antilogarithm(base)) }
-  }
-}
-
-fn Figure.is_exact_zero(self) -> Bool { @is_exact() and @sign() == 0 }
-
-fn Figure.is_cut(self) -> Bool {
-  @kind is :measured(measurement) and measurement.hidden.is_cut
-}
-
-fn Figure.ties_with(self, other: Figure) -> Ties { Ties.for_call(@is_cut() or other.is_cut()) }
-
-fn Figure.sign(self) -> Int {
-  match @kind {
-    :exact(number) => number.sign()
-    :measured(measurement) => measurement.hidden.value.sign()
-  }
-}
-
-// Returns n if the figure is exactly 10^n or -10^n, and otherwise none.
-fn Figure.tens(self) -> Int? {
-  claim every tens: Int { (result == tens) == @is_power_of_ten(tens) }
-  claim result is none or @sign() != 0
-
-  if @kind is :exact(number) { number.tens() } else { none }
-}
-
-// Returns the unrounded value, for use in a sum that's known to this place.
-fn Figure.as_term(self, place: Int) -> Hidden {
-  claim if @ratio() is some(ratio) { succeeds and result.value == ratio }
-  claim if succeeds { result.is_cut == (@is_cut() or @ratio() is none) }
-
-  match @kind {
-    :exact(number) => number.to_place(place - guard_digits)
-    :measured(measurement) => measurement.hidden
-  }
-}
-
-// Returns the unrounded value, for use in a product that has this many digits.
-fn Figure.as_factor(self, digits: Size) -> Hidden {
-  claim if @ratio() is some(ratio) { succeeds and result.value == ratio }
-  claim if succeeds { result.is_cut == (@is_cut() or @ratio() is none) }
-
-  match @kind {
-    :exact(number) => number.to_digits(digits + guard_digits)
-    :measured(measurement) => measurement.hidden
-  }
-}
-
-// Returns how large the figure is, or could be. `rounding` only matters if it's irrational.
-fn Figure.magnitude(self, rounding: Round = :down) -> Ratio {
-  claim if succeeds and not @is_exact_zero() { result.sign() > 0 }
-  claim if @significant_digits() != 0 and @ratio() is some(ratio) {
-    succeeds and result.fraction() == ratio.fraction().abs()
-  }
-
-  claim if @kind is :measured(measurement) { succeeds and result == measurement.magnitude() }
-  claim if @is_exact() and @ratio() is some(ratio) { succeeds and result == ratio.abs() }
-
-  match @kind {
-    :exact(number) => number.magnitude(guard_digits, rounding)
-    :measured(measurement) => measurement.magnitude()
-  }
-}
-
-// The claims above are written in these terms. Each says both how precise a result is, and which
-// input it names.
-
-spec fn Figure.has_place_of(self, term: Figure) -> Bool {
-  @last_place() == term.last_place() and @limited_by() == term.limited_by()
-}
-
-spec fn Figure.has_digits_of(self, factor: Figure) -> Bool {
-  @significant_digits() == factor.significant_digits() and @limited_by() == factor.limited_by()
-}
-
-spec fn Figure.has_coarsest_place_of(self, a: Figure, b: Figure) -> Bool {
-  (@has_place_of(a) or @has_place_of(b)) and @is_no_finer_than(a) and @is_no_finer_than(b)
-}
-
-spec fn Figure.has_fewest_digits_of(self, a: Figure, b: Figure) -> Bool {
-  (@has_digits_of(a) or @has_digits_of(b)) and @is_no_longer_than(a) and @is_no_longer_than(b)
-}
-
-spec fn Figure.is_no_finer_than(self, term: Figure) -> Bool {
-  limit = term.last_place() else return true
-  @last_place() is some(place) and place >= limit
-}
-
-spec fn Figure.is_no_longer_than(self, factor: Figure) -> Bool {
-  limit = factor.significant_digits() else return true
-  @significant_digits() is some(digits) and digits <= limit
-}
-
-spec fn Figure.is_as_precise_as_logarithm_of(self, number: Figure) -> Bool {
-  digits = number.significant_digits() else return @is_exact()
-  @last_place() == -digits and @limited_by() == number.limited_by() and not @is_cancelled()
-}
-
-spec fn Figure.is_as_precise_as_antilogarithm_of(self, exponent: Figure) -> Bool {
-  place = exponent.last_place() else return @is_exact()
-  @significant_digits() == (if place == 0 { 1 } else { -place })
-    and @limited_by() == exponent.limited_by()
-    and not @is_cancelled()
-}
-
-// A result is cancelled just when it has no significant digits, and either this step subtracted or
-// an operand was cancelled already.
-spec fn Figure.is_cancelled_by(self, a: Figure, b: Figure, subtracts: Bool) -> Bool {
-  @is_cancelled()
-    == (@significant_digits() == 0 and (subtracts or a.is_cancelled() or b.is_cancelled()))
-}
-
-// Returns the unrounded value, or none for an exact irrational number, whose value is only tested.
-spec fn Figure.ratio(self) -> Ratio? {
-  match @kind {
-    :exact(number) => number.ratio()
-    :measured(measurement) => measurement.hidden.value
-  }
-}
-
-// Returns the most that a zero could be, or none if that's just half of its last place.
-spec fn Figure.bound(self) -> Ratio? {
-  if @kind is :measured(measurement) { measurement.bound } else { none }
-}
-
-// A reading has no hidden digits, and hasn't been cancelled or cut.
-spec fn Figure.is_just(self, numeral: Numeral) -> Bool {
-  :measured(reading) = @kind else return false
-  reading.shown == numeral
-    and reading.hidden.value.fraction().versus(numeral.units(), numeral.place) == 0
-    and not reading.is_cancelled
-    and not reading.hidden.is_cut
-    and reading.bound is none
-}
-
-// A measured result shows the value rounded once, and an exact one is the value.
-spec fn Figure.is_rounding_of(self, value: Ratio, ties: Ties) -> Bool {
-  if @kind is :measured(measurement) {
-    measurement.is_rounding_of(value, ties)
-  } else {
-    @ratio() == value
-  }
-}
-
-// A product's last place follows from its value and its count of digits.
-spec fn Figure.is_product(self, value: Ratio, ties: Ties) -> Bool {
-  @is_rounding_of(value, ties)
-    and (@kind is not :measured(_)
-      or (@kind is :measured(product) and product.ends_as(value, ties)))
-}
-
-spec fn Figure.is_zero_for(self, value: Ratio, most: Ratio, ties: Ties) -> Bool {
-  @kind is :measured(zero) and zero.is_zero_for(value, most, ties)
-}
-
-// A measured result never forgets that an operand was cut, or had to be.
-spec fn Figure.keeps_cuts_of(self, a: Figure, b: Figure) -> Bool {
-  @is_exact()
-    or @is_cut()
-    or not (a.is_cut() or b.is_cut() or a.ratio() is none or b.ratio() is none)
-}
-
-// Nor is it marked as cut for any other reason than that it doesn't hold all of its value.
-spec fn Figure.is_cut_just_if(self, was_cut: Bool, value: Ratio) -> Bool {
-  @is_exact() or @is_cut() == (was_cut or @ratio() != value)
-}
-
-// Returns true if the figure is exactly 10^tens or -10^tens.
-internal spec fn Figure.is_power_of_ten(self, tens: Int) -> Bool {
-  @is_exact() and @ratio() is some(ratio) and ratio.fraction().abs().versus(1, tens) == 0
-}
-
-// Returns the significant digits that a measurement prints, or none if it's exact.
-internal spec fn Figure.printed_digits(self) -> [u8]? {
-  if @kind is :measured(measurement) { measurement.shown.digits.bytes } else { none }
-}
-
-spec fn Figure.is_moved_by(self, factor: Figure) -> Bool {
-  not @is_exact() and factor.tens() is not none
-}
-
-spec fn Figure.can_move(self, tens: Int) -> Bool {
-  @kind is :measured(measurement) and digits_fit(measurement.digits(), measurement.place() + tens)
-}
-
-spec fn Figure.is_moved_from(self, original: Figure, tens: Int, sign: Int) -> Bool {
-  @kind is :measured(moved)
-    and original.kind is :measured(measurement)
-    and moved.is_moved_from(measurement, tens, is_negated: sign < 0)
-}
-
-spec fn is_sum_in_range(sum: Ratio, a: Figure, b: Figure) -> Bool {
-  ties = ties_after(a.is_cut() or b.is_cut())
-  match (a.last_place(), b.last_place()) {
-    (none, none) => sum.fraction().fits_exactly()
-    (some(only), none) | (none, some(only)) => sum.fraction().fits_at(only, ties)
-    (some(left), some(right)) => sum.fraction().fits_at(max(left, right), ties)
-  }
-}
-
-spec fn is_product_in_range(product: Ratio, a: Figure, b: Figure, ties: Ties) -> Bool {
-  match (a.significant_digits(), b.significant_digits()) {
-    (none, none) => product.fraction().fits_exactly()
-    (some(only), none) | (none, some(only)) => product.fraction().fits_with(only, ties)
-    (some(left), some(right)) => product.fraction().fits_with(min(left, right), ties)
-  }
 }

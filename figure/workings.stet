@@ -1,0 +1,153 @@
+// The private workings of the calls in sigfig.stet.
+
+part of sigfig
+
+// `ties` comes from the user's call, which may take several products.
+fn Figure.scale(self, scaling: Scaling, other: Figure, ties: Ties) -> Figure {
+  proved require scaling is :times or not other.is_zero()
+  proved require @is_cut() or other.is_cut() or ties is :strict
+
+  spec has_exact_zero = @is_exact_zero() or other.is_exact_zero()
+  claim if has_exact_zero { succeeds and result.is_exact_zero() }
+  claim if succeeds and not has_exact_zero { result.has_fewest_digits_of(self, other) }
+  claim if succeeds {
+    result.is_cancelled_by(self, other, false) and result.keeps_cuts_of(self, other)
+  }
+
+  claim if succeeds and not has_exact_zero and @ratio() is some(a) and other.ratio() is some(b) {
+    result.is_cut_just_if(@is_cut() or other.is_cut(), a.scale(scaling, b))
+  }
+
+  claim if succeeds and not has_exact_zero and @ratio() is some(a) and other.ratio() is some(b) {
+    if result.kind is :measured(zero) and zero.digits() == 0 {
+      zero.is_zero_for(a.scale(scaling, b), @magnitude().scale(scaling, other.magnitude()), ties)
+    } else {
+      result.is_product(a.scale(scaling, b), ties)
+    }
+  }
+
+  claim if not has_exact_zero and @ratio() is some(a) and other.ratio() is some(b) {
+    if @is_zero() or other.is_zero() {
+      if a.scale(scaling, b)
+          .fraction()
+          .fits_as_zero(@magnitude().scale(scaling, other.magnitude()).fraction(), ties) {
+        succeeds
+      } else {
+        fails :out_of_range
+      }
+    } else {
+      if is_product_in_range(a.scale(scaling, b), self, other, ties) {
+        succeeds
+      } else {
+        fails :out_of_range
+      }
+    }
+  }
+
+  if @is_exact_zero() or other.is_exact_zero() { return count(0) }
+
+  limit = match (@kind, other.kind) {
+    (:exact(a), :exact(b)) => {
+      return Figure { kind: :exact(a.mul(if scaling is :over { b.reciprocal() } else { b })) }
+    }
+    (:measured(only), :exact(_)) | (:exact(_), :measured(only)) => only
+    (:measured(a), :measured(b)) => if b.digits() < a.digits() { b } else { a }
+  }
+
+  proof if other.kind is :measured(factor) { factor.has_shown_sign() }
+  hidden = @as_factor(limit.digits()).scale(scaling, other.as_factor(limit.digits()))
+  if limit.digits() > 0 {
+    product = Measurement.to_digits(hidden, ties, limit.digits(), limit.source)
+    return Figure { kind: :measured(product) }
+  }
+
+  // An exact irrational number is rounded whichever way makes the bound smaller, so that it never
+  // costs a place.
+  bound = @magnitude().scale(scaling, other.magnitude(if scaling is :over { :up } else { :down }))
+  is_cancelled = @is_cancelled() or other.is_cancelled()
+  Figure { kind: :measured(Measurement.near_zero(hidden, ties, bound, limit.source, is_cancelled)) }
+}
+
+// Multiplies by sign × 10^tens.
+fn move_point(measurement: Measurement, tens: Int, sign: Int) -> Figure {
+  moved = measurement.move_point(tens)
+  Figure { kind: :measured(if sign < 0 { moved.neg() } else { moved }) }
+}
+
+fn Figure.logarithm(self, base: Base) -> Figure {
+  claim (fails :no_logarithm) == (@sign() < 0 or @is_zero())
+
+  proof if @kind is :measured(number) { number.has_shown_sign() }
+  match @kind {
+    :exact(number) => Figure { kind: :exact(number.logarithm(base)) }
+    :measured(measurement) => Figure { kind: :measured(measurement.logarithm(base)) }
+  }
+}
+
+fn Figure.antilogarithm(self, base: Base) -> Figure {
+  match @kind {
+    :exact(number) => Figure { kind: :exact(number.antilogarithm(base)) }
+    :measured(measurement) => Figure { kind: :measured(measurement.antilogarithm(base)) }
+  }
+}
+
+fn Figure.is_exact_zero(self) -> Bool { @is_exact() and @sign() == 0 }
+
+fn Figure.is_cut(self) -> Bool {
+  @kind is :measured(measurement) and measurement.hidden.is_cut
+}
+
+fn Figure.ties_with(self, other: Figure) -> Ties { Ties.for_call(@is_cut() or other.is_cut()) }
+
+fn Figure.sign(self) -> Int {
+  match @kind {
+    :exact(number) => number.sign()
+    :measured(measurement) => measurement.hidden.value.sign()
+  }
+}
+
+// Returns n if the figure is exactly 10^n or -10^n, and otherwise none.
+fn Figure.tens(self) -> Int? {
+  claim every tens: Int { (result == tens) == @is_power_of_ten(tens) }
+  claim result is none or @sign() != 0
+
+  if @kind is :exact(number) { number.tens() } else { none }
+}
+
+// Returns the unrounded value, for use in a sum that's known to this place.
+fn Figure.as_term(self, place: Int) -> Hidden {
+  claim if @ratio() is some(ratio) { succeeds and result.value == ratio }
+  claim if succeeds { result.is_cut == (@is_cut() or @ratio() is none) }
+
+  match @kind {
+    :exact(number) => number.to_place(place - guard_digits)
+    :measured(measurement) => measurement.hidden
+  }
+}
+
+// Returns the unrounded value, for use in a product that has this many digits.
+fn Figure.as_factor(self, digits: Size) -> Hidden {
+  claim if @ratio() is some(ratio) { succeeds and result.value == ratio }
+  claim if succeeds { result.is_cut == (@is_cut() or @ratio() is none) }
+
+  match @kind {
+    :exact(number) => number.to_digits(digits + guard_digits)
+    :measured(measurement) => measurement.hidden
+  }
+}
+
+// Returns how large the figure is, or could be. `rounding` only matters if it's irrational.
+fn Figure.magnitude(self, rounding: Round = :down) -> Ratio {
+  claim if succeeds and not @is_exact_zero() { result.sign() > 0 }
+  claim if @significant_digits() != 0 and @ratio() is some(ratio) {
+    succeeds and result.fraction() == ratio.fraction().abs()
+  }
+
+  claim if @kind is :measured(measurement) { succeeds and result == measurement.magnitude() }
+  claim if @is_exact() and @ratio() is some(ratio) { succeeds and result == ratio.abs() }
+
+  match @kind {
+    :exact(number) => number.magnitude(guard_digits, rounding)
+    :measured(measurement) => measurement.magnitude()
+  }
+}
