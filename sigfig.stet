@@ -253,15 +253,7 @@ pub fn Figure.mul(self, other: Figure) -> Figure fails Problem {
     }
   }
 
-  if @kind is :measured(measurement) and other.tens() is some(tens) {
-    return move_point(measurement, tens, other.sign())
-  }
-
-  if other.kind is :measured(measurement) and @tens() is some(tens) {
-    return move_point(measurement, tens, @sign())
-  }
-
-  @scale(:times, other, @ties_with(other))
+  @scale(:times, other)
 }
 
 // A quotient keeps digits as a product does. It fails if the divisor has no significant digits.
@@ -327,11 +319,7 @@ pub fn Figure.div(self, other: Figure) -> Figure fails Problem {
   }
 
   if other.is_zero() { fail :division_by_zero }
-  if @kind is :measured(measurement) and other.tens() is some(tens) {
-    return move_point(measurement, -tens, other.sign())
-  }
-
-  @scale(:over, other, @ties_with(other))
+  @scale(:over, other)
 }
 
 // A power keeps the significant digits of its base. Anything to the power 0 is exactly 1.
@@ -363,9 +351,9 @@ pub fn Figure.pow(self, exponent: Int) -> Figure fails Problem {
     invariant power.is_exact() or power.is_cut() or not @is_cut()
     decreases max(remaining, -remaining)
 
-    if remaining % 2 != 0 { power = power.scale(:times, square, ties) }
+    if remaining % 2 != 0 { power = power.rounded_product(:times, square, ties) }
     remaining /= 2
-    if remaining != 0 { square = square.scale(:times, square, ties) }
+    if remaining != 0 { square = square.rounded_product(:times, square, ties) }
   }
 
   power

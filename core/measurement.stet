@@ -193,13 +193,13 @@ pub fn Measurement.move_point(self, tens: Int) -> Measurement {
   claim if succeeds { result.is_moved_from(self, tens, is_negated: false) }
 
   shown = Numeral(@shown.is_negative, @shown.digits, @place() + tens)
-  value = @hidden.value.move_point(tens)
+  value = @hidden.value.times_ten_to(tens)
   proof value.fraction()
     .rounding_when_moved(@hidden.value.fraction(), tens, @shown.units(), @place(), :strict)
   proof value.fraction()
     .rounding_when_moved(@hidden.value.fraction(), tens, @shown.units(), @place(), :loose)
   hidden = Hidden { value, is_cut: @hidden.is_cut }
-  Measurement { ..self, hidden, shown, bound: @bound.map(most => most.move_point(tens)) }
+  Measurement { ..self, hidden, shown, bound: @bound.map(most => most.times_ten_to(tens)) }
 }
 
 pub fn Measurement.root(self, degree: Degree) -> Measurement {

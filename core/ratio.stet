@@ -74,8 +74,7 @@ pub fn Ratio.mul(self, other: Ratio) -> Ratio {
   reduced(@numerator.mul(other.numerator), @denominator.mul(other.denominator))
 }
 
-// Multiplies by 10^tens.
-pub fn Ratio.move_point(self, tens: Int) -> Ratio {
+pub fn Ratio.times_ten_to(self, tens: Int) -> Ratio {
   claim result.fraction().is_moved_from(@fraction(), tens)
   claim result.sign() == @sign()
 

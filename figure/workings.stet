@@ -2,8 +2,25 @@
 
 part of sigfig
 
-// `ties` comes from the user's call, which may take several products.
-fn Figure.scale(self, scaling: Scaling, other: Figure, ties: Ties) -> Figure {
+// Multiplies or divides. An exact power of ten only moves a measurement's point, and it can be on
+// either side of a product.
+fn Figure.scale(self, scaling: Scaling, other: Figure) -> Figure {
+  proved require scaling is :times or not other.is_zero()
+
+  is_factor_first = scaling is :times and @is_exact()
+  number = if is_factor_first { other } else { self }
+  factor = if is_factor_first { self } else { other }
+  if number.kind is :measured(measurement) and factor.tens() is some(tens) {
+    moved = measurement.move_point(if scaling is :over { -tens } else { tens })
+    return Figure { kind: :measured(if factor.sign() < 0 { moved.neg() } else { moved }) }
+  }
+
+  @rounded_product(scaling, other, @ties_with(other))
+}
+
+// Multiplies or divides the hidden values, and rounds the result. `ties` comes from the user's
+// call, which may take several products.
+fn Figure.rounded_product(self, scaling: Scaling, other: Figure, ties: Ties) -> Figure {
   proved require scaling is :times or not other.is_zero()
   proved require @is_cut() or other.is_cut() or ties is :strict
 
@@ -66,12 +83,6 @@ fn Figure.scale(self, scaling: Scaling, other: Figure, ties: Ties) -> Figure {
   bound = @magnitude().scale(scaling, other.magnitude(if scaling is :over { :up } else { :down }))
   is_cancelled = @is_cancelled() or other.is_cancelled()
   Figure { kind: :measured(Measurement.near_zero(hidden, ties, bound, limit.source, is_cancelled)) }
-}
-
-// Multiplies by sign × 10^tens.
-fn move_point(measurement: Measurement, tens: Int, sign: Int) -> Figure {
-  moved = measurement.move_point(tens)
-  Figure { kind: :measured(if sign < 0 { moved.neg() } else { moved }) }
 }
 
 fn Figure.logarithm(self, base: Base) -> Figure {
