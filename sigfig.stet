@@ -194,63 +194,16 @@ pub fn Figure.sub(self, other: Figure) -> Figure fails Problem {
 // A product keeps the fewest significant digits of its measured factors. An exact zero times
 // anything is an exact zero, and an exact power of ten only moves a measurement's point.
 pub fn Figure.mul(self, other: Figure) -> Figure fails Problem {
-  spec was_cut = @is_cut() or other.is_cut()
-  spec ties = ties_after(was_cut)
-  spec is_rounded = not (@is_moved_by(other) or other.is_moved_by(self))
+  claim if succeeds { result.keeps_fewest_digits(self, other) }
+  claim if succeeds { result.is_cancelled_by(self, other, subtracts: false) }
+  claim if succeeds { result.keeps_cuts_of(self, other) }
   claim if succeeds {
-    if @is_exact_zero() or other.is_exact_zero() {
-      result.is_exact_zero()
-    } else {
-      result.has_fewest_digits_of(self, other)
-    }
+    result.only_moves_point_for_power_of_ten(self, :times, other)
   }
 
-  claim if succeeds {
-    result.is_cancelled_by(self, other, false) and result.keeps_cuts_of(self, other)
-  }
-
-  claim if not @is_exact() and other.tens() is some(tens) {
-    if @can_move(tens) {
-      succeeds and result.is_moved_from(self, tens, other.sign())
-    } else {
-      fails :out_of_range
-    }
-  }
-
-  claim if not other.is_exact() and @tens() is some(tens) {
-    if other.can_move(tens) {
-      succeeds and result.is_moved_from(other, tens, @sign())
-    } else {
-      fails :out_of_range
-    }
-  }
-
-  claim if succeeds and is_rounded and @ratio() is some(a) and other.ratio() is some(b) {
-    if not (@is_zero() or other.is_zero()) { result.is_product(a.mul(b), ties) }
-  }
-
-  claim if succeeds and is_rounded and @ratio() is some(a) and other.ratio() is some(b) {
-    result.is_exact() or result.is_cut_just_if(was_cut, a.mul(b))
-  }
-
-  claim if is_rounded
-      and not (@is_zero() or other.is_zero())
-      and @ratio() is some(a)
-      and other.ratio() is some(b) {
-    if is_product_in_range(a.mul(b), self, other, ties) { succeeds } else { fails :out_of_range }
-  }
-
-  claim if @is_exact_zero() or other.is_exact_zero() {
-    succeeds
-  } else if is_rounded
-      and (@is_zero() or other.is_zero())
-      and @ratio() is some(a)
-      and other.ratio() is some(b) {
-    if a.mul(b).fraction().fits_as_zero(@magnitude().mul(other.magnitude()).fraction(), ties) {
-      succeeds and result.is_zero_for(a.mul(b), @magnitude().mul(other.magnitude()), ties)
-    } else {
-      fails :out_of_range
-    }
+  claim if succeeds { result.rounds_any_other_product_once(self, :times, other) }
+  claim if is_product_in_range(self, :times, other) is some(is_in_range) {
+    if is_in_range { succeeds } else { fails :out_of_range }
   }
 
   @scale(:times, other)
@@ -258,64 +211,15 @@ pub fn Figure.mul(self, other: Figure) -> Figure fails Problem {
 
 // A quotient keeps digits as a product does. It fails if the divisor has no significant digits.
 pub fn Figure.div(self, other: Figure) -> Figure fails Problem {
-  spec was_cut = @is_cut() or other.is_cut()
-  spec ties = ties_after(was_cut)
-  spec is_rounded = not @is_moved_by(other)
-  claim if other.is_zero() { fails :division_by_zero }
-  claim if succeeds {
-    if @is_exact_zero() { result.is_exact_zero() } else { result.has_fewest_digits_of(self, other) }
-  }
-
-  claim if succeeds {
-    result.is_cancelled_by(self, other, false) and result.keeps_cuts_of(self, other)
-  }
-
-  claim if not @is_exact() and other.tens() is some(tens) {
-    if @can_move(-tens) {
-      succeeds and result.is_moved_from(self, -tens, other.sign())
-    } else {
-      fails :out_of_range
-    }
-  }
-
-  claim if succeeds and is_rounded and @ratio() is some(a) and other.ratio() is some(b) {
-    if not (@is_zero() or other.is_zero()) { result.is_product(a.mul(b.reciprocal()), ties) }
-  }
-
-  claim if succeeds and is_rounded and @ratio() is some(a) and other.ratio() is some(b) {
-    result.is_exact() or result.is_cut_just_if(was_cut, a.mul(b.reciprocal()))
-  }
-
-  claim if is_rounded
-      and not (@is_zero() or other.is_zero())
-      and @ratio() is some(a)
-      and other.ratio() is some(b) {
-    if is_product_in_range(a.mul(b.reciprocal()), self, other, ties) {
-      succeeds
-    } else {
-      fails :out_of_range
-    }
-  }
-
-  claim if is_rounded
-      and @is_zero()
-      and not other.is_zero()
-      and @ratio() is some(a)
-      and other.ratio() is some(b) {
-    if @is_exact() {
-      succeeds
-    } else if a.mul(b.reciprocal())
-        .fraction()
-        .fits_as_zero(@magnitude().mul(other.magnitude().reciprocal()).fraction(), ties) {
-      succeeds
-        and result.is_zero_for(
-          a.mul(b.reciprocal()),
-          @magnitude().mul(other.magnitude().reciprocal()),
-          ties,
-        )
-    } else {
-      fails :out_of_range
-    }
+  claim if succeeds { result.keeps_fewest_digits(self, other) }
+  claim if succeeds { result.is_cancelled_by(self, other, subtracts: false) }
+  claim if succeeds { result.keeps_cuts_of(self, other) }
+  claim if succeeds { result.only_moves_point_for_power_of_ten(self, :over, other) }
+  claim if succeeds { result.rounds_any_other_product_once(self, :over, other) }
+  claim if other.is_zero() {
+    fails :division_by_zero
+  } else if is_product_in_range(self, :over, other) is some(is_in_range) {
+    if is_in_range { succeeds } else { fails :out_of_range }
   }
 
   if other.is_zero() { fail :division_by_zero }

@@ -14,10 +14,6 @@ spec fn Figure.has_coarsest_place_of(self, a: Figure, b: Figure) -> Bool {
   (@has_place_of(a) or @has_place_of(b)) and @is_no_finer_than(a) and @is_no_finer_than(b)
 }
 
-spec fn Figure.has_fewest_digits_of(self, a: Figure, b: Figure) -> Bool {
-  (@has_digits_of(a) or @has_digits_of(b)) and @is_no_longer_than(a) and @is_no_longer_than(b)
-}
-
 spec fn Figure.is_no_finer_than(self, term: Figure) -> Bool {
   limit = term.last_place() else return true
   @last_place() is some(place) and place >= limit
@@ -79,17 +75,6 @@ spec fn Figure.is_rounding_of(self, value: Ratio, ties: Ties) -> Bool {
   }
 }
 
-// A product's last place follows from its value and its count of digits.
-spec fn Figure.is_product(self, value: Ratio, ties: Ties) -> Bool {
-  @is_rounding_of(value, ties)
-    and (@kind is not :measured(_)
-      or (@kind is :measured(product) and product.ends_as(value, ties)))
-}
-
-spec fn Figure.is_zero_for(self, value: Ratio, most: Ratio, ties: Ties) -> Bool {
-  @kind is :measured(zero) and zero.is_zero_for(value, most, ties)
-}
-
 // A measured result never forgets that an operand was cut, or had to be.
 spec fn Figure.keeps_cuts_of(self, a: Figure, b: Figure) -> Bool {
   @is_exact()
@@ -112,20 +97,6 @@ internal spec fn Figure.printed_digits(self) -> [u8]? {
   if @kind is :measured(measurement) { measurement.shown.digits.bytes } else { none }
 }
 
-spec fn Figure.is_moved_by(self, factor: Figure) -> Bool {
-  not @is_exact() and factor.tens() is not none
-}
-
-spec fn Figure.can_move(self, tens: Int) -> Bool {
-  @kind is :measured(measurement) and digits_fit(measurement.digits(), measurement.place() + tens)
-}
-
-spec fn Figure.is_moved_from(self, original: Figure, tens: Int, sign: Int) -> Bool {
-  @kind is :measured(moved)
-    and original.kind is :measured(measurement)
-    and moved.is_moved_from(measurement, tens, is_negated: sign < 0)
-}
-
 spec fn is_sum_in_range(sum: Ratio, a: Figure, b: Figure) -> Bool {
   ties = ties_after(a.is_cut() or b.is_cut())
   match (a.last_place(), b.last_place()) {
@@ -135,10 +106,100 @@ spec fn is_sum_in_range(sum: Ratio, a: Figure, b: Figure) -> Bool {
   }
 }
 
-spec fn is_product_in_range(product: Ratio, a: Figure, b: Figure, ties: Ties) -> Bool {
+// Products and quotients.
+
+// It has the digits and the name of its least precise factor, unless an exact zero makes it one
+// too.
+spec fn Figure.keeps_fewest_digits(self, a: Figure, b: Figure) -> Bool {
+  if a.is_exact_zero() or b.is_exact_zero() { return @is_exact_zero() }
+  (@has_digits_of(a) or @has_digits_of(b)) and @is_no_longer_than(a) and @is_no_longer_than(b)
+}
+
+// A measurement, and what an exact power of ten does to it.
+spec data Move { measurement: Measurement, tens: Int, is_negated: Bool }
+
+// Returns none unless a measurement is multiplied or divided by an exact power of ten.
+spec fn point_move(a: Figure, scaling: Scaling, b: Figure) -> Move? {
+  if a.kind is :measured(measurement) and b.tens() is some(tens) {
+    signed_tens = if scaling is :over { -tens } else { tens }
+    return Move { measurement, tens: signed_tens, is_negated: b.sign() < 0 }
+  }
+
+  if scaling is :times and b.kind is :measured(measurement) and a.tens() is some(tens) {
+    return Move { measurement, tens, is_negated: a.sign() < 0 }
+  }
+
+  none
+}
+
+spec fn Figure.only_moves_point_for_power_of_ten(
+  self,
+  a: Figure,
+  scaling: Scaling,
+  b: Figure,
+) -> Bool {
+  move = point_move(a, scaling, b) else return true
+  @kind is :measured(moved) and moved.is_moved_from(move.measurement, move.tens, move.is_negated)
+}
+
+spec fn Figure.rounds_any_other_product_once(self, a: Figure, scaling: Scaling, b: Figure) -> Bool
+    fails Problem {
+  point_move(a, scaling, b) is not none or @is_rounded_product(a, scaling, b, ties_between(a, b))
+}
+
+// It shows the product of the hidden values, rounded once. Its last place follows from its count of
+// digits or, if a factor is a zero, from the product of the bounds.
+spec fn Figure.is_rounded_product(self, a: Figure, scaling: Scaling, b: Figure, ties: Ties) -> Bool
+    fails Problem {
+  if a.is_exact_zero() or b.is_exact_zero() { return @is_exact_zero() }
+  value = hidden_product(a, scaling, b) else return true
+  @is_rounding_of(value, ties)
+    and @is_cut_just_if(a.is_cut() or b.is_cut(), value)
+    and if a.is_zero() or b.is_zero() {
+      @kind is :measured(zero)
+        and zero.is_zero_for(value, product_of(a.magnitude(), scaling, b.magnitude()), ties)
+    } else if @kind is :measured(product) {
+      product.ends_as(value, ties)
+    } else {
+      true
+    }
+}
+
+// Returns none if that depends on an exact irrational number.
+spec fn is_product_in_range(a: Figure, scaling: Scaling, b: Figure) -> Bool? fails Problem {
+  if point_move(a, scaling, b) is some(move) {
+    return digits_fit(move.measurement.digits(), move.measurement.place() + move.tens)
+  }
+
+  rounded_product_fits(a, scaling, b, ties_between(a, b))
+}
+
+spec fn rounded_product_fits(a: Figure, scaling: Scaling, b: Figure, ties: Ties) -> Bool?
+    fails Problem {
+  if a.is_exact_zero() or b.is_exact_zero() { return true }
+  value = hidden_product(a, scaling, b) else return none
+  if a.is_zero() or b.is_zero() {
+    return value.fraction()
+      .fits_as_zero(product_of(a.magnitude(), scaling, b.magnitude()).fraction(), ties)
+  }
+
   match (a.significant_digits(), b.significant_digits()) {
-    (none, none) => product.fraction().fits_exactly()
-    (some(only), none) | (none, some(only)) => product.fraction().fits_with(only, ties)
-    (some(left), some(right)) => product.fraction().fits_with(min(left, right), ties)
+    (none, none) => value.fraction().fits_exactly()
+    (some(only), none) | (none, some(only)) => value.fraction().fits_with(only, ties)
+    (some(left), some(right)) => value.fraction().fits_with(min(left, right), ties)
   }
 }
+
+spec fn hidden_product(a: Figure, scaling: Scaling, b: Figure) -> Ratio? fails Problem {
+  if a.ratio() is some(left) and b.ratio() is some(right) {
+    product_of(left, scaling, right)
+  } else {
+    none
+  }
+}
+
+spec fn product_of(a: Ratio, scaling: Scaling, b: Ratio) -> Ratio fails Problem {
+  a.mul(if scaling is :over { b.reciprocal() } else { b })
+}
+
+spec fn ties_between(a: Figure, b: Figure) -> Ties { ties_after(a.is_cut() or b.is_cut()) }

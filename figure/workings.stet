@@ -23,42 +23,12 @@ fn Figure.scale(self, scaling: Scaling, other: Figure) -> Figure {
 fn Figure.rounded_product(self, scaling: Scaling, other: Figure, ties: Ties) -> Figure {
   proved require scaling is :times or not other.is_zero()
   proved require @is_cut() or other.is_cut() or ties is :strict
-
-  spec has_exact_zero = @is_exact_zero() or other.is_exact_zero()
-  claim if has_exact_zero { succeeds and result.is_exact_zero() }
-  claim if succeeds and not has_exact_zero { result.has_fewest_digits_of(self, other) }
-  claim if succeeds {
-    result.is_cancelled_by(self, other, false) and result.keeps_cuts_of(self, other)
-  }
-
-  claim if succeeds and not has_exact_zero and @ratio() is some(a) and other.ratio() is some(b) {
-    result.is_cut_just_if(@is_cut() or other.is_cut(), a.scale(scaling, b))
-  }
-
-  claim if succeeds and not has_exact_zero and @ratio() is some(a) and other.ratio() is some(b) {
-    if result.kind is :measured(zero) and zero.digits() == 0 {
-      zero.is_zero_for(a.scale(scaling, b), @magnitude().scale(scaling, other.magnitude()), ties)
-    } else {
-      result.is_product(a.scale(scaling, b), ties)
-    }
-  }
-
-  claim if not has_exact_zero and @ratio() is some(a) and other.ratio() is some(b) {
-    if @is_zero() or other.is_zero() {
-      if a.scale(scaling, b)
-          .fraction()
-          .fits_as_zero(@magnitude().scale(scaling, other.magnitude()).fraction(), ties) {
-        succeeds
-      } else {
-        fails :out_of_range
-      }
-    } else {
-      if is_product_in_range(a.scale(scaling, b), self, other, ties) {
-        succeeds
-      } else {
-        fails :out_of_range
-      }
-    }
+  claim if succeeds { result.keeps_fewest_digits(self, other) }
+  claim if succeeds { result.is_cancelled_by(self, other, subtracts: false) }
+  claim if succeeds { result.keeps_cuts_of(self, other) }
+  claim if succeeds { result.is_rounded_product(self, scaling, other, ties) }
+  claim if rounded_product_fits(self, scaling, other, ties) is some(fits) {
+    if fits { succeeds } else { fails :out_of_range }
   }
 
   if @is_exact_zero() or other.is_exact_zero() { return count(0) }
