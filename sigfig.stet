@@ -1,5 +1,8 @@
 // Decimal values that remember how precisely they were written, and carry that precision through
 // sums, products, powers and logarithms. They're rounded only for display.
+//
+// This file has the public calls. The rules that they claim are defined in figure/rules.stet, and
+// their private workings are in figure/workings.stet.
 
 pub module
 
@@ -123,32 +126,23 @@ pub fn Figure.neg(self) -> Figure {
 
 // A sum keeps the coarsest decimal place of its measured terms.
 pub fn Figure.add(self, other: Figure) -> Figure fails Problem {
-  spec was_cut = @is_cut() or other.is_cut()
-  spec ties = ties_after(was_cut)
-  claim if succeeds { result.has_coarsest_place_of(self, other) }
+  claim if succeeds { result.keeps_coarsest_place(self, other) }
   claim if succeeds { result.bound() is none }
   claim if succeeds {
-    result.is_cancelled_by(self, other, @sign() * other.sign() < 0)
-  }
-
-  claim if succeeds and @ratio() is some(a) and other.ratio() is some(b) {
-    result.is_rounding_of(a.add(b), ties) and result.is_cut_just_if(was_cut, a.add(b))
+    result.is_cancelled_by(self, other, subtracts: @sign() * other.sign() < 0)
   }
 
   claim if succeeds { result.keeps_cuts_of(self, other) }
-
-  // Whatever the signs, two numbers that had digits never lose them all without saying so, unless
-  // their sum is over half a unit, and a cut made it count as that tie.
-  claim if succeeds and @ratio() is some(a) and other.ratio() is some(b) {
-    @is_zero()
-      or other.is_zero()
-      or result.significant_digits() != 0
-      or result.is_cancelled()
-      or (was_cut and not result.is_rounding_of(a.add(b), :strict))
+  claim if @ratio() is some(a) and other.ratio() is some(b) {
+    if is_sum_in_range(a.add(b), self, other) {
+      succeeds and result.rounds_sum_once(a.add(b), self, other)
+    } else {
+      fails :out_of_range
+    }
   }
 
-  claim if @ratio() is some(a) and other.ratio() is some(b) {
-    if is_sum_in_range(a.add(b), self, other) { succeeds } else { fails :out_of_range }
+  claim if succeeds and @ratio() is some(a) and other.ratio() is some(b) {
+    result.never_vanishes_silently(a.add(b), self, other)
   }
 
   limit = match (@kind, other.kind) {
@@ -166,26 +160,19 @@ pub fn Figure.add(self, other: Figure) -> Figure fails Problem {
 
 // A difference keeps the coarsest decimal place too, even if no significant digit is left.
 pub fn Figure.sub(self, other: Figure) -> Figure fails Problem {
-  spec was_cut = @is_cut() or other.is_cut()
-  spec ties = ties_after(was_cut)
-  claim if succeeds { result.has_coarsest_place_of(self, other) }
+  claim if succeeds { result.keeps_coarsest_place(self, other) }
   claim if succeeds { result.bound() is none }
   claim if succeeds {
-    result.is_cancelled_by(self, other, @sign() * other.sign() > 0)
-  }
-
-  claim if succeeds and @sign() * other.sign() > 0 {
-    result.is_cancelled() == (result.significant_digits() == 0)
-  }
-
-  claim if succeeds and @ratio() is some(a) and other.ratio() is some(b) {
-    result.is_rounding_of(a.add(b.neg()), ties) and result.is_cut_just_if(was_cut, a.add(b.neg()))
+    result.is_cancelled_by(self, other, subtracts: @sign() * other.sign() > 0)
   }
 
   claim if succeeds { result.keeps_cuts_of(self, other) }
-
   claim if @ratio() is some(a) and other.ratio() is some(b) {
-    if is_sum_in_range(a.add(b.neg()), self, other) { succeeds } else { fails :out_of_range }
+    if is_sum_in_range(a.add(b.neg()), self, other) {
+      succeeds and result.rounds_sum_once(a.add(b.neg()), self, other)
+    } else {
+      fails :out_of_range
+    }
   }
 
   @add(other.neg())

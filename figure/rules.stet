@@ -2,46 +2,7 @@
 
 part of sigfig
 
-spec fn Figure.has_place_of(self, term: Figure) -> Bool {
-  @last_place() == term.last_place() and @limited_by() == term.limited_by()
-}
-
-spec fn Figure.has_digits_of(self, factor: Figure) -> Bool {
-  @significant_digits() == factor.significant_digits() and @limited_by() == factor.limited_by()
-}
-
-spec fn Figure.has_coarsest_place_of(self, a: Figure, b: Figure) -> Bool {
-  (@has_place_of(a) or @has_place_of(b)) and @is_no_finer_than(a) and @is_no_finer_than(b)
-}
-
-spec fn Figure.is_no_finer_than(self, term: Figure) -> Bool {
-  limit = term.last_place() else return true
-  @last_place() is some(place) and place >= limit
-}
-
-spec fn Figure.is_no_longer_than(self, factor: Figure) -> Bool {
-  limit = factor.significant_digits() else return true
-  @significant_digits() is some(digits) and digits <= limit
-}
-
-spec fn Figure.is_as_precise_as_logarithm_of(self, number: Figure) -> Bool {
-  digits = number.significant_digits() else return @is_exact()
-  @last_place() == -digits and @limited_by() == number.limited_by() and not @is_cancelled()
-}
-
-spec fn Figure.is_as_precise_as_antilogarithm_of(self, exponent: Figure) -> Bool {
-  place = exponent.last_place() else return @is_exact()
-  @significant_digits() == (if place == 0 { 1 } else { -place })
-    and @limited_by() == exponent.limited_by()
-    and not @is_cancelled()
-}
-
-// A result is cancelled just when it has no significant digits, and either this step subtracted or
-// an operand was cancelled already.
-spec fn Figure.is_cancelled_by(self, a: Figure, b: Figure, subtracts: Bool) -> Bool {
-  @is_cancelled()
-    == (@significant_digits() == 0 and (subtracts or a.is_cancelled() or b.is_cancelled()))
-}
+// What a figure holds.
 
 // Returns the unrounded value, or none for an exact irrational number, whose value is only tested.
 spec fn Figure.ratio(self) -> Ratio? {
@@ -56,6 +17,16 @@ spec fn Figure.bound(self) -> Ratio? {
   if @kind is :measured(measurement) { measurement.bound } else { none }
 }
 
+// Returns true if the figure is exactly 10^tens or -10^tens.
+internal spec fn Figure.is_power_of_ten(self, tens: Int) -> Bool {
+  @is_exact() and @ratio() is some(ratio) and ratio.fraction().abs().versus(1, tens) == 0
+}
+
+// Returns the significant digits that a measurement prints, or none if it's exact.
+internal spec fn Figure.printed_digits(self) -> [u8]? {
+  if @kind is :measured(measurement) { measurement.shown.digits.bytes } else { none }
+}
+
 // A reading has no hidden digits, and hasn't been cancelled or cut.
 spec fn Figure.is_just(self, numeral: Numeral) -> Bool {
   :measured(reading) = @kind else return false
@@ -64,6 +35,24 @@ spec fn Figure.is_just(self, numeral: Numeral) -> Bool {
     and not reading.is_cancelled
     and not reading.hidden.is_cut
     and reading.bound is none
+}
+
+// Rules that several calls share.
+
+// Each of these two says both how precise a result is, and which input it names.
+spec fn Figure.has_place_of(self, term: Figure) -> Bool {
+  @last_place() == term.last_place() and @limited_by() == term.limited_by()
+}
+
+spec fn Figure.has_digits_of(self, factor: Figure) -> Bool {
+  @significant_digits() == factor.significant_digits() and @limited_by() == factor.limited_by()
+}
+
+// A result is cancelled just when it has no significant digits, and either this step subtracted or
+// an operand was cancelled already.
+spec fn Figure.is_cancelled_by(self, a: Figure, b: Figure, subtracts: Bool) -> Bool {
+  @is_cancelled()
+    == (@significant_digits() == 0 and (subtracts or a.is_cancelled() or b.is_cancelled()))
 }
 
 // A measured result shows the value rounded once, and an exact one is the value.
@@ -87,18 +76,36 @@ spec fn Figure.is_cut_just_if(self, was_cut: Bool, value: Ratio) -> Bool {
   @is_exact() or @is_cut() == (was_cut or @ratio() != value)
 }
 
-// Returns true if the figure is exactly 10^tens or -10^tens.
-internal spec fn Figure.is_power_of_ten(self, tens: Int) -> Bool {
-  @is_exact() and @ratio() is some(ratio) and ratio.fraction().abs().versus(1, tens) == 0
+spec fn ties_between(a: Figure, b: Figure) -> Ties { ties_after(a.is_cut() or b.is_cut()) }
+
+// Sums and differences.
+
+// It has the last place and the name of its least precise term.
+spec fn Figure.keeps_coarsest_place(self, a: Figure, b: Figure) -> Bool {
+  (@has_place_of(a) or @has_place_of(b)) and @is_no_finer_than(a) and @is_no_finer_than(b)
 }
 
-// Returns the significant digits that a measurement prints, or none if it's exact.
-internal spec fn Figure.printed_digits(self) -> [u8]? {
-  if @kind is :measured(measurement) { measurement.shown.digits.bytes } else { none }
+spec fn Figure.is_no_finer_than(self, term: Figure) -> Bool {
+  limit = term.last_place() else return true
+  @last_place() is some(place) and place >= limit
+}
+
+spec fn Figure.rounds_sum_once(self, sum: Ratio, a: Figure, b: Figure) -> Bool {
+  @is_rounding_of(sum, ties_between(a, b)) and @is_cut_just_if(a.is_cut() or b.is_cut(), sum)
+}
+
+// Whatever the signs, two numbers that had digits never lose them all without saying so, unless
+// their sum is over half a unit, and a cut made it count as that tie.
+spec fn Figure.never_vanishes_silently(self, sum: Ratio, a: Figure, b: Figure) -> Bool {
+  a.is_zero()
+    or b.is_zero()
+    or @significant_digits() != 0
+    or @is_cancelled()
+    or ((a.is_cut() or b.is_cut()) and not @is_rounding_of(sum, :strict))
 }
 
 spec fn is_sum_in_range(sum: Ratio, a: Figure, b: Figure) -> Bool {
-  ties = ties_after(a.is_cut() or b.is_cut())
+  ties = ties_between(a, b)
   match (a.last_place(), b.last_place()) {
     (none, none) => sum.fraction().fits_exactly()
     (some(only), none) | (none, some(only)) => sum.fraction().fits_at(only, ties)
@@ -113,6 +120,11 @@ spec fn is_sum_in_range(sum: Ratio, a: Figure, b: Figure) -> Bool {
 spec fn Figure.keeps_fewest_digits(self, a: Figure, b: Figure) -> Bool {
   if a.is_exact_zero() or b.is_exact_zero() { return @is_exact_zero() }
   (@has_digits_of(a) or @has_digits_of(b)) and @is_no_longer_than(a) and @is_no_longer_than(b)
+}
+
+spec fn Figure.is_no_longer_than(self, factor: Figure) -> Bool {
+  limit = factor.significant_digits() else return true
+  @significant_digits() is some(digits) and digits <= limit
 }
 
 // A measurement, and what an exact power of ten does to it.
@@ -202,4 +214,16 @@ spec fn product_of(a: Ratio, scaling: Scaling, b: Ratio) -> Ratio fails Problem 
   a.mul(if scaling is :over { b.reciprocal() } else { b })
 }
 
-spec fn ties_between(a: Figure, b: Figure) -> Ties { ties_after(a.is_cut() or b.is_cut()) }
+// Logarithms and antilogarithms.
+
+spec fn Figure.is_as_precise_as_logarithm_of(self, number: Figure) -> Bool {
+  digits = number.significant_digits() else return @is_exact()
+  @last_place() == -digits and @limited_by() == number.limited_by() and not @is_cancelled()
+}
+
+spec fn Figure.is_as_precise_as_antilogarithm_of(self, exponent: Figure) -> Bool {
+  place = exponent.last_place() else return @is_exact()
+  @significant_digits() == (if place == 0 { 1 } else { -place })
+    and @limited_by() == exponent.limited_by()
+    and not @is_cancelled()
+}
