@@ -11,115 +11,143 @@ import ./ratio { Ratio }
 import ./root { cut_irrational_root, rounded_root }
 import ./whole_root { Degree }
 
-// A root of a fraction's magnitude, with the fraction's sign. Any fixed count of digits for √2
-// would limit some measurement, so a root isn't worked out until one says how many digits it needs.
-// The degree is the lowest possible, so it's 1 for a rational number, and `==` compares the values
-// of fractions and roots.
-pub type ExactNumber {
-  radicand: Ratio,
-  degree: Degree = 1,
-  // A positive, irrational logarithm or antilogarithm, which the fraction multiplies. It waits for
-  // a measurement as a root does.
-  factor: Formula? = none,
+// Any fixed count of digits for √2 or ln 2 would limit some measurement, so an irrational number
+// isn't worked out until one says how many digits it needs.
+pub type ExactNumber = fraction(Ratio) | radical(Radical) | multiple(Multiple)
+
+// An irrational root of the radicand's magnitude, with the radicand's sign. The degree is the
+// lowest possible, so `==` compares values.
+type Radical { radicand: Ratio, degree: Degree }
+
+Radical is Equal
+
+// A multiple of a positive, irrational logarithm or antilogarithm.
+type Multiple { multiplier: Ratio, formula: Formula }
+  claim @multiplier.sign() != 0, @formula.as_fraction() is none
+
+Multiple is Equal
+
+pub fn ExactNumber.from_int(number: Int) -> ExactNumber { :fraction(Ratio.from_int(number)) }
+
+fn ExactNumber.from_fraction(take value: Ratio) -> ExactNumber {
+  claim if succeeds { result.ratio() == old value }
+  claim if (old value).fraction().fits_exactly() { succeeds } else { fails :out_of_range }
+
+  check_range(value)
+  :fraction(value)
 }
-  claim @factor is none or (@degree == 1 and @radicand.sign() != 0)
 
-ExactNumber is Equal
-
-pub fn ExactNumber.from_int(number: Int) -> ExactNumber {
-  ExactNumber { radicand: Ratio.from_int(number) }
-}
-
-fn ExactNumber.new(take radicand: Ratio, degree: Degree = 1) -> ExactNumber {
-  claim if degree == 1 and succeeds { result.ratio() == old radicand }
-  claim if degree == 1 {
-    if (old radicand).fraction().fits_exactly() { succeeds } else { fails :out_of_range }
-  }
-
+// Lowers the degree as far as it goes, which can leave a fraction.
+fn ExactNumber.from_root(take radicand: Ratio, degree: Degree) -> ExactNumber {
   if degree > max_root_size { fail Problem.root_too_large }
 
-  var number = ExactNumber { radicand, degree }
+  var root = Radical { radicand, degree }
   for factor in 2..=degree {
-    while number.degree % factor == 0 and number.radicand.exact_root(factor) is some(root) {
-      decreases number.degree
+    while root.degree % factor == 0 and root.radicand.exact_root(factor) is some(smaller) {
+      decreases root.degree
 
-      number = ExactNumber { radicand: root, degree: number.degree / factor }
+      root = Radical { radicand: smaller, degree: root.degree / factor }
     }
   }
 
-  // Both halves of the fraction have to be in range, so that it can be read back.
-  if number.radicand.longest_half() - 1 > max_place { fail Problem.out_of_range }
-  number
+  check_range(root.radicand)
+  if root.degree == 1 { :fraction(take root.radicand) } else { :radical(root) }
 }
 
 // The formula's value has to be positive, unless it's a fraction.
-fn ExactNumber.from_formula(formula: Formula) -> ExactNumber {
-  if formula.as_fraction() is some(value) { return ExactNumber(value) }
-  ExactNumber.multiple(Ratio.from_int(1), formula)
+fn ExactNumber.from_formula(take formula: Formula) -> ExactNumber {
+  if formula.as_fraction() is some(value) { return ExactNumber.from_fraction(value) }
+  ExactNumber.from_multiple(Ratio.from_int(1), formula)
 }
 
-fn ExactNumber.multiple(multiplier: Ratio, take factor: Formula) -> ExactNumber {
-  fraction = ExactNumber(multiplier)
-  if fraction.sign() == 0 { return fraction }
+fn ExactNumber.from_multiple(take multiplier: Ratio, take formula: Formula) -> ExactNumber {
+  proved require formula.as_fraction() is none
+
+  check_range(multiplier)
+  if multiplier.sign() == 0 { return :fraction(multiplier) }
 
   // Its digits never end, so it's the first that has to be in range.
-  if factor.to_digits(1, multiplier).value.leading_place().abs() > max_place {
-    fail Problem.out_of_range
-  }
-
-  ExactNumber { ..fraction, factor }
+  leading = formula.to_digits(1, multiplier).value.leading_place()
+  if leading.abs() > max_place { fail Problem.out_of_range }
+  :multiple(Multiple { multiplier, formula })
 }
 
-pub fn ExactNumber.sign(self) -> Int { @radicand.sign() }
+// Both halves of a fraction have to be in range, so that it can be read back.
+fn check_range(value: Ratio) {
+  if value.longest_half() - 1 > max_place { fail Problem.out_of_range }
+}
 
-fn ExactNumber.is_rational(self) -> Bool { @degree == 1 and @factor is none }
+pub fn ExactNumber.sign(self) -> Int {
+  match self {
+    :fraction(value) => value.sign()
+    :radical(root) => root.radicand.sign()
+    :multiple(multiple) => multiple.multiplier.sign()
+  }
+}
 
 // Returns n if the number is 10^n or -10^n, and otherwise none.
 pub fn ExactNumber.tens(self) -> Int? {
-  if @is_rational() and @sign() != 0 { @radicand.abs().whole_logarithm() } else { none }
+  if self is :fraction(value) and value.sign() != 0 { value.abs().whole_logarithm() } else { none }
 }
 
-// Returns the number itself if it's rational, and otherwise that many of its digits.
+// Returns a fraction whole, and anything else cut after that many digits.
 pub fn ExactNumber.to_digits(self, digits: Int) -> Hidden {
-  if @factor is some(factor) { return factor.to_digits(digits, @radicand) }
-  if @degree == 1 { return Hidden { value: @radicand } }
-  cut_irrational_root(@radicand, @degree, digits)
+  match self {
+    :fraction(value) => Hidden { value: copy value }
+    :radical(root) => cut_irrational_root(root.radicand, root.degree, digits)
+    :multiple(multiple) => multiple.formula.to_digits(digits, multiple.multiplier)
+  }
 }
 
-// Returns the number itself if it's rational, and otherwise its digits at least as far as that
-// place.
+// Does what `to_digits` does, but keeps the digits at least as far as that place.
 pub fn ExactNumber.to_place(self, place: Int) -> Hidden {
-  if @factor is some(factor) { return factor.to_place(place, @radicand) }
-  if @degree == 1 { return Hidden { value: @radicand } }
-  leading = @radicand.leading_place().floor_div(@degree)
-  @to_digits(max(leading - place, 0) + 1)
+  match self {
+    :fraction(value) => Hidden { value: copy value }
+    :radical(root) => {
+      leading = root.radicand.leading_place().floor_div(root.degree)
+      cut_irrational_root(root.radicand, root.degree, max(leading - place, 0) + 1)
+    }
+    :multiple(multiple) => multiple.formula.to_place(place, multiple.multiplier)
+  }
 }
 
 // Returns the number's size. If that's irrational, it's rounded to that many digits.
 pub fn ExactNumber.magnitude(self, digits: Int, rounding: Round) -> Ratio {
   claim if @ratio() is some(ratio) { succeeds and result == ratio.abs() }
 
-  size = @radicand.abs()
-  if @factor is some(factor) {
-    return factor.to_digits(digits, size).value.rounded_after(digits, rounding)
+  match self {
+    :fraction(value) => value.abs()
+    :radical(root) => rounded_root(root.radicand.abs(), root.degree, digits, rounding)
+    :multiple(multiple) => {
+      size = multiple.formula.to_digits(digits, multiple.multiplier.abs())
+      size.value.rounded_after(digits, rounding)
+    }
   }
-
-  if @degree == 1 { size } else { rounded_root(size, @degree, digits, rounding) }
 }
 
-pub fn ExactNumber.neg(self) -> ExactNumber { ExactNumber { ..self, radicand: @radicand.neg() } }
+pub fn ExactNumber.neg(self) -> ExactNumber {
+  match self {
+    :fraction(value) => :fraction(value.neg())
+    :radical(root) => :radical(Radical { ..root, radicand: root.radicand.neg() })
+    :multiple(multiple) => :multiple(Multiple { ..multiple, multiplier: multiple.multiplier.neg() })
+  }
+}
 
 pub fn ExactNumber.add(self, other: ExactNumber) -> ExactNumber {
-  if @is_rational() and other.is_rational() { return ExactNumber(@radicand.add(other.radicand)) }
-  if @sign() == 0 { return other }
-  if other.sign() == 0 { return self }
-  if @factor is not none or other.factor is not none { fail Problem.cannot_stay_exact }
-
-  // Two roots add up to a third only if one is a rational multiple of the other, as in √8 + √2.
-  if @degree != other.degree { fail Problem.irrational_sum }
-  multiple =
-    @radicand.mul(other.radicand.reciprocal()).exact_root(@degree) else fail Problem.irrational_sum
-  ExactNumber(multiple.add(Ratio.from_int(1))).mul(other)
+  match (self, other) {
+    (:fraction(a), :fraction(b)) => ExactNumber.from_fraction(a.add(b))
+    (:fraction(a), _) if a.sign() == 0 => other
+    (_, :fraction(b)) if b.sign() == 0 => self
+    (:multiple(_), _) | (_, :multiple(_)) => fail Problem.cannot_stay_exact
+    (:fraction(_), :radical(_)) | (:radical(_), :fraction(_)) => fail Problem.irrational_sum
+    (:radical(a), :radical(b)) => {
+      // Two roots add up to a third only if one is a rational multiple of the other, as in √8 + √2.
+      if a.degree != b.degree { fail Problem.irrational_sum }
+      quotient = a.radicand.mul(b.radicand.reciprocal())
+      times = quotient.exact_root(a.degree) else fail Problem.irrational_sum
+      ExactNumber.from_fraction(times.add(Ratio.from_int(1))).mul(other)
+    }
+  }
 }
 
 pub fn ExactNumber.mul(self, other: ExactNumber) -> ExactNumber {
@@ -131,70 +159,88 @@ pub fn ExactNumber.mul(self, other: ExactNumber) -> ExactNumber {
     if a.mul(b).fraction().fits_exactly() { succeeds } else { fails :out_of_range }
   }
 
-  if ((copy @factor) else copy other.factor) is some(factor) {
-    if not (@is_rational() or other.is_rational()) { fail Problem.cannot_stay_exact }
-    return ExactNumber.multiple(@radicand.mul(other.radicand), factor)
+  match (self, other) {
+    (:fraction(a), :fraction(b)) => ExactNumber.from_fraction(a.mul(b))
+    (:fraction(a), :radical(b)) | (:radical(b), :fraction(a)) =>
+      ExactNumber.from_root(a.signed_pow(b.degree).mul(b.radicand), b.degree)
+    (:radical(a), :radical(b)) => {
+      degree = a.degree / a.degree.gcd(b.degree) * b.degree
+      ExactNumber.from_root(a.radicand_under(degree).mul(b.radicand_under(degree)), degree)
+    }
+    (:fraction(a), :multiple(b)) | (:multiple(b), :fraction(a)) =>
+      ExactNumber.from_multiple(a.mul(b.multiplier), copy b.formula)
+    (:multiple(_), :radical(_) | :multiple(_)) | (:radical(_), :multiple(_)) =>
+      fail Problem.cannot_stay_exact
   }
-
-  degree = @degree / @degree.gcd(other.degree) * other.degree
-  ExactNumber(
-    @radicand.signed_pow(degree / @degree).mul(other.radicand.signed_pow(degree / other.degree)),
-    degree,
-  )
 }
 
-// What the exponent shares with the degree is cancelled first. Otherwise a cube root's cube would
-// go by way of its square, which can be out of range when the answer isn't.
+// Returns the radicand that gives the same root under a multiple of its degree.
+fn Radical.radicand_under(self, degree: Degree) -> Ratio { @radicand.signed_pow(degree / @degree) }
+
 pub fn ExactNumber.pow(self, exponent: Int) -> ExactNumber {
   require exponent != 0
 
-  if @factor is not none {
-    if exponent != 1 { fail Problem.cannot_stay_exact }
-    return self
+  match self {
+    :fraction(value) => ExactNumber.from_fraction(whole_power(value, exponent))
+    :radical(root) => {
+      // What the exponent shares with the degree is cancelled first. Otherwise a cube root's cube
+      // would go by way of its square, which can be out of range when the answer isn't.
+      common = root.degree.gcd(exponent % root.degree)
+      power = whole_power(root.radicand, exponent / common)
+      ExactNumber.from_root(if common % 2 == 0 { power.abs() } else { power }, root.degree / common)
+    }
+    :multiple(_) => if exponent == 1 { self } else { fail Problem.cannot_stay_exact }
   }
+}
 
-  base = if exponent < 0 { @radicand.reciprocal() } else { @radicand }
-  common = @degree.gcd(exponent % @degree)
-  times = i128(exponent / common)
+fn whole_power(value: Ratio, exponent: Int) -> Ratio {
+  base = if exponent < 0 { value.reciprocal() } else { value }
+  times = i128(exponent)
   power = base.signed_pow(max(times, -times))
-  ExactNumber(if exponent % 2 == 0 { power.abs() } else { power }, @degree / common)
+  if exponent % 2 == 0 { power.abs() } else { power }
 }
 
 pub fn ExactNumber.reciprocal(self) -> ExactNumber {
-  if @factor is not none { fail Problem.cannot_stay_exact }
-  ExactNumber { radicand: @radicand.reciprocal(), degree: @degree }
+  match self {
+    :fraction(value) => :fraction(value.reciprocal())
+    :radical(root) => :radical(Radical { ..root, radicand: root.radicand.reciprocal() })
+    :multiple(_) => fail Problem.cannot_stay_exact
+  }
 }
 
 pub fn ExactNumber.root(self, degree: Degree) -> ExactNumber {
   if @sign() < 0 and degree % 2 == 0 { fail Problem.negative_root }
-  if @factor is not none {
-    if degree != 1 { fail Problem.cannot_stay_exact }
-    return self
-  }
 
-  ExactNumber(@radicand, @degree.checked_mul(degree) else fail Problem.root_too_large)
+  match self {
+    :fraction(value) => ExactNumber.from_root(value, degree)
+    :radical(root) => {
+      combined = root.degree.checked_mul(degree) else fail Problem.root_too_large
+      ExactNumber.from_root(root.radicand, combined)
+    }
+    :multiple(_) => if degree == 1 { self } else { fail Problem.cannot_stay_exact }
+  }
 }
 
 pub fn ExactNumber.logarithm(self, base: Base) -> ExactNumber {
   if @sign() <= 0 { fail Problem.no_logarithm }
-  if not @is_rational() { fail Problem.cannot_stay_exact }
+  :fraction(value) = self else fail Problem.cannot_stay_exact
 
-  // A factor is kept positive, so ln(1/2) is held as -ln(2).
-  if @radicand.leading_place() < 0 {
-    return ExactNumber.from_formula(Formula.logarithm(base, @radicand.reciprocal())).neg()
+  // A formula is kept positive, so ln(1/2) is held as -ln(2).
+  if value.leading_place() < 0 {
+    return ExactNumber.from_formula(Formula.logarithm(base, value.reciprocal())).neg()
   }
 
-  ExactNumber.from_formula(Formula.logarithm(base, @radicand))
+  ExactNumber.from_formula(Formula.logarithm(base, value))
 }
 
 // Even 10^(1/2) is held as a formula, since a root has limits on the measurements and fractions
 // that it can meet.
 pub fn ExactNumber.antilogarithm(self, base: Base) -> ExactNumber {
-  if not @is_rational() { fail Problem.cannot_stay_exact }
-  ExactNumber.from_formula(Formula.antilogarithm(base, @radicand))
+  :fraction(value) = self else fail Problem.cannot_stay_exact
+  ExactNumber.from_formula(Formula.antilogarithm(base, value))
 }
 
-// Returns the number as a fraction, or none if it's held as a root or a formula.
+// Returns the number as a fraction, or none if it's irrational.
 pub spec fn ExactNumber.ratio(self) -> Ratio? {
-  if @degree == 1 and @factor is none { @radicand } else { none }
+  if self is :fraction(value) { value } else { none }
 }

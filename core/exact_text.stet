@@ -5,19 +5,19 @@ part of exact
 // Reads a numeral such as 2.54, a fraction such as 5/9, a root such as -(5/9)^(1/2), or a multiple
 // of a formula, such as -ln(2) or 5/9*e^(2).
 pub fn ExactNumber.parse(text: Str) -> ExactNumber fails Problem {
-  if not text.has('(') { return ExactNumber(parse_fraction(text)) }
+  if not text.has('(') { return parse_fraction(text) }
 
   (opening, rest) = text.cut_text(")^(1/")
   closing = rest else return parse_multiple(text)
   fraction = opening.trim_prefix("-").strip_prefix("(") else fail :not_a_number(text)
   degree = parse_degree(closing) else fail :not_a_number(text)
-  root = ExactNumber(parse_fraction(fraction)).root(degree)
+  root = parse_fraction(fraction).root(degree)
   if opening.starts_with("-") { root.neg() } else { root }
 }
 
 fn parse_multiple(text: Str) -> ExactNumber {
   if text.cut('*') is (multiplier, some(formula)) {
-    return ExactNumber(parse_fraction(multiplier)).mul(parse_formula(formula.trim()))
+    return parse_fraction(multiplier).mul(parse_formula(formula.trim()))
   }
 
   if text.strip_prefix("-") is some(formula) {
@@ -31,10 +31,10 @@ fn parse_formula(text: Str) -> ExactNumber {
   (symbol, closing) = text.cut('(')
   inside = closing?.strip_suffix(")") else fail Problem.not_a_number(text)
   match symbol {
-    "log" => ExactNumber(parse_fraction(inside)).logarithm(:ten)
-    "ln" => ExactNumber(parse_fraction(inside)).logarithm(:e)
-    "10^" => ExactNumber(parse_fraction(inside)).antilogarithm(:ten)
-    "e^" => ExactNumber(parse_fraction(inside)).antilogarithm(:e)
+    "log" => parse_fraction(inside).logarithm(:ten)
+    "ln" => parse_fraction(inside).logarithm(:e)
+    "10^" => parse_fraction(inside).antilogarithm(:ten)
+    "e^" => parse_fraction(inside).antilogarithm(:e)
     else => fail Problem.not_a_number(text)
   }
 }
@@ -44,11 +44,11 @@ fn parse_degree(closing: Str) -> Degree? {
   Degree.of(try digits.to_int())
 }
 
-fn parse_fraction(text: Str) -> Ratio {
+fn parse_fraction(text: Str) -> ExactNumber {
   (above, below) = text.cut('/')
   numerator = Ratio.from_numeral(Numeral.parse(above))
   denominator = Ratio.from_numeral(Numeral.parse(below else "1"))
-  numerator.mul(denominator.reciprocal())
+  ExactNumber.from_fraction(numerator.mul(denominator.reciprocal()))
 }
 
 pub fn ExactNumber.plain(self) -> Text {
@@ -71,20 +71,27 @@ pub fn ExactNumber.engineering(self) -> Text {
 
 // Returns all of the number's decimal digits, or none if they don't end within the range of places.
 fn ExactNumber.numeral(self) -> Numeral? {
-  if not @is_rational() { return none }
-  shown_to_place(@radicand, try @radicand.final_place(), :strict) catch _ { return none }
+  :fraction(value) = self else return none
+  shown_to_place(value, try value.final_place(), :strict) catch _ { return none }
 }
 
 // Prints as "5/9", "-(5/9)^(1/2)" or "5/9*e^(2)".
 fn ExactNumber.expression(self) -> Text {
-  if @factor is some(factor) {
-    return match @radicand.to_int() {
-      some(1) => factor.text()
-      some(-1) => "-{factor.text()}"
-      else => "{@radicand.text()}*{factor.text()}"
-    }
+  match self {
+    :fraction(value) => value.text()
+    :radical(root) => root.text()
+    :multiple(multiple) => multiple.text()
   }
+}
 
-  if @degree == 1 { return @radicand.text() }
-  "{if @sign() < 0 { "-" } else { "" }}({@radicand.abs().text()})^(1/{@degree})"
+fn Radical.text(self) -> Text {
+  "{if @radicand.sign() < 0 { "-" } else { "" }}({@radicand.abs().text()})^(1/{@degree})"
+}
+
+fn Multiple.text(self) -> Text {
+  match @multiplier.to_int() {
+    some(1) => @formula.text()
+    some(-1) => "-{@formula.text()}"
+    else => "{@multiplier.text()}*{@formula.text()}"
+  }
 }
