@@ -154,7 +154,8 @@ pub fn Figure.add(self, other: Figure) -> Figure fails Problem {
   sum = @as_term(limit.place()).add(other.as_term(limit.place()))
   proof limit.keeps_digits_in(sum.value)
   is_subtraction = @sign() * other.sign() < 0 or @is_cancelled() or other.is_cancelled()
-  total = Measurement.to_place(sum, @ties_with(other), limit.place(), limit.source, is_subtraction)
+  total =
+    Measurement.shown_to_place(sum, @ties_with(other), limit.place(), limit.source, is_subtraction)
   Figure { kind: :measured(total) }
 }
 

@@ -5,8 +5,8 @@
 // are kept, and a single 5 stands for all the rest. A `Hidden` says whether that has happened to
 // it, or to any value that it came from.
 //
-// The 5 keeps a value on its own side of every tie, so the call that makes a cut still rounds as
-// the true value would. But a later call works from the cut's error, and can't tell a tie from a
+// The 5 keeps a value on its own side of every tie, so in the call that makes the first cut, only a
+// true tie counts as one. But a later call works from the cut's error, and can't tell a tie from a
 // near miss: (√1.5)⁴ comes out a hair from 2.25. So a call whose operand was already cut counts a
 // near miss as a tie, and `Ties` says whether to. An exact number is never cut until the call that
 // uses it, so it never loosens that call's ties.
@@ -87,7 +87,7 @@ pub fn lower_if_long(bound: Ratio, place: Int) -> Ratio {
   claim result.sign() > 0
 
   proof bound.fraction().reaches_finer_place(place - 2, place - guard_digits)
-  if is_short(bound, place) { bound } else { bound.rounded_at(place - guard_digits, :down) }
+  if is_short(bound, place) { bound } else { bound.bound_to_place(place - guard_digits, :down) }
 }
 
 fn is_short(value: Ratio, place: Int) -> Bool {

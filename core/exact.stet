@@ -8,7 +8,7 @@ import ./formula { Base, Formula }
 import ./numeral { Numeral, is_in_engineering_form }
 import ./problem { Problem, max_place, max_root_size }
 import ./ratio { Ratio }
-import ./root { cut_irrational_root, rounded_root }
+import ./root { bound_of_root, cut_irrational_root }
 import ./whole_root { Degree }
 
 // Any fixed count of digits for √2 or ln 2 would limit some measurement, so an irrational number
@@ -67,7 +67,7 @@ fn ExactNumber.from_multiple(take multiplier: Ratio, take formula: Formula) -> E
   if multiplier.sign() == 0 { return :fraction(multiplier) }
 
   // Its digits never end, so it's the first that has to be in range.
-  leading = formula.to_digits(1, multiplier).value.leading_place()
+  leading = formula.cut_to_digits(1, multiplier).value.leading_place()
   if leading.abs() > max_place { fail Problem.out_of_range }
   :multiple(Multiple { multiplier, formula })
 }
@@ -91,23 +91,23 @@ pub fn ExactNumber.tens(self) -> Int? {
 }
 
 // Returns a fraction whole, and anything else cut after that many digits.
-pub fn ExactNumber.to_digits(self, digits: Int) -> Hidden {
+pub fn ExactNumber.cut_to_digits(self, digits: Int) -> Hidden {
   match self {
     :fraction(value) => Hidden { value: copy value }
     :radical(root) => cut_irrational_root(root.radicand, root.degree, digits)
-    :multiple(multiple) => multiple.formula.to_digits(digits, multiple.multiplier)
+    :multiple(multiple) => multiple.formula.cut_to_digits(digits, multiple.multiplier)
   }
 }
 
-// Does what `to_digits` does, but keeps the digits at least as far as that place.
-pub fn ExactNumber.to_place(self, place: Int) -> Hidden {
+// Does what `cut_to_digits` does, but keeps the digits at least as far as that place.
+pub fn ExactNumber.cut_to_place(self, place: Int) -> Hidden {
   match self {
     :fraction(value) => Hidden { value: copy value }
     :radical(root) => {
       leading = root.radicand.leading_place().floor_div(root.degree)
       cut_irrational_root(root.radicand, root.degree, max(leading - place, 0) + 1)
     }
-    :multiple(multiple) => multiple.formula.to_place(place, multiple.multiplier)
+    :multiple(multiple) => multiple.formula.cut_to_place(place, multiple.multiplier)
   }
 }
 
@@ -117,10 +117,10 @@ pub fn ExactNumber.magnitude(self, digits: Int, rounding: Round) -> Ratio {
 
   match self {
     :fraction(value) => value.abs()
-    :radical(root) => rounded_root(root.radicand.abs(), root.degree, digits, rounding)
+    :radical(root) => bound_of_root(root.radicand.abs(), root.degree, digits, rounding)
     :multiple(multiple) => {
-      size = multiple.formula.to_digits(digits, multiple.multiplier.abs())
-      size.value.rounded_after(digits, rounding)
+      size = multiple.formula.cut_to_digits(digits, multiple.multiplier.abs())
+      size.value.bound_to_digits(digits, rounding)
     }
   }
 }

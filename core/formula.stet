@@ -54,7 +54,7 @@ pub fn Formula.as_fraction(self) -> Ratio? {
 }
 
 // Returns the value times the multiplier. If that's irrational, it's cut after that many digits.
-pub fn Formula.to_digits(self, digits: Int, multiplier: Ratio = Ratio.from_int(1)) -> Hidden {
+pub fn Formula.cut_to_digits(self, digits: Int, multiplier: Ratio = Ratio.from_int(1)) -> Hidden {
   if @as_fraction() is some(value) { return Hidden { value: value.mul(multiplier) } }
 
   place = @lowest_start(multiplier) - digits + 1
@@ -64,8 +64,9 @@ pub fn Formula.to_digits(self, digits: Int, multiplier: Ratio = Ratio.from_int(1
   Hidden { value: just_past(kept, place + surplus, side: kept.sign()), is_cut: true }
 }
 
-// Does what `to_digits` does, but keeps the digits at least as far as that place, and the first.
-pub fn Formula.to_place(self, place: Int, multiplier: Ratio = Ratio.from_int(1)) -> Hidden {
+// Does what `cut_to_digits` does, but keeps the digits at least as far as that place, and the
+// first.
+pub fn Formula.cut_to_place(self, place: Int, multiplier: Ratio = Ratio.from_int(1)) -> Hidden {
   if @as_fraction() is some(value) { return Hidden { value: value.mul(multiplier) } }
 
   finest = min(place, @lowest_start(multiplier))

@@ -17,9 +17,9 @@ test "an irrational value keeps its true digits, and then a 5" {
     (formula(:antilogarithm, :ten, "-99.5"), "3.1622776605e-100"),
   )
 
-  expect value.as_fraction() is none and value.to_digits(10) == cut_number(digits)
-  expect value.to_place(number(digits).leading_place() - 9) == cut_number(digits)
-  expect value.to_digits(10, number("-1e20")).value == number(digits).mul(number("-1e20"))
+  expect value.as_fraction() is none and value.cut_to_digits(10) == cut_number(digits)
+  expect value.cut_to_place(number(digits).leading_place() - 9) == cut_number(digits)
+  expect value.cut_to_digits(10, number("-1e20")).value == number(digits).mul(number("-1e20"))
 }
 
 test "a value that's a fraction isn't cut" {
@@ -32,19 +32,20 @@ test "a value that's a fraction isn't cut" {
 
   expect value.as_fraction() == number(fraction)
   whole = Hidden { value: number(fraction) }
-  expect value.to_digits(1) == whole and value.to_place(5) == whole
+  expect value.cut_to_digits(1) == whole and value.cut_to_place(5) == whole
 }
 
 test "a long run of zeros or nines doesn't change the digits before it" {
-  expect formula(:antilogarithm, each(Base.all), "1e-900").to_digits(3) == cut_number("1.005")
-  expect formula(:antilogarithm, each(Base.all), "-1e-900").to_digits(3) == cut_number("0.9995")
-  expect formula(:logarithm, :ten, "100.{"0".repeat(900)}1").to_place(-2) == cut_number("2.005")
-  expect formula(:logarithm, :ten, "99.{"9".repeat(900)}").to_place(-2) == cut_number("1.995")
+  expect formula(:antilogarithm, each(Base.all), "1e-900").cut_to_digits(3) == cut_number("1.005")
+  expect formula(:antilogarithm, each(Base.all), "-1e-900").cut_to_digits(3) == cut_number("0.9995")
+  expect formula(:logarithm, :ten, "100.{"0".repeat(900)}1").cut_to_place(-2) == cut_number("2.005")
+  expect formula(:logarithm, :ten, "99.{"9".repeat(900)}").cut_to_place(-2) == cut_number("1.995")
 }
 
 test "the largest exponents are worked out, and larger ones are refused" {
   (exponent, leading) = each(("30000.9", 13_029), ("-30000.9", -13_030))
-  expect Formula.antilogarithm(:e, number(exponent)).to_digits(1).value.leading_place() == leading
+  expect Formula.antilogarithm(:e, number(exponent)).cut_to_digits(1).value.leading_place()
+    == leading
   expect Formula.antilogarithm(
     each(Base.all),
     number(each("30001", "-9e10000")),

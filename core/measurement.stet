@@ -8,7 +8,7 @@ import ./fraction { digits_fit, ties_after }
 import ./numeral { Numeral, Place }
 import ./problem { Problem }
 import ./ratio { Ratio }
-import ./root { cut_root, rounded_root }
+import ./root { bound_of_root, cut_root }
 import ./whole_root { Degree }
 
 pub type Measurement {
@@ -16,8 +16,9 @@ pub type Measurement {
   pub readonly shown: Numeral,  // The value, rounded for display.
   pub readonly source: Text,    // The name of the input that limited its precision.
   pub readonly is_cancelled: Bool = false,
-  // How large a product with no significant digits could be. Its place only says so roughly, so
-  // working from the place instead would drift with each factor.
+  // How large a product, quotient, power or root with no significant digits could be. Its place
+  // only says so roughly, so working from the place instead would drift with each step. It's none
+  // for a value with digits, and for any other zero, whose bound is half of its last place.
   pub readonly bound: Ratio? = none,
 }
   claim @hidden.value.fraction().rounds_to(@shown.units(), @shown.place, :strict)
@@ -38,8 +39,9 @@ pub fn Measurement.parse(text: Str, source: Str) -> Measurement {
   Measurement { hidden: Hidden { value }, shown, source }
 }
 
-// `is_subtraction` says whether cancellation is to blame if the value has no digits at that place.
-pub fn Measurement.to_place(
+// Shows the value to that place. `is_subtraction` says whether cancellation is to blame if it has
+// no digits there.
+pub fn Measurement.shown_to_place(
   hidden: Hidden,
   ties: Ties,
   place: Int,
@@ -61,10 +63,16 @@ pub fn Measurement.to_place(
 
   shown = shown_to_place(hidden.value, place, ties)
   is_cancelled = is_subtraction and shown.digits.is_empty()
-  Measurement.showing(hidden, ties, shown, source, is_cancelled)
+  Measurement.cut_and_shown(hidden, ties, shown, source, is_cancelled)
 }
 
-pub fn Measurement.to_digits(hidden: Hidden, ties: Ties, digits: Int, source: Str) -> Measurement {
+// Shows the value to that many significant digits.
+pub fn Measurement.shown_to_digits(
+  hidden: Hidden,
+  ties: Ties,
+  digits: Int,
+  source: Str,
+) -> Measurement {
   proved require hidden.is_cut or ties is :strict
   claim if hidden.value.fraction().fits_with(digits, ties) { succeeds } else { fails :out_of_range }
 
@@ -78,7 +86,7 @@ pub fn Measurement.to_digits(hidden: Hidden, ties: Ties, digits: Int, source: St
   }
 
   shown = shown_to_digits(hidden.value, digits, ties)
-  Measurement.showing(hidden, ties, shown, source, is_cancelled: false)
+  Measurement.cut_and_shown(hidden, ties, shown, source, is_cancelled: false)
 }
 
 // Returns a value that can't be told from zero, and could really be as large as `bound`. It's known
@@ -111,14 +119,14 @@ pub fn Measurement.near_zero(
   proof bound.fraction().is_small_when_coarser(finest, place)
   proof hidden.value.fraction().fits_by_zero_place(bound.fraction(), place, ties)
   proof hidden.value.fraction().rounds_to_zero(place, ties)
-  zero = Measurement.showing(hidden, ties, Numeral(false, "", place), source, is_cancelled)
+  zero = Measurement.cut_and_shown(hidden, ties, Numeral(false, "", place), source, is_cancelled)
   kept = lower_if_long(bound, finest)
   proof kept.fraction().reaches_coarser_floor(bound.fraction(), finest - 50, place - 50)
   Measurement { ..zero, bound: kept }
 }
 
-// Keeps the value's guard digits, and records whether any have been cut.
-fn Measurement.showing(
+// Pairs what's shown with the hidden value, which is cut here if it has grown long.
+fn Measurement.cut_and_shown(
   hidden: Hidden,
   ties: Ties,
   take shown: Numeral,
@@ -224,7 +232,7 @@ pub fn Measurement.root(self, degree: Degree) -> Measurement {
   if @digits() > 0 {
     if not has_root { fail Problem.negative_root }
     hidden = cut_root(@hidden.value, degree, @digits() + guard_digits).derived_from(@hidden)
-    root = Measurement.to_digits(hidden, ties, @digits(), @source)
+    root = Measurement.shown_to_digits(hidden, ties, @digits(), @source)
     proof one_decimal(root.shown.digits)
     proof hidden.value.fraction().rounding_ignores_sign(root.shown.units(), root.place(), ties)
     proof hidden.value.fraction().rounds_as_root(
@@ -242,7 +250,7 @@ pub fn Measurement.root(self, degree: Degree) -> Measurement {
   // fail.
   base = if has_root { @hidden.value } else { Ratio.from_int(0) }
   hidden = cut_root(base, degree, guard_digits).derived_from(@hidden)
-  bound = rounded_root(@magnitude(), degree, guard_digits, :down)
+  bound = bound_of_root(@magnitude(), degree, guard_digits, :down)
   Measurement.near_zero(hidden, ties, bound, @source, @is_cancelled)
 }
 
@@ -251,8 +259,9 @@ pub fn Measurement.logarithm(self, base: Base) -> Measurement {
 
   place = Place.of(-@digits()) else fail Problem.out_of_range
   formula = Formula.logarithm(base, @hidden.value)
-  hidden = formula.to_place(place - guard_digits).derived_from(@hidden)
-  Measurement.to_place(hidden, Ties.for_call(@hidden.is_cut), place, @source, is_subtraction: false)
+  hidden = formula.cut_to_place(place - guard_digits).derived_from(@hidden)
+  ties = Ties.for_call(@hidden.is_cut)
+  Measurement.shown_to_place(hidden, ties, place, @source, is_subtraction: false)
 }
 
 pub fn Measurement.antilogarithm(self, base: Base) -> Measurement {
@@ -260,8 +269,9 @@ pub fn Measurement.antilogarithm(self, base: Base) -> Measurement {
 
   digits = max(-@place(), 1)
   formula = Formula.antilogarithm(base, @hidden.value)
-  hidden = formula.to_digits(digits + guard_digits).derived_from(@hidden)
-  Measurement.to_digits(hidden, Ties.for_call(@hidden.is_cut), digits, @source)
+  hidden = formula.cut_to_digits(digits + guard_digits).derived_from(@hidden)
+  ties = Ties.for_call(@hidden.is_cut)
+  Measurement.shown_to_digits(hidden, ties, digits, @source)
 }
 
 // Says in words how much is known.

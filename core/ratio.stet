@@ -133,16 +133,6 @@ pub fn Ratio.exact_root(self, degree: Degree) -> Ratio? {
   root
 }
 
-// Rounds to a count of digits, in the given direction.
-pub fn Ratio.rounded_after(self, digits: Int, rounding: Round) -> Ratio {
-  require digits > 0, @sign() > 0
-  claim result.sign() > 0
-
-  leading = @leading_place()
-  proof @fraction().reaches_finer_place(leading, leading - digits + 1)
-  @rounded_at(leading - digits + 1, rounding)
-}
-
 // Returns how many times 10^place goes into the number.
 pub fn Ratio.units(self, place: Int, rounding: Round) -> Integer {
   spec scaled = @fraction().in_units(place)
@@ -207,8 +197,9 @@ pub fn Ratio.denominator_is_within(self, places: Size) -> Bool {
   @denominator.compare(power_of_ten(places)) <= 0
 }
 
-// Rounds to a multiple of 10^place, in the given direction.
-pub fn Ratio.rounded_at(self, place: Int, rounding: Round) -> Ratio {
+// Rounds to a multiple of 10^place in the given direction, so that a zero's bound errs on a known
+// side. Rounding for display is in display.stet.
+pub fn Ratio.bound_to_place(self, place: Int, rounding: Round) -> Ratio {
   claim if @fraction().versus(1, place) >= 0 { result.sign() > 0 }
   claim if @sign() > 0 and rounding is :down {
     result.fraction().is_within(@fraction())
@@ -222,6 +213,16 @@ pub fn Ratio.rounded_at(self, place: Int, rounding: Round) -> Ratio {
   }
 
   rounded
+}
+
+// Does what `bound_to_place` does, to a count of digits.
+pub fn Ratio.bound_to_digits(self, digits: Int, rounding: Round) -> Ratio {
+  require digits > 0, @sign() > 0
+  claim result.sign() > 0
+
+  leading = @leading_place()
+  proof @fraction().reaches_finer_place(leading, leading - digits + 1)
+  @bound_to_place(leading - digits + 1, rounding)
 }
 
 // Prints as "5/9", or as "5" if the number is whole.

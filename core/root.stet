@@ -55,11 +55,11 @@ fn check_size(degree: Degree, digits: Int) {
 
 // Does what `cut_root` does, but rounds an irrational root, so that it's known which side it errs
 // on.
-pub fn rounded_root(base: Ratio, degree: Degree, digits: Int, rounding: Round) -> Ratio {
+pub fn bound_of_root(base: Ratio, degree: Degree, digits: Int, rounding: Round) -> Ratio {
   require digits > 0, base.sign() > 0
   claim if digits * degree <= 1_000_000 { succeeds } else { fails :root_too_large }
   claim if succeeds { result.sign() > 0 }
 
   root = cut_root(base, degree, digits)
-  if root.is_cut { root.value.rounded_after(digits, rounding) } else { root.value }
+  if root.is_cut { root.value.bound_to_digits(digits, rounding) } else { root.value }
 }

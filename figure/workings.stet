@@ -44,7 +44,7 @@ fn Figure.rounded_product(self, scaling: Scaling, other: Figure, ties: Ties) -> 
   proof if other.kind is :measured(factor) { factor.has_shown_sign() }
   hidden = @as_factor(limit.digits()).scale(scaling, other.as_factor(limit.digits()))
   if limit.digits() > 0 {
-    product = Measurement.to_digits(hidden, ties, limit.digits(), limit.source)
+    product = Measurement.shown_to_digits(hidden, ties, limit.digits(), limit.source)
     return Figure { kind: :measured(product) }
   }
 
@@ -101,7 +101,7 @@ fn Figure.as_term(self, place: Int) -> Hidden {
   claim if succeeds { result.is_cut == (@is_cut() or @ratio() is none) }
 
   match @kind {
-    :exact(number) => number.to_place(place - guard_digits)
+    :exact(number) => number.cut_to_place(place - guard_digits)
     :measured(measurement) => measurement.hidden
   }
 }
@@ -112,7 +112,7 @@ fn Figure.as_factor(self, digits: Size) -> Hidden {
   claim if succeeds { result.is_cut == (@is_cut() or @ratio() is none) }
 
   match @kind {
-    :exact(number) => number.to_digits(digits + guard_digits)
+    :exact(number) => number.cut_to_digits(digits + guard_digits)
     :measured(measurement) => measurement.hidden
   }
 }
