@@ -1,7 +1,16 @@
 // The arithmetic that the claims are written in: what it means to round a fraction, and how many
 // digits that leaves. None of it runs, and it shares no code with what it judges.
 
-part proofs/fraction, proofs/roots
+// The lemmas are filed by subject, and each part rests only on those before it.
+part proofs/fraction/comparing
+part proofs/fraction/digits
+part proofs/fraction/ties
+part proofs/fraction/rounding
+part proofs/fraction/moved_points
+part proofs/fraction/cuts
+part proofs/fraction/zeros
+part proofs/fraction/range
+part proofs/fraction/roots
 
 import big { is_rounded_quotient, power }
 import ./cut { Ties }

@@ -161,21 +161,6 @@ pub proof fn Fraction.root_from_digits(
   powers_keep_order(power(10, count - 1), units + 1, degree)
 }
 
-// A number that ends in an added 5 is just past the digits before it.
-pub proof fn Fraction.is_past_its_digits(self, sign: Int, units: Int, place: Int) {
-  require @below > 0, units >= 0, sign == 1 or sign == -1
-  require @versus((10 * units + 5) * sign, place - 1) == 0
-  claim @abs().is_just_past(units, place) and @abs().floor_at(place) == units
-  claim if sign > 0 { @above > 0 } else { @above < 0 }
-
-  prove @abs().versus(10 * units + 5, place - 1) == 0
-
-  @abs().one_place_finer(units, place)
-  @abs().one_place_finer(units + 1, place)
-  @abs().is_ordered(10 * units, 10 * units + 5, place - 1)
-  @abs().is_ordered(10 * units + 5, 10 * units + 10, place - 1)
-}
-
 pub proof fn Fraction.root_from_halves(self, base: Fraction, degree: Int, halves: Fraction) {
   require @below > 0, halves.below > 0, halves.above >= 0, degree >= 1, @abs().equals(halves)
   require base.abs().above == power(halves.above, degree), base.below == power(halves.below, degree)
