@@ -240,6 +240,7 @@ pub fn Figure.pow(self, exponent: Int) -> Figure fails Problem {
     invariant power.has_digits_of(self) or remaining != 0
     invariant square.is_cancelled() == @is_cancelled()
     invariant power.is_exact() or power.is_cancelled() == @is_cancelled()
+    invariant square.is_cut() or not @is_cut()
     invariant power.is_exact() or power.is_cut() or not @is_cut()
     decreases max(remaining, -remaining)
 

@@ -23,7 +23,7 @@ Radical is Equal
 
 // A multiple of a positive, irrational logarithm or antilogarithm.
 type Multiple { multiplier: Ratio, formula: Formula }
-  claim @multiplier.sign() != 0, @formula.as_fraction() is none
+  claim @multiplier.sign() != 0
 
 Multiple is Equal
 
@@ -61,13 +61,11 @@ fn ExactNumber.from_formula(take formula: Formula) -> ExactNumber {
 }
 
 fn ExactNumber.from_multiple(take multiplier: Ratio, take formula: Formula) -> ExactNumber {
-  proved require formula.as_fraction() is none
-
   check_range(multiplier)
   if multiplier.sign() == 0 { return :fraction(multiplier) }
 
   // Its digits never end, so it's the first that has to be in range.
-  leading = formula.cut_to_digits(1, multiplier).value.leading_place()
+  leading = formula.cut_multiple_to_digits(multiplier, 1).value.leading_place()
   if leading.abs() > max_place { fail Problem.out_of_range }
   :multiple(Multiple { multiplier, formula })
 }
@@ -95,7 +93,7 @@ pub fn ExactNumber.cut_to_digits(self, digits: Int) -> Hidden {
   match self {
     :fraction(value) => Hidden { value: copy value }
     :radical(root) => cut_irrational_root(root.radicand, root.degree, digits)
-    :multiple(multiple) => multiple.formula.cut_to_digits(digits, multiple.multiplier)
+    :multiple(multiple) => multiple.formula.cut_multiple_to_digits(multiple.multiplier, digits)
   }
 }
 
@@ -107,7 +105,7 @@ pub fn ExactNumber.cut_to_place(self, place: Int) -> Hidden {
       leading = root.radicand.leading_place().floor_div(root.degree)
       cut_irrational_root(root.radicand, root.degree, max(leading - place, 0) + 1)
     }
-    :multiple(multiple) => multiple.formula.cut_to_place(place, multiple.multiplier)
+    :multiple(multiple) => multiple.formula.cut_multiple_to_place(multiple.multiplier, place)
   }
 }
 
@@ -119,7 +117,7 @@ pub fn ExactNumber.magnitude(self, digits: Int, rounding: Round) -> Ratio {
     :fraction(value) => value.abs()
     :radical(root) => bound_of_root(root.radicand.abs(), root.degree, digits, rounding)
     :multiple(multiple) => {
-      size = multiple.formula.cut_to_digits(digits, multiple.multiplier.abs())
+      size = multiple.formula.cut_multiple_to_digits(multiple.multiplier.abs(), digits)
       size.value.bound_to_digits(digits, rounding)
     }
   }

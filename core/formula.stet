@@ -53,10 +53,21 @@ pub fn Formula.as_fraction(self) -> Ratio? {
   }
 }
 
-// Returns the value times the multiplier. If that's irrational, it's cut after that many digits.
-pub fn Formula.cut_to_digits(self, digits: Int, multiplier: Ratio = Ratio.from_int(1)) -> Hidden {
-  if @as_fraction() is some(value) { return Hidden { value: value.mul(multiplier) } }
+// Returns the value whole if it's a fraction, and otherwise cut after that many digits.
+pub fn Formula.cut_to_digits(self, digits: Int) -> Hidden {
+  if @as_fraction() is some(value) { return Hidden { value } }
+  @cut_multiple_to_digits(Ratio.from_int(1), digits)
+}
 
+// Does what `cut_to_digits` does, but keeps the digits at least as far as that place, and the
+// first.
+pub fn Formula.cut_to_place(self, place: Int) -> Hidden {
+  if @as_fraction() is some(value) { return Hidden { value } }
+  @cut_multiple_to_place(Ratio.from_int(1), place)
+}
+
+// Does what `cut_to_digits` does, for a multiple of a value that's known to be irrational.
+pub fn Formula.cut_multiple_to_digits(self, multiplier: Ratio, digits: Int) -> Hidden {
   place = @lowest_start(multiplier) - digits + 1
   units = @units(multiplier, place)
   surplus = digit_count(units) - digits
@@ -64,11 +75,8 @@ pub fn Formula.cut_to_digits(self, digits: Int, multiplier: Ratio = Ratio.from_i
   Hidden { value: just_past(kept, place + surplus, side: kept.sign()), is_cut: true }
 }
 
-// Does what `cut_to_digits` does, but keeps the digits at least as far as that place, and the
-// first.
-pub fn Formula.cut_to_place(self, place: Int, multiplier: Ratio = Ratio.from_int(1)) -> Hidden {
-  if @as_fraction() is some(value) { return Hidden { value: value.mul(multiplier) } }
-
+// Does the same for `cut_to_place`.
+pub fn Formula.cut_multiple_to_place(self, multiplier: Ratio, place: Int) -> Hidden {
   finest = min(place, @lowest_start(multiplier))
   kept = @units(multiplier, finest)
   Hidden { value: just_past(kept, finest, side: kept.sign()), is_cut: true }

@@ -19,7 +19,8 @@ test "an irrational value keeps its true digits, and then a 5" {
 
   expect value.as_fraction() is none and value.cut_to_digits(10) == cut_number(digits)
   expect value.cut_to_place(number(digits).leading_place() - 9) == cut_number(digits)
-  expect value.cut_to_digits(10, number("-1e20")).value == number(digits).mul(number("-1e20"))
+  expect value.cut_multiple_to_digits(number("-1e20"), 10).value
+    == number(digits).mul(number("-1e20"))
 }
 
 test "a value that's a fraction isn't cut" {
