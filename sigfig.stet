@@ -112,7 +112,8 @@ pub fn Figure.is_cancelled(self) -> Bool {
 }
 
 // Changes the sign, and nothing else.
-pub fn Figure.neg(self) -> Figure {
+pub inline fn Figure.neg(self) -> Figure {
+  // It's inline so that `sub` can read the negated figure without copying its digits.
   claim result.has_place_of(self) and result.has_digits_of(self)
   claim result.is_cancelled() == @is_cancelled() and result.is_cut() == @is_cut()
   claim if @ratio() is some(a) { result.ratio() == a.neg() }

@@ -179,21 +179,21 @@ pub fn ExactNumber.pow(self, exponent: Int) -> ExactNumber {
   require exponent != 0
 
   match self {
-    :fraction(value) => ExactNumber.from_fraction(whole_power(value, exponent))
+    :fraction(value) => ExactNumber.from_fraction(power_of(value, exponent))
     :radical(root) => {
       // What the exponent shares with the degree is cancelled first. Otherwise a cube root's cube
       // would go by way of its square, which can be out of range when the answer isn't.
       common = root.degree.gcd(exponent % root.degree)
-      power = whole_power(root.radicand, exponent / common)
-      ExactNumber.from_root(if common % 2 == 0 { power.abs() } else { power }, root.degree / common)
+      ExactNumber.from_root(power_of(root.radicand, exponent, common), root.degree / common)
     }
     :multiple(_) => if exponent == 1 { self } else { fail Problem.cannot_stay_exact }
   }
 }
 
-fn whole_power(value: Ratio, exponent: Int) -> Ratio {
+// Raises the value to exponent ÷ cancelled, with the sign that the whole exponent gives.
+fn power_of(value: Ratio, exponent: Int, cancelled: Int = 1) -> Ratio {
   base = if exponent < 0 { value.reciprocal() } else { value }
-  times = i128(exponent)
+  times = i128(exponent / cancelled)
   power = base.signed_pow(max(times, -times))
   if exponent % 2 == 0 { power.abs() } else { power }
 }
