@@ -20,26 +20,22 @@
     three. Rule 1 comes before the usual exponent, so 1.0e5 is `0.10e6`.
 11. Multiplying or dividing my measurement by an exact power of ten, or its negative, never changes
     its printed digits, or whether it's cancelled.
-12. A result that's truly a tie goes to the even digit, unless my calculation magnified a cut's error
-    over 10^20 times.
+12. A result that's truly a tie goes to the even digit, unless my calculation magnified a cut's
+    error over 10^20 times.
 
 ## Other rules
-- A cut in the same call isn't an earlier one. So `1.2` + exact 0.05 + exact 1e-200 prints `1.3`, and
-  adding exact 0 to that prints `1.2`. A power is one call, however many products it takes.
+- A cut in the same call isn't an earlier one. So `1.2` + exact 0.05 + exact 1e-200 prints `1.3`,
+  and adding exact 0 to that prints `1.2`. A power is one call, however many products it takes.
 - Counting a result as a tie only changes what it prints, and not its hidden value.
 - Cutting a zero's bound doesn't count as a cut for ties, since its hidden value loses nothing.
 - A sum in which nothing was subtracted isn't cancelled, even if a cut costs it its last digit.
   `0.0` + exact 0.05 + exact 1e-200 prints `0.1`, and adding exact 1e-40 to that prints `0.0`.
 - A measurement with no name is named by its text, without the spaces around it. A typeset minus
   stays in that name, so `−2.5` prints as `-2.5` and is limited by `−2.5`.
-- An even root of a value with no significant digits is a zero, even if its guard digits are negative.
-- An exponent that isn't known to the ones place is refused for that reason, however large it is, and
-  even if it's a zero. Any other logarithm or antilogarithm that's out of range fails promptly.
+- An even root of a value with no significant digits is a zero, even if its guard digits are
+  negative.
+- An exponent that isn't known to the ones place is refused for that reason, however large it is,
+  and even if it's a zero. Any other logarithm or antilogarithm that's out of range fails promptly.
 - By way of `root` and `pow`, exact 10^1.2347 is refused, since it has 12,348 digits under its root.
   So is 10^(199/200) ÷ 10^(198/199), whose answer would fit but whose working doesn't. As an
   antilogarithm, 10^1.2347 is exact.
-- Three powers of 10^18 in a row use up the guard digits, and so can a 100th root of a cancelled
-  difference. The wrong digits then print with no warning.
-- Everyday exact work can be out of range, as (1 + 0.05/365)^3650 is, and `1.00` × exact
-  (1/2)^(1/24100) fails with `root_too_large`.
-- A typed formula is refused if its power alone is out of range, as `1e-100*e^(23100)` is.

@@ -23,7 +23,8 @@ readme_block() {
   awk -v wanted="$1" '/^```/ { fences += 1; next } fences == 2 * wanted - 1' "$package/README.md"
 }
 
-for block in 1 3 5; do
+fences=$(grep -c '^```' "$package/README.md")
+for block in $(seq 1 2 $((fences / 2))); do
   readme_block "$block" > src/main.stet
   stet run src/main.stet > printed.txt
   readme_block $((block + 1)) | diff - printed.txt

@@ -61,6 +61,12 @@ test "an exact logarithm meets a measurement either way round, and never limits 
   expect figure.explain() == "{text} (5 significant digits, limited by x)"
 }
 
+test "a measurement that's divided by ln 2 has to come first" {
+  (half_life, ln_two) = (measured("5730"), count(2).ln())
+  expect half_life.div(ln_two).plain() == "8270"
+  expect count(1).div(ln_two) fails :cannot_stay_exact
+}
+
 test "an exact logarithm can cancel a measurement" {
   expect measured("0.693").sub(exact("ln(2)")).is_cancelled()
   expect measured("0.693").add(exact("ln(1/2)")).is_cancelled()

@@ -81,6 +81,7 @@ test "an antilogarithm has a significant digit for each decimal place" {
 
 test "an exponent that's known just to the ones place gives one digit" {
   expect measured("-7").exp10().scientific() == "1e-7"
+  expect measured("10.").neg().exp10().scientific() == "1e-10"
   expect measured("-10.").exp10().scientific() == "1e-10"
 
   share = measured("7.5e4", "energy").div(measured("8.314")).div(measured("298")).neg().exp()

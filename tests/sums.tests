@@ -51,6 +51,7 @@ test "adding a negative number cancels as subtracting does" {
 test "a reading of zero hasn't been cancelled" {
   zero = measured("0.00", "start")
   expect not zero.is_cancelled() and not zero.sub(zero).is_cancelled()
+  expect not measured("0.0").sub(measured("0.04")).is_cancelled()
   expect zero.explain()
     == "0.00 (no significant digits, known to the nearest 0.01, limited by start)"
 }

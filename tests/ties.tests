@@ -46,6 +46,7 @@ test "half of a concentration is the same after a trip through its pH" {
 }
 
 test "a tie goes to the even digit after a root" {
+  expect measured("1.5").pow(2).plain() == "2.2"
   expect cut_tie().plain() == "2.2" and measured("1.5").root(3).pow(6).plain() == "2.2"
 }
 
