@@ -352,6 +352,8 @@ pub proof fn Measurement.has_shown_sign(self) {
   }
 
   one_decimal(@shown.digits)
+
+  // Rounding keeps a number's sign, by either rule for ties.
   @hidden.value.fraction().rounding_ignores_sign(@shown.units(), @place(), :strict)
   @hidden.value.fraction().rounding_ignores_sign(@shown.units(), @place(), :loose)
 }

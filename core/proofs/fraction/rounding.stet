@@ -14,7 +14,6 @@ pub proof fn Fraction.rounding_by_remainder(self, whole: Int, rest: Int, place: 
   spec goes_up = if is_tie { whole % 2 != 0 } else { excess > 0 }
   claim @rounds_to(if goes_up { whole + 1 } else { whole }, place, ties)
 
-  prove power(10, 30) == 1_000_000_000_000_000_000_000_000_000_000
   @tie_by_distance(whole - 1, place, ties)
   @tie_by_distance(whole, place, ties)
 }
@@ -41,7 +40,6 @@ pub proof fn Fraction.rounding_ignores_sign(self, units: Int, place: Int, ties: 
   }
 
   @rounding_when_negated(units, place, ties)
-  prove @versus(0, place) == if @above < 0 { -1 } else if @above > 0 { 1 } else { 0 }
   @tie_from_whole(0, units - 1, place, ties)
 }
 
@@ -52,7 +50,6 @@ pub proof fn Fraction.overflow_by_rounding(self, units: Int, count: Int, place: 
 
   size = max(units, -units)
   @rounding_ignores_sign(units, place, ties)
-  @abs().ties_are_ordered(power(10, count) - 1, size - 1, place, ties)
   @abs().ties_are_ordered(size, power(10, count) - 1, place, ties)
 }
 

@@ -51,9 +51,6 @@ proof fn Fraction.tie_when_coarser(self, units: Int, finer: Int, place: Int, tie
   }
 
   (low, high) = (tie_above(units) - reach(ties), tie_above(units) + reach(ties))
-  (finer_low, finer_high) = (tie_above(finer) - reach(ties), tie_above(finer) + reach(ties))
   @one_place_finer(low, place - 30)
   @one_place_finer(high, place - 30)
-  @is_ordered(10 * low, finer_low, place - 31)
-  @is_ordered(finer_low, 10 * low, place - 31)
 }
